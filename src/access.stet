@@ -1,0 +1,39 @@
+// Who is calling. A handler takes one of these types first, and so runs only for that role.
+import codec
+import error
+import keys { Key }
+import server/auth
+import server/http { SignedIn }
+import server/verbs { NoDatabase }
+import ./state { database }
+import ./users { admin_code }
+
+pub fn sign_in(admin_token: Key, request: http.SignInRequest) -> auth.SignIn<Text> {
+  admin = auth.verify_key("ADMIN_TOKEN", request.bearer(), admin_token) catch e {
+    return auth.key_unavailable(e)
+  }
+
+  if admin is not none { return auth.by_proof(admin, admin_code) }
+
+  auth.by_hash(request.bearer(), hash => {
+    (name, user) =
+      database.state().users.find(it => it.token_hash, codec.hex(hash)) else return :unknown
+    :found(name, user.role.code)
+  })
+}
+
+fn check_role(caller: SignedIn<Text>, allowed_codes: [Int]) {
+  if not allowed_codes.has(caller.role) {
+    fail error.forbidden("Your role doesn't allow that.", code: "wrong_role")
+  }
+}
+
+pub check Admin { pub caller: SignedIn<Text> }
+
+pub Admin is verbs.Caller<Text> {
+  checks = ["admin"]
+  fn admit(take by: SignedIn<Text>, _given: (), edit _tx: NoDatabase) -> Admin {
+    check_role(by, [admin_code])
+    Admin { caller: by }
+  }
+}

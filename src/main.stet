@@ -1,0 +1,48 @@
+// A service that tracks log load tickets from forest to mill. NOTES.md lists the rules that must
+// always hold, and state.stet holds every change to them.
+
+import cores
+import keys { Keys }
+import settings
+import system
+import server/config
+import server/http
+import server/saved_state
+import ./access
+import ./routes/users
+import ./state { database }
+
+const min_admin_token_bytes = 16
+
+fn add_routes(edit router: http.Router<Text>) {
+  users.add_routes(edit router)
+  router.health("/healthz", () => true)
+}
+
+pub fn main() {
+  system.private_file_modes()  // so that this machine's other users can't read what it saves
+  host = settings.host("HOST") else "127.0.0.1"
+  port = settings.port("PORT") else 8080
+  admin_token = Keys.get("ADMIN_TOKEN") else fail settings.invalid("ADMIN_TOKEN", "is required")
+  if not keys.has_min_size(admin_token, min_admin_token_bytes) {
+    fail settings.invalid("ADMIN_TOKEN", "must be at least 16 bytes")
+  }
+
+  http_config = http.Config { max_body: 65_536 }
+
+  // Check the settings first, since opening the data may upgrade it, and that can't be undone.
+  http_config.validate(host)
+  with saved_state.Store = database.open() {
+    cores.each(config.core_count(port), _ => {
+      http.serve(
+        host,
+        port,
+        http_config,
+        request => access.sign_in(admin_token, request),
+        http.coded_errors,
+        add_routes,
+        store: database.upkeep(),
+      )
+    })
+  }
+}

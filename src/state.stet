@@ -1,0 +1,42 @@
+// The stored data, and the rules that every change to it follows.
+import error
+import server/saved_state { Tx }
+import server/store
+import ./users { User, admin_code }
+
+pub type State {
+  pub users: store.Table<Text, User, store.InMemory, UserIndexes> = store.Table(),  // by name
+}
+
+pub State is store.Tables
+
+pub const database = saved_state.Database<State>.new()
+
+pub data UserIndexes { token_hash: store.Index<Text> }
+
+UserIndexes is store.Indexes<Text, User> {
+  fn add_keys(edit self, _name: Text, user: User) {
+    if user.token_hash is some(hash) { @token_hash.add_unique(hash) }
+  }
+}
+
+pub State is saved_state.Stored {
+  // A token may be revoked after its request has signed in.
+  fn check_caller(self, user: saved_state.AppUser, _now: Moment) {
+    hash = user.key_hash else return
+    if @users.get(user.id)?.token_hash != hash { fail error.new(401, code: "token_revoked") }
+  }
+
+  fn rules(before: State, after: State, edit tx: Tx) {
+    // A new table won't compile until it's listed here.
+    State { users: _ } = after
+
+    kept_users = tx.keeps_rule(
+      "only the administrator changes users, and a user keeps their name and role",
+      after.users.all_changes(before.users, (_, old_user, new_user) => {
+        tx.role == admin_code and (old_user is none or old_user?.role == new_user?.role)
+      }),
+    )
+    proved require kept_users
+  }
+}

@@ -1,0 +1,27 @@
+// These tests break each rule in `State.rules` on purpose. The routes never do, so nothing else
+// would notice if a rule were weakened or removed.
+import ./users { Role }
+
+// Returns the name of the rule that refuses this edit, or "" if none does.
+fn broken_rule(before: State, name: Str, role_code: Int, make_edit: fn(edit State)) -> Text {
+  var after = copy before, tx = saved_state.fake_tx(name, Moment.epoch(), role_code)
+  make_edit(edit after)
+  saved_state.run_rules(before, after, edit tx)
+  tx.broken_rule?.text() else ""
+}
+
+fn put_user(edit state: State, name: Str, role: Role) {
+  state.users.put(name, User { role, token_hash: none })
+}
+
+test "only the administrator changes users, and a user keeps their name and role" {
+  var before = State {}
+  put_user(edit before, "ann", :crew)
+  rule = "only the administrator changes users, and a user keeps their name and role"
+  expect broken_rule(before, "admin", admin_code, state => put_user(edit state, "bo", :crew)) == ""
+  expect broken_rule(before, "fay", Role.forester.code, state => put_user(edit state, "bo", :crew))
+    == rule
+  expect broken_rule(before, "admin", admin_code, state => put_user(edit state, "ann", :scaler))
+    == rule
+  expect broken_rule(before, "admin", admin_code, state => state.users.remove("ann")) == rule
+}
