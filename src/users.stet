@@ -26,11 +26,21 @@ fn check_admin(tx: Tx) {
   if tx.role != admin_code { fail error.forbidden(code: "wrong_role") }
 }
 
-pub fn add(edit state: State, tx: Tx, name: UserName, role: Role, token_hash: Str) {
+pub fn add(edit state: State, tx: Tx, name: UserName, role: Role, token_hash: Str) -> User {
   check_admin(tx)
   if state.users.has(name) {
     fail error.conflict("A user has that name.", code: "name_taken")
   }
 
-  state.users.insert(name, User { role, token_hash })
+  user = User { role, token_hash }
+  state.users.insert(name, user)
+  user
+}
+
+pub fn set_token(edit state: State, tx: Tx, name: Str, take token_hash: Text?) -> User {
+  check_admin(tx)
+  var user = error.found(state.users.get(name))
+  user.token_hash = token_hash
+  state.users.put(name, user)
+  user
 }
