@@ -6,7 +6,7 @@ import server/auth
 import server/http { SignedIn }
 import server/verbs { NoDatabase }
 import ./state { database }
-import ./users { admin_code }
+import ./users { Role, admin_code }
 
 pub fn sign_in(admin_token: Key, request: http.SignInRequest) -> auth.SignIn<Text> {
   admin = auth.verify_key("ADMIN_TOKEN", request.bearer(), admin_token) catch e {
@@ -35,5 +35,15 @@ pub Admin is verbs.Caller<Text> {
   fn admit(take by: SignedIn<Text>, _given: (), edit _tx: NoDatabase) -> Admin {
     check_role(by, [admin_code])
     Admin { caller: by }
+  }
+}
+
+pub check Forester { pub caller: SignedIn<Text> }
+
+pub Forester is verbs.Caller<Text> {
+  checks = ["forester"]
+  fn admit(take by: SignedIn<Text>, _given: (), edit _tx: NoDatabase) -> Forester {
+    check_role(by, [Role.forester.code])
+    Forester { caller: by }
   }
 }

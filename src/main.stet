@@ -9,6 +9,7 @@ import server/config
 import server/http
 import server/saved_state
 import ./access
+import ./routes/permits
 import ./routes/users
 import ./state { database }
 
@@ -16,6 +17,7 @@ const min_admin_token_bytes = 16
 
 fn add_routes(edit router: http.Router<Text>) {
   users.add_routes(edit router)
+  permits.add_routes(edit router)
   router.health("/healthz", () => true)
 }
 

@@ -2,10 +2,12 @@
 import error
 import server/saved_state { Tx }
 import server/store
-import ./users { User, admin_code }
+import ./permits { Permit }
+import ./users { Role, User, admin_code }
 
 pub type State {
   pub users: store.Table<Text, User, store.InMemory, UserIndexes> = store.Table(),  // by name
+  pub permits: store.Table<Text, Permit> = store.Table(),                           // by id
 }
 
 pub State is store.Tables
@@ -29,7 +31,7 @@ pub State is saved_state.Stored {
 
   fn rules(before: State, after: State, edit tx: Tx) {
     // A new table won't compile until it's listed here.
-    State { users: _ } = after
+    State { users: _, permits: _ } = after
 
     kept_users = tx.keeps_rule(
       "only the administrator changes users, and a user keeps their name and role",
@@ -38,5 +40,15 @@ pub State is saved_state.Stored {
       }),
     )
     proved require kept_users
+
+    is_forester = tx.role == Role.forester.code
+    kept_permits = tx.keeps_rule(
+      "only a forester sets up a permit, and its terms never change",
+      after.permits.all_changes(
+        before.permits,
+        (_, old_permit, _) => is_forester and old_permit is none,
+      ),
+    )
+    proved require kept_permits
   }
 }

@@ -1,6 +1,6 @@
 // These tests break each rule in `State.rules` on purpose. The routes never do, so nothing else
 // would notice if a rule were weakened or removed.
-import ./users { Role }
+import ./users { Stamp }
 
 // Returns the name of the rule that refuses this edit, or "" if none does.
 fn broken_rule(before: State, name: Str, role_code: Int, make_edit: fn(edit State)) -> Text {
@@ -24,4 +24,23 @@ test "only the administrator changes users, and a user keeps their name and role
   expect broken_rule(before, "admin", admin_code, state => put_user(edit state, "ann", :scaler))
     == rule
   expect broken_rule(before, "admin", admin_code, state => state.users.remove("ann")) == rule
+}
+
+const forester = Role.forester.code
+const crew = Role.crew.code
+
+fn stamp() -> Stamp { Stamp { by: "fay", at: Moment.epoch() } }
+
+fn put_permit(edit state: State, id: Str, pine: permits.Allowance) {
+  state.permits.put(id, Permit { allowed: Map.of_pairs([("pine", pine)]), opened: stamp() })
+}
+
+test "only a forester sets up a permit, and its terms never change" {
+  var before = State {}
+  put_permit(edit before, "A", 100)
+  rule = "only a forester sets up a permit, and its terms never change"
+  expect broken_rule(before, "fay", forester, state => put_permit(edit state, "B", 100)) == ""
+  expect broken_rule(before, "cal", crew, state => put_permit(edit state, "B", 100)) == rule
+  expect broken_rule(before, "fay", forester, state => put_permit(edit state, "A", 200)) == rule
+  expect broken_rule(before, "fay", forester, state => state.permits.remove("A")) == rule
 }

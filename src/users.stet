@@ -1,7 +1,10 @@
-// The people who sign in. The administrator isn't one of them, and is known by a setting.
+// The people who sign in. The administrator isn't one of them, and is known by a setting,
+// whose name in capitals no user can share.
 import error
+import json { Json }
 import server/saved_state { Tx }
 import ./state { State }
+import ./values { Name }
 
 // `code` stands for the role in the server library. It isn't a rank: no role includes another.
 pub table Role | code: Int {
@@ -12,21 +15,24 @@ pub table Role | code: Int {
 
 pub const admin_code = 4
 
-// The administrator's id is in capitals, so no user can share it.
-pub type UserName = Text where is_lower_case_name(it), "must be 1 to 64 of a-z, 0-9, - and _"
-
-pub fn is_lower_case_name(text: Str) -> Bool {
-  1 <= text.size <= 64 and text.bytes.all(byte => byte is 'a'..='z' | '0'..='9' | '-' | '_')
-}
-
 // A user with no token has been shut out. The row stays, since records name them.
 pub data User { role: Role, token_hash: Text? }
+
+// Who did something, and when.
+pub data Stamp is Json { by: Text, at: Moment }
+
+// Routes have already refused other roles. Testing again inside the change is what lets the rules
+// about roles be proved.
+pub fn act_as(tx: Tx, role: Role) -> Stamp {
+  if tx.role != role.code { fail error.forbidden(code: "wrong_role") }
+  Stamp { by: tx.user_id, at: tx.now }
+}
 
 fn check_admin(tx: Tx) {
   if tx.role != admin_code { fail error.forbidden(code: "wrong_role") }
 }
 
-pub fn add(edit state: State, tx: Tx, name: UserName, role: Role, token_hash: Str) -> User {
+pub fn add(edit state: State, tx: Tx, name: Name, role: Role, token_hash: Str) -> User {
   check_admin(tx)
   if state.users.has(name) {
     fail error.conflict("A user has that name.", code: "name_taken")

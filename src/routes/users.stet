@@ -6,7 +6,8 @@ import server/http { Request, Response }
 import server/verbs { Verbs }
 import ../access { Admin }
 import ../state { database }
-import ../users { Role, User, UserName }
+import ../users { Role, User }
+import ../values { Name }
 import ./pages { Page, Wanted }
 
 pub fn add_routes(edit router: http.Router<Text>) {
@@ -16,7 +17,7 @@ pub fn add_routes(edit router: http.Router<Text>) {
   router.write("DELETE /users/:name/token", revoke_token)
 }
 
-data NewUser is Json { name: UserName, role: Role }
+data NewUser is Json { name: Name, role: Role }
 data UserView is Json { name: Text, role: Role, has_token: Bool }
 
 fn view(name: Str, user: User) -> UserView {

@@ -1,0 +1,22 @@
+// Cutting permits.
+import error
+import server/saved_state { Tx }
+import ./state { State }
+import ./users { Stamp }
+import ./values { CubicMeters, Id, Species, max_species }
+
+pub type Allowance = CubicMeters where 0 <= it <= 1_000_000_000
+
+pub type Allowances = Map<Species, Allowance>
+  where 1 <= it.size <= max_species, "must list 1 to 50 species"
+
+pub data Permit { allowed: Allowances, opened: Stamp }
+
+pub fn open(edit state: State, tx: Tx, id: Id, allowed: Allowances) {
+  opened = users.act_as(tx, :forester)
+  if state.permits.has(id) {
+    fail error.conflict("A permit has that id.", code: "id_taken")
+  }
+
+  state.permits.insert(id, Permit { allowed, opened })
+}

@@ -1,0 +1,18 @@
+// The small values that requests and rows share. Each is checked as it's read.
+
+// A permit's or a load's id, which the client chooses.
+pub type Id = Text where is_id(it), "must be 1 to 64 of A-Z, a-z, 0-9, - and _"
+
+// A name has one spelling, so that "Pine" and "pine" can't become two accounts.
+pub type Name = Text
+  where is_id(it) and it == it.lower_ascii(), "must be 1 to 64 of a-z, 0-9, - and _"
+
+fn is_id(text: Str) -> Bool {
+  1 <= text.size <= 64
+    and text.bytes.all(byte => byte.is_letter() or byte.is_digit() or byte is '-' | '_')
+}
+
+pub type Species = Name
+pub const max_species = 50
+
+pub type CubicMeters = Decimal(3)
