@@ -5,7 +5,8 @@ import keys { Key }
 import server/auth
 import server/http { SignedIn }
 import server/verbs { NoDatabase }
-import ./state { database }
+import ./state { database, State }
+import ./tickets { Ticket }
 import ./users { Role, admin_code }
 
 pub fn sign_in(admin_token: Key, request: http.SignInRequest) -> auth.SignIn<Text> {
@@ -46,4 +47,35 @@ pub Forester is verbs.Caller<Text> {
     check_role(by, [Role.forester.code])
     Forester { caller: by }
   }
+}
+
+pub check Crew { pub caller: SignedIn<Text> }
+
+pub Crew is verbs.Caller<Text> {
+  checks = ["crew"]
+  fn admit(take by: SignedIn<Text>, _given: (), edit _tx: NoDatabase) -> Crew {
+    check_role(by, [Role.crew.code])
+    Crew { caller: by }
+  }
+}
+
+// Anyone but the administrator.
+pub check Worker { caller: SignedIn<Text> }
+
+pub Worker is verbs.Caller<Text> {
+  checks = ["worker"]
+  fn admit(take by: SignedIn<Text>, _given: (), edit _tx: NoDatabase) -> Worker {
+    check_role(by, [Role.crew.code, Role.scaler.code, Role.forester.code])
+    Worker { caller: by }
+  }
+}
+
+fn Worker.sees_work_of(self, crew: Str) -> Bool {
+  @caller.role != Role.crew.code or @caller.id == crew
+}
+
+// Another crew's ticket gets 404, as if it hadn't been issued.
+pub fn Worker.ticket(self, state: State, number: Int) -> Ticket {
+  if state.tickets.get(number) is some(ticket) and @sees_work_of(ticket.crew) { return ticket }
+  fail error.not_found()
 }

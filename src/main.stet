@@ -10,6 +10,7 @@ import server/http
 import server/saved_state
 import ./access
 import ./routes/permits
+import ./routes/tickets
 import ./routes/users
 import ./state { database }
 
@@ -18,6 +19,7 @@ const min_admin_token_bytes = 16
 fn add_routes(edit router: http.Router<Text>) {
   users.add_routes(edit router)
   permits.add_routes(edit router)
+  tickets.add_routes(edit router)
   router.health("/healthz", () => true)
 }
 

@@ -1,4 +1,5 @@
 // Steps that the scenes share. They run the real server on a simulated network, disk and clock.
+import json
 import server/scenarios { Reply, TestClient, as_user }
 import ./main as server
 
@@ -19,3 +20,27 @@ pub fn add_user(name: Str, role: Str) -> TestClient {
 
 // A refusal's status and code, as in "409 name_taken".
 pub fn refusal(reply: Reply) -> Text { "{reply.status()} {reply.text_at("error")}" }
+
+pub fn issue_block(forester: TestClient, permit: Str, crew: Str, first: Int, last: Int) -> Reply {
+  block = json.object().put("crew", crew).put("first", first).put("last", last)
+  forester.post("/permits/{permit}/blocks", block.finish())
+}
+
+pub data Team { forester: TestClient, crew: TestClient, scaler: TestClient }
+
+// Permits A and B each allow 100 of pine and 50 of fir. Cal's crew has tickets 1 to 3 on A.
+pub fn set_up() -> Team {
+  team = Team {
+    forester: add_user("fay", "forester"),
+    crew: add_user("cal", "crew"),
+    scaler: add_user("sam", "scaler"),
+  }
+
+  for id in ["A", "B"] {
+    permit = `{"id":"` + id + `","allowed":{"pine":100,"fir":50}}`
+    expect team.forester.post("/permits", permit).status() == 201
+  }
+
+  expect issue_block(team.forester, "A", "cal", 1, 3).status() == 201
+  team
+}

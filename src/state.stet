@@ -3,11 +3,14 @@ import error
 import server/saved_state { Tx }
 import server/store
 import ./permits { Permit }
+import ./tickets { Ticket }
 import ./users { Role, User, admin_code }
 
 pub type State {
   pub users: store.Table<Text, User, store.InMemory, UserIndexes> = store.Table(),  // by name
   pub permits: store.Table<Text, Permit> = store.Table(),                           // by id
+  // by number
+  pub tickets: store.Table<Int, Ticket, store.InMemory, TicketIndexes> = store.Table(),
 }
 
 pub State is store.Tables
@@ -22,6 +25,15 @@ UserIndexes is store.Indexes<Text, User> {
   }
 }
 
+pub data TicketIndexes { permit: store.Index<Text>, crew: store.Index<Text> }
+
+TicketIndexes is store.Indexes<Int, Ticket> {
+  fn add_keys(edit self, _number: Int, ticket: Ticket) {
+    @permit.add(ticket.permit)
+    @crew.add(ticket.crew)
+  }
+}
+
 pub State is saved_state.Stored {
   // A token may be revoked after its request has signed in.
   fn check_caller(self, user: saved_state.AppUser, _now: Moment) {
@@ -31,7 +43,7 @@ pub State is saved_state.Stored {
 
   fn rules(before: State, after: State, edit tx: Tx) {
     // A new table won't compile until it's listed here.
-    State { users: _, permits: _ } = after
+    State { users: _, permits: _, tickets: _ } = after
 
     kept_users = tx.keeps_rule(
       "only the administrator changes users, and a user keeps their name and role",
@@ -50,5 +62,14 @@ pub State is saved_state.Stored {
       ),
     )
     proved require kept_permits
+
+    kept_tickets = tx.keeps_rule(
+      "only a forester issues a number, and only once",
+      after.tickets.all_changes(
+        before.tickets,
+        (_, old_ticket, _) => is_forester and old_ticket is none,
+      ),
+    )
+    proved require kept_tickets
   }
 }

@@ -1,6 +1,7 @@
 // These tests break each rule in `State.rules` on purpose. The routes never do, so nothing else
 // would notice if a rule were weakened or removed.
 import ./users { Stamp }
+import ./values
 
 // Returns the name of the rule that refuses this edit, or "" if none does.
 fn broken_rule(before: State, name: Str, role_code: Int, make_edit: fn(edit State)) -> Text {
@@ -43,4 +44,28 @@ test "only a forester sets up a permit, and its terms never change" {
   expect broken_rule(before, "cal", crew, state => put_permit(edit state, "B", 100)) == rule
   expect broken_rule(before, "fay", forester, state => put_permit(edit state, "A", 200)) == rule
   expect broken_rule(before, "fay", forester, state => state.permits.remove("A")) == rule
+}
+
+fn put_ticket(edit state: State, number: Int, permit: values.Id, crew_name: values.Name) {
+  state.tickets.put(number, Ticket { permit, crew: crew_name, issued: stamp() })
+}
+
+// Permits A and B, where Cal's crew has tickets 1 and 2 on A.
+fn with_tickets() -> State {
+  var state = State {}
+  for id in ["A", "B"] { put_permit(edit state, id, 100) }
+  for number in 1..=2 { put_ticket(edit state, number, "A", "cal") }
+  state
+}
+
+test "only a forester issues a number, and only once" {
+  before = with_tickets()
+  rule = "only a forester issues a number, and only once"
+  expect broken_rule(before, "fay", forester, state => put_ticket(edit state, 3, "A", "cal")) == ""
+  expect broken_rule(before, "cal", crew, state => put_ticket(edit state, 3, "A", "cal")) == rule
+  expect broken_rule(before, "fay", forester, state => put_ticket(edit state, 1, "B", "cal"))
+    == rule
+  expect broken_rule(before, "fay", forester, state => put_ticket(edit state, 1, "A", "dee"))
+    == rule
+  expect broken_rule(before, "fay", forester, state => state.tickets.remove(1)) == rule
 }

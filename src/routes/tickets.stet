@@ -1,0 +1,53 @@
+// Issuing tickets, and looking them up.
+import error
+import json { Json }
+import server/http { Request, Response }
+import server/verbs { Verbs }
+import ../access { Crew, Forester, Worker }
+import ../state { database }
+import ../tickets { Number, Ticket }
+import ../users { Stamp }
+import ../values { Id, Name }
+import ./pages { Page, Wanted }
+
+pub fn add_routes(edit router: http.Router<Text>) {
+  router.write("POST /permits/:id/blocks", issue)
+  router.read("GET /permits/:id/tickets", list_for_permit)
+  router.read("GET /tickets", list_for_crew)
+  router.read("GET /tickets/:number", show)
+}
+
+data Block is Json { crew: Name, first: Number, last: Number }
+
+fn issue(forester: Forester, request: Request, id: Id, block: Block) -> Response {
+  database.write(request, forester.caller, (state, tx) => {
+    tickets.issue(edit state, tx, id, block.crew, block.first, block.last)
+    http.json_of(201, block)
+  })
+}
+
+data TicketView { number: Int, permit: Text, crew: Text, issued: Stamp }
+TicketView is Json { writes_null = true }
+
+fn view(number: Int, ticket: Ticket) -> TicketView {
+  TicketView { number, permit: ticket.permit, crew: ticket.crew, issued: ticket.issued }
+}
+
+fn list_for_permit(_: Forester, request: Request, id: Id, wanted: Wanted) -> Page<TicketView> {
+  database.read(request, state => {
+    _ = error.found(state.permits.get(id))
+    rows = state.tickets.all_with_key(it => it.permit, id)
+    pages.of(rows.page(wanted.from, wanted.limit, (number, ticket) => view(number, ticket)))
+  })
+}
+
+fn list_for_crew(crew: Crew, request: Request, wanted: Wanted) -> Page<TicketView> {
+  database.read(request, state => {
+    rows = state.tickets.all_with_key(it => it.crew, crew.caller.id)
+    pages.of(rows.page(wanted.from, wanted.limit, (number, ticket) => view(number, ticket)))
+  })
+}
+
+fn show(worker: Worker, request: Request, number: Number) -> TicketView {
+  database.read(request, state => view(number, worker.ticket(state, number)))
+}
