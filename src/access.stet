@@ -5,6 +5,7 @@ import keys { Key }
 import server/auth
 import server/http { SignedIn }
 import server/verbs { NoDatabase }
+import ./loads { Load }
 import ./state { database, State }
 import ./tickets { Ticket }
 import ./users { Role, admin_code }
@@ -78,4 +79,10 @@ fn Worker.sees_work_of(self, crew: Str) -> Bool {
 pub fn Worker.ticket(self, state: State, number: Int) -> Ticket {
   if state.tickets.get(number) is some(ticket) and @sees_work_of(ticket.crew) { return ticket }
   fail error.not_found()
+}
+
+pub fn Worker.load(self, state: State, id: Str) -> Load {
+  load = error.found(state.loads.get(id))
+  _ = @ticket(state, load.ticket)
+  load
 }

@@ -9,6 +9,7 @@ import server/config
 import server/http
 import server/saved_state
 import ./access
+import ./routes/loads
 import ./routes/permits
 import ./routes/tickets
 import ./routes/users
@@ -20,6 +21,7 @@ fn add_routes(edit router: http.Router<Text>) {
   users.add_routes(edit router)
   permits.add_routes(edit router)
   tickets.add_routes(edit router)
+  loads.add_routes(edit router)
   router.health("/healthz", () => true)
 }
 

@@ -44,3 +44,11 @@ pub fn set_up() -> Team {
   expect issue_block(team.forester, "A", "cal", 1, 3).status() == 201
   team
 }
+
+pub fn haul(crew: TestClient, load: Str, ticket: Int) -> Reply {
+  crew.put("/loads/{load}", json.object().put("ticket", ticket).put("truck", "T-1").finish())
+}
+
+pub fn ticket_status(team: Team, number: Int) -> Text {
+  team.forester.get("/tickets/{number}").text_at("status")
+}

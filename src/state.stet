@@ -2,6 +2,7 @@
 import error
 import server/saved_state { Tx }
 import server/store
+import ./loads { Load }
 import ./permits { Permit }
 import ./tickets { Ticket }
 import ./users { Role, User, admin_code }
@@ -10,6 +11,7 @@ pub type State {
   pub users: store.Table<Text, User, store.InMemory, UserIndexes> = store.Table(),  // by name
   pub permits: store.Table<Text, Permit> = store.Table(),                           // by id
   // by number
+  pub loads: store.Table<Text, Load, store.InMemory, LoadIndexes> = store.Table(),  // by id
   pub tickets: store.Table<Int, Ticket, store.InMemory, TicketIndexes> = store.Table(),
 }
 
@@ -34,6 +36,12 @@ TicketIndexes is store.Indexes<Int, Ticket> {
   }
 }
 
+pub data LoadIndexes { ticket: store.Index<Int> }
+
+LoadIndexes is store.Indexes<Text, Load> {
+  fn add_keys(edit self, _id: Text, load: Load) { @ticket.add(load.ticket) }
+}
+
 pub State is saved_state.Stored {
   // A token may be revoked after its request has signed in.
   fn check_caller(self, user: saved_state.AppUser, _now: Moment) {
@@ -43,7 +51,7 @@ pub State is saved_state.Stored {
 
   fn rules(before: State, after: State, edit tx: Tx) {
     // A new table won't compile until it's listed here.
-    State { users: _, permits: _, tickets: _ } = after
+    State { users: _, permits: _, tickets: _, loads: _ } = after
 
     kept_users = tx.keeps_rule(
       "only the administrator changes users, and a user keeps their name and role",
@@ -71,5 +79,27 @@ pub State is saved_state.Stored {
       ),
     )
     proved require kept_tickets
+
+    kept_load_permits = tx.keeps_rule(
+      "a load is on an issued ticket, and on that ticket's permit",
+      after.loads.all_new_values(
+        before.loads,
+        load => (load.ticket, load.permit),
+        ((number, permit)) => after.tickets.get(number)?.permit == permit,
+      ),
+    )
+    proved require kept_load_permits
+
+    kept_hauls = tx.keeps_rule(
+      "a load is never removed, and only its ticket's crew reports it, once",
+      after.loads.all_changes(before.loads, (_, old_load, new_load) => {
+        load = new_load else return false
+        load.haul == old_load?.haul
+          or (old_load?.haul is none
+            and tx.role == Role.crew.code
+            and after.tickets.get(load.ticket)?.crew == tx.user_id)
+      }),
+    )
+    proved require kept_hauls
   }
 }

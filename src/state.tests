@@ -1,5 +1,6 @@
 // These tests break each rule in `State.rules` on purpose. The routes never do, so nothing else
 // would notice if a rule were weakened or removed.
+import ./loads { Haul }
 import ./users { Stamp }
 import ./values
 
@@ -68,4 +69,26 @@ test "only a forester issues a number, and only once" {
   expect broken_rule(before, "fay", forester, state => put_ticket(edit state, 1, "A", "dee"))
     == rule
   expect broken_rule(before, "fay", forester, state => state.tickets.remove(1)) == rule
+}
+
+fn hauled(truck: loads.Truck) -> Load {
+  Load { ticket: 1, permit: "A", haul: Haul { truck, reported: stamp() } }
+}
+
+test "a load is on an issued ticket, and on that ticket's permit" {
+  before = with_tickets()
+  rule = "a load is on an issued ticket, and on that ticket's permit"
+  for load in [Load { ..hauled("T-1"), ticket: 9 }, Load { ..hauled("T-1"), permit: "B" }] {
+    expect broken_rule(before, "cal", crew, state => state.loads.put("L1", load)) == rule
+  }
+}
+
+test "a load is never removed, and only its ticket's crew reports it, once" {
+  var before = with_tickets()
+  before.loads.put("L1", hauled("T-1"))
+  rule = "a load is never removed, and only its ticket's crew reports it, once"
+  expect broken_rule(before, "cal", crew, state => state.loads.put("L2", hauled("T-2"))) == ""
+  expect broken_rule(before, "dee", crew, state => state.loads.put("L2", hauled("T-2"))) == rule
+  expect broken_rule(before, "cal", crew, state => state.loads.put("L1", hauled("T-2"))) == rule
+  expect broken_rule(before, "fay", forester, state => state.loads.remove("L1")) == rule
 }

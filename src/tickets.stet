@@ -13,6 +13,16 @@ const max_tickets_per_permit = 100_000
 
 pub data Ticket { permit: Id, crew: Name, issued: Stamp }
 
+pub type Status = unused | in_transit | duplicated
+
+pub fn status(state: State, number: Int) -> Status {
+  match state.loads.count_by(it => it.ticket, number) {
+    0 => :unused
+    1 => :in_transit
+    else => :duplicated
+  }
+}
+
 fn check_range(first: Number, last: Number) {
   if not (first <= last < first + max_range_size) {
     fail error.bad_request("first to last must cover 1 to 10,000 numbers.", code: "bad_range")

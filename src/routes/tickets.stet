@@ -4,8 +4,8 @@ import json { Json }
 import server/http { Request, Response }
 import server/verbs { Verbs }
 import ../access { Crew, Forester, Worker }
-import ../state { database }
-import ../tickets { Number, Ticket }
+import ../state { database, State }
+import ../tickets { Number, Status, Ticket }
 import ../users { Stamp }
 import ../values { Id, Name }
 import ./pages { Page, Wanted }
@@ -26,28 +26,43 @@ fn issue(forester: Forester, request: Request, id: Id, block: Block) -> Response
   })
 }
 
-data TicketView { number: Int, permit: Text, crew: Text, issued: Stamp }
+data TicketView {
+  number: Int,
+  permit: Text,
+  crew: Text,
+  issued: Stamp,
+  status: Status,
+  loads: List<Text>,
+}
+
 TicketView is Json { writes_null = true }
 
-fn view(number: Int, ticket: Ticket) -> TicketView {
-  TicketView { number, permit: ticket.permit, crew: ticket.crew, issued: ticket.issued }
+fn view(state: State, number: Int, ticket: Ticket) -> TicketView {
+  TicketView {
+    number,
+    permit: ticket.permit,
+    crew: ticket.crew,
+    issued: ticket.issued,
+    status: tickets.status(state, number),
+    loads: state.loads.all_with_key(it => it.ticket, number).keys(),
+  }
 }
 
 fn list_for_permit(_: Forester, request: Request, id: Id, wanted: Wanted) -> Page<TicketView> {
   database.read(request, state => {
     _ = error.found(state.permits.get(id))
     rows = state.tickets.all_with_key(it => it.permit, id)
-    pages.of(rows.page(wanted.from, wanted.limit, (number, ticket) => view(number, ticket)))
+    pages.of(rows.page(wanted.from, wanted.limit, (number, ticket) => view(state, number, ticket)))
   })
 }
 
 fn list_for_crew(crew: Crew, request: Request, wanted: Wanted) -> Page<TicketView> {
   database.read(request, state => {
     rows = state.tickets.all_with_key(it => it.crew, crew.caller.id)
-    pages.of(rows.page(wanted.from, wanted.limit, (number, ticket) => view(number, ticket)))
+    pages.of(rows.page(wanted.from, wanted.limit, (number, ticket) => view(state, number, ticket)))
   })
 }
 
 fn show(worker: Worker, request: Request, number: Number) -> TicketView {
-  database.read(request, state => view(number, worker.ticket(state, number)))
+  database.read(request, state => view(state, number, worker.ticket(state, number)))
 }

@@ -1,0 +1,60 @@
+// Truckloads. A load is known by its id and not by its ticket, since two loads may carry one
+// number. An entry under an id that's already here is about that same load.
+import error
+import json { Json }
+import server/saved_state { Tx }
+import ./state { State }
+import ./tickets { Number }
+import ./users { Stamp }
+import ./values { Id }
+
+// A ticket should have one load. This only limits what a faulty client can store.
+const max_loads_per_ticket = 100
+
+pub type Truck = Text
+  where not it.is_blank() and it.char_count() <= 64, "must be 1 to 64 characters"
+
+// The crew's report that a load has left the forest.
+pub data Haul is Json { truck: Truck, reported: Stamp }
+
+pub data Load {
+  ticket: Number,
+  permit: Id,  // the ticket's
+  haul: Haul? = none,
+}
+
+pub type Outcome = saved | resent
+
+fn unknown_ticket() -> error.Error {
+  error.new(422, "That ticket number isn't known.", code: "unknown_ticket")
+}
+
+fn id_taken() -> error.Error {
+  error.conflict("A different load has that id.", code: "id_taken")
+}
+
+// The ticket may already be in use. The truck is real either way, so it's recorded, and the ticket
+// shows as a duplicate.
+fn new_load(state: State, number: Number) -> Load {
+  ticket = state.tickets.get(number) else fail unknown_ticket()
+  if state.loads.count_by(it => it.ticket, number) >= max_loads_per_ticket {
+    fail error.conflict("That ticket is on too many loads.", code: "too_many_loads")
+  }
+
+  Load { ticket: number, permit: ticket.permit }
+}
+
+pub fn report(edit state: State, tx: Tx, id: Id, number: Number, truck: Truck) -> Outcome {
+  reported = users.act_as(tx, :crew)
+  if state.tickets.get(number)?.crew != tx.user_id { fail unknown_ticket() }
+  var load = state.loads.get(id) else new_load(state, number)
+  if load.ticket != number { fail id_taken() }
+  if load.haul is some(haul) {
+    if haul.truck != truck { fail id_taken() }
+    return :resent
+  }
+
+  load.haul = Haul { truck, reported }
+  state.loads.put(id, load)
+  :saved
+}

@@ -1,0 +1,54 @@
+import server/scenarios
+import ../scenes { add_user, haul, issue_block, refusal, set_up, ticket_status, with_server }
+
+with scenarios
+
+test "a resent report is one load, and a second load makes its ticket a duplicate" {
+  with_server(() => {
+    team = set_up()
+    expect ticket_status(team, 1) == "unused"
+
+    first = haul(team.crew, "L1", 1)
+    again = haul(team.crew, "L1", 1)
+    expect first.status() == 201 and again.status() == 200 and again.body == first.body
+    expect ticket_status(team, 1) == "in_transit"
+
+    expect haul(team.crew, "L2", 1).status() == 201
+    expect ticket_status(team, 1) == "duplicated"
+    expect team.scaler.get("/tickets/1").json_at("loads") == `["L1","L2"]`
+  })
+}
+
+test "a load's id can't be used for another load" {
+  with_server(() => {
+    cal = set_up().crew
+    expect haul(cal, "L1", 1).status() == 201
+    expect refusal(haul(cal, "L1", 2)) == "409 id_taken"
+    expect refusal(cal.put("/loads/L1", `{"ticket":1,"truck":"another"}`)) == "409 id_taken"
+  })
+}
+
+test "a crew uses only its own tickets, and sees only its own loads" {
+  with_server(() => {
+    team = set_up()
+    dee = add_user("dee", "crew")
+    expect issue_block(team.forester, "A", "dee", 10, 10).status() == 201
+    expect haul(team.crew, "L1", 1).status() == 201
+
+    expect refusal(haul(dee, "L2", 2)) == "422 unknown_ticket"
+    expect refusal(haul(dee, "L2", 99)) == "422 unknown_ticket"
+    expect refusal(haul(dee, "L1", 1)) == "422 unknown_ticket"
+    expect refusal(haul(dee, "L1", 10)) == "409 id_taken"
+    expect dee.get("/loads/L1").status() == 404
+    expect team.crew.get("/loads/L1").text_at("haul.reported.by") == "cal"
+  })
+}
+
+test "a ticket can be on 100 loads at most" {
+  with_server(() => {
+    cal = set_up().crew
+    for i in 0..100 { expect haul(cal, "L{i}", 1).status() == 201 }
+    expect refusal(haul(cal, "L100", 1)) == "409 too_many_loads"
+    expect haul(cal, "L99", 1).status() == 200
+  })
+}
