@@ -60,6 +60,16 @@ pub Crew is verbs.Caller<Text> {
   }
 }
 
+pub check Scaler { pub caller: SignedIn<Text> }
+
+pub Scaler is verbs.Caller<Text> {
+  checks = ["scaler"]
+  fn admit(take by: SignedIn<Text>, _given: (), edit _tx: NoDatabase) -> Scaler {
+    check_role(by, [Role.scaler.code])
+    Scaler { caller: by }
+  }
+}
+
 // Anyone but the administrator.
 pub check Worker { caller: SignedIn<Text> }
 

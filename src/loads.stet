@@ -3,10 +3,11 @@
 import error
 import json { Json }
 import server/saved_state { Tx }
+import ./ledger
 import ./state { State }
 import ./tickets { Number }
 import ./users { Stamp }
-import ./values { Id }
+import ./values { CubicMeters, Id, Species, max_species }
 
 // A ticket should have one load. This only limits what a faulty client can store.
 const max_loads_per_ticket = 100
@@ -17,11 +18,22 @@ pub type Truck = Text
 // The crew's report that a load has left the forest.
 pub data Haul is Json { truck: Truck, reported: Stamp }
 
+pub type Volume = CubicMeters where 0 <= it <= 10_000
+
+pub type Volumes = Map<Species, Volume>
+  where 1 <= it.size <= max_species, "must list 1 to 50 species"
+
+pub data Measurement is Json { volumes: Volumes, measured: Stamp }
+
 pub data Load {
   ticket: Number,
   permit: Id,  // the ticket's
   haul: Haul? = none,
+  measurements: List<Measurement> = [],  // the first, and then each correction
 }
+
+// The volumes that count against the permit.
+pub fn Load.volumes(self) -> Volumes? { @measurements.last()?.volumes }
 
 pub type Outcome = saved | resent
 
@@ -33,9 +45,15 @@ fn id_taken() -> error.Error {
   error.conflict("A different load has that id.", code: "id_taken")
 }
 
-// The ticket may already be in use. The truck is real either way, so it's recorded, and the ticket
-// shows as a duplicate.
-fn new_load(state: State, number: Number) -> Load {
+// Returns the load that an entry is about, which is a new one if the id is new. Its ticket may
+// already be in use. The truck is real either way, so it's recorded, and the ticket shows as a
+// duplicate.
+pub fn find_or_start(state: State, id: Id, number: Number) -> Load {
+  if state.loads.get(id) is some(load) {
+    if load.ticket != number { fail id_taken() }
+    return load
+  }
+
   ticket = state.tickets.get(number) else fail unknown_ticket()
   if state.loads.count_by(it => it.ticket, number) >= max_loads_per_ticket {
     fail error.conflict("That ticket is on too many loads.", code: "too_many_loads")
@@ -47,14 +65,13 @@ fn new_load(state: State, number: Number) -> Load {
 pub fn report(edit state: State, tx: Tx, id: Id, number: Number, truck: Truck) -> Outcome {
   reported = users.act_as(tx, :crew)
   if state.tickets.get(number)?.crew != tx.user_id { fail unknown_ticket() }
-  var load = state.loads.get(id) else new_load(state, number)
-  if load.ticket != number { fail id_taken() }
+  var load = find_or_start(state, id, number)
   if load.haul is some(haul) {
     if haul.truck != truck { fail id_taken() }
     return :resent
   }
 
   load.haul = Haul { truck, reported }
-  state.loads.put(id, load)
+  ledger.save_load(edit state, id, load)
   :saved
 }

@@ -52,3 +52,12 @@ pub fn haul(crew: TestClient, load: Str, ticket: Int) -> Reply {
 pub fn ticket_status(team: Team, number: Int) -> Text {
   team.forester.get("/tickets/{number}").text_at("status")
 }
+
+pub fn scale(scaler: TestClient, load: Str, ticket: Int, volumes: Str, revision: Int = 1) -> Reply {
+  entry = "\{\"ticket\":{ticket},\"revision\":{revision},\"volumes\":{volumes}}"
+  scaler.put("/loads/{load}/scale", entry)
+}
+
+pub fn used(team: Team, permit: Str, species: Str) -> Text {
+  team.forester.get("/permits/{permit}").json_at("species.{species}.used")
+}

@@ -2,16 +2,21 @@
 import error
 import server/saved_state { Tx }
 import server/store
+import ./ledger
 import ./loads { Load }
 import ./permits { Permit }
 import ./tickets { Ticket }
 import ./users { Role, User, admin_code }
+import ./values { CubicMeters }
+
+pub type Totals = store.Table<(Text, Text), CubicMeters>  // by permit and species
 
 pub type State {
   pub users: store.Table<Text, User, store.InMemory, UserIndexes> = store.Table(),  // by name
   pub permits: store.Table<Text, Permit> = store.Table(),                           // by id
   // by number
   pub loads: store.Table<Text, Load, store.InMemory, LoadIndexes> = store.Table(),  // by id
+  pub used: Totals = store.Table(),
   pub tickets: store.Table<Int, Ticket, store.InMemory, TicketIndexes> = store.Table(),
 }
 
@@ -36,10 +41,13 @@ TicketIndexes is store.Indexes<Int, Ticket> {
   }
 }
 
-pub data LoadIndexes { ticket: store.Index<Int> }
+pub data LoadIndexes { ticket: store.Index<Int>, measured_ticket: store.Index<Int> }
 
 LoadIndexes is store.Indexes<Text, Load> {
-  fn add_keys(edit self, _id: Text, load: Load) { @ticket.add(load.ticket) }
+  fn add_keys(edit self, _id: Text, load: Load) {
+    @ticket.add(load.ticket)
+    if not load.measurements.is_empty() { @measured_ticket.add(load.ticket) }
+  }
 }
 
 pub State is saved_state.Stored {
@@ -51,7 +59,7 @@ pub State is saved_state.Stored {
 
   fn rules(before: State, after: State, edit tx: Tx) {
     // A new table won't compile until it's listed here.
-    State { users: _, permits: _, tickets: _, loads: _ } = after
+    State { users: _, permits: _, tickets: _, loads: _, used: _ } = after
 
     kept_users = tx.keeps_rule(
       "only the administrator changes users, and a user keeps their name and role",
@@ -101,5 +109,20 @@ pub State is saved_state.Stored {
       }),
     )
     proved require kept_hauls
+
+    kept_measurements = tx.keeps_rule(
+      "only a scaler adds a measurement, and none is rewritten",
+      after.loads.all_changes(before.loads, (_, old_load, new_load) => {
+        (earlier, later) = (old_load?.measurements else [], new_load?.measurements else [])
+        later == earlier
+          or (tx.role == Role.scaler.code and later.first_items(earlier.size) == earlier)
+      }),
+    )
+    proved require kept_measurements
+
+    // This is about every row, so it's proved and never run.
+    if not tx.skips_proof {
+      proved require if ledger.is_balanced(before) { ledger.is_balanced(after) }
+    }
   }
 }

@@ -1,6 +1,6 @@
 // These tests break each rule in `State.rules` on purpose. The routes never do, so nothing else
 // would notice if a rule were weakened or removed.
-import ./loads { Haul }
+import ./loads { Haul, Measurement }
 import ./users { Stamp }
 import ./values
 
@@ -91,4 +91,22 @@ test "a load is never removed, and only its ticket's crew reports it, once" {
   expect broken_rule(before, "dee", crew, state => state.loads.put("L2", hauled("T-2"))) == rule
   expect broken_rule(before, "cal", crew, state => state.loads.put("L1", hauled("T-2"))) == rule
   expect broken_rule(before, "fay", forester, state => state.loads.remove("L1")) == rule
+}
+
+const scaler = Role.scaler.code
+
+fn put_measured(edit state: State, pine: [loads.Volume]) {
+  measurements =
+    pine.map(volume => Measurement { volumes: Map.of_pairs([("pine", volume)]), measured: stamp() })
+  state.loads.put("L1", Load { ticket: 1, permit: "A", measurements })
+}
+
+test "only a scaler adds a measurement, and none is rewritten" {
+  var before = with_tickets()
+  put_measured(edit before, [30])
+  rule = "only a scaler adds a measurement, and none is rewritten"
+  expect broken_rule(before, "sam", scaler, state => put_measured(edit state, [30, 31])) == ""
+  expect broken_rule(before, "fay", forester, state => put_measured(edit state, [30, 31])) == rule
+  expect broken_rule(before, "sam", scaler, state => put_measured(edit state, [31])) == rule
+  expect broken_rule(before, "sam", scaler, state => put_measured(edit state, [])) == rule
 }

@@ -13,11 +13,12 @@ const max_tickets_per_permit = 100_000
 
 pub data Ticket { permit: Id, crew: Name, issued: Stamp }
 
-pub type Status = unused | in_transit | duplicated
+pub type Status = unused | in_transit | measured | duplicated
 
 pub fn status(state: State, number: Int) -> Status {
   match state.loads.count_by(it => it.ticket, number) {
     0 => :unused
+    1 if state.loads.count_by(it => it.measured_ticket, number) == 1 => :measured
     1 => :in_transit
     else => :duplicated
   }

@@ -4,10 +4,11 @@ import json { Json }
 import server/http { Request, Response }
 import server/verbs { Verbs }
 import ../access { Forester }
+import ../ledger { Balance }
 import ../permits { Allowances }
 import ../state { database, State }
 import ../users { Stamp }
-import ../values { CubicMeters, Id }
+import ../values { Id }
 import ./pages { Page, Wanted }
 
 pub fn add_routes(edit router: http.Router<Text>) {
@@ -16,14 +17,11 @@ pub fn add_routes(edit router: http.Router<Text>) {
   router.read("GET /permits/:id", show)
 }
 
-data Balance is Json { allowed: CubicMeters }
 data PermitView is Json { id: Text, species: Map<Text, Balance>, opened: Stamp }
 
 fn view(state: State, id: Str) -> PermitView {
   permit = error.found(state.permits.get(id))
-  var species = Map<Text, Balance>()
-  for name, allowed in permit.allowed { species[name] = Balance { allowed } }
-  PermitView { id, species, opened: permit.opened }
+  PermitView { id, species: ledger.balances(state, id, permit), opened: permit.opened }
 }
 
 fn list(_: Forester, request: Request, wanted: Wanted) -> Page<PermitView> {

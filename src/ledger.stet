@@ -1,0 +1,101 @@
+// What has come off each permit. The totals are stored so that a load needn't add up all the
+// others, and `save_load` is what keeps them equal to that sum.
+import json { Json }
+import ./loads { Load, Volumes }
+import ./permits { Permit }
+import ./state { State, Totals }
+import ./values { CubicMeters }
+
+// The volume of a species that a permit's loads have taken.
+pub fn used(state: State, permit: Str, species: Str) -> CubicMeters {
+  claim result.units == used_liters(state, permit, species)
+
+  state.used.get((permit, species)) else 0
+}
+
+pub data Balance is Json { allowed: CubicMeters, used: CubicMeters, remaining: CubicMeters }
+
+// Has each species that the permit lists, and then any other that its loads have taken.
+pub fn balances(state: State, id: Str, permit: Permit) -> Map<Text, Balance> {
+  var by_species = Map<Text, Balance>()
+  for species, allowed in permit.allowed {
+    by_species[species] = balance(allowed, used(state, id, species))
+  }
+
+  for row in state.used.all().under(id) {
+    ((_, species), total) = (row.key(), row.value())
+    if total > 0 and not by_species.has(species) { by_species[species] = balance(0, total) }
+  }
+
+  by_species
+}
+
+fn balance(allowed: CubicMeters, total: CubicMeters) -> Balance {
+  Balance { allowed, used: total, remaining: allowed - total }
+}
+
+// Saves a load, after giving back whatever its earlier version took.
+pub fn save_load(edit state: State, id: Str, take load: Load) {
+  if state.loads.get(id) is some(earlier) and earlier.volumes() is some(volumes) {
+    add_volumes(edit state.used, earlier.permit, volumes, -1)
+  }
+
+  if load.volumes() is some(volumes) { add_volumes(edit state.used, load.permit, volumes, 1) }
+  state.loads.put(id, load)
+}
+
+fn add_volumes(edit totals: Totals, permit: Str, volumes: Volumes, sign: Int) {
+  require sign == 1 or sign == -1
+  claim every id: Text, species: Text {
+    liters(totals, id, species)
+      == liters(old totals, id, species)
+        + if id == permit and volumes.get(species) is some(volume) {
+          sign * volume.units
+        } else {
+          0
+        }
+  }
+
+  for species, volume in volumes {
+    invariant every id: Text, other: Text {
+      liters(totals, id, other)
+        == liters(old totals, id, other)
+          + if id == permit and not _rest.has(other) and volumes.get(other) is some(done) {
+            sign * done.units
+          } else {
+            0
+          }
+    }
+
+    total = totals.get((permit, species)) else 0
+    totals.put((permit, species), total + volume * sign)
+  }
+}
+
+// ## What the claims say
+// They count in liters, which are a volume's thousandths.
+
+spec fn liters(totals: Totals, permit: Str, species: Str) -> Int {
+  totals.row((permit, species))?.units else 0
+}
+
+pub spec fn used_liters(state: State, permit: Str, species: Str) -> Int {
+  liters(state.used, permit, species)
+}
+
+// A load owes its own permit what its latest measurement says, and owes no other permit anything.
+pub spec fn owed_liters(load: Load, permit: Str, species: Str) -> Int {
+  if load.permit != permit { return 0 }
+  latest = load.measurements.last() else return 0
+  latest.volumes.get(species)?.units else 0
+}
+
+// Each load has come off its permit exactly once.
+pub spec fn is_balanced(state: State) -> Bool {
+  every permit: Text, species: Text {
+    used_liters(state, permit, species)
+      == state.loads.sum(load => owed_liters(load, permit, species))
+  }
+}
+
+pub proof fn a_new_store_is_balanced() { claim is_balanced(State {}) }

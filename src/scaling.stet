@@ -1,0 +1,55 @@
+// A scaler's entries. Each names its revision of the load: 1 for the first measurement, and the
+// next number for a correction. So a late resend of an old entry can't undo a correction.
+import error
+import json { Json }
+import server/saved_state { Tx }
+import ./ledger
+import ./loads { Load, Measurement, Outcome, Volumes }
+import ./state { State }
+import ./tickets { Number }
+import ./users
+import ./values { Id }
+
+pub type Revision = Int where 1 <= it <= 100
+
+pub data Entry is Json { ticket: Number, revision: Revision = 1, volumes: Volumes }
+
+type Verdict = next | resend | conflict
+
+fn judge(load: Load, entry: Entry) -> Verdict {
+  claim (result == :next) == (entry.revision == load.measurements.size + 1)
+  claim (result == :resend) == (load.measurements.get(entry.revision - 1)?.volumes == entry.volumes)
+
+  if entry.revision > load.measurements.size + 1 { return :conflict }
+  earlier = load.measurements.get(entry.revision - 1) else return :next
+  if earlier.volumes == entry.volumes { :resend } else { :conflict }
+}
+
+// The crew needn't have reported the load, since there may be no signal in the forest.
+pub fn measure(edit state: State, tx: Tx, id: Id, entry: Entry) -> Outcome {
+  // The volumes that are saved are the ones that were sent, and a resend changes nothing.
+  claim if succeeds {
+    state.loads.row(id) is some(saved)
+      and saved.measurements.get(entry.revision - 1)?.volumes == entry.volumes
+  }
+
+  claim if (old state).loads.row(id) is some(earlier)
+      and entry.revision <= earlier.measurements.size {
+    identical(state, old state)
+  }
+
+  measured = users.act_as(tx, :scaler)
+  var load = loads.find_or_start(state, id, entry.ticket)
+  match judge(load, entry) {
+    :resend => :resent
+    :conflict => fail error.conflict(
+      "The next revision of this load is {load.measurements.size + 1}. If this is another truck, give it another id.",
+      code: "wrong_revision",
+    )
+    :next => {
+      load.measurements.push(Measurement { volumes: entry.volumes, measured })
+      ledger.save_load(edit state, id, load)
+      :saved
+    }
+  }
+}

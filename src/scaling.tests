@@ -1,0 +1,90 @@
+import tasks
+import server/scenarios
+import ./scenes { add_user, haul, refusal, scale, set_up, ticket_status, used, with_server }
+
+with scenarios
+
+test "a load comes off the permit once, however often it's resent" {
+  with_server(() => {
+    team = set_up()
+    expect haul(team.crew, "L1", 1).status() == 201
+    expect scale(team.scaler, "L1", 1, `{"pine":30.25,"fir":5}`).status() == 201
+    expect scale(team.scaler, "L1", 1, `{"fir":5.0,"pine":30.250}`).status() == 200
+    expect scale(add_user("sue", "scaler"), "L1", 1, `{"pine":30.25,"fir":5}`).status() == 200
+
+    expect team.forester.get("/permits/A").json_at("species.pine")
+      == `{"allowed":100.000,"used":30.250,"remaining":69.750}`
+    expect used(team, "A", "fir") == "5.000" and used(team, "B", "pine") == "0.000"
+    expect ticket_status(team, 1) == "measured"
+  })
+}
+
+test "a correction replaces the volumes, and a late resend doesn't undo it" {
+  with_server(() => {
+    team = set_up()
+    expect scale(team.scaler, "L1", 1, `{"pine":30,"fri":5}`).status() == 201
+    expect scale(team.scaler, "L1", 1, `{"pine":28,"fir":5}`, revision: 2).status() == 201
+
+    late = scale(team.scaler, "L1", 1, `{"pine":30,"fri":5}`)
+    expect late.status() == 200 and late.int_at("revision") == 2
+    expect late.json_at("measurements.0.volumes.pine") == "30.000"
+    expect used(team, "A", "pine") == "28.000" and used(team, "A", "fir") == "5.000"
+    expect not team.forester.get("/permits/A").contains("fri")
+  })
+}
+
+test "an entry that's neither a resend nor the next revision is refused" {
+  with_server(() => {
+    team = set_up()
+    sam = team.scaler
+    expect refusal(scale(sam, "L1", 1, `{"pine":30}`, revision: 2)) == "409 wrong_revision"
+    expect scale(sam, "L1", 1, `{"pine":30}`).status() == 201
+    expect refusal(scale(sam, "L1", 1, `{"pine":31}`)) == "409 wrong_revision"
+    expect refusal(scale(sam, "L1", 1, `{"pine":31}`, revision: 3)) == "409 wrong_revision"
+    expect refusal(scale(sam, "L1", 2, `{"pine":30}`)) == "409 id_taken"
+    expect refusal(scale(sam, "L2", 99, `{"pine":30}`)) == "422 unknown_ticket"
+    for volumes in [`{}`, `{"pine":-1}`, `{"pine":10000.001}`, `{"pine":1,"pine":1}`] {
+      expect scale(sam, "L2", 2, volumes).status() == 400
+    }
+
+    expect used(team, "A", "pine") == "30.000"
+  })
+}
+
+test "a crew may report a load after it's been measured" {
+  with_server(() => {
+    team = set_up()
+    expect scale(team.scaler, "L1", 1, `{"pine":30}`).status() == 201
+    expect haul(team.crew, "L1", 1).status() == 201
+    expect ticket_status(team, 1) == "measured" and used(team, "A", "pine") == "30.000"
+  })
+}
+
+test "of two corrections sent at once, one is saved and the other is refused" {
+  with_server(() => {
+    team = set_up()
+    scalers = [team.scaler, add_user("sue", "scaler")]
+    expect scale(team.scaler, "L1", 1, `{"pine":30}`).status() == 201
+    statuses = simulate(only: [], () => tasks.map_index(2, i => {
+      scale(scalers[i], "L1", 1, "\{\"pine\":{40 + i}}", revision: 2).status()
+    }))
+
+    expect statuses.sorted() == [201, 409]
+    expect used(team, "A", "pine") == if statuses[0] == 201 { "40.000" } else { "41.000" }
+  })
+}
+
+test "whatever fails, an acknowledged load is kept and a retry doesn't deduct it twice" {
+  with_server(() => {
+    team = set_up()
+    replies =
+      simulate(() => tasks.map_index(2, i => scale(team.scaler, "L{i}", i + 1, `{"pine":30}`)))
+
+    for i, reply in replies {
+      retry = scale(team.scaler, "L{i}", i + 1, `{"pine":30}`)
+      if reply.end is :status(201) { expect retry.status() == 200 }
+    }
+
+    expect used(team, "A", "pine") == "60.000"
+  })
+}
