@@ -30,6 +30,7 @@ pub data Load {
   permit: Id,  // the ticket's
   haul: Haul? = none,
   measurements: List<Measurement> = [],  // the first, and then each correction
+  arrival: Int? = none,  // its place among all loads, by when they were first measured
 }
 
 // The volumes that count against the permit.

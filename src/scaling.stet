@@ -47,6 +47,11 @@ pub fn measure(edit state: State, tx: Tx, id: Id, entry: Entry) -> Outcome {
       code: "wrong_revision",
     )
     :next => {
+      if load.arrival is none {
+        state.last_arrival += 1
+        load.arrival = state.last_arrival
+      }
+
       load.measurements.push(Measurement { volumes: entry.volumes, measured })
       ledger.save_load(edit state, id, load)
       :saved

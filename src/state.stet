@@ -17,6 +17,7 @@ pub type State {
   // by number
   pub loads: store.Table<Text, Load, store.InMemory, LoadIndexes> = store.Table(),  // by id
   pub used: Totals = store.Table(),
+  pub last_arrival: Int = 0,
   pub tickets: store.Table<Int, Ticket, store.InMemory, TicketIndexes> = store.Table(),
 }
 
@@ -41,12 +42,19 @@ TicketIndexes is store.Indexes<Int, Ticket> {
   }
 }
 
-pub data LoadIndexes { ticket: store.Index<Int>, measured_ticket: store.Index<Int> }
+pub data LoadIndexes {
+  ticket: store.Index<Int>,
+  measured_ticket: store.Index<Int>,
+  permit: store.Index<Text>,
+  arrival: store.Index<(Text, Int)>,  // within its permit
+}
 
 LoadIndexes is store.Indexes<Text, Load> {
   fn add_keys(edit self, _id: Text, load: Load) {
+    @permit.add(load.permit)
     @ticket.add(load.ticket)
     if not load.measurements.is_empty() { @measured_ticket.add(load.ticket) }
+    if load.arrival is some(arrival) { @arrival.add((load.permit, arrival)) }
   }
 }
 
@@ -59,7 +67,7 @@ pub State is saved_state.Stored {
 
   fn rules(before: State, after: State, edit tx: Tx) {
     // A new table won't compile until it's listed here.
-    State { users: _, permits: _, tickets: _, loads: _, used: _ } = after
+    State { users: _, permits: _, tickets: _, loads: _, used: _, last_arrival: _ } = after
 
     kept_users = tx.keeps_rule(
       "only the administrator changes users, and a user keeps their name and role",

@@ -1,15 +1,19 @@
 // Recording loads, and looking them up.
+import error
 import json { Json }
 import server/http { Request, Response }
 import server/verbs { Verbs }
-import ../access { Crew, Scaler, Worker }
+import ../access { Crew, Forester, Scaler, Worker }
 import ../loads { Haul, Load, Measurement, Outcome, Truck }
+import ../overruns { Overrun }
 import ../scaling { Entry }
 import ../state { database, State }
 import ../tickets { Number }
 import ../values { Id }
+import ./pages { Page, Wanted }
 
 pub fn add_routes(edit router: http.Router<Text>) {
+  router.read("GET /permits/:id/loads", list)
   router.read("GET /loads/:id", show)
   router.write("PUT /loads/:id", report)
   router.write("PUT /loads/:id/scale", measure)
@@ -22,11 +26,12 @@ data LoadView {
   haul: Haul?,
   revision: Int,
   measurements: List<Measurement>,
+  overrun: Overrun,
 }
 
 LoadView is Json { writes_null = true }
 
-fn view(id: Str, load: Load) -> LoadView {
+fn view(id: Str, load: Load, take overrun: Overrun) -> LoadView {
   LoadView {
     id,
     ticket: load.ticket,
@@ -34,19 +39,38 @@ fn view(id: Str, load: Load) -> LoadView {
     haul: load.haul,
     revision: load.measurements.size,
     measurements: load.measurements,
+    overrun,
   }
 }
 
 fn saved_view(state: State, id: Str) -> LoadView {
-  view(id, state.loads.get(id) else panic("the change has saved or found this load"))
+  load = state.loads.get(id) else panic("the change has saved or found this load")
+  view(id, load, overruns.of_load(state, id, load))
 }
 
 fn reply(state: State, id: Str, outcome: Outcome) -> Response {
   http.json_of(if outcome == :saved { 201 } else { 200 }, saved_view(state, id))
 }
 
+data Filter is http.Query { only_overruns: Bool = false }
+
+fn list(_: Forester, request: Request, id: Id, wanted: Wanted, filter: Filter) -> Page<LoadView> {
+  database.read(request, state => {
+    _ = error.found(state.permits.get(id))
+    flagged = overruns.of_permit(state, id)
+    rows = state.loads.all_with_key(it => it.permit, id)
+    pages.of(rows.page(wanted.from, wanted.limit, (load_id, load) => {
+      if filter.only_overruns and not flagged.has(load_id) { return none }
+      view(load_id, load, flagged.get(load_id) else Overrun())
+    }))
+  })
+}
+
 fn show(worker: Worker, request: Request, id: Id) -> LoadView {
-  database.read(request, state => view(id, worker.load(state, id)))
+  database.read(request, state => {
+    load = worker.load(state, id)
+    view(id, load, overruns.of_load(state, id, load))
+  })
 }
 
 data Report is Json { ticket: Number, truck: Truck }
