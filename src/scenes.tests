@@ -61,3 +61,14 @@ pub fn scale(scaler: TestClient, load: Str, ticket: Int, volumes: Str, revision:
 pub fn used(team: Team, permit: Str, species: Str) -> Text {
   team.forester.get("/permits/{permit}").json_at("species.{species}.used")
 }
+
+pub fn void_range(
+  forester: TestClient,
+  permit: Str,
+  first: Int,
+  last: Int,
+  reason: Str = "unused",
+) -> Reply {
+  voiding = json.object().put("first", first).put("last", last).put("reason", reason)
+  forester.post("/permits/{permit}/voids", voiding.finish())
+}

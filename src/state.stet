@@ -88,11 +88,11 @@ pub State is saved_state.Stored {
     proved require kept_permits
 
     kept_tickets = tx.keeps_rule(
-      "only a forester issues a number, and only once",
-      after.tickets.all_changes(
-        before.tickets,
-        (_, old_ticket, _) => is_forester and old_ticket is none,
-      ),
+      "only a forester issues or voids a number, and each only once",
+      after.tickets.all_changes(before.tickets, (_, old_ticket, new_ticket) => {
+        ticket = new_ticket else return false
+        is_forester and (old_ticket is none or old_ticket == Ticket { ..ticket, voided: none })
+      }),
     )
     proved require kept_tickets
 

@@ -1,7 +1,7 @@
 // These tests break each rule in `State.rules` on purpose. The routes never do, so nothing else
 // would notice if a rule were weakened or removed.
 import ./loads { Haul, Measurement }
-import ./users { Stamp }
+import ./users { Decision, Stamp }
 import ./values
 
 // Returns the name of the rule that refuses this edit, or "" if none does.
@@ -59,9 +59,9 @@ fn with_tickets() -> State {
   state
 }
 
-test "only a forester issues a number, and only once" {
+test "only a forester issues or voids a number, and each only once" {
   before = with_tickets()
-  rule = "only a forester issues a number, and only once"
+  rule = "only a forester issues or voids a number, and each only once"
   expect broken_rule(before, "fay", forester, state => put_ticket(edit state, 3, "A", "cal")) == ""
   expect broken_rule(before, "cal", crew, state => put_ticket(edit state, 3, "A", "cal")) == rule
   expect broken_rule(before, "fay", forester, state => put_ticket(edit state, 1, "B", "cal"))
@@ -69,6 +69,23 @@ test "only a forester issues a number, and only once" {
   expect broken_rule(before, "fay", forester, state => put_ticket(edit state, 1, "A", "dee"))
     == rule
   expect broken_rule(before, "fay", forester, state => state.tickets.remove(1)) == rule
+}
+
+fn put_void(edit state: State, number: Int, reason: values.Reason) {
+  _ = state.tickets.update(number, ticket => {
+    ticket.voided = Decision { reason, decided: stamp() }
+  })
+}
+
+test "a void is final" {
+  var before = with_tickets()
+  put_void(edit before, 1, "torn")
+  rule = "only a forester issues or voids a number, and each only once"
+  expect broken_rule(before, "fay", forester, state => put_void(edit state, 2, "lost")) == ""
+  expect broken_rule(before, "cal", crew, state => put_void(edit state, 2, "lost")) == rule
+  expect broken_rule(before, "fay", forester, state => put_void(edit state, 1, "lost")) == rule
+  expect broken_rule(before, "fay", forester, state => put_ticket(edit state, 1, "A", "cal"))
+    == rule
 }
 
 fn hauled(truck: loads.Truck) -> Load {

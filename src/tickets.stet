@@ -2,8 +2,8 @@
 import error
 import server/saved_state { Tx }
 import ./state { State }
-import ./users { Stamp }
-import ./values { Id, Name }
+import ./users { Decision, Stamp }
+import ./values { Id, Name, Reason }
 
 pub type Number = Int where 1 <= it <= 999_999_999_999
 
@@ -11,17 +11,25 @@ pub type Number = Int where 1 <= it <= 999_999_999_999
 const max_range_size = 10_000
 const max_tickets_per_permit = 100_000
 
-pub data Ticket { permit: Id, crew: Name, issued: Stamp }
+pub data Ticket { permit: Id, crew: Name, issued: Stamp, voided: Decision? = none }
 
-pub type Status = unused | in_transit | measured | duplicated
+pub type Status = unused | in_transit | measured | voided | voided_but_used | duplicated
 
-pub fn status(state: State, number: Int) -> Status {
-  match state.loads.count_by(it => it.ticket, number) {
-    0 => :unused
-    1 if state.loads.count_by(it => it.measured_ticket, number) == 1 => :measured
-    1 => :in_transit
-    else => :duplicated
-  }
+table status_for(is_voided: Bool, loads: Int, measured_loads: Int) -> Status {
+  false | 0 | _ => :unused
+  true  | 0 | _ => :voided
+  false | 1 | 0 => :in_transit
+  false | 1 | _ => :measured
+  true  | 1 | _ => :voided_but_used
+  _     | _ | _ => :duplicated
+}
+
+pub fn status(state: State, number: Int, ticket: Ticket) -> Status {
+  status_for(
+    ticket.voided is not none,
+    state.loads.count_by(it => it.ticket, number),
+    state.loads.count_by(it => it.measured_ticket, number),
+  )
 }
 
 fn check_range(first: Number, last: Number) {
@@ -50,4 +58,27 @@ pub fn issue(edit state: State, tx: Tx, permit: Id, crew: Name, first: Number, l
 
     state.tickets.insert(number, Ticket { permit, crew, issued })
   }
+}
+
+// Voids all of the numbers from `first` to `last`, or none. One that's already void keeps its
+// first reason, so a resend changes nothing.
+pub fn void(edit state: State, tx: Tx, permit: Id, first: Number, last: Number, reason: Reason) {
+  decision = Decision { reason, decided: users.act_as(tx, :forester) }
+  check_range(first, last)
+  _ = error.found(state.permits.get(permit))
+  for number in first..last + 1 {
+    var ticket = state.tickets.get(number) else fail not_on_permit(number)
+    if ticket.permit != permit { fail not_on_permit(number) }
+    if ticket.voided is not none { continue }
+    if state.loads.count_by(it => it.ticket, number) > 0 {
+      fail error.conflict("Ticket {number} is on a load.", code: "ticket_in_use")
+    }
+
+    ticket.voided = decision
+    state.tickets.put(number, ticket)
+  }
+}
+
+fn not_on_permit(number: Int) -> error.Error {
+  error.new(422, "Ticket {number} wasn't issued on this permit.", code: "unknown_ticket")
 }

@@ -4,7 +4,7 @@ import error
 import json { Json }
 import server/saved_state { Tx }
 import ./state { State }
-import ./values { Name }
+import ./values { Name, Reason }
 
 // `code` stands for the role in the server library. It isn't a rank: no role includes another.
 pub table Role | code: Int {
@@ -20,6 +20,9 @@ pub data User { role: Role, token_hash: Text? }
 
 // Who did something, and when.
 pub data Stamp is Json { by: Text, at: Moment }
+
+// A forester's ruling on a ticket or a load.
+pub data Decision is Json { reason: Reason, decided: Stamp }
 
 // Routes have already refused other roles. Testing again inside the change is what lets the rules
 // about roles be proved.

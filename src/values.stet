@@ -1,4 +1,5 @@
 // The small values that requests and rows share. Each is checked as it's read.
+import unicode
 
 // A permit's or a load's id, which the client chooses.
 pub type Id = Text where is_id(it), "must be 1 to 64 of A-Z, a-z, 0-9, - and _"
@@ -16,3 +17,7 @@ pub type Species = Name
 pub const max_species = 50
 
 pub type CubicMeters = Decimal(3)
+
+pub type Reason = Text
+  where not unicode.trim(it).is_empty() and it.char_count() <= 500,
+    "must be 1 to 500 characters, and not blank"

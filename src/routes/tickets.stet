@@ -6,12 +6,13 @@ import server/verbs { Verbs }
 import ../access { Crew, Forester, Worker }
 import ../state { database, State }
 import ../tickets { Number, Status, Ticket }
-import ../users { Stamp }
-import ../values { Id, Name }
+import ../users { Decision, Stamp }
+import ../values { Id, Name, Reason }
 import ./pages { Page, Wanted }
 
 pub fn add_routes(edit router: http.Router<Text>) {
   router.write("POST /permits/:id/blocks", issue)
+  router.write("POST /permits/:id/voids", void)
   router.read("GET /permits/:id/tickets", list_for_permit)
   router.read("GET /tickets", list_for_crew)
   router.read("GET /tickets/:number", show)
@@ -26,12 +27,22 @@ fn issue(forester: Forester, request: Request, id: Id, block: Block) -> Response
   })
 }
 
+data Voiding is Json { first: Number, last: Number, reason: Reason }
+
+fn void(forester: Forester, request: Request, id: Id, voiding: Voiding) -> Response {
+  database.write(request, forester.caller, (state, tx) => {
+    tickets.void(edit state, tx, id, voiding.first, voiding.last, voiding.reason)
+    http.empty(204)
+  })
+}
+
 data TicketView {
   number: Int,
   permit: Text,
   crew: Text,
   issued: Stamp,
   status: Status,
+  voided: Decision?,
   loads: List<Text>,
 }
 
@@ -43,7 +54,8 @@ fn view(state: State, number: Int, ticket: Ticket) -> TicketView {
     permit: ticket.permit,
     crew: ticket.crew,
     issued: ticket.issued,
-    status: tickets.status(state, number),
+    status: tickets.status(state, number, ticket),
+    voided: ticket.voided,
     loads: state.loads.all_with_key(it => it.ticket, number).keys(),
   }
 }

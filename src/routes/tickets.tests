@@ -1,6 +1,8 @@
 import tasks
 import server/scenarios
-import ../scenes { add_user, issue_block, refusal, set_up, with_server }
+import ../scenes {
+  add_user, haul, issue_block, refusal, scale, set_up, ticket_status, used, void_range, with_server,
+}
 
 with scenarios
 
@@ -53,5 +55,41 @@ test "a crew sees only its own tickets" {
     expect dee.get("/tickets/1").body == dee.get("/tickets/99").body
     expect dee.get("/tickets/1").status() == 404
     expect team.scaler.get("/tickets/1").text_at("crew") == "cal"
+  })
+}
+
+test "a void needs a reason, and keeps its first one" {
+  with_server(() => {
+    team = set_up()
+    fay = team.forester
+    expect fay.post("/permits/A/voids", `{"first":1,"last":1}`).status() == 400
+    for blank in ["", " \n", "\u{a0}\u{3000}"] {
+      expect void_range(fay, "A", 1, 1, blank).status() == 400
+    }
+
+    expect void_range(fay, "A", 1, 1, "torn").status() == 204
+    expect void_range(fay, "A", 1, 2, "left over").status() == 204
+    expect fay.get("/tickets/1").text_at("voided.reason") == "torn"
+    expect ticket_status(team, 2) == "voided" and ticket_status(team, 3) == "unused"
+  })
+}
+
+test "a range isn't voided if one of its numbers is on a load or isn't the permit's" {
+  with_server(() => {
+    team = set_up()
+    expect refusal(void_range(team.forester, "A", 1, 4)) == "422 unknown_ticket"
+    expect refusal(void_range(team.forester, "B", 1, 3)) == "422 unknown_ticket"
+    expect haul(team.crew, "L1", 3).status() == 201
+    expect refusal(void_range(team.forester, "A", 1, 3)) == "409 ticket_in_use"
+    expect ticket_status(team, 1) == "unused"
+  })
+}
+
+test "a load that turns up on a voided ticket still comes off the permit" {
+  with_server(() => {
+    team = set_up()
+    expect void_range(team.forester, "A", 1, 1, "lost").status() == 204
+    expect scale(team.scaler, "L1", 1, `{"pine":30}`).status() == 201
+    expect ticket_status(team, 1) == "voided_but_used" and used(team, "A", "pine") == "30.000"
   })
 }
