@@ -81,18 +81,20 @@ pub Worker is verbs.Caller<Text> {
   }
 }
 
-fn Worker.sees_work_of(self, crew: Str) -> Bool {
-  @caller.role != Role.crew.code or @caller.id == crew
-}
+fn Worker.sees_every_crew(self) -> Bool { @caller.role != Role.crew.code }
 
-// Another crew's ticket gets 404, as if it hadn't been issued.
+// Another crew's ticket or load gets 404, as if it didn't exist.
 pub fn Worker.ticket(self, state: State, number: Int) -> Ticket {
-  if state.tickets.get(number) is some(ticket) and @sees_work_of(ticket.crew) { return ticket }
-  fail error.not_found()
+  ticket = error.found(state.tickets.get(number))
+  if not (@sees_every_crew() or ticket.crew == @caller.id) { fail error.not_found() }
+  ticket
 }
 
 pub fn Worker.load(self, state: State, id: Str) -> Load {
   load = error.found(state.loads.get(id))
-  _ = @ticket(state, load.ticket)
+  if not (@sees_every_crew() or loads.is_work_of(state, load, @caller.id)) {
+    fail error.not_found()
+  }
+
   load
 }

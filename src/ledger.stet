@@ -83,9 +83,9 @@ pub spec fn used_liters(state: State, permit: Str, species: Str) -> Int {
   liters(state.used, permit, species)
 }
 
-// A load owes its own permit what its latest measurement says, and owes no other permit anything.
+// Unless it's canceled, a load owes its own permit what its latest measurement says.
 pub spec fn owed_liters(load: Load, permit: Str, species: Str) -> Int {
-  if load.permit != permit { return 0 }
+  if load.permit != permit or load.canceled is not none { return 0 }
   latest = load.measurements.last() else return 0
   latest.volumes.get(species)?.units else 0
 }

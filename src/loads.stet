@@ -6,8 +6,8 @@ import server/saved_state { Tx }
 import ./ledger
 import ./state { State }
 import ./tickets { Number }
-import ./users { Stamp }
-import ./values { CubicMeters, Id, Species, max_species }
+import ./users { Decision, Stamp }
+import ./values { CubicMeters, Id, Reason, Species, max_species }
 
 // A ticket should have one load. This only limits what a faulty client can store.
 const max_loads_per_ticket = 100
@@ -25,20 +25,42 @@ pub type Volumes = Map<Species, Volume>
 
 pub data Measurement is Json { volumes: Volumes, measured: Stamp }
 
+pub data Move is Json { from: Number, to: Number, reason: Reason, decided: Stamp }
+
 pub data Load {
   ticket: Number,
   permit: Id,  // the ticket's
   haul: Haul? = none,
   measurements: List<Measurement> = [],  // the first, and then each correction
   arrival: Int? = none,  // its place among all loads, by when they were first measured
+  moves: List<Move> = [],
+  canceled: Decision? = none,
 }
 
 // The volumes that count against the permit.
-pub fn Load.volumes(self) -> Volumes? { @measurements.last()?.volumes }
+pub fn Load.volumes(self) -> Volumes? {
+  if @canceled is none { @measurements.last()?.volumes } else { none }
+}
+
+// A move doesn't change the number on the load's paper, so later entries may still give that.
+fn Load.has_carried(self, number: Number) -> Bool {
+  @ticket == number or @moves.any(move => move.from == number)
+}
+
+// Its crews are the one that has its ticket and, after a move, the one that reported it.
+pub fn is_work_of(state: State, load: Load, crew: Str) -> Bool {
+  state.tickets.get(load.ticket)?.crew == crew or load.haul?.reported.by == crew
+}
+
+pub fn check_changeable(load: Load) {
+  if load.canceled is not none {
+    fail error.conflict("That load has been canceled.", code: "load_canceled")
+  }
+}
 
 pub type Outcome = saved | resent
 
-fn unknown_ticket() -> error.Error {
+pub fn unknown_ticket() -> error.Error {
   error.new(422, "That ticket number isn't known.", code: "unknown_ticket")
 }
 
@@ -51,7 +73,7 @@ fn id_taken() -> error.Error {
 // duplicate.
 pub fn find_or_start(state: State, id: Id, number: Number) -> Load {
   if state.loads.get(id) is some(load) {
-    if load.ticket != number { fail id_taken() }
+    if not load.has_carried(number) { fail id_taken() }
     return load
   }
 
@@ -67,11 +89,13 @@ pub fn report(edit state: State, tx: Tx, id: Id, number: Number, truck: Truck) -
   reported = users.act_as(tx, :crew)
   if state.tickets.get(number)?.crew != tx.user_id { fail unknown_ticket() }
   var load = find_or_start(state, id, number)
+  if not is_work_of(state, load, tx.user_id) { fail id_taken() }
   if load.haul is some(haul) {
     if haul.truck != truck { fail id_taken() }
     return :resent
   }
 
+  check_changeable(load)
   load.haul = Haul { truck, reported }
   ledger.save_load(edit state, id, load)
   :saved

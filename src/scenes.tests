@@ -72,3 +72,12 @@ pub fn void_range(
   voiding = json.object().put("first", first).put("last", last).put("reason", reason)
   forester.post("/permits/{permit}/voids", voiding.finish())
 }
+
+pub fn move_load(forester: TestClient, load: Str, source: Int, spare: Int) -> Reply {
+  moving = json.object().put("from", source).put("to", spare).put("reason", "wrong number")
+  forester.post("/loads/{load}/move", moving.finish())
+}
+
+pub fn cancel_load(forester: TestClient, load: Str) -> Reply {
+  forester.post("/loads/{load}/cancel", `{"reason":"entered twice"}`)
+}

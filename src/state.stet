@@ -42,6 +42,7 @@ TicketIndexes is store.Indexes<Int, Ticket> {
   }
 }
 
+// A canceled load is found only by its permit.
 pub data LoadIndexes {
   ticket: store.Index<Int>,
   measured_ticket: store.Index<Int>,
@@ -52,6 +53,7 @@ pub data LoadIndexes {
 LoadIndexes is store.Indexes<Text, Load> {
   fn add_keys(edit self, _id: Text, load: Load) {
     @permit.add(load.permit)
+    if load.canceled is not none { return }
     @ticket.add(load.ticket)
     if not load.measurements.is_empty() { @measured_ticket.add(load.ticket) }
     if load.arrival is some(arrival) { @arrival.add((load.permit, arrival)) }
@@ -127,6 +129,21 @@ pub State is saved_state.Stored {
       }),
     )
     proved require kept_measurements
+
+    kept_decisions = tx.keeps_rule(
+      "only a forester moves or cancels a load, and that stays on its record",
+      after.loads.all_changes(before.loads, (_, old_load, new_load) => {
+        load = new_load else return false
+        was = old_load else return load.moves.is_empty() and load.canceled is none
+        if was.canceled is not none { return load == was }
+        if load.moves == was.moves {
+          return load.ticket == was.ticket and (is_forester or load.canceled is none)
+        }
+
+        is_forester and load.moves.first_items(was.moves.size) == was.moves
+      }),
+    )
+    proved require kept_decisions
 
     // This is about every row, so it's proved and never run.
     if not tx.skips_proof {

@@ -1,6 +1,6 @@
 // These tests break each rule in `State.rules` on purpose. The routes never do, so nothing else
 // would notice if a rule were weakened or removed.
-import ./loads { Haul, Measurement }
+import ./loads { Haul, Measurement, Move }
 import ./users { Decision, Stamp }
 import ./values
 
@@ -126,4 +126,30 @@ test "only a scaler adds a measurement, and none is rewritten" {
   expect broken_rule(before, "fay", forester, state => put_measured(edit state, [30, 31])) == rule
   expect broken_rule(before, "sam", scaler, state => put_measured(edit state, [31])) == rule
   expect broken_rule(before, "sam", scaler, state => put_measured(edit state, [])) == rule
+}
+
+test "only a forester moves or cancels a load, and that stays on its record" {
+  rule = "only a forester moves or cancels a load, and that stays on its record"
+  load = hauled("T-1")
+  moved = Load {
+    ..load,
+    ticket: 2,
+    moves: [Move { from: 1, to: 2, reason: "why", decided: stamp() }],
+  }
+
+  canceled = Load { ..load, canceled: Decision { reason: "why", decided: stamp() } }
+
+  var before = with_tickets()
+  before.loads.put("L1", load)
+  for later in [moved, canceled] {
+    expect broken_rule(before, "fay", forester, state => state.loads.put("L1", later)) == ""
+    expect broken_rule(before, "sam", scaler, state => state.loads.put("L1", later)) == rule
+  }
+
+  unexplained = Load { ..load, ticket: 2 }
+  expect broken_rule(before, "fay", forester, state => state.loads.put("L1", unexplained)) == rule
+  for earlier in [moved, canceled] {
+    before.loads.put("L1", earlier)
+    expect broken_rule(before, "fay", forester, state => state.loads.put("L1", load)) == rule
+  }
 }

@@ -4,12 +4,14 @@ import json { Json }
 import server/http { Request, Response }
 import server/verbs { Verbs }
 import ../access { Crew, Forester, Scaler, Worker }
-import ../loads { Haul, Load, Measurement, Outcome, Truck }
+import ../duplicates
+import ../loads { Haul, Load, Measurement, Move, Outcome, Truck }
 import ../overruns { Overrun }
 import ../scaling { Entry }
 import ../state { database, State }
 import ../tickets { Number }
-import ../values { Id }
+import ../users { Decision }
+import ../values { Id, Reason }
 import ./pages { Page, Wanted }
 
 pub fn add_routes(edit router: http.Router<Text>) {
@@ -17,6 +19,8 @@ pub fn add_routes(edit router: http.Router<Text>) {
   router.read("GET /loads/:id", show)
   router.write("PUT /loads/:id", report)
   router.write("PUT /loads/:id/scale", measure)
+  router.write("POST /loads/:id/move", move)
+  router.write("POST /loads/:id/cancel", cancel)
 }
 
 data LoadView {
@@ -27,6 +31,8 @@ data LoadView {
   revision: Int,
   measurements: List<Measurement>,
   overrun: Overrun,
+  moves: List<Move>,
+  canceled: Decision?,
 }
 
 LoadView is Json { writes_null = true }
@@ -40,6 +46,8 @@ fn view(id: Str, load: Load, take overrun: Overrun) -> LoadView {
     revision: load.measurements.size,
     measurements: load.measurements,
     overrun,
+    moves: load.moves,
+    canceled: load.canceled,
   }
 }
 
@@ -86,5 +94,23 @@ fn measure(scaler: Scaler, request: Request, id: Id, entry: Entry) -> Response {
   database.write(request, scaler.caller, (state, tx) => {
     outcome = scaling.measure(edit state, tx, id, entry)
     reply(state, id, outcome)
+  })
+}
+
+data Moving is Json { from: Number, to: Number, reason: Reason }
+
+fn move(forester: Forester, request: Request, id: Id, moving: Moving) -> Response {
+  database.write(request, forester.caller, (state, tx) => {
+    duplicates.move(edit state, tx, id, moving.from, moving.to, moving.reason)
+    http.json_of(200, saved_view(state, id))
+  })
+}
+
+data Canceling is Json { reason: Reason }
+
+fn cancel(forester: Forester, request: Request, id: Id, canceling: Canceling) -> Response {
+  database.write(request, forester.caller, (state, tx) => {
+    duplicates.cancel(edit state, tx, id, canceling.reason)
+    http.json_of(200, saved_view(state, id))
   })
 }

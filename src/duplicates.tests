@@ -1,0 +1,95 @@
+import server/scenarios
+import ./scenes {
+  add_user, cancel_load, haul, issue_block, move_load, refusal, scale, set_up, ticket_status, used,
+  void_range, with_server,
+}
+
+with scenarios
+
+test "two real loads on one number both count, and one is moved to a spare" {
+  with_server(() => {
+    team = set_up()
+    for id in ["L1", "L2"] {
+      expect scale(team.scaler, id, 1, `{"pine":30}`).status() == 201
+    }
+
+    expect ticket_status(team, 1) == "duplicated" and used(team, "A", "pine") == "60.000"
+
+    for _ in 0..2 {
+      expect move_load(team.forester, "L2", 1, 2).int_at("moves.size") == 1
+    }
+
+    expect ticket_status(team, 1) == "measured" and ticket_status(team, 2) == "measured"
+
+    // The paper still has the old number, so entries that give it reach the same load.
+    expect scale(team.scaler, "L2", 1, `{"pine":30}`).status() == 200
+    expect scale(team.scaler, "L2", 1, `{"pine":31}`, revision: 2).int_at("ticket") == 2
+    expect haul(team.crew, "L2", 1).int_at("ticket") == 2
+    expect used(team, "A", "pine") == "61.000"
+  })
+}
+
+test "a load that was entered under two ids is canceled once, and a resend doesn't revive it" {
+  with_server(() => {
+    team = set_up()
+    for id in ["L1", "L2"] {
+      expect scale(team.scaler, id, 1, `{"pine":60}`).status() == 201
+    }
+
+    for _ in 0..2 { expect cancel_load(team.forester, "L1").status() == 200 }
+
+    expect scale(team.scaler, "L1", 1, `{"pine":60}`).text_at("canceled.decided.by") == "fay"
+    expect refusal(scale(team.scaler, "L1", 1, `{"pine":6}`, revision: 2)) == "409 load_canceled"
+    expect refusal(haul(team.crew, "L1", 1)) == "409 load_canceled"
+    expect refusal(move_load(team.forester, "L1", 1, 2)) == "409 load_canceled"
+    expect ticket_status(team, 1) == "measured" and used(team, "A", "pine") == "60.000"
+    expect team.forester.get("/loads/L2").json_at("overrun") == `{}`
+  })
+}
+
+test "a load moves only from its own ticket, and only to an unused one" {
+  with_server(() => {
+    team = set_up()
+    fay = team.forester
+    expect haul(team.crew, "L1", 1).status() == 201 and haul(team.crew, "L2", 2).status() == 201
+    expect void_range(fay, "A", 3, 3).status() == 204
+
+    for spare in 1..=3 {
+      expect refusal(move_load(fay, "L1", 1, spare)) == "409 ticket_in_use"
+    }
+
+    expect refusal(move_load(fay, "L1", 1, 99)) == "422 unknown_ticket"
+    expect move_load(fay, "missing", 1, 2).status() == 404
+
+    expect issue_block(fay, "A", "cal", 4, 5).status() == 201
+    expect move_load(fay, "L1", 1, 4).status() == 200 and move_load(fay, "L1", 4, 5).status() == 200
+    expect refusal(move_load(fay, "L1", 1, 4)) == "409 wrong_ticket"
+  })
+}
+
+test "a load on a mistyped number takes its volumes to the right permit and crew" {
+  with_server(() => {
+    team = set_up()
+    dee = add_user("dee", "crew")
+    expect issue_block(team.forester, "B", "dee", 10, 10).status() == 201
+    expect scale(team.scaler, "L1", 1, `{"pine":30}`).status() == 201
+    expect move_load(team.forester, "L1", 1, 10).text_at("permit") == "B"
+
+    expect used(team, "A", "pine") == "0.000" and used(team, "B", "pine") == "30.000"
+    expect ticket_status(team, 1) == "unused"
+    expect team.crew.get("/loads/L1").status() == 404
+    expect refusal(haul(team.crew, "L1", 1)) == "409 id_taken"
+    expect haul(dee, "L1", 10).status() == 201
+  })
+}
+
+test "a crew can still see and resend its report once the load is on another crew's ticket" {
+  with_server(() => {
+    team = set_up()
+    _ = add_user("dee", "crew")
+    expect issue_block(team.forester, "A", "dee", 10, 10).status() == 201
+    expect haul(team.crew, "L1", 1).status() == 201
+    expect move_load(team.forester, "L1", 1, 10).status() == 200
+    expect haul(team.crew, "L1", 1).status() == 200 and team.crew.get("/loads/L1").status() == 200
+  })
+}
