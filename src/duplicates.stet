@@ -5,6 +5,7 @@ import error
 import server/saved_state { Tx }
 import ./ledger
 import ./loads { Move }
+import ./permits
 import ./state { State }
 import ./tickets { Number }
 import ./users { Decision }
@@ -16,12 +17,13 @@ pub fn move(edit state: State, tx: Tx, id: Id, source: Number, spare: Number, re
   decided = users.act_as(tx, :forester)
   var load = error.found(state.loads.get(id))
   if load.moves.last() is some(last) and last.from == source and last.to == spare { return }
-  loads.check_changeable(load)
+  loads.check_changeable(state, load)
   if load.ticket != source {
     fail error.conflict("That load is on ticket {load.ticket}.", code: "wrong_ticket")
   }
 
   ticket = state.tickets.get(spare) else fail loads.unknown_ticket()
+  permits.check_open(state, ticket.permit)
   if tickets.status(state, spare, ticket) != :unused {
     fail error.conflict("Ticket {spare} is void or on a load.", code: "ticket_in_use")
   }
@@ -37,6 +39,7 @@ pub fn cancel(edit state: State, tx: Tx, id: Id, reason: Reason) {
   decided = users.act_as(tx, :forester)
   var load = error.found(state.loads.get(id))
   if load.canceled is not none { return }
+  permits.check_open(state, load.permit)
   load.canceled = Decision { reason, decided }
   ledger.save_load(edit state, id, load)
 }

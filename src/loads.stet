@@ -4,6 +4,7 @@ import error
 import json { Json }
 import server/saved_state { Tx }
 import ./ledger
+import ./permits
 import ./state { State }
 import ./tickets { Number }
 import ./users { Decision, Stamp }
@@ -52,7 +53,8 @@ pub fn is_work_of(state: State, load: Load, crew: Str) -> Bool {
   state.tickets.get(load.ticket)?.crew == crew or load.haul?.reported.by == crew
 }
 
-pub fn check_changeable(load: Load) {
+pub fn check_changeable(state: State, load: Load) {
+  permits.check_open(state, load.permit)
   if load.canceled is not none {
     fail error.conflict("That load has been canceled.", code: "load_canceled")
   }
@@ -95,7 +97,7 @@ pub fn report(edit state: State, tx: Tx, id: Id, number: Number, truck: Truck) -
     return :resent
   }
 
-  check_changeable(load)
+  check_changeable(state, load)
   load.haul = Haul { truck, reported }
   ledger.save_load(edit state, id, load)
   :saved

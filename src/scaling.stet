@@ -47,7 +47,7 @@ pub fn measure(edit state: State, tx: Tx, id: Id, entry: Entry) -> Outcome {
       code: "wrong_revision",
     )
     :next => {
-      loads.check_changeable(load)
+      loads.check_changeable(state, load)
       if load.arrival is none {
         state.last_arrival += 1
         load.arrival = state.last_arrival

@@ -81,3 +81,7 @@ pub fn move_load(forester: TestClient, load: Str, source: Int, spare: Int) -> Re
 pub fn cancel_load(forester: TestClient, load: Str) -> Reply {
   forester.post("/loads/{load}/cancel", `{"reason":"entered twice"}`)
 }
+
+pub fn settle_permit(forester: TestClient, permit: Str) -> Reply {
+  forester.post("/permits/{permit}/settle", "")
+}

@@ -81,11 +81,11 @@ pub State is saved_state.Stored {
 
     is_forester = tx.role == Role.forester.code
     kept_permits = tx.keeps_rule(
-      "only a forester sets up a permit, and its terms never change",
-      after.permits.all_changes(
-        before.permits,
-        (_, old_permit, _) => is_forester and old_permit is none,
-      ),
+      "only a forester sets up or settles a permit, and its terms never change",
+      after.permits.all_changes(before.permits, (_, old_permit, new_permit) => {
+        permit = new_permit else return false
+        is_forester and (old_permit is none or old_permit == Permit { ..permit, settled: none })
+      }),
     )
     proved require kept_permits
 
@@ -145,9 +145,29 @@ pub State is saved_state.Stored {
     )
     proved require kept_decisions
 
+    kept_closed = tx.keeps_rule(
+      "nothing changes on a settled permit",
+      after.tickets.all_changes(
+        before.tickets,
+        (_, _, ticket) => not after.is_settled(ticket?.permit),
+      )
+        and after.loads.all_changes(before.loads, (_, old_load, new_load) => {
+          not after.is_settled(old_load?.permit) and not after.is_settled(new_load?.permit)
+        })
+        and after.used.all_changes(
+          before.used,
+          ((permit, _), _, _) => not after.is_settled(permit),
+        ),
+    )
+    proved require kept_closed
+
     // This is about every row, so it's proved and never run.
     if not tx.skips_proof {
       proved require if ledger.is_balanced(before) { ledger.is_balanced(after) }
     }
   }
+}
+
+fn State.is_settled(self, permit: Str?) -> Bool {
+  permit is some(id) and @permits.get(id)?.settled is not none
 }

@@ -37,10 +37,10 @@ fn put_permit(edit state: State, id: Str, pine: permits.Allowance) {
   state.permits.put(id, Permit { allowed: Map.of_pairs([("pine", pine)]), opened: stamp() })
 }
 
-test "only a forester sets up a permit, and its terms never change" {
+test "only a forester sets up or settles a permit, and its terms never change" {
   var before = State {}
   put_permit(edit before, "A", 100)
-  rule = "only a forester sets up a permit, and its terms never change"
+  rule = "only a forester sets up or settles a permit, and its terms never change"
   expect broken_rule(before, "fay", forester, state => put_permit(edit state, "B", 100)) == ""
   expect broken_rule(before, "cal", crew, state => put_permit(edit state, "B", 100)) == rule
   expect broken_rule(before, "fay", forester, state => put_permit(edit state, "A", 200)) == rule
@@ -152,4 +152,26 @@ test "only a forester moves or cancels a load, and that stays on its record" {
     before.loads.put("L1", earlier)
     expect broken_rule(before, "fay", forester, state => state.loads.put("L1", load)) == rule
   }
+}
+
+fn mark_settled(edit state: State, id: Str) {
+  _ = state.permits.update(id, permit => { permit.settled = stamp() })
+}
+
+test "nothing changes on a settled permit" {
+  var before = with_tickets()
+  before.loads.put("L1", hauled("T-1"))
+  put_ticket(edit before, 10, "B", "cal")
+  mark_settled(edit before, "A")
+  rule = "nothing changes on a settled permit"
+  move = Move { from: 1, to: 10, reason: "why", decided: stamp() }
+  moved = Load { ..hauled("T-1"), ticket: 10, permit: "B", moves: [move] }
+  expect broken_rule(before, "fay", forester, state => state.loads.put("L1", moved)) == rule
+  expect broken_rule(before, "cal", crew, state => state.loads.put("L2", hauled("T-2"))) == rule
+  expect broken_rule(before, "fay", forester, state => put_ticket(edit state, 3, "A", "cal"))
+    == rule
+  expect broken_rule(before, "sam", scaler, state => state.used.put(("A", "pine"), 1)) == rule
+
+  // Nor can it be opened again.
+  expect broken_rule(before, "fay", forester, state => put_permit(edit state, "A", 100)) != ""
 }

@@ -1,6 +1,7 @@
 // Numbered tickets. Numbers are unique across permits, so a number alone tells a mill the permit.
 import error
 import server/saved_state { Tx }
+import ./permits
 import ./state { State }
 import ./users { Decision, Stamp }
 import ./values { Id, Name, Reason }
@@ -42,7 +43,7 @@ fn check_range(first: Number, last: Number) {
 pub fn issue(edit state: State, tx: Tx, permit: Id, crew: Name, first: Number, last: Number) {
   issued = users.act_as(tx, :forester)
   check_range(first, last)
-  _ = error.found(state.permits.get(permit))
+  permits.check_open(state, permit)
   if state.users.get(crew)?.role != :crew {
     fail error.new(422, "No crew has that name.", code: "unknown_crew")
   }
@@ -70,6 +71,7 @@ pub fn void(edit state: State, tx: Tx, permit: Id, first: Number, last: Number, 
     var ticket = state.tickets.get(number) else fail not_on_permit(number)
     if ticket.permit != permit { fail not_on_permit(number) }
     if ticket.voided is not none { continue }
+    permits.check_open(state, permit)
     if state.loads.count_by(it => it.ticket, number) > 0 {
       fail error.conflict("Ticket {number} is on a load.", code: "ticket_in_use")
     }

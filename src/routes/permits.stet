@@ -1,4 +1,4 @@
-// Setting up permits, and reading their accounts.
+// Setting up permits, reading their accounts and settling them.
 import error
 import json { Json }
 import server/http { Request, Response }
@@ -6,6 +6,7 @@ import server/verbs { Verbs }
 import ../access { Forester }
 import ../ledger { Balance }
 import ../permits { Allowances }
+import ../settlement { Blockers }
 import ../state { database, State }
 import ../users { Stamp }
 import ../values { Id }
@@ -15,13 +16,20 @@ pub fn add_routes(edit router: http.Router<Text>) {
   router.read("GET /permits", list)
   router.write("POST /permits", open)
   router.read("GET /permits/:id", show)
+  router.write("POST /permits/:id/settle", settle)
 }
 
-data PermitView is Json { id: Text, species: Map<Text, Balance>, opened: Stamp }
+data PermitView { id: Text, species: Map<Text, Balance>, opened: Stamp, settled: Stamp? }
+PermitView is Json { writes_null = true }
 
 fn view(state: State, id: Str) -> PermitView {
   permit = error.found(state.permits.get(id))
-  PermitView { id, species: ledger.balances(state, id, permit), opened: permit.opened }
+  PermitView {
+    id,
+    species: ledger.balances(state, id, permit),
+    opened: permit.opened,
+    settled: permit.settled,
+  }
 }
 
 fn list(_: Forester, request: Request, wanted: Wanted) -> Page<PermitView> {
@@ -41,4 +49,21 @@ fn open(forester: Forester, request: Request, new: NewPermit) -> Response {
 
 fn show(_: Forester, request: Request, id: Id) -> PermitView {
   database.read(request, state => view(state, id))
+}
+
+// This has the fields of any other error, and the tickets.
+data Refusal is Json { error: Text, message: Text, tickets: Blockers }
+
+fn settle(forester: Forester, request: Request, id: Id) -> Response {
+  database.write(
+    request,
+    forester.caller,
+    (state, tx) => match settlement.settle(edit state, tx, id) {
+      :settled => http.json_of(200, view(state, id))
+      :refused(tickets) => {
+        message = "Each number has to be voided, or measured on one load."
+        http.json(409, json.encode(Refusal { error: "tickets_outstanding", message, tickets }))
+      }
+    },
+  )
 }

@@ -1,0 +1,87 @@
+import tasks
+import server/scenarios { wait }
+import ./scenes {
+  cancel_load, haul, issue_block, move_load, refusal, scale, set_up, settle_permit, used,
+  void_range, with_server,
+}
+
+with scenarios
+
+test "a refusal names each ticket, and the permit settles once they're all resolved" {
+  with_server(() => {
+    team = set_up()
+    fay = team.forester
+    expect issue_block(fay, "A", "cal", 4, 6).status() == 201
+    expect issue_block(fay, "B", "cal", 7, 7).status() == 201
+    expect void_range(fay, "A", 5, 6).status() == 204
+    expect haul(team.crew, "on-the-road", 2).status() == 201
+    for (id, ticket) in [("good", 3), ("twin-1", 4), ("twin-2", 4), ("stray", 5)] {
+      expect scale(team.scaler, id, ticket, `{"pine":30}`).status() == 201
+    }
+
+    refused = settle_permit(fay, "A")
+    expect refusal(refused) == "409 tickets_outstanding"
+    expect refused.json_at("tickets")
+      == `{"unaccounted":[1,2],"duplicated":[4],"voided_but_used":[5]}`
+    expect fay.get("/permits/A").json_at("settled") == "null"
+
+    expect move_load(fay, "stray", 5, 1).status() == 200
+    expect cancel_load(fay, "twin-2").status() == 200
+    expect settle_permit(fay, "A").json_at("tickets.unaccounted") == "[2]"
+
+    // An overrun doesn't stand in the way.
+    expect scale(team.scaler, "on-the-road", 2, `{"pine":30}`).status() == 201
+    settled = settle_permit(fay, "A")
+    expect settled.status() == 200 and settled.json_at("species.pine.remaining") == "-20.000"
+    expect settled.text_at("settled.by") == "fay"
+    expect settle_permit(fay, "missing").status() == 404
+  })
+}
+
+test "nothing changes a settled permit, though a resend is still acknowledged" {
+  with_server(() => {
+    team = set_up()
+    fay = team.forester
+    expect scale(team.scaler, "L1", 1, `{"pine":30}`).status() == 201
+    expect void_range(fay, "A", 2, 3).status() == 204
+    expect issue_block(fay, "B", "cal", 10, 10).status() == 201
+    settled = settle_permit(fay, "A")
+    wait(1h)
+
+    for reply in [
+      issue_block(fay, "A", "cal", 4, 4),
+      haul(team.crew, "L1", 1),
+      haul(team.crew, "L2", 2),
+      scale(team.scaler, "L1", 1, `{"pine":31}`, revision: 2),
+      scale(team.scaler, "L2", 1, `{"pine":30}`),
+      move_load(fay, "L1", 1, 10),
+      cancel_load(fay, "L1"),
+    ] {
+      expect refusal(reply) == "409 permit_settled"
+    }
+
+    expect scale(team.scaler, "L1", 1, `{"pine":30}`).status() == 200
+    expect void_range(fay, "A", 2, 3).status() == 204
+    expect settle_permit(fay, "A").body == settled.body
+  })
+}
+
+test "a load that races a settlement is either refused or stops it" {
+  with_server(() => {
+    team = set_up()
+    expect scale(team.scaler, "L1", 1, `{"pine":30}`).status() == 201
+    expect void_range(team.forester, "A", 2, 3).status() == 204
+    statuses = simulate(only: [], () => tasks.map_index(2, i => {
+      reply = if i == 0 {
+        settle_permit(team.forester, "A")
+      } else {
+        scale(team.scaler, "L2", 1, `{"pine":5}`)
+      }
+
+      reply.status()
+    }))
+
+    expect statuses == [200, 409] or statuses == [409, 201]
+    expect used(team, "A", "pine") == if statuses[0] == 200 { "30.000" } else { "35.000" }
+  })
+}
