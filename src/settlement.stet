@@ -3,8 +3,8 @@ import error
 import json { Json }
 import server/saved_state { Tx }
 import ./state { State }
-import ./tickets
-import ./users
+import ./tickets { is_measured, is_on_a_load, is_on_two_loads }
+import ./users { Role }
 
 // The tickets that stop a permit from being settled, in order.
 pub data Blockers is Json {
@@ -18,8 +18,15 @@ pub fn Blockers.is_empty(self) -> Bool {
 }
 
 pub fn find_blockers(state: State, permit: Str) -> Blockers {
+  claim names_blockers(result, state, permit)
+
   var blockers = Blockers {}
-  for number in state.tickets.all_with_key(it => it.permit, permit).keys() {
+  numbers = state.tickets.all_with_key(it => it.permit, permit).keys()
+  for at, number in numbers {
+    invariant every other: Int {
+      names_rightly(blockers, state, other, numbers[..at].has(other))
+    }
+
     ticket = state.tickets.get(number) else panic("the index has only stored tickets")
     match tickets.status(state, number, ticket) {
       :unused | :in_transit => blockers.unaccounted.push(number)
@@ -36,6 +43,17 @@ pub type Outcome = settled | refused(Blockers)
 
 // Asking again for a permit that's settled changes nothing.
 pub fn settle(edit state: State, tx: Tx, id: Str) -> Outcome {
+  claim succeeds == (tx.role == Role.forester.code and (old state).permits.row(id) is not none)
+  claim if succeeds and (old state).permits.row(id)?.settled is none {
+    (result == :settled) == is_accounted_for(old state, id)
+  }
+
+  claim if succeeds {
+    (result == :settled) == (state.permits.row(id)?.settled is not none)
+  }
+
+  claim if succeeds and result is :refused(named) { names_blockers(named, old state, id) }
+
   stamp = users.act_as(tx, :forester)
   var permit = error.found(state.permits.get(id))
   if permit.settled is not none { return :settled }
@@ -44,4 +62,36 @@ pub fn settle(edit state: State, tx: Tx, id: Str) -> Outcome {
   permit.settled = stamp
   state.permits.put(id, permit)
   :settled
+}
+
+// ## What the claims say
+
+// Each of the permit's numbers is either voided and on no load, or measured and on just one.
+pub spec fn is_accounted_for(state: State, permit: Str) -> Bool {
+  every number: Int {
+    if state.tickets.row(number) is some(ticket) and ticket.permit == permit {
+      if ticket.voided is none {
+        is_measured(state, number) and not is_on_two_loads(state, number)
+      } else {
+        not is_on_a_load(state, number)
+      }
+    }
+  }
+}
+
+// Each list has exactly the permit's numbers that have its fault.
+spec fn names_blockers(named: Blockers, state: State, permit: Str) -> Bool {
+  every number: Int {
+    names_rightly(named, state, number, state.tickets.row(number)?.permit == permit)
+  }
+}
+
+spec fn names_rightly(named: Blockers, state: State, number: Int, is_listed: Bool) -> Bool {
+  is_voided = state.tickets.row(number)?.voided is not none
+  is_single = is_listed and not is_on_two_loads(state, number)
+  named.duplicated.has(number) == (is_listed and is_on_two_loads(state, number))
+    and named.unaccounted.has(number)
+      == (is_single and not is_voided and not is_measured(state, number))
+    and named.voided_but_used.has(number)
+      == (is_single and is_voided and is_on_a_load(state, number))
 }

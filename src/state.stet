@@ -5,6 +5,7 @@ import server/store
 import ./ledger
 import ./loads { Load }
 import ./permits { Permit }
+import ./settlement
 import ./tickets { Ticket }
 import ./users { Role, User, admin_code }
 import ./values { CubicMeters }
@@ -45,7 +46,6 @@ TicketIndexes is store.Indexes<Int, Ticket> {
 // A canceled load is found only by its permit.
 pub data LoadIndexes {
   ticket: store.Index<Int>,
-  measured_ticket: store.Index<Int>,
   permit: store.Index<Text>,
   arrival: store.Index<(Text, Int)>,  // within its permit
 }
@@ -55,7 +55,6 @@ LoadIndexes is store.Indexes<Text, Load> {
     @permit.add(load.permit)
     if load.canceled is not none { return }
     @ticket.add(load.ticket)
-    if not load.measurements.is_empty() { @measured_ticket.add(load.ticket) }
     if load.arrival is some(arrival) { @arrival.add((load.permit, arrival)) }
   }
 }
@@ -161,9 +160,14 @@ pub State is saved_state.Stored {
     )
     proved require kept_closed
 
-    // This is about every row, so it's proved and never run.
+    // These are about every row, so they're proved and never run.
     if not tx.skips_proof {
       proved require if ledger.is_balanced(before) { ledger.is_balanced(after) }
+      proved require every id: Text {
+        if after.is_settled(id) and not before.is_settled(id) {
+          settlement.is_accounted_for(before, id)
+        }
+      }
     }
   }
 }

@@ -16,21 +16,24 @@ pub data Ticket { permit: Id, crew: Name, issued: Stamp, voided: Decision? = non
 
 pub type Status = unused | in_transit | measured | voided | voided_but_used | duplicated
 
-table status_for(is_voided: Bool, loads: Int, measured_loads: Int) -> Status {
-  false | 0 | _ => :unused
-  true  | 0 | _ => :voided
-  false | 1 | 0 => :in_transit
-  false | 1 | _ => :measured
-  true  | 1 | _ => :voided_but_used
-  _     | _ | _ => :duplicated
-}
-
 pub fn status(state: State, number: Int, ticket: Ticket) -> Status {
-  status_for(
-    ticket.voided is not none,
-    state.loads.count_by(it => it.ticket, number),
-    state.loads.count_by(it => it.measured_ticket, number),
-  )
+  claim (result == :duplicated) == is_on_two_loads(state, number)
+  claim if result != :duplicated {
+    (result is :unused | :voided) == not is_on_a_load(state, number)
+      and (result is :voided | :voided_but_used) == (ticket.voided is not none)
+      and (result == :measured) == (ticket.voided is none and is_measured(state, number))
+  }
+
+  ids = state.loads.all_with_key(it => it.ticket, number).keys()
+  is_voided = ticket.voided is not none
+  if ids.is_empty() {
+    return if is_voided { :voided } else { :unused }
+  }
+
+  if ids.size > 1 { return :duplicated }
+  if is_voided { return :voided_but_used }
+  load = state.loads.get(ids[0]) else panic("the index has only stored loads")
+  if load.measurements.is_empty() { :in_transit } else { :measured }
 }
 
 fn check_range(first: Number, last: Number) {
@@ -83,4 +86,27 @@ pub fn void(edit state: State, tx: Tx, permit: Id, first: Number, last: Number, 
 
 fn not_on_permit(number: Int) -> error.Error {
   error.new(422, "Ticket {number} wasn't issued on this permit.", code: "unknown_ticket")
+}
+
+// ## What the claims say
+// They're about all of the stored loads, so they check the index too.
+
+spec fn carries(state: State, id: Str, number: Int) -> Bool {
+  state.loads.row(id) is some(load) and load.ticket == number and load.canceled is none
+}
+
+pub spec fn is_on_a_load(state: State, number: Int) -> Bool {
+  any id: Text { carries(state, id, number) }
+}
+
+pub spec fn is_on_two_loads(state: State, number: Int) -> Bool {
+  any one: Text, other: Text {
+    one != other and carries(state, one, number) and carries(state, other, number)
+  }
+}
+
+pub spec fn is_measured(state: State, number: Int) -> Bool {
+  any id: Text {
+    carries(state, id, number) and state.loads.row(id) is some(load) and load.measurements.size > 0
+  }
 }
