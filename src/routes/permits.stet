@@ -8,6 +8,7 @@ import ../ledger { Balance }
 import ../permits { Allowances }
 import ../settlement { Blockers }
 import ../state { database, State }
+import ../statement { Delivered }
 import ../users { Stamp }
 import ../values { Id }
 import ./pages { Page, Wanted }
@@ -16,6 +17,7 @@ pub fn add_routes(edit router: http.Router<Text>) {
   router.read("GET /permits", list)
   router.write("POST /permits", open)
   router.read("GET /permits/:id", show)
+  router.read("GET /permits/:id/statement", show_statement)
   router.write("POST /permits/:id/settle", settle)
 }
 
@@ -49,6 +51,15 @@ fn open(forester: Forester, request: Request, new: NewPermit) -> Response {
 
 fn show(_: Forester, request: Request, id: Id) -> PermitView {
   database.read(request, state => view(state, id))
+}
+
+data Statement is Json { permit: PermitView, crews: Map<Text, Delivered> }
+
+fn show_statement(_: Forester, request: Request, id: Id) -> Statement {
+  database.read(request, state => Statement {
+    permit: view(state, id),
+    crews: statement.by_crew(state, id),
+  })
 }
 
 // This has the fields of any other error, and the tickets.
