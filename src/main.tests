@@ -1,0 +1,93 @@
+// Tests that cover every route at once.
+import server/access_test { Customer }
+import server/request_search
+import server/scenarios { anonymous }
+import ./scenes {
+  add_user, admin, cancel_load, haul, issue_block, move_load, scale, set_up, settle_permit,
+  void_range, with_server,
+}
+
+with scenarios
+
+const roles_by_route: List<(Text, Text, Text)> = [
+  ("GET", "/users", "admin"),
+  ("POST", "/users", "admin"),
+  ("POST", "/users/nobody/token", "admin"),
+  ("DELETE", "/users/nobody/token", "admin"),
+  ("GET", "/permits", "forester"),
+  ("POST", "/permits", "forester"),
+  ("GET", "/permits/A", "forester"),
+  ("GET", "/permits/A/statement", "forester"),
+  ("GET", "/permits/A/tickets", "forester"),
+  ("GET", "/permits/A/loads", "forester"),
+  ("POST", "/permits/A/blocks", "forester"),
+  ("POST", "/permits/A/voids", "forester"),
+  ("POST", "/permits/A/settle", "forester"),
+  ("GET", "/tickets", "crew"),
+  ("GET", "/tickets/1", "forester crew scaler"),
+  ("GET", "/loads/L1", "forester crew scaler"),
+  ("PUT", "/loads/L1", "crew"),
+  ("PUT", "/loads/L1/scale", "scaler"),
+  ("POST", "/loads/L1/move", "forester"),
+  ("POST", "/loads/L1/cancel", "forester"),
+]
+
+test "each route is open to just its roles" {
+  with_server(() => {
+    team = set_up()
+    clients = [
+      ("admin", admin()),
+      ("forester", team.forester),
+      ("crew", team.crew),
+      ("scaler", team.scaler),
+    ]
+    for (method, path, roles) in roles_by_route {
+      expect anonymous().call(method, path, "").status() == 401
+      for (role, client) in clients {
+        status = client.call(method, path, "").status()
+        expect status != 401 and (status == 403) == not roles.contains(role)
+      }
+    }
+  })
+}
+
+// A crew, with a permit that passes through every state. Foresters and scalers serve every crew.
+fn set_up_crew(name: Str) -> Customer {
+  crew = add_user(name, "crew")
+  (forester, scaler) =
+    (add_user("{name}-forester", "forester"), add_user("{name}-scaler", "scaler"))
+  first = if name == access_test.names[0] { 1_000_001 } else { 2_000_001 }
+
+  for id in [name, "{name}-settled"] {
+    expect forester.post("/permits", `{"id":"` + id + `","allowed":{"pine":40}}`).status() == 201
+  }
+
+  expect settle_permit(forester, "{name}-settled").status() == 200
+  expect issue_block(forester, name, name, first, first + 3).status() == 201
+  expect void_range(forester, name, first + 3, first + 3).status() == 204
+  for load in ["{name}-1", "{name}-2", "{name}-3"] {
+    expect haul(crew, load, first).status() == 201
+    expect scale(scaler, load, first, `{"pine":30,"fir":1}`).status() == 201
+  }
+
+  expect move_load(forester, "{name}-2", first, first + 1).status() == 200
+  expect move_load(forester, "{name}-2", first + 1, first + 2).status() == 200
+  expect move_load(forester, "{name}-2", first + 2, first + 1).status() == 200
+  expect cancel_load(forester, "{name}-3").status() == 200
+  Customer {
+    people: [crew],
+    staff: [forester, scaler, admin()],
+    staff_only: [
+      "/users/*", "/permits/*", "/loads/:id/scale", "/loads/:id/move", "/loads/:id/cancel",
+    ],
+  }
+}
+
+test "each route keeps crews apart" {
+  set_time_limit(5m)
+  access_test.run(with_server, set_up_crew)
+}
+
+test "no sequence of requests breaks a rule or gets a 500" (seed: request_search.Seed) {
+  request_search.run(with_server, seed, set_up_crew)
+}
