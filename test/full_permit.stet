@@ -1,0 +1,116 @@
+// Takes the built server through the largest permit that its limits allow, and checks that the
+// account outlasts a kill. Tests of behavior, races and failures are the .tests files in src/.
+import exec
+import json
+import settings
+import tasks
+import web
+
+const admin_token = "the-administrators-token"
+const block_size = 10_000
+const ticket_count = 100_000
+const load_count = 90_000  // The last block is voided.
+const senders = 100
+
+// Starts the server, and waits until it says that it's ready.
+fn start() -> exec.Child {
+  program = settings.program("PROGRAM") else panic("PROGRAM isn't set")
+  options = exec.Start {
+    output: :pipe,
+    env: [exec.Variable { name: "ADMIN_TOKEN", value: admin_token }],
+    overrides: exec.any_environment(),
+  }
+
+  :started(server) = exec.start(program, options) else panic("the server didn't start")
+  if Exec.stream(server, :output)?.next() is none { panic("the server didn't start") }
+  server
+}
+
+fn client(token: Str) -> web.Client {
+  url = settings.url("URL") else panic("URL isn't set")
+  web.Client { site: web.site(url), auth: web.bearer_from_secret(copy token, url), timeout: 60s }
+}
+
+fn call(api: web.Client, method: Str, path: Url, body: Str, status: Int) -> json.Doc {
+  request = web.Request {
+    method,
+    body: if body.is_empty() { :empty } else { :bytes("application/json", body) },
+  }
+
+  :response(response) = api.send(path, request) else panic("{method} got no response")
+  if response.status != status { panic("{method} got {response.status} and not {status}") }
+  json.parse(if response.body.is_empty() { "null".bytes } else { response.body })
+}
+
+fn add_user(role: Str) -> web.Client {
+  user = json.object().put("name", role).put("role", role).finish()
+  client(call(client(admin_token), "POST", "/users", user, 201).at("token").text())
+}
+
+// The most species that a permit or a load may have, with the longest names.
+fn every_species(volume: Int) -> Map<Text, Int> {
+  var volumes = Map<Text, Int>()
+  for i in 1..50 { volumes["{i}".pad_start(64, 'x')] = volume }
+  volumes["pine"] = volume
+  volumes
+}
+
+fn scale(scaler: web.Client, ticket: Int, revision: Int, volumes: Map<Text, Int>) -> json.Doc {
+  entry = json.object().put("ticket", ticket).put("revision", revision).put("volumes", volumes)
+  call(scaler, "PUT", "/loads/L{ticket}/scale", entry.finish(), 201)
+}
+
+fn main() {
+  var server = start()
+  (forester, scaler, _) = (add_user("forester"), add_user("scaler"), add_user("crew"))
+  permit = json.object().put("id", "A").put("allowed", every_species(1_000)).finish()
+  _ = call(forester, "POST", "/permits", permit, 201)
+
+  for first in 1..=ticket_count + 1 by block_size {
+    block =
+      json.object().put("crew", "crew").put("first", first).put("last", first + block_size - 1)
+    _ = call(
+      forester,
+      "POST",
+      "/permits/A/blocks",
+      block.finish(),
+      if first > ticket_count { 409 } else { 201 },
+    )
+  }
+
+  refused = call(forester, "POST", "/permits/A/settle", "", 409)
+  if refused.at("tickets").at("unaccounted").decode<List<Int>>().size != ticket_count {
+    panic("the refusal doesn't name every ticket")
+  }
+
+  voiding = json.object()
+    .put("first", load_count + 1)
+    .put("last", ticket_count)
+    .put("reason", "🌲".repeat(500))
+  _ = call(forester, "POST", "/permits/A/voids", voiding.finish(), 204)
+
+  // Nearly all of these overrun the permit, which is the most work for the flags.
+  for revision in 1..100 { _ = scale(scaler, 1, revision, every_species(10_000)) }
+  _ = tasks.map_index(senders, sender => {
+    for ticket in 2 + sender..=load_count by senders {
+      _ = scale(scaler, ticket, 1, Map.of_pairs([("pine", 30)]))
+    }
+  })
+
+  _ = scale(scaler, 1, 100, every_species(2_000))
+  _ = call(forester, "POST", "/permits/A/settle", "", 200)
+
+  _ = exec.stop(server, :kill, 0s)
+  server = start()
+  _ = call(forester, "GET", "/permits/A/loads?only_overruns=true&limit=1000", "", 200)
+  _ = call(forester, "GET", "/permits/A/tickets?limit=1000", "", 200)
+  statement = call(forester, "GET", "/permits/A/statement", "", 200)
+  used = statement.at("permit").at("species").at("pine").at("used").float()
+  if used != F64(2_000 + 30 * (load_count - 1)) { panic("the permit has used {used} of pine") }
+  if statement.at("crews").at("crew").at("loads").int() != load_count { panic("a load is lost") }
+  if statement.at("permit").at("settled").at("by").text() != "forester" {
+    panic("it isn't settled")
+  }
+
+  if exec.stop(server, :term, 10s) is not :exited(0) { panic("the server didn't stop cleanly") }
+}
