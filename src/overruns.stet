@@ -9,10 +9,11 @@ import ./values { CubicMeters }
 // By species. It's empty for a load that fits.
 pub type Overrun = Map<Text, CubicMeters>
 
-// Returns a permit's overruns by load id, leaving out the loads that arrived before `since`.
-pub fn of_permit(state: State, id: Str, since: Int = 0) -> Map<Text, Overrun> {
+// Calls `flag` with the load's id, the species and the volume of each overrun on a permit, leaving
+// out the loads that arrived before `since`. There may be millions, so they aren't collected.
+fn walk(state: State, id: Str, since: Int, flag: fn(Str, Str, CubicMeters)) {
   permit = state.permits.get(id) else panic("a permit is never removed")
-  var excess = Overrun(), overruns = Map<Text, Overrun>()
+  var excess = Map<Text, CubicMeters>()
   for species, balance in ledger.balances(state, id, permit) {
     if balance.remaining < 0 { excess[species] = -balance.remaining }
   }
@@ -20,21 +21,40 @@ pub fn of_permit(state: State, id: Str, since: Int = 0) -> Map<Text, Overrun> {
   // The excess belongs to the last loads, so going backward usually reads few or none.
   for row in state.loads.all_by(it => it.arrival).under(id).from((id, since)).reversed() {
     if excess.is_empty() { break }
+    load_id = row.key()
     volumes = row.value().volumes() else panic("only a load that counts is in this index")
     for species, volume in volumes {
-      left = excess.get(species) else continue
-      if volume > 0 {
-        overruns.get_or_insert(row.key(), Overrun()).put(species, min(volume, left))
-      }
-
-      if volume < left { excess[species] = left - volume } else { _ = excess.swap_remove(species) }
+      edit left = excess.get(species) else continue
+      if volume > 0 { flag(load_id, species, min(volume, left)) }
+      left -= volume
+      if left <= 0 { _ = excess.swap_remove(species) }
     }
   }
+}
+
+pub fn of_load(state: State, id: Str, load: Load) -> Overrun {
+  var overrun = Overrun()
+  if load.arrival is some(arrival) {
+    walk(state, load.permit, arrival, (load_id, species, volume) => {
+      if load_id == id { overrun[species] = volume }
+    })
+  }
+
+  overrun
+}
+
+// Returns the overruns of some of a permit's loads, by id. Those that fit are left out.
+pub fn of_loads(state: State, permit: Str, ids: Set<Text>) -> Map<Text, Overrun> {
+  var overruns = Map<Text, Overrun>()
+  walk(state, permit, 0, (id, species, volume) => {
+    if ids.has(id) { overruns.get_or_insert(id, Overrun()).put(species, volume) }
+  })
 
   overruns
 }
 
-pub fn of_load(state: State, id: Str, load: Load) -> Overrun {
-  arrival = load.arrival else return Overrun()
-  of_permit(state, load.permit, since: arrival).get(id) else Overrun()
+pub fn flagged_loads(state: State, permit: Str) -> Set<Text> {
+  var ids = Set<Text>()
+  walk(state, permit, 0, (id, _, _) => { _ = ids.add(id) })
+  ids
 }

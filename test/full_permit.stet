@@ -92,9 +92,8 @@ fn main() {
   // Nearly all of these overrun the permit, which is the most work for the flags.
   for revision in 1..100 { _ = scale(scaler, 1, revision, every_species(10_000)) }
   _ = tasks.map_index(senders, sender => {
-    for ticket in 2 + sender..=load_count by senders {
-      _ = scale(scaler, ticket, 1, Map.of_pairs([("pine", 30)]))
-    }
+    volumes = every_species(30)
+    for ticket in 2 + sender..=load_count by senders { _ = scale(scaler, ticket, 1, volumes) }
   })
 
   _ = scale(scaler, 1, 100, every_species(2_000))

@@ -65,12 +65,16 @@ data Filter is http.Query { only_overruns: Bool = false }
 fn list(_: Forester, request: Request, id: Id, wanted: Wanted, filter: Filter) -> Page<LoadView> {
   database.read(request, state => {
     _ = error.found(state.permits.get(id))
-    flagged = overruns.of_permit(state, id)
+    flagged = if filter.only_overruns { some(overruns.flagged_loads(state, id)) } else { none }
     rows = state.loads.all_with_key(it => it.permit, id)
-    pages.of(rows.page(wanted.from, wanted.limit, (load_id, load) => {
-      if filter.only_overruns and not flagged.has(load_id) { return none }
-      view(load_id, load, flagged.get(load_id) else Overrun())
+    var page = pages.of(rows.page(wanted.from, wanted.limit, (load_id, load) => {
+      if flagged is some(ids) and not ids.has(load_id) { return none }
+      view(load_id, load, Overrun())
     }))
+
+    found = overruns.of_loads(state, id, Set.of(page.items.map(item => item.id)))
+    for edit item in page.items { item.overrun = found.get(item.id) else Overrun() }
+    page
   })
 }
 
