@@ -16,3 +16,17 @@ SPEC.md leaves these open. Each has the answer that the program gives today.
 4. A ticket number is issued once, to one crew on one permit.
 5. Everyone does only what their role allows, and a crew uses only its own tickets.
 6. No load or measurement is ever lost or rewritten.
+
+## Other rules
+- Ticket numbers are unique across all permits. A block that overlaps an issued number is refused whole.
+- A void, a cancellation and a settlement are final. A permit's allowances, a user's role and a reported truck can't be edited.
+- A ticket that's on a load can't be voided. A range is voided whole or not at all, and a ticket that's already void keeps its first reason.
+- A scaler may measure a load that its crew hasn't reported, and it counts the same.
+- A load on a number that was never issued is refused, since no permit is known for it. So is a new load on a settled permit.
+- A resend gets the load as it is now, even once it's been corrected, moved, canceled or settled.
+- Sending a permit or a block again gets 409, unless the request repeats its `idempotency-key` header.
+- A load may move to another crew's ticket or another open permit. Its volumes and its credit on the statement go with it. Entries may still give its old number, and the crew that reported it still sees it.
+- A species that a permit doesn't list has an allowance of 0, so all of it is an overrun.
+- Loads use up an allowance in the order that they were first measured. Correcting, moving or canceling one can change the flags of later ones.
+- Ids have 1 to 64 letters, digits, `-` and `_`. So do the names of users and species, in lower case.
+- The limits are 10,000 numbers in a request, 100,000 tickets on a permit, 100 loads on a ticket, 100 revisions of a load, and 50 species in a permit or an entry. A ticket number has up to 12 digits, a reason 500 characters and a truck 64. Of each species, a load may have 10,000 m³ and a permit a billion.
