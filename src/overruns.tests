@@ -30,6 +30,16 @@ test "correcting a load clears the flags that it caused" {
   })
 }
 
+test "a corrected load keeps its place in the order" {
+  with_server(() => {
+    team = set_up()
+    expect scale(team.scaler, "L1", 1, `{"pine":60}`).status() == 201
+    expect scale(team.scaler, "L2", 2, `{"pine":40}`).status() == 201
+    expect scale(team.scaler, "L1", 1, `{"pine":65}`, revision: 2).json_at("overrun") == `{}`
+    expect team.forester.get("/loads/L2").json_at("overrun") == `{"pine":5.000}`
+  })
+}
+
 test "a forester lists a permit's loads, or just those that overrun it" {
   with_server(() => {
     team = set_up()

@@ -45,6 +45,7 @@ test "nothing changes a settled permit, though a resend is still acknowledged" {
     expect scale(team.scaler, "L1", 1, `{"pine":30}`).status() == 201
     expect void_range(fay, "A", 2, 3).status() == 204
     expect issue_block(fay, "B", "cal", 10, 10).status() == 201
+    expect haul(team.crew, "on-B", 10).status() == 201
     settled = settle_permit(fay, "A")
     wait(1h)
 
@@ -55,6 +56,7 @@ test "nothing changes a settled permit, though a resend is still acknowledged" {
       scale(team.scaler, "L1", 1, `{"pine":31}`, revision: 2),
       scale(team.scaler, "L2", 1, `{"pine":30}`),
       move_load(fay, "L1", 1, 10),
+      move_load(fay, "on-B", 10, 2),
       cancel_load(fay, "L1"),
     ] {
       expect refusal(reply) == "409 permit_settled"
