@@ -20,6 +20,7 @@ SPEC.md leaves these open. Each has the answer that the program gives today.
 ## Other rules
 - Ticket numbers are unique across all permits. A block that overlaps an issued number is refused whole.
 - A void, a cancellation and a settlement are final. A permit's allowances, a user's role and a reported truck can't be edited.
+- A reason needs at least one visible letter, digit, punctuation mark or symbol. An invisible one that's already stored still stands.
 - A ticket that's on a load can't be voided. A range is voided whole or not at all, and a ticket that's already void keeps its first reason.
 - A scaler may measure a load that its crew hasn't reported, and it counts the same.
 - A load on a number that was never issued is refused, since no permit is known for it. So is a new load on a settled permit.

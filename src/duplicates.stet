@@ -9,11 +9,18 @@ import ./permits
 import ./state { State }
 import ./tickets { Number }
 import ./users { Decision }
-import ./values { Id, Reason }
+import ./values { Id, ReadableReason }
 
 // If the spare ticket is on another permit, the load's volumes go with it. `source` is the ticket
 // that the forester saw it on, so that a late resend can't undo a later move.
-pub fn move(edit state: State, tx: Tx, id: Id, source: Number, spare: Number, reason: Reason) {
+pub fn move(
+  edit state: State,
+  tx: Tx,
+  id: Id,
+  source: Number,
+  spare: Number,
+  reason: ReadableReason,
+) {
   decided = users.act_as(tx, :forester)
   var load = error.found(state.loads.get(id))
   if load.moves.last() is some(last) and last.from == source and last.to == spare { return }
@@ -35,7 +42,7 @@ pub fn move(edit state: State, tx: Tx, id: Id, source: Number, spare: Number, re
 }
 
 // The record stays, but its volumes go back on the permit and it no longer uses its ticket.
-pub fn cancel(edit state: State, tx: Tx, id: Id, reason: Reason) {
+pub fn cancel(edit state: State, tx: Tx, id: Id, reason: ReadableReason) {
   decided = users.act_as(tx, :forester)
   var load = error.found(state.loads.get(id))
   if load.canceled is not none { return }

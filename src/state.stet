@@ -8,7 +8,7 @@ import ./permits { Permit }
 import ./settlement
 import ./tickets { Ticket }
 import ./users { Role, User, admin_code }
-import ./values { CubicMeters }
+import ./values { CubicMeters, Reason }
 
 pub type Totals = store.Table<(Text, Text), CubicMeters>  // by permit and species
 
@@ -144,6 +144,18 @@ pub State is saved_state.Stored {
     )
     proved require kept_decisions
 
+    kept_reasons = tx.keeps_rule(
+      "a new void, move or cancellation has a reason that can be read",
+      after.tickets.all_new_values(before.tickets, ticket => ticket.voided?.reason, is_explained)
+        and after.loads.all_new_values(
+          before.loads,
+          load => load.moves.last()?.reason,
+          is_explained,
+        )
+        and after.loads.all_new_values(before.loads, load => load.canceled?.reason, is_explained),
+    )
+    proved require kept_reasons
+
     kept_closed = tx.keeps_rule(
       "nothing changes on a settled permit",
       after.tickets.all_changes(
@@ -175,3 +187,5 @@ pub State is saved_state.Stored {
 fn State.is_settled(self, permit: Str?) -> Bool {
   permit is some(id) and @permits.get(id)?.settled is not none
 }
+
+fn is_explained(reason: Reason?) -> Bool { values.is_readable(reason else return true) }

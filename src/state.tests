@@ -154,6 +154,26 @@ test "only a forester moves or cancels a load, and that stays on its record" {
   }
 }
 
+test "a new void, move or cancellation has a reason that can be read" {
+  rule = "a new void, move or cancellation has a reason that can be read"
+  reason: values.Reason = "\u{200b}"
+  load = hauled("T-1")
+  moved = Load { ..load, ticket: 2, moves: [Move { from: 1, to: 2, reason, decided: stamp() }] }
+  canceled = Load { ..load, canceled: Decision { reason, decided: stamp() } }
+
+  var before = with_tickets()
+  before.loads.put("L1", load)
+  expect broken_rule(before, "fay", forester, state => put_void(edit state, 2, reason)) == rule
+  for later in [moved, canceled] {
+    expect broken_rule(before, "fay", forester, state => state.loads.put("L1", later)) == rule
+  }
+
+  // A load whose reason is older than this rule can still be changed.
+  before.loads.put("L1", moved)
+  later = Load { ..moved, canceled: Decision { reason: "why", decided: stamp() } }
+  expect broken_rule(before, "fay", forester, state => state.loads.put("L1", later)) == ""
+}
+
 fn mark_settled(edit state: State, id: Str) {
   _ = state.permits.update(id, permit => { permit.settled = stamp() })
 }

@@ -4,7 +4,7 @@ import server/saved_state { Tx }
 import ./permits
 import ./state { State }
 import ./users { Decision, Stamp }
-import ./values { Id, Name, Reason }
+import ./values { Id, Name, ReadableReason }
 
 pub type Number = Int where 1 <= it <= 999_999_999_999
 
@@ -66,7 +66,14 @@ pub fn issue(edit state: State, tx: Tx, permit: Id, crew: Name, first: Number, l
 
 // Voids all of the numbers from `first` to `last`, or none. One that's already void keeps its
 // first reason, so a resend changes nothing.
-pub fn void(edit state: State, tx: Tx, permit: Id, first: Number, last: Number, reason: Reason) {
+pub fn void(
+  edit state: State,
+  tx: Tx,
+  permit: Id,
+  first: Number,
+  last: Number,
+  reason: ReadableReason,
+) {
   decision = Decision { reason, decided: users.act_as(tx, :forester) }
   check_range(first, last)
   _ = error.found(state.permits.get(permit))

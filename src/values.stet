@@ -18,6 +18,20 @@ pub const max_species = 50
 
 pub type CubicMeters = Decimal(3)
 
+// A reason as it's stored. Older rows may have an invisible one, so this can't be made stricter.
 pub type Reason = Text
   where not unicode.trim(it).is_empty() and it.char_count() <= 500,
     "must be 1 to 500 characters, and not blank"
+
+// A reason as a request has to give it.
+pub type ReadableReason = Reason where is_readable(it), "must have a visible character"
+
+pub fn is_readable(text: Str) -> Bool { text.char_list().any(is_visible) }
+
+fn is_visible(c: Char) -> Bool {
+  // These count as symbols or letters, but are drawn as blanks.
+  if c is '\u{2800}' | '\u{fffc}' | '\u{13441}' | '\u{13442}' | '\u{1d159}' { return false }
+
+  not unicode.is_default_ignorable(c)
+    and (unicode.is_letter(c) or unicode.is_digit(c) or unicode.is_punctuation_or_symbol(c))
+}

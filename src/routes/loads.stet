@@ -11,7 +11,7 @@ import ../scaling { Entry }
 import ../state { database, State }
 import ../tickets { Number }
 import ../users { Decision }
-import ../values { Id, Reason }
+import ../values { Id, ReadableReason }
 import ./pages { Page, Wanted }
 
 pub fn add_routes(edit router: http.Router<Text>) {
@@ -101,7 +101,7 @@ fn measure(scaler: Scaler, request: Request, id: Id, entry: Entry) -> Response {
   })
 }
 
-data Moving is Json { from: Number, to: Number, reason: Reason }
+data Moving is Json { from: Number, to: Number, reason: ReadableReason }
 
 fn move(forester: Forester, request: Request, id: Id, moving: Moving) -> Response {
   database.write(request, forester.caller, (state, tx) => {
@@ -110,7 +110,7 @@ fn move(forester: Forester, request: Request, id: Id, moving: Moving) -> Respons
   })
 }
 
-data Canceling is Json { reason: Reason }
+data Canceling is Json { reason: ReadableReason }
 
 fn cancel(forester: Forester, request: Request, id: Id, canceling: Canceling) -> Response {
   database.write(request, forester.caller, (state, tx) => {

@@ -7,7 +7,7 @@ import ../access { Crew, Forester, Worker }
 import ../state { database, State }
 import ../tickets { Number, Status, Ticket }
 import ../users { Decision, Stamp }
-import ../values { Id, Name, Reason }
+import ../values { Id, Name, ReadableReason }
 import ./pages { Page, Wanted }
 
 pub fn add_routes(edit router: http.Router<Text>) {
@@ -27,7 +27,7 @@ fn issue(forester: Forester, request: Request, id: Id, block: Block) -> Response
   })
 }
 
-data Voiding is Json { first: Number, last: Number, reason: Reason }
+data Voiding is Json { first: Number, last: Number, reason: ReadableReason }
 
 fn void(forester: Forester, request: Request, id: Id, voiding: Voiding) -> Response {
   database.write(request, forester.caller, (state, tx) => {
