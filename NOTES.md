@@ -24,7 +24,8 @@ SPEC.md leaves these open. Each has the answer that the program gives today.
 - A ticket that's on a load can't be voided. A range is voided whole or not at all, and a ticket that's already void keeps its first reason.
 - A scaler may measure a load that its crew hasn't reported, and it counts the same.
 - A load on a number that was never issued is refused, since no permit is known for it. So is a new load on a settled permit.
-- A resend gets the load as it is now, even once it's been corrected, moved, canceled or settled.
+- A resent report or measurement gets the load as it is now, even once it's been corrected, moved, canceled or settled.
+- A move is a resend if the load has had one with the same two numbers and reason. It changes nothing, and gets 200 if that was the latest move and 409 otherwise. So making the same move again takes another reason.
 - Sending a permit or a block again gets 409, unless the request repeats its `idempotency-key` header.
 - A load may move to another crew's ticket or another open permit. Its volumes and its credit on the statement go with it. Entries may still give its old number, and the crew that reported it still sees it.
 - A species that a permit doesn't list has an allowance of 0, so all of it is an overrun.

@@ -12,7 +12,8 @@ import ./users { Decision }
 import ./values { Id, ReadableReason }
 
 // If the spare ticket is on another permit, the load's volumes go with it. `source` is the ticket
-// that the forester saw it on, so that a late resend can't undo a later move.
+// that the forester saw it on. The load may have come back to that ticket since, so a resend is
+// known by its two numbers and its reason.
 pub fn move(
   edit state: State,
   tx: Tx,
@@ -21,12 +22,24 @@ pub fn move(
   spare: Number,
   reason: ReadableReason,
 ) {
+  // A request that's acknowledged is on the load's record, and one that's there changes nothing.
+  claim if succeeds { is_on_record(state, id, source, spare, reason) }
+  claim if is_on_record(old state, id, source, spare, reason) { identical(state, old state) }
+
   decided = users.act_as(tx, :forester)
   var load = error.found(state.loads.get(id))
-  if load.moves.last() is some(last) and last.from == source and last.to == spare { return }
+  asked = Move { from: source, to: spare, reason, decided }
+  if load.moves.last() is some(last) and repeats(asked, last) { return }
   loads.check_changeable(state, load)
   if load.ticket != source {
     fail error.conflict("That load is on ticket {load.ticket}.", code: "wrong_ticket")
+  }
+
+  if load.moves.any(earlier => repeats(asked, earlier)) {
+    fail error.conflict(
+      "That move was made, and the load has been moved back. To make it again, give another reason.",
+      code: "already_moved",
+    )
   }
 
   ticket = state.tickets.get(spare) else fail loads.unknown_ticket()
@@ -37,8 +50,12 @@ pub fn move(
 
   load.ticket = spare
   load.permit = ticket.permit
-  load.moves.push(Move { from: source, to: spare, reason, decided })
+  load.moves.push(asked)
   ledger.save_load(edit state, id, load)
+}
+
+fn repeats(asked: Move, earlier: Move) -> Bool {
+  asked == Move { ..earlier, decided: asked.decided }
 }
 
 // The record stays, but its volumes go back on the permit and it no longer uses its ticket.
@@ -49,4 +66,12 @@ pub fn cancel(edit state: State, tx: Tx, id: Id, reason: ReadableReason) {
   permits.check_open(state, load.permit)
   load.canceled = Decision { reason, decided }
   ledger.save_load(edit state, id, load)
+}
+
+// ## What the claims say
+
+spec fn is_on_record(state: State, id: Str, source: Int, spare: Int, reason: Str) -> Bool {
+  state.loads.row(id) is some(load) and any made in load.moves {
+    made.from == source and made.to == spare and made.reason == reason
+  }
 }

@@ -67,6 +67,26 @@ test "a load moves only from its own ticket, and only to an unused one" {
   })
 }
 
+test "a late resend doesn't undo a move back, but a new reason repeats the move" {
+  with_server(() => {
+    team = set_up()
+    fay = team.forester
+    expect issue_block(fay, "A", "cal", 4, 4).status() == 201
+    expect haul(team.crew, "L1", 4).status() == 201
+    expect move_load(fay, "L1", 4, 3).status() == 200
+
+    // If this were acknowledged, there would be no record to know its resend by.
+    expect refusal(move_load(fay, "L1", 4, 3, "a duplicate")) == "409 wrong_ticket"
+
+    expect move_load(fay, "L1", 3, 4).status() == 200
+    expect refusal(move_load(fay, "L1", 4, 3)) == "409 already_moved"
+    expect fay.get("/loads/L1").int_at("ticket") == 4
+
+    again = move_load(fay, "L1", 4, 3, "right the first time")
+    expect again.int_at("ticket") == 3 and again.int_at("moves.size") == 3
+  })
+}
+
 test "a load on a mistyped number takes its volumes to the right permit and crew" {
   with_server(() => {
     team = set_up()

@@ -73,8 +73,14 @@ pub fn void_range(
   forester.post("/permits/{permit}/voids", voiding.finish())
 }
 
-pub fn move_load(forester: TestClient, load: Str, source: Int, spare: Int) -> Reply {
-  moving = json.object().put("from", source).put("to", spare).put("reason", "wrong number")
+pub fn move_load(
+  forester: TestClient,
+  load: Str,
+  source: Int,
+  spare: Int,
+  reason: Str = "wrong number",
+) -> Reply {
+  moving = json.object().put("from", source).put("to", spare).put("reason", reason)
   forester.post("/loads/{load}/move", moving.finish())
 }
 
