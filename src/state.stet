@@ -144,6 +144,19 @@ pub State is saved_state.Stored {
     )
     proved require kept_decisions
 
+    kept_moves = tx.keeps_rule(
+      "a move is recorded as one step, from the load's old ticket to its new one",
+      after.loads.all_changes(before.loads, (_, old_load, new_load) => {
+        (was, load) = (old_load else return true, new_load else return true)
+        load.moves == was.moves
+          or (load.moves.size == was.moves.size + 1
+            and load.moves.last()?.from == was.ticket
+            and load.moves.last()?.to == load.ticket
+            and load.ticket != was.ticket)
+      }),
+    )
+    proved require kept_moves
+
     kept_reasons = tx.keeps_rule(
       "a new void, move or cancellation has a reason that can be read",
       after.tickets.all_new_values(before.tickets, ticket => ticket.voided?.reason, is_explained)

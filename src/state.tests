@@ -1,6 +1,7 @@
 // These tests break each rule in `State.rules` on purpose. The routes never do, so nothing else
 // would notice if a rule were weakened or removed.
 import ./loads { Haul, Measurement, Move }
+import ./tickets { Number }
 import ./users { Decision, Stamp }
 import ./values
 
@@ -151,6 +152,30 @@ test "only a forester moves or cancels a load, and that stays on its record" {
   for earlier in [moved, canceled] {
     before.loads.put("L1", earlier)
     expect broken_rule(before, "fay", forester, state => state.loads.put("L1", load)) == rule
+  }
+}
+
+fn put_moved(edit state: State, ticket: Number, steps: [(Number, Number)]) {
+  moves = steps.map(((from, to)) => Move { from, to, reason: "why", decided: stamp() })
+  state.loads.put("L1", Load { ..hauled("T-1"), ticket, moves })
+}
+
+test "a move is recorded as one step, from the load's old ticket to its new one" {
+  rule = "a move is recorded as one step, from the load's old ticket to its new one"
+  var before = with_tickets()
+  before.loads.put("L1", hauled("T-1"))
+  expect broken_rule(before, "fay", forester, state => put_moved(edit state, 2, [(1, 2)])) == ""
+
+  false_records: List<(Number, List<(Number, Number)>)> = [
+    (2, [(7, 2)]),
+    (2, [(1, 7)]),
+    (1, [(1, 2)]),
+    (1, [(1, 1)]),
+    (2, [(7, 8), (1, 2)]),
+  ]
+  for (ticket, steps) in false_records {
+    expect broken_rule(before, "fay", forester, state => put_moved(edit state, ticket, steps))
+      == rule
   }
 }
 
