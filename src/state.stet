@@ -7,7 +7,7 @@ import ./loads { Load }
 import ./permits { Permit }
 import ./settlement
 import ./tickets { Ticket }
-import ./users { Role, User, admin_code }
+import ./users { Role, Stamp, User, admin_code }
 import ./values { CubicMeters, Reason }
 
 pub type Totals = store.Table<(Text, Text), CubicMeters>  // by permit and species
@@ -185,6 +185,38 @@ pub State is saved_state.Stored {
     )
     proved require kept_closed
 
+    own = Stamp { by: tx.user_id, at: tx.now }
+    kept_permit_stamps = tx.keeps_rule(
+      "a permit's new stamp has the caller's name and the time",
+      after.permits.all_changes(before.permits, (_, was, permit) => {
+        is_kept_or(own, was?.opened, permit?.opened)
+          and is_kept_or(own, was?.settled, permit?.settled)
+      }),
+    )
+    proved require kept_permit_stamps
+
+    kept_ticket_stamps = tx.keeps_rule(
+      "a ticket's new stamp has the caller's name and the time",
+      after.tickets.all_changes(before.tickets, (_, was, ticket) => {
+        is_kept_or(own, was?.issued, ticket?.issued)
+          and is_kept_or(own, was?.voided?.decided, ticket?.voided?.decided)
+      }),
+    )
+    proved require kept_ticket_stamps
+
+    kept_load_stamps = tx.keeps_rule(
+      "a load's new stamp has the caller's name and the time",
+      after.loads.all_changes(before.loads, (_, was, new_load) => {
+        load = new_load else return true
+        added = load.measurements.size - (was?.measurements.size else 0)
+        is_kept_or(own, was?.haul?.reported, load.haul?.reported)
+          and is_kept_or(own, was?.canceled?.decided, load.canceled?.decided)
+          and (load.moves.size == (was?.moves.size else 0) or load.moves.last()?.decided == own)
+          and (added == 0 or (added == 1 and load.measurements.last()?.measured == own))
+      }),
+    )
+    proved require kept_load_stamps
+
     // These are about every row, so they're proved and never run.
     if not tx.skips_proof {
       proved require if ledger.is_balanced(before) { ledger.is_balanced(after) }
@@ -202,3 +234,7 @@ fn State.is_settled(self, permit: Str?) -> Bool {
 }
 
 fn is_explained(reason: Reason?) -> Bool { values.is_readable(reason else return true) }
+
+fn is_kept_or(own: Stamp, earlier: Stamp?, later: Stamp?) -> Bool {
+  later == earlier or later == own
+}

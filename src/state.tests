@@ -6,8 +6,14 @@ import ./users { Decision, Stamp }
 import ./values
 
 // Returns the name of the rule that refuses this edit, or "" if none does.
-fn broken_rule(before: State, name: Str, role_code: Int, make_edit: fn(edit State)) -> Text {
-  var after = copy before, tx = saved_state.fake_tx(name, Moment.epoch(), role_code)
+fn broken_rule(
+  before: State,
+  name: Str,
+  role_code: Int,
+  make_edit: fn(edit State),
+  delay: Duration = 0s,
+) -> Text {
+  var after = copy before, tx = saved_state.fake_tx(name, Moment.epoch() + delay, role_code)
   make_edit(edit after)
   saved_state.run_rules(before, after, edit tx)
   tx.broken_rule?.text() else ""
@@ -32,7 +38,7 @@ test "only the administrator changes users, and a user keeps their name and role
 const forester = Role.forester.code
 const crew = Role.crew.code
 
-fn stamp() -> Stamp { Stamp { by: "fay", at: Moment.epoch() } }
+fn stamp(name: Str = "fay") -> Stamp { Stamp { by: name, at: Moment.epoch() } }
 
 fn put_permit(edit state: State, id: Str, pine: permits.Allowance) {
   state.permits.put(id, Permit { allowed: Map.of_pairs([("pine", pine)]), opened: stamp() })
@@ -90,7 +96,7 @@ test "a void is final" {
 }
 
 fn hauled(truck: loads.Truck) -> Load {
-  Load { ticket: 1, permit: "A", haul: Haul { truck, reported: stamp() } }
+  Load { ticket: 1, permit: "A", haul: Haul { truck, reported: stamp("cal") } }
 }
 
 test "a load is on an issued ticket, and on that ticket's permit" {
@@ -114,8 +120,11 @@ test "a load is never removed, and only its ticket's crew reports it, once" {
 const scaler = Role.scaler.code
 
 fn put_measured(edit state: State, pine: [loads.Volume]) {
-  measurements =
-    pine.map(volume => Measurement { volumes: Map.of_pairs([("pine", volume)]), measured: stamp() })
+  measurements = pine.map(volume => Measurement {
+    volumes: Map.of_pairs([("pine", volume)]),
+    measured: stamp("sam"),
+  })
+
   state.loads.put("L1", Load { ticket: 1, permit: "A", measurements })
 }
 
@@ -219,4 +228,45 @@ test "nothing changes on a settled permit" {
 
   // Nor can it be opened again.
   expect broken_rule(before, "fay", forester, state => put_permit(edit state, "A", 100)) != ""
+}
+
+type Act = open | settle | issue | void | report | measure | correct | move | cancel
+
+// Each act has the stamp of Fay, Cal or Sam, at the epoch.
+fn act(edit state: State, which: Act) {
+  match which {
+    :open => put_permit(edit state, "C", 100)
+    :settle => mark_settled(edit state, "B")
+    :issue => put_ticket(edit state, 3, "A", "cal")
+    :void => put_void(edit state, 2, "torn")
+    :report => state.loads.put("L2", hauled("T-2"))
+    :measure => put_measured(edit state, [30])
+    :correct => put_measured(edit state, [30, 31])
+    :move => put_moved(edit state, 2, [(1, 2)])
+    :cancel => {
+      canceled = Decision { reason: "why", decided: stamp() }
+      state.loads.put("L1", Load { ..hauled("T-1"), canceled })
+    }
+  }
+}
+
+test "a new stamp has the caller's name and the time of the change" {
+  which = each(Act.all)
+  (row, name, role) = match which {
+    :open | :settle => ("permit", "fay", forester)
+    :issue | :void => ("ticket", "fay", forester)
+    :report => ("load", "cal", crew)
+    :measure | :correct => ("load", "sam", scaler)
+    :move | :cancel => ("load", "fay", forester)
+  }
+
+  rule = "a {row}'s new stamp has the caller's name and the time"
+  var before = with_tickets()
+  if which == :correct { act(edit before, :measure) }
+  if which is :move | :cancel { before.loads.put("L1", hauled("T-1")) }
+  expect broken_rule(before, name, role, state => act(edit state, which)) == ""
+  expect broken_rule(before, name, role, state => act(edit state, which), delay: 1s) == rule
+
+  put_ticket(edit before, 1, "A", "other")  // so that only the stamp is wrong in their report
+  expect broken_rule(before, "other", role, state => act(edit state, which)) == rule
 }
