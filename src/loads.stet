@@ -7,7 +7,7 @@ import ./ledger
 import ./permits
 import ./state { State }
 import ./tickets { Number }
-import ./users { Decision, Stamp }
+import ./users { Decision, Role, Stamp }
 import ./values { CubicMeters, Id, Reason, Species, max_species }
 
 // A ticket should have one load. This only limits what a faulty client can store.
@@ -88,6 +88,18 @@ pub fn find_or_start(state: State, id: Id, number: Number) -> Load {
 }
 
 pub fn report(edit state: State, tx: Tx, id: Id, number: Number, truck: Truck) -> Outcome {
+  claim succeeds
+    == (tx.role == Role.crew.code and is_valid_report(old state, tx.user_id, id, number, truck))
+  claim if succeeds {
+    as_found(old state, id, number) is some(found)
+      and state.loads.row(id) is some(saved)
+      and saved.haul?.truck == truck
+      and identical(saved, Load { ..found, haul: saved.haul })
+      and (result == :saved) == (found.haul is none)
+  }
+
+  claim changes_only(state, old state, id)
+
   reported = users.act_as(tx, :crew)
   if state.tickets.get(number)?.crew != tx.user_id { fail unknown_ticket() }
   var load = find_or_start(state, id, number)
@@ -101,4 +113,44 @@ pub fn report(edit state: State, tx: Tx, id: Id, number: Number, truck: Truck) -
   load.haul = Haul { truck, reported }
   ledger.save_load(edit state, id, load)
   :saved
+}
+
+// ## What the claims say
+
+// The load that an entry is about. A stored one has to be on that number, or to have been moved off
+// it. A new one needs an issued number that's on fewer than 100 loads.
+pub spec fn as_found(state: State, id: Str, number: Number) -> Load? {
+  if state.loads.row(id) is some(load) {
+    has_number = load.ticket == number or any made in load.moves { made.from == number }
+    return if has_number { load } else { none }
+  }
+
+  ticket = try state.tickets.row(number)
+  if state.loads.rows_with(it => it.ticket, number).size() >= 100 { return none }
+  Load { ticket: number, permit: ticket.permit }
+}
+
+pub spec fn can_change(state: State, load: Load) -> Bool {
+  load.canceled is none and permits.is_open(state, load.permit)
+}
+
+// Leaves out the totals and `last_arrival`, which `State.rules` ties to the loads.
+pub spec fn changes_only(after: State, before: State, id: Str) -> Bool {
+  identical(after, State {
+    ..before,
+    loads: after.loads,
+    used: after.used,
+    last_arrival: after.last_arrival,
+  })
+    and every other: Text {
+      other == id or identical(after.loads.row(other), before.loads.row(other))
+    }
+}
+
+spec fn is_valid_report(state: State, crew: Str, id: Str, number: Number, truck: Str) -> Bool {
+  if state.tickets.row(number)?.crew != crew { return false }
+  load = as_found(state, id, number) else return false
+  has_ticket = state.tickets.row(load.ticket)?.crew == crew
+  haul = load.haul else return has_ticket and can_change(state, load)
+  haul.truck == truck and (has_ticket or haul.reported.by == crew)
 }

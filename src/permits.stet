@@ -26,3 +26,9 @@ pub fn check_open(state: State, id: Str) {
     fail error.conflict("That permit has been settled.", code: "permit_settled")
   }
 }
+
+// ## What the claims say
+
+pub spec fn is_open(state: State, id: Str) -> Bool {
+  state.permits.row(id) is some(permit) and permit.settled is none
+}

@@ -7,7 +7,7 @@ import ./ledger
 import ./loads { Load, Measurement, Outcome, Volumes }
 import ./state { State }
 import ./tickets { Number }
-import ./users
+import ./users { Role }
 import ./values { Id }
 
 pub type Revision = Int where 1 <= it <= 100
@@ -38,6 +38,22 @@ pub fn measure(edit state: State, tx: Tx, id: Id, entry: Entry) -> Outcome {
     identical(state, old state)
   }
 
+  claim succeeds == (tx.role == Role.scaler.code and is_valid(old state, id, entry))
+
+  // A new load is on the ticket that was sent. One that was here only gains the measurement.
+  claim if succeeds and state.loads.row(id) is some(saved) {
+    loads.as_found(old state, id, entry.ticket) is some(found)
+      and identical(saved, Load {
+        ..found,
+        measurements: saved.measurements,
+        arrival: saved.arrival,
+      })
+      and saved.measurements.size == max(found.measurements.size, entry.revision)
+      and (result == :saved) == (entry.revision > found.measurements.size)
+  }
+
+  claim loads.changes_only(state, old state, id)
+
   measured = users.act_as(tx, :scaler)
   var load = loads.find_or_start(state, id, entry.ticket)
   match judge(load, entry) {
@@ -58,4 +74,16 @@ pub fn measure(edit state: State, tx: Tx, id: Id, entry: Entry) -> Outcome {
       :saved
     }
   }
+}
+
+// ## What the claims say
+
+// An entry repeats one of its load's revisions, or is the next for a load that can still change.
+spec fn is_valid(state: State, id: Str, entry: Entry) -> Bool {
+  load = loads.as_found(state, id, entry.ticket) else return false
+  if load.measurements.get(entry.revision - 1) is some(earlier) {
+    return earlier.volumes == entry.volumes
+  }
+
+  entry.revision == load.measurements.size + 1 and loads.can_change(state, load)
 }
