@@ -8,7 +8,7 @@ import ./loads { Move }
 import ./permits
 import ./state { State }
 import ./tickets { Number }
-import ./users { Decision }
+import ./users { Decision, Role }
 import ./values { Id, ReadableReason }
 
 // If the spare ticket is on another permit, the load's volumes go with it. `source` is the ticket
@@ -25,6 +25,12 @@ pub fn move(
   // A request that's acknowledged is on the load's record, and one that's there changes nothing.
   claim if succeeds { is_on_record(state, id, source, spare, reason) }
   claim if is_on_record(old state, id, source, spare, reason) { identical(state, old state) }
+
+  claim if not is_on_record(old state, id, source, spare, reason) {
+    succeeds == (tx.role == Role.forester.code and can_move(old state, id, source, spare))
+  }
+
+  claim loads.changes_only(state, old state, id)
 
   decided = users.act_as(tx, :forester)
   var load = error.found(state.loads.get(id))
@@ -60,6 +66,14 @@ fn repeats(asked: Move, earlier: Move) -> Bool {
 
 // The record stays, but its volumes go back on the permit and it no longer uses its ticket.
 pub fn cancel(edit state: State, tx: Tx, id: Id, reason: ReadableReason) {
+  claim succeeds == (tx.role == Role.forester.code and can_cancel(old state, id))
+  claim if succeeds {
+    state.loads.row(id)?.canceled?.reason
+      == ((old state).loads.row(id)?.canceled?.reason else reason)
+  }
+
+  claim loads.changes_only(state, old state, id)
+
   decided = users.act_as(tx, :forester)
   var load = error.found(state.loads.get(id))
   if load.canceled is not none { return }
@@ -74,4 +88,19 @@ spec fn is_on_record(state: State, id: Str, source: Int, spare: Int, reason: Str
   state.loads.row(id) is some(load) and any made in load.moves {
     made.from == source and made.to == spare and made.reason == reason
   }
+}
+
+spec fn can_move(state: State, id: Str, source: Number, spare: Number) -> Bool {
+  load = state.loads.row(id) else return false
+  ticket = state.tickets.row(spare) else return false
+  load.ticket == source
+    and loads.can_change(state, load)
+    and permits.is_open(state, ticket.permit)
+    and ticket.voided is none
+    and not tickets.is_on_a_load(state, spare)
+}
+
+spec fn can_cancel(state: State, id: Str) -> Bool {
+  state.loads.row(id) is some(load)
+    and (load.canceled is not none or permits.is_open(state, load.permit))
 }

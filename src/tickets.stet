@@ -3,7 +3,7 @@ import error
 import server/saved_state { Tx }
 import ./permits
 import ./state { State }
-import ./users { Decision, Stamp }
+import ./users { Decision, Role, Stamp }
 import ./values { Id, Name, ReadableReason }
 
 pub type Number = Int where 1 <= it <= 999_999_999_999
@@ -44,6 +44,17 @@ fn check_range(first: Number, last: Number) {
 
 // Issues the numbers from `first` to `last`, inclusive.
 pub fn issue(edit state: State, tx: Tx, permit: Id, crew: Name, first: Number, last: Number) {
+  claim if succeeds {
+    every number: Int {
+      if first <= number <= last {
+        state.tickets.row(number) is some(ticket)
+          and ticket == Ticket { permit, crew, issued: ticket.issued }
+      } else {
+        state.tickets.row(number) == (old state).tickets.row(number)
+      }
+    }
+  }
+
   issued = users.act_as(tx, :forester)
   check_range(first, last)
   permits.check_open(state, permit)
@@ -74,6 +85,19 @@ pub fn void(
   last: Number,
   reason: ReadableReason,
 ) {
+  claim if succeeds {
+    every number: Int {
+      if first <= number <= last and (old state).tickets.row(number)?.voided is none {
+        state.tickets.row(number) is some(ticket)
+          and ticket.permit == permit
+          and ticket.voided?.reason == reason
+          and not is_on_a_load(old state, number)
+      } else {
+        state.tickets.row(number) == (old state).tickets.row(number)
+      }
+    }
+  }
+
   decision = Decision { reason, decided: users.act_as(tx, :forester) }
   check_range(first, last)
   _ = error.found(state.permits.get(permit))
