@@ -17,6 +17,7 @@ SPEC.md leaves these open. Each has the answer that the program gives today.
 5. Everyone does only what their role allows, and a crew uses only its own tickets.
 6. No load or measurement is ever lost or rewritten.
 7. Each act is recorded with who did it and when, and a move with the tickets that the load left and went to. A resend never undoes a later move.
+8. A statement credits each counted load once, to its ticket's crew, and the crews' volumes add up to what the permit has used.
 
 ## Other rules
 - Ticket numbers are unique across all permits. A block that overlaps an issued number is refused whole.

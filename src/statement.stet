@@ -1,21 +1,94 @@
 // What each crew has delivered on a permit, which is what its pay is worked out from.
+part proofs/statement
+
 import json { Json }
+import ./ledger { owed_liters }
+import ./loads { Load, Volumes }
 import ./state { State }
+import ./proofs/sums { total }
 import ./values { CubicMeters }
 
 pub data Delivered is Json { loads: Int = 0, volumes: Map<Text, CubicMeters> = Map() }
 
-// A load is credited to the crew whose ticket it's on.
-pub fn by_crew(state: State, permit: Str) -> Map<Text, Delivered> {
-  var crews = Map<Text, Delivered>()
-  for row in state.loads.all_with_key(it => it.permit, permit) {
-    load = row.value()
-    volumes = load.volumes() else continue
-    ticket = state.tickets.get(load.ticket) else panic("a load is on an issued ticket")
-    edit delivered = crews.get_or_insert(ticket.crew, Delivered {})
-    delivered.loads += 1
-    for species, volume in volumes { delivered.volumes.get_or_insert(species, 0) += volume }
+fn Delivered.credit(edit self, volumes: Volumes) {
+  claim @loads == old @loads + 1
+  claim every species: Text {
+    @liters(species) == (old self).liters(species) + (volumes.get(species)?.units else 0)
   }
 
+  @loads += 1
+  for species, volume in volumes {
+    invariant every other: Text {
+      @liters(other)
+        == (old self).liters(other)
+          + if _rest.has(other) { 0 } else { volumes.get(other)?.units else 0 }
+    }
+
+    @volumes.get_or_insert(species, 0) += volume
+  }
+}
+
+// A load is credited to the crew whose ticket it's on.
+pub fn by_crew(state: State, permit: Str) -> Map<Text, Delivered> {
+  claim credits_each_load(result, state, permit)
+  claim if ledger.is_balanced(state) { adds_up(result, state, permit) }
+
+  var crews = Map<Text, Delivered>()
+  rows = state.loads.all_with_key(it => it.permit, permit)
+  spec var left = rows.rows_left()
+  proof starts_even(crews, left, state, permit)
+  for row in rows {
+    invariant every id: Text { identical(left.get(id), _rest.rows_left().get(id)) }
+    invariant has_all_but(crews, left, state, permit)
+
+    load = row.value()
+    id = row.key()
+    spec left = left.without(id)
+    volumes = load.volumes() else continue
+    ticket = state.tickets.get(load.ticket) else panic("a load is on an issued ticket")
+    crews.get_or_insert(ticket.crew, Delivered {}).credit(volumes)
+  }
+
+  prove every id: Text { not left.has(id) }
+  proof ends_even(crews, left, state, permit)
   crews
+}
+
+// ## What the claims say
+
+spec fn credits_each_load(crews: Map<Text, Delivered>, state: State, permit: Str) -> Bool {
+  every crew: Text {
+    (crews.get(crew)?.loads else 0) == state.loads.sum(load => count_for(state, permit, crew, load))
+      and every species: Text {
+        shown_liters(crews, crew, species)
+          == state.loads.sum(load => liters_for(state, permit, crew, species, load))
+      }
+  }
+}
+
+// No wood is paid for twice, and none that came off the permit goes unpaid.
+spec fn adds_up(crews: Map<Text, Delivered>, state: State, permit: Str) -> Bool {
+  every species: Text {
+    all_liters(crews, species) == ledger.used_liters(state, permit, species)
+  }
+}
+
+// 1 if the load counts on this permit and is on one of this crew's tickets, and otherwise 0.
+spec fn count_for(state: State, permit: Str, crew: Str, load: Load) -> Int {
+  counts = load.permit == permit and load.canceled is none and load.measurements.size > 0
+  if counts and state.tickets.row(load.ticket)?.crew == crew { 1 } else { 0 }
+}
+
+spec fn liters_for(state: State, permit: Str, crew: Str, species: Str, load: Load) -> Int {
+  if state.tickets.row(load.ticket)?.crew == crew { owed_liters(load, permit, species) } else { 0 }
+}
+
+spec fn Delivered.liters(self, species: Str) -> Int { @volumes.get(species)?.units else 0 }
+
+spec fn shown_liters(crews: Map<Text, Delivered>, crew: Str, species: Str) -> Int {
+  if crews.get(crew) is some(delivered) { delivered.liters(species) } else { 0 }
+}
+
+spec fn all_liters(crews: Map<Text, Delivered>, species: Str) -> Int {
+  crews.entry_list().sum(entry => entry.value.liters(species))
 }
