@@ -58,3 +58,32 @@ pub fn flagged_loads(state: State, permit: Str) -> Set<Text> {
   walk(state, permit, 0, (id, _, _) => { _ = ids.add(id) })
   ids
 }
+
+// ## What the claims say
+
+// Each load that's been measured has a place of its own in the order, and no other load has one.
+pub spec fn is_in_order(state: State) -> Bool {
+  state.last_arrival >= 0 and has_places(state) and has_no_ties(state)
+}
+
+spec fn has_places(state: State) -> Bool {
+  every id: Text {
+    if state.loads.row(id) is some(load) {
+      if load.arrival is some(arrival) {
+        load.measurements.size > 0 and 1 <= arrival <= state.last_arrival
+      } else {
+        load.measurements.size == 0
+      }
+    }
+  }
+}
+
+spec fn has_no_ties(state: State) -> Bool {
+  every one: Text, other: Text {
+    if one != other and state.loads.row(one)?.arrival is some(arrival) {
+      state.loads.row(other)?.arrival != arrival
+    }
+  }
+}
+
+pub proof fn a_new_store_is_in_order() { claim is_in_order(State {}) }

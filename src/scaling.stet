@@ -64,7 +64,7 @@ pub fn measure(edit state: State, tx: Tx, id: Id, entry: Entry) -> Outcome {
     )
     :next => {
       loads.check_changeable(state, load)
-      if load.arrival is none {
+      if load.measurements.is_empty() {
         state.last_arrival += 1
         load.arrival = state.last_arrival
       }

@@ -4,6 +4,7 @@ import server/saved_state { Tx }
 import server/store
 import ./ledger
 import ./loads { Load }
+import ./overruns
 import ./permits { Permit }
 import ./settlement
 import ./tickets { Ticket }
@@ -129,6 +130,21 @@ pub State is saved_state.Stored {
     )
     proved require kept_measurements
 
+    kept_arrivals = tx.keeps_rule(
+      "a load goes last in the order when it's first measured, and keeps its place",
+      after.last_arrival >= before.last_arrival
+        and after.loads.all_changes(before.loads, (_, old_load, new_load) => {
+          load = new_load else return true
+          was_measured = (old_load?.measurements.size else 0) > 0
+          if was_measured or load.measurements.is_empty() {
+            return load.arrival == old_load?.arrival
+          }
+
+          load.arrival is some(arrival) and before.last_arrival < arrival <= after.last_arrival
+        }),
+    )
+    proved require kept_arrivals
+
     kept_decisions = tx.keeps_rule(
       "only a forester moves or cancels a load, and that stays on its record",
       after.loads.all_changes(before.loads, (_, old_load, new_load) => {
@@ -220,6 +236,7 @@ pub State is saved_state.Stored {
     // These are about every row, so they're proved and never run.
     if not tx.skips_proof {
       proved require if ledger.is_balanced(before) { ledger.is_balanced(after) }
+      proved require if overruns.is_in_order(before) { overruns.is_in_order(after) }
       proved require every id: Text {
         if after.is_settled(id) and not before.is_settled(id) {
           settlement.is_accounted_for(before, id)

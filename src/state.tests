@@ -125,7 +125,8 @@ fn put_measured(edit state: State, pine: [loads.Volume]) {
     measured: stamp("sam"),
   })
 
-  state.loads.put("L1", Load { ticket: 1, permit: "A", measurements })
+  state.loads.put("L1", Load { ticket: 1, permit: "A", measurements, arrival: 1 })
+  state.last_arrival = 1
 }
 
 test "only a scaler adds a measurement, and none is rewritten" {
@@ -136,6 +137,28 @@ test "only a scaler adds a measurement, and none is rewritten" {
   expect broken_rule(before, "fay", forester, state => put_measured(edit state, [30, 31])) == rule
   expect broken_rule(before, "sam", scaler, state => put_measured(edit state, [31])) == rule
   expect broken_rule(before, "sam", scaler, state => put_measured(edit state, [])) == rule
+}
+
+// Saves a load with L1's measurements, at this place in the order.
+fn put_arrived(edit state: State, id: Str, arrival: Int?, last_arrival: Int) {
+  measurements = state.loads.get("L1")?.measurements else []
+  state.loads.put(id, Load { ticket: 1, permit: "A", measurements, arrival })
+  state.last_arrival = last_arrival
+}
+
+test "a load goes last in the order when it's first measured, and keeps its place" {
+  rule = "a load goes last in the order when it's first measured, and keeps its place"
+  var before = with_tickets()
+  expect broken_rule(before, "sam", scaler, state => put_arrived(edit state, "unmeasured", 1, 1))
+    == rule
+
+  put_measured(edit before, [30])
+  expect broken_rule(before, "sam", scaler, state => put_arrived(edit state, "L2", 2, 2)) == ""
+  expect broken_rule(before, "sam", scaler, state => put_arrived(edit state, "L2", none, 2)) == rule
+  expect broken_rule(before, "sam", scaler, state => put_arrived(edit state, "L2", 1, 2)) == rule
+  expect broken_rule(before, "sam", scaler, state => put_arrived(edit state, "L2", 2, 1)) == rule
+  expect broken_rule(before, "sam", scaler, state => put_arrived(edit state, "L1", 2, 2)) == rule
+  expect broken_rule(before, "sam", scaler, state => { state.last_arrival = 0 }) == rule
 }
 
 test "only a forester moves or cancels a load, and that stays on its record" {
