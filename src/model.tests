@@ -1,25 +1,30 @@
 // Compares the server with a plain model, over generated steps. The model keeps only a list of
 // loads and works everything out afresh, with no totals or indexes, and none of the server's code.
 import json
-import server/scenarios { Reply, kill, start }
+import server/scenarios { Reply, TestClient, kill, start }
 import ./scenes {
-  Team, cancel_load, haul, issue_block, move_load, scale, set_up, settle_permit, void_range,
-  with_server,
+  Team, add_user, cancel_load, haul, issue_block, move_load, scale, set_up, settle_permit,
+  void_range, with_server,
 }
 
-// The ranges are small so that steps often meet. Tickets 1 to 3 are on permit A, and 4 is on B.
-type TicketNumber = Int where 1 <= it <= 4
+// The ranges are small so that steps often meet. Cal's crew has tickets 1 to 3 on permit A and 4
+// on B, and Dee's has 5 on A.
+type TicketNumber = Int where 1 <= it <= 5
 type LoadNumber = Int where 1 <= it <= 4
 type Twenties = Int where 0 <= it <= 3
 
+type Crew = cal | dee
+type Why = mistyped | duplicate
+
 data Scaled { pine: Twenties, fir: Twenties }
 
-// A step with no ticket uses the one that its load is on, or else the load's own number.
+// A step with no ticket uses the one that its load is on, or else the load's own number. A
+// report with no crew comes from the one that has the ticket.
 type Step =
-  | report(LoadNumber, TicketNumber?)
+  | report(LoadNumber, TicketNumber?, Crew?)
   | measure(LoadNumber, TicketNumber?, Scaled)
   | resend(LoadNumber)
-  | move(LoadNumber, TicketNumber)
+  | move(LoadNumber, TicketNumber, Why)
   | cancel(LoadNumber)
   | void(TicketNumber)
   | settle(TicketNumber)
@@ -28,7 +33,8 @@ type Step =
 data Truckload {
   id: Int,
   tickets: List<Int>,  // every one that it's been on, with the present one last
-  is_reported: Bool = false,
+  moves: List<(Int, Int, Why)> = [],
+  reporter: Crew? = none,
   entries: List<Scaled> = [],
   is_canceled: Bool = false,
 }
@@ -46,6 +52,14 @@ fn permit_of(ticket: Int) -> Text {
 }
 
 fn Truckload.ticket(self) -> Int { @tickets[@tickets.size - 1] }
+
+fn crew_of(ticket: Int) -> Crew {
+  if ticket == 5 { :dee } else { :cal }
+}
+
+fn Truckload.is_seen_by(self, crew: Crew) -> Bool {
+  crew_of(@ticket()) == crew or @reporter == crew
+}
 
 fn Model.on(self, ticket: Int) -> List<Truckload> {
   @loads.values().filter(load => load.ticket() == ticket and not load.is_canceled)
@@ -66,16 +80,19 @@ fn send_entry(team: Team, id: Int, ticket: Int, scaled: Scaled, revision: Int) -
   scale(team.scaler, "L{id}", ticket, volumes, revision)
 }
 
-fn Model.take_step(edit self, team: Team, step: Step) {
+fn Model.take_step(edit self, team: Team, crews: [TestClient], step: Step) {
   match step {
-    :report(id, given) => {
+    :report(id, given, sender) => {
       var load = @load(id, given)
       ticket = given else load.ticket()
-      is_new = load.tickets.has(ticket) and not load.is_reported and @may_change(load)
-      is_resend = load.tickets.has(ticket) and load.is_reported
-      expect haul(team.crew, "L{id}", ticket).status()
-        == if is_new { 201 } else if is_resend { 200 } else { 409 }
-      load.is_reported = true
+      crew = sender else crew_of(ticket)
+      has_ticket = crew == crew_of(ticket)
+      is_theirs = has_ticket and load.tickets.has(ticket) and load.is_seen_by(crew)
+      is_new = is_theirs and load.reporter is none and @may_change(load)
+      is_resend = is_theirs and load.reporter is not none
+      expect haul(crews[Int(crew)], "L{id}", ticket).status()
+        == if is_new { 201 } else if is_resend { 200 } else if has_ticket { 409 } else { 422 }
+      load.reporter = crew
       if is_new { @loads[id] = load }
     }
     :measure(id, given, scaled) => {
@@ -95,14 +112,21 @@ fn Model.take_step(edit self, team: Team, step: Step) {
       for at, scaled in load.entries {
         expect send_entry(team, id, load.tickets[0], scaled, at + 1).status() == 200
       }
+
+      for at, (source, spare, why) in load.moves {
+        expect move_load(team.forester, "L{id}", source, spare, why.name).status()
+          == if at == load.moves.size - 1 { 200 } else { 409 }
+      }
     }
-    :move(id, spare) => {
+    :move(id, spare, why) => {
       var load = @loads.get(id) else return
-      is_allowed =
-        @may_change(load) and @is_open(spare) and @on(spare).is_empty() and not @voided.has(spare)
-      expect move_load(team.forester, "L{id}", load.ticket(), spare).status()
+      made = (load.ticket(), Int(spare), why)
+      is_spare = @is_open(spare) and @on(spare).is_empty() and not @voided.has(spare)
+      is_allowed = @may_change(load) and is_spare and not load.moves.has(made)
+      expect move_load(team.forester, "L{id}", load.ticket(), spare, why.name).status()
         == if is_allowed { 200 } else { 409 }
       load.tickets.push(spare)
+      load.moves.push(made)
       if is_allowed { @loads[id] = load }
     }
     :cancel(id) => {
@@ -127,7 +151,7 @@ fn Model.take_step(edit self, team: Team, step: Step) {
 
 fn Model.settle(edit self, team: Team, permit: Str) {
   var unaccounted = List<Int>(), duplicated = List<Int>(), voided_but_used = List<Int>()
-  for ticket in 1..=4 {
+  for ticket in 1..=5 {
     if permit_of(ticket) != permit { continue }
     loads = @on(ticket)
     if loads.size >= 2 {
@@ -154,7 +178,7 @@ fn Model.settle(edit self, team: Team, permit: Str) {
 fn Model.check_account(self, team: Team, permit: Str) {
   statement = team.forester.get("/permits/{permit}/statement")
   for (species, allowed) in [("pine", 100), ("fir", 50)] {
-    var total = 0, count = 0
+    var total = 0, credited = Map<Text, List<Int>>()
     for id in @measured {
       load = @load(id, none)
       if load.is_canceled or permit_of(load.ticket()) != permit { continue }
@@ -162,7 +186,7 @@ fn Model.check_account(self, team: Team, permit: Str) {
       volume = 20 * if species == "pine" { latest.pine } else { latest.fir }
       over = max(total + volume - allowed, 0) - max(total - allowed, 0)
       total += volume
-      count += 1
+      credited.get_or_insert(crew_of(load.ticket()).name, []).push(volume)
 
       shown = team.forester.get("/loads/L{id}")
       if over == 0 {
@@ -173,24 +197,66 @@ fn Model.check_account(self, team: Team, permit: Str) {
     }
 
     expect statement.json_at("permit.species.{species}.remaining") == "{allowed - total}.000"
-    if count > 0 {
-      expect statement.int_at("crews.cal.loads") == count
-      expect statement.json_at("crews.cal.volumes.{species}") == "{total}.000"
+    expect json.parse(statement.body).at("crews").decode<Map<Text, json.RawJson>>().size
+      == credited.size
+    for crew, volumes in credited {
+      expect statement.int_at("crews.{crew}.loads") == volumes.size
+      expect statement.json_at("crews.{crew}.volumes.{species}") == "{volumes.sum()}.000"
     }
   }
 }
 
-test "the server agrees with a plain model" (steps: List<Step>) with scenarios {
-  set_time_limit(120s)
+fn Model.check_sight(self, crews: [TestClient]) {
+  for id, load in @loads {
+    for crew in Crew.all {
+      expect crews[Int(crew)].get("/loads/L{id}").status()
+        == if load.is_seen_by(crew) { 200 } else { 404 }
+    }
+  }
+}
+
+fn compare(steps: [Step]) {
   with_server(() => {
     team = set_up()
+    crews = [team.crew, add_user("dee", "crew")]
     expect issue_block(team.forester, "B", "cal", 4, 4).status() == 201
+    expect issue_block(team.forester, "A", "dee", 5, 5).status() == 201
     var model = Model {}
     for step in steps {
-      model.take_step(team, step)
+      model.take_step(team, crews, step)
       for permit in ["A", "B"] { model.check_account(team, permit) }
+      model.check_sight(crews)
     }
 
     for permit in ["A", "B"] { model.settle(team, permit) }
   })
+}
+
+test "the server agrees with a plain model" (steps: List<Step>) with scenarios {
+  set_time_limit(120s)
+  compare(steps)
+}
+
+// Generated steps seldom get this far.
+test "they agree as a load moves between crews and permits, and both are settled" with scenarios {
+  heavy = Scaled { pine: 3, fir: 2 }
+  compare([
+    :report(1, none, none),
+    :measure(1, none, heavy),
+    :measure(2, none, heavy),
+    :move(1, 4, :mistyped),
+    :move(1, 1, :mistyped),
+    :resend(1),
+    :move(1, 5, :mistyped),
+    :report(1, none, none),
+    :measure(1, 1, Scaled { pine: 3, fir: 3 }),
+    :void(1),
+    :void(3),
+    :void(4),
+    :settle(1),
+    :settle(4),
+    :restart,
+    :resend(1),
+    :cancel(2),
+  ])
 }
