@@ -17,12 +17,30 @@ pub data Balance is Json { allowed: CubicMeters, used: CubicMeters, remaining: C
 
 // Has each species that the permit lists, and then any other that its loads have taken.
 pub fn balances(state: State, id: Str, permit: Permit) -> Map<Text, Balance> {
+  claim every species: Text {
+    result.has(species) == (permit.allowed.has(species) or used_liters(state, id, species) > 0)
+  }
+
+  claim are_right(result, state, id, permit)
+
   var by_species = Map<Text, Balance>()
   for species, allowed in permit.allowed {
+    invariant are_right(by_species, state, id, permit)
+    invariant every other: Text {
+      by_species.has(other) == (permit.allowed.has(other) and not _rest.has(other))
+    }
+
     by_species[species] = balance(allowed, used(state, id, species))
   }
 
   for row in state.used.all().under(id) {
+    invariant are_right(by_species, state, id, permit)
+    invariant every other: Text {
+      by_species.has(other)
+        == (permit.allowed.has(other)
+          or (used_liters(state, id, other) > 0 and _rest.rows_left().get((id, other)) is none))
+    }
+
     ((_, species), total) = (row.key(), row.value())
     if total > 0 and not by_species.has(species) { by_species[species] = balance(0, total) }
   }
@@ -81,6 +99,16 @@ spec fn liters(totals: Totals, permit: Str, species: Str) -> Int {
 
 pub spec fn used_liters(state: State, permit: Str, species: Str) -> Int {
   liters(state.used, permit, species)
+}
+
+spec fn are_right(shown: Map<Text, Balance>, state: State, id: Str, permit: Permit) -> Bool {
+  every species: Text {
+    if shown.get(species) is some(line) {
+      line.allowed.units == (permit.allowed.get(species)?.units else 0)
+        and line.used.units == used_liters(state, id, species)
+        and line.remaining.units == line.allowed.units - line.used.units
+    }
+  }
 }
 
 // Unless it's canceled, a load owes its own permit what its latest measurement says.
