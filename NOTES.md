@@ -18,6 +18,7 @@ SPEC.md leaves these open. Each has the answer that the program gives today.
 6. No load or measurement is ever lost or rewritten.
 7. Each act is recorded with who did it and when, and a move with the tickets that the load left and went to. A resend never undoes a later move.
 8. A statement credits each counted load once, to its ticket's crew, and the crews' volumes add up to what the permit has used.
+9. A species' overrun flags add up to the amount by which the permit is over its allowance.
 
 ## Other rules
 - Ticket numbers are unique across all permits. A block that overlaps an issued number is refused whole.

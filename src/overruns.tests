@@ -1,5 +1,5 @@
 import server/scenarios
-import ./scenes { haul, scale, set_up, used, with_server }
+import ./scenes { cancel_load, haul, scale, set_up, used, with_server }
 
 with scenarios
 
@@ -52,5 +52,44 @@ test "a forester lists a permit's loads, or just those that overrun it" {
     expect team.forester.get("/permits/missing/loads").status() == 404
     flagged = team.forester.get("/permits/A/loads?only_overruns=true")
     expect flagged.json_at("items") == "[{team.forester.get("/loads/L2").body}]"
+  })
+}
+
+test "a load's flags are the same alone, on any page, and in the list of overruns" {
+  with_server(() => {
+    team = set_up()
+    fay = team.forester
+
+    // They arrive out of the order of their ids, and each species runs out at a different load.
+    for (id, volumes) in [
+      ("D", `{"pine":100,"fir":10}`),
+      ("B", `{"fir":45}`),
+      ("F", `{"pine":500}`),
+      ("E", `{"pine":0}`),
+      ("A", `{"pine":7,"oak":1}`),
+      ("C", `{"pine":2,"fir":3}`),
+    ] {
+      expect scale(team.scaler, id, 1, volumes).status() == 201
+    }
+
+    expect cancel_load(fay, "F").status() == 200
+    var cursor = ""
+    for (id, overrun) in [
+      ("A", `{"pine":7.000,"oak":1.000}`),
+      ("B", `{"fir":5.000}`),
+      ("C", `{"pine":2.000,"fir":3.000}`),
+      ("D", `{}`),
+      ("E", `{}`),
+      ("F", `{}`),
+    ] {
+      alone = fay.get("/loads/{id}")
+      page = fay.get("/permits/A/loads?limit=1&from={cursor}")
+      expect alone.json_at("overrun") == overrun and page.json_at("items") == "[{alone.body}]"
+      if id != "F" { cursor = page.text_at("next") }
+    }
+
+    flagged = ["A", "B", "C"].map(id => fay.get("/loads/{id}").body)
+    expect fay.get("/permits/A/loads?only_overruns=true").json_at("items")
+      == "[{flagged.join(",")}]"
   })
 }
