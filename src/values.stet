@@ -26,7 +26,13 @@ pub type Reason = Text
 // A reason as a request has to give it.
 pub type ReadableReason = Reason where is_readable(it), "must have a visible character"
 
-pub fn is_readable(text: Str) -> Bool { text.char_list().any(is_visible) }
+pub fn is_readable(text: Str) -> Bool {
+  for c in text.chars {
+    if is_visible(c) { return true }
+  }
+
+  false
+}
 
 fn is_visible(c: Char) -> Bool {
   // These count as symbols or letters, but are drawn as blanks.
