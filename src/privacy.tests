@@ -1,0 +1,128 @@
+// What one crew's replies can and can't show of another's work. README.md lists the same limits.
+import server/scenarios { Reply, TestClient }
+import server/two_worlds
+import ./scenes {
+  Team, add_user, cancel_load, haul, issue_block, move_load, refusal, scale, set_up, settle_permit,
+  void_range, with_server,
+}
+
+with scenarios
+
+// Dee's crew has tickets 10 and 11 on this permit.
+fn add_dee(team: Team, permit: Str) -> TestClient {
+  dee = add_user("dee", "crew")
+  expect issue_block(team.forester, permit, "dee", 10, 11).status() == 201
+  dee
+}
+
+// Everything that can happen to Cal's tickets and loads, on permit A.
+fn work_for_cal(team: Team, volumes: Str) -> Reply {
+  expect issue_block(team.forester, "A", "cal", 4, 5).status() == 201
+  expect void_range(team.forester, "A", 3, 3).status() == 204
+  for id in ["C1", "C2", "C3"] { expect scale(team.scaler, id, 1, volumes).status() == 201 }
+  expect move_load(team.forester, "C2", 1, 2).status() == 200
+  expect cancel_load(team.forester, "C3").status() == 200
+  haul(team.crew, "C1", 1)
+}
+
+test "a crew can't tell that another has worked, unless they share a permit that's overrun" {
+  set_time_limit(120s)
+  (permit, volumes) = each(("A", `{"pine":10}`), ("B", `{"pine":90}`))
+  two_worlds.run(
+    with_server,
+    worlds => {
+      team = set_up()
+      dee = add_dee(team, permit)
+      _ = worlds.secretly(owner: team.crew, outsiders: [dee], () => work_for_cal(team, volumes))
+
+      expect haul(dee, "D1", 10).status() == 201
+      expect scale(team.scaler, "D1", 10, `{"pine":30}`).status() == 201
+      for id in ["C1", "D1", "new"] {
+        for number in 1..=6 { _ = haul(dee, id, number) }
+      }
+
+      _ = (haul(dee, "D1", 10), haul(dee, "D1", 11), haul(dee, "D2", 10))
+      worlds.also_get(["/tickets?limit=1", "/tickets/4", "/loads/C1", "/loads/C2", "/loads/C3"])
+    },
+    except: ["PUT /loads/:id"],
+  )  // The next test shows why. Other reports are compared above.
+}
+
+test "a report shows that another crew's load id is in use, and nothing about that load" {
+  with_server(() => {
+    team = set_up()
+    dee = add_dee(team, "A")
+    expect work_for_cal(team, `{"pine":10}`).status() == 201
+    expect issue_block(team.forester, "B", "cal", 20, 20).status() == 201
+    expect scale(team.scaler, "settled", 20, `{"pine":10}`).status() == 201
+    expect settle_permit(team.forester, "B").status() == 200
+    expect scale(team.scaler, "mistyped", 10, `{"pine":10}`).status() == 201
+    expect move_load(team.forester, "mistyped", 10, 4).status() == 200
+
+    for id in ["C1", "C2", "C3", "settled", "mistyped"] {
+      reply = haul(dee, id, 10)
+      expect reply.status() == 409
+      expect reply.body == `{"error":"id_taken","message":"A different load has that id."}`
+    }
+  })
+}
+
+test "a crew's own overrun shows how much came off the permit before its load" {
+  with_server(() => {
+    team = set_up()
+    dee = add_dee(team, "A")
+    expect scale(team.scaler, "C1", 1, `{"pine":90}`).status() == 201
+    expect scale(team.scaler, "D1", 10, `{"pine":30}`).status() == 201
+    expect dee.get("/loads/D1").json_at("overrun.pine") == "20.000"
+    expect scale(team.scaler, "C1", 1, `{"pine":83}`, revision: 2).status() == 201
+    expect dee.get("/loads/D1").json_at("overrun.pine") == "13.000"
+  })
+}
+
+test "an overrun doesn't show whose loads made up that total, or how many" {
+  set_time_limit(120s)
+  two_worlds.run(
+    with_server,
+    worlds => {
+      team = set_up()
+      dee = add_dee(team, "A")
+      _ = add_user("eve", "crew")
+      expect issue_block(team.forester, "A", "eve", 20, 20).status() == 201
+      _ = worlds.secretly_either(
+        owner: team.crew,
+        outsiders: [dee],
+        () => scale(team.scaler, "C1", 1, `{"pine":90}`),
+        () => {
+          expect scale(team.scaler, "E1", 20, `{"pine":50}`).status() == 201
+          scale(team.scaler, "C1", 1, `{"pine":40,"oak":5}`)
+        },
+      )
+      expect scale(team.scaler, "D1", 10, `{"pine":30}`).status() == 201
+      expect haul(dee, "D1", 10).json_at("overrun") == `{"pine":20.000}`
+    },
+    except: ["PUT /loads/:id"],
+  )
+}
+
+test "a load that's moved to another crew is seen whole by that crew and by its reporter" {
+  with_server(() => {
+    team = set_up()
+    dee = add_dee(team, "B")
+    expect haul(team.crew, "L1", 1).status() == 201
+    expect move_load(team.forester, "L1", 1, 10).status() == 200
+    whole = scale(team.scaler, "L1", 10, `{"pine":130}`).body
+    expect dee.get("/loads/L1").body == whole and team.crew.get("/loads/L1").body == whole
+    expect dee.get("/tickets/1").status() == 404 and team.crew.get("/tickets/10").status() == 404
+  })
+}
+
+test "only a crew with a ticket on a permit can learn that it's been settled" {
+  with_server(() => {
+    team = set_up()
+    dee = add_dee(team, "B")
+    expect void_range(team.forester, "B", 10, 11).status() == 204
+    expect settle_permit(team.forester, "B").status() == 200
+    expect refusal(haul(dee, "L1", 10)) == "409 permit_settled"
+    expect refusal(haul(team.crew, "L1", 10)) == "422 unknown_ticket"
+  })
+}
