@@ -71,7 +71,7 @@ pub Scaler is verbs.Caller<Text> {
 }
 
 // Anyone but the administrator.
-pub check Worker { caller: SignedIn<Text> }
+pub check Worker { pub caller: SignedIn<Text> }
 
 pub Worker is verbs.Caller<Text> {
   checks = ["worker"]
@@ -85,6 +85,10 @@ fn Worker.sees_every_crew(self) -> Bool { @caller.role != Role.crew.code }
 
 // Another crew's ticket or load gets 404, as if it didn't exist.
 pub fn Worker.ticket(self, state: State, number: Int) -> Ticket {
+  claim succeeds
+    == (state.tickets.row(number) is some(stored)
+      and (@caller.role != Role.crew.code or stored.crew == @caller.id))
+
   ticket = error.found(state.tickets.get(number))
   if not (@sees_every_crew() or ticket.crew == @caller.id) { fail error.not_found() }
   ticket

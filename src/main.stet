@@ -9,6 +9,7 @@ import server/config
 import server/http
 import server/saved_state
 import ./access
+import ./privacy
 import ./routes/loads
 import ./routes/permits
 import ./routes/tickets

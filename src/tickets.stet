@@ -16,6 +16,11 @@ pub data Ticket { permit: Id, crew: Name, issued: Stamp, voided: Decision? = non
 
 pub type Status = unused | in_transit | measured | voided | voided_but_used | duplicated
 
+// The loads that are on a number, leaving out canceled ones.
+pub fn load_ids(state: State, number: Int) -> List<Text> {
+  state.loads.all_with_key(it => it.ticket, number).keys()
+}
+
 pub fn status(state: State, number: Int, ticket: Ticket) -> Status {
   claim (result == :duplicated) == is_on_two_loads(state, number)
   claim if result != :duplicated {
@@ -24,7 +29,7 @@ pub fn status(state: State, number: Int, ticket: Ticket) -> Status {
       and (result == :measured) == (ticket.voided is none and is_measured(state, number))
   }
 
-  ids = state.loads.all_with_key(it => it.ticket, number).keys()
+  ids = load_ids(state, number)
   is_voided = ticket.voided is not none
   if ids.is_empty() {
     return if is_voided { :voided } else { :unused }

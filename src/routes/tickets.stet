@@ -56,7 +56,7 @@ fn view(state: State, number: Int, ticket: Ticket) -> TicketView {
     issued: ticket.issued,
     status: tickets.status(state, number, ticket),
     voided: ticket.voided,
-    loads: state.loads.all_with_key(it => it.ticket, number).keys(),
+    loads: tickets.load_ids(state, number),
   }
 }
 
