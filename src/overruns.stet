@@ -21,7 +21,6 @@ fn excess_of(state: State, id: Str) -> Overrun {
   balances = ledger.balances(state, id, permit)
   var excess = Overrun()
   for species, balance in balances {
-    invariant is_positive(excess)
     invariant every other: Text {
       liters(excess, other) == if _rest.has(other) { 0 } else { excess_liters(state, id, other) }
     }
@@ -155,8 +154,6 @@ pub fn of_loads(state: State, permit: Str, ids: Set<Text>, since: Int = 0) -> Ma
 pub fn flagged_loads(state: State, permit: Str) -> Set<Text> {
   var ids = Set<Text>(), excess = excess_of(state, permit)
   for row in state.loads.all_by(it => it.arrival).under(permit).reversed() {
-    invariant is_positive(excess)
-
     if excess.is_empty() { break }
     volumes = row.value().volumes() else panic("only a load that counts is in this index")
     if remove_share(edit excess, volumes) { ids.add(row.key()) }

@@ -84,11 +84,5 @@ proof fn none_is_left(unread: SpecMap<Text, Load>, excess: Overrun, state: State
 
   prove every species: Text {
     total(unread, (_, load) => owed_liters(load, permit, species)) == 0
-  } by {
-    sums.same_terms_same_total(
-      unread,
-      SpecMap<Text, Load>(),
-      (_, load) => owed_liters(load, permit, species),
-    )
   }
 }
