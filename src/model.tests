@@ -100,8 +100,13 @@ fn Model.take_step(edit self, team: Team, crews: [TestClient], step: Step) {
       ticket = given else load.ticket()
       is_allowed = load.tickets.has(ticket) and @may_change(load)
       load.entries.push(scaled)
-      expect send_entry(team, id, ticket, scaled, load.entries.size).status()
-        == if is_allowed { 201 } else { 409 }
+      status = send_entry(team, id, ticket, scaled, load.entries.size).status()
+      if load.entries.size > 100 {
+        expect status == 400
+        return
+      }
+
+      expect status == if is_allowed { 201 } else { 409 }
       if is_allowed {
         @loads[id] = load
         @measured.push_unique(id)
@@ -259,4 +264,9 @@ test "they agree as a load moves between crews and permits, and both are settled
     :resend(1),
     :cancel(2),
   ])
+}
+
+test "they agree that a load has 100 revisions at most" with scenarios {
+  set_time_limit(120s)
+  compare(List.filled(101, Step.measure(1, none, Scaled { pine: 0, fir: 0 })))
 }
