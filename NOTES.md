@@ -8,6 +8,7 @@ SPEC.md leaves these open. Each has the answer that the program gives today.
 - **Who may void a ticket?** Only a forester, since a crew that could void its own tickets could hide a load.
 - **What if a load turns up on a voided ticket?** It's recorded and deducted, and it blocks settlement until a forester moves or cancels it. SPEC.md doesn't list this among the reasons to refuse.
 - **Does an overrun block settlement?** No. The wood has been cut, so it's deducted in full and flagged.
+- **How much may a crew learn of other crews?** It can tell that a load id is in use, and its own overrun flags show something of a shared permit's total. Hiding those would take ids that belong to one crew, and keeping flags from crews. README.md has the whole list.
 
 ## Rules that must always hold
 1. A load's volumes come off its permit exactly once, however often its entry is resent or corrected.
@@ -19,6 +20,7 @@ SPEC.md leaves these open. Each has the answer that the program gives today.
 7. Each act is recorded with who did it and when, and a move with the tickets that the load left and went to. A resend never undoes a later move.
 8. A statement credits each counted load once, to its ticket's crew, and the crews' volumes add up to what the permit has used.
 9. A species' overrun flags add up to the amount by which the permit is over its allowance.
+10. A crew's replies show nothing of another crew's work, beyond what README.md lists.
 
 ## Other rules
 - Ticket numbers are unique across all permits. A block that overlaps an issued number is refused whole.
@@ -28,7 +30,7 @@ SPEC.md leaves these open. Each has the answer that the program gives today.
 - A scaler may measure a load that its crew hasn't reported, and it counts the same.
 - A load on a number that was never issued is refused, since no permit is known for it. So is a new load on a settled permit.
 - A resent report or measurement gets the load as it is now, even once it's been corrected, moved, canceled or settled.
-- A move is a resend if the load has had one with the same two numbers and reason. It changes nothing, and gets 200 if that was the latest move and 409 otherwise. So making the same move again takes another reason.
+- A resent move gets 200 if it's the load's latest, and 409 otherwise.
 - Sending a permit or a block again gets 409, unless the request repeats its `idempotency-key` header.
 - A load may move to another crew's ticket or another open permit. Its volumes and its credit on the statement go with it. Entries may still give its old number, and the crew that reported it still sees it.
 - A species that a permit doesn't list has an allowance of 0, so all of it is an overrun.

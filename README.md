@@ -51,22 +51,50 @@ This takes a permit from start to finish:
 Volumes are cubic meters by species, to three places. A list is `{"items":[…],"next":…}`, and takes `?limit=` and `?from=`, which is the last page's `next`. An error is `{"error":"code","message":"…"}`.
 
 - **Resends and corrections.** The client chooses a load's id, such as its docket number. A new entry gets 201, and one that's already saved gets 200 and changes nothing. A correction has the next `revision`, and replaces all of the load's volumes. Any other entry gets 409.
-- **Duplicates.** A second load on a number is recorded and deducted, and the ticket becomes `duplicated`. If both trucks are real, a forester moves one to an unused ticket. If one truck was entered twice, they cancel one record, which gives its volumes back.
+- **Duplicates.** A second load on a number is recorded and deducted, and the ticket becomes `duplicated`. If both trucks are real, a forester moves one to an unused ticket. If one truck was entered twice, they cancel one record, which gives its volumes back. A move with the same `from`, `to` and `reason` as an earlier one counts as a resend, so to make it again, give another reason.
 - **Overruns.** A load that doesn't fit is deducted in full. Its `overrun` has the part that didn't fit, and the permit's `remaining` goes below zero.
 - **Settlement.** A refusal is a 409 whose `tickets` has three lists of numbers: `unaccounted`, `duplicated` and `voided_but_used`.
 
+## What a crew can learn of other crews
+
+A crew sees its own tickets, the loads that are on them, and the loads that it reported. Any other ticket or load gets the same 404 as one that doesn't exist. That privacy stops in these places:
+- **Load ids.** All crews share them, since the mill finds a load by its id. A report under another crew's id gets 409 `id_taken`, which shows that the load exists, and nothing more about it. So don't put anything private in an id.
+- **Overruns.** The flag on a crew's own load depends on every load that was measured before it on that permit. It shows whether the allowance has run out, and if the load partly fits, exactly how much was left and how that changes when earlier loads are corrected, moved or canceled. It doesn't show whose they were.
+- **Moved loads.** A load that's moved to another crew's ticket is seen whole by that crew and by the one that reported it. That includes its truck, reporter, ticket numbers, permit, measurements and flags.
+- **Settlement.** A new report on a crew's own ticket gets 409 `permit_settled` once the permit is settled, which shows that every crew's tickets on it were accounted for.
+- **Reasons.** A crew reads whatever a forester wrote about its tickets and loads.
+- **Timing.** Nothing checks what can be learned from how long a reply takes.
+
 ## What's proved
 
-These hold for every route, taking the store's library on trust:
+The proofs take the store's library on trust. They say nothing of a request that panics or runs out of time or memory.
+
+These hold for every route:
 - What a permit has used of each species is the sum of its loads' latest measurements, leaving out canceled loads.
 - A permit is settled only if each of its numbers is either measured and on one load, or voided and on none. After that, its tickets, loads and totals never change.
 - A number is issued once, and keeps its crew and permit. No load is removed, and no measurement is rewritten.
 - Only the administrator changes users. Only a forester sets up, issues, voids, moves, cancels and settles. Only a scaler measures, and only the crew that has a load's ticket reports it.
+- Each new `by` and `at` on a permit, ticket or load is the signed-in caller and the time of the change.
+- A load changes ticket only by a recorded move, which names the ticket that it left and the one that it went to.
+- A load goes last in the order for overruns when it's first measured. It keeps that place, and shares it with no other.
+- Each new void, move and cancellation has a reason that passes the test for a visible character. Which characters pass is only tested.
 
-These are proved of the functions behind two of the routes:
-- A scaler's entry that's accepted is stored with the volumes that were sent, under its revision. Sending a revision that the load already has changes nothing.
-- A forester's request to settle an open permit succeeds whenever its numbers are all accounted for. Otherwise the refusal lists exactly the numbers that aren't.
+These are proved of the functions behind the routes. They stop short of the handlers, which pass in the request and write the reply:
+- **Measuring.** A scaler's entry is accepted exactly when it repeats a revision, or is the next one for a load that's neither canceled nor settled. It has to give a number that the load has been on, or for a new load, an issued one with fewer than 100 loads. It's stored with the volumes that were sent, a new load is on the ticket that was sent, and no other load changes. Sending a revision that the load already has changes nothing.
+- **Reporting.** A crew's valid report is accepted, and is stored with its truck. A new load is on the ticket that was sent, and no other load changes.
+- **Issuing and voiding.** An accepted request gives each number in its range the permit and crew, or the reason, that was sent. Other tickets, and those that were already void, are left alone. A number that's on a load isn't voided.
+- **Moving and canceling.** A forester's new move is accepted exactly when the load is on `from` and isn't canceled, `to` is unused, and both permits are open. An accepted move is on the load's record, and sending one that's there changes nothing. A load on an open permit can always be canceled. Neither changes another load.
+- **Settling.** A forester's request to settle an open permit succeeds whenever its numbers are all accounted for. Otherwise the refusal lists exactly the numbers that aren't.
+- **Statements.** Each measured load that isn't canceled is credited once, at its latest volumes, to the crew whose ticket it's on. The crews' volumes add up to what the permit has used. The permit's balances have every species that it lists or has used, and what remains is what's allowed less what's used.
+- **Overruns.** When all of a permit's loads are asked for together, a species' flags add up to the permit's excess. When only some are, they add up to no more than that. No flag is larger than its load's volume. Which loads get the flags is only tested, as is that a load has the same ones alone, on any page and under `only_overruns`.
+- **Privacy.** Adding or changing another crew's load makes no difference to the load, the ticket or the refusal that a crew gets when it looks one up. Nor does it to the answer to a report, except to show that the id is in use. This leaves out overrun flags, the order of a ticket's loads, `GET /tickets` and changes to other crews' tickets, which are only tested.
+
+## What's checked at run time
+
+The rules for every route are also checked at each change, which is refused if it breaks one. The exceptions are the three that are about every row: that the totals add up, that a permit is accounted for when it settles, and that no two loads share a place in the order. Rows that were saved before a rule was written aren't checked against it.
+
+Sizes, ranges and reasons are checked as each request is read. The proof about overruns rests on a check, made on every call, that the store's index doesn't give a flagged load twice.
 
 ## What's only tested
 
-Signing in, who may read what, which other requests are accepted, overrun flags, statements and the JSON of replies. The tests also compare the server with a plain model, race requests against each other, and inject crashes and disk faults while loads are measured. A script runs the built server on a permit with 100,000 tickets. Ranges and blank reasons are checked at run time, as each request is read.
+Signing in, which roles may read what, the handlers and the JSON of replies, and that valid users, permits, blocks and voids are accepted. The tests also compare the server with a plain model that has two crews, compare a crew's replies with and without another crew's work, race requests against each other, and inject crashes and disk faults while loads are measured. A script runs the built server on a permit with 100,000 tickets.
