@@ -44,8 +44,8 @@ test "a crew can't tell that another has worked, unless they share a permit that
       _ = (haul(dee, "D1", 10), haul(dee, "D1", 11), haul(dee, "D2", 10))
       worlds.also_get(["/tickets?limit=1", "/tickets/4", "/loads/C1", "/loads/C2", "/loads/C3"])
     },
-    except: ["PUT /loads/:id"],
-  )  // The next test shows why. Other reports are compared above.
+    except: ["PUT /loads/:id"],  // The next test shows why. Other reports are compared above.
+  )
 }
 
 test "a report shows that another crew's load id is in use, and nothing about that load" {

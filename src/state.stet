@@ -16,10 +16,10 @@ pub type Totals = store.Table<(Text, Text), CubicMeters>  // by permit and speci
 pub type State {
   pub users: store.Table<Text, User, store.InMemory, UserIndexes> = store.Table(),  // by name
   pub permits: store.Table<Text, Permit> = store.Table(),                           // by id
-  // by number
   pub loads: store.Table<Text, Load, store.InMemory, LoadIndexes> = store.Table(),  // by id
   pub used: Totals = store.Table(),
   pub last_arrival: Int = 0,
+  // by number
   pub tickets: store.Table<Int, Ticket, store.InMemory, TicketIndexes> = store.Table(),
 }
 
