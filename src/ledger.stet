@@ -6,6 +6,9 @@ import ./permits { Permit }
 import ./state { State, Totals }
 import ./values { CubicMeters }
 
+// Entries may name any species, and a reply about a permit or a load reads all of its totals.
+pub const full_account_size = 1_000
+
 // The volume of a species that a permit's loads have taken.
 pub fn used(state: State, permit: Str, species: Str) -> CubicMeters {
   claim result.units == used_liters(state, permit, species)

@@ -201,6 +201,19 @@ pub State is saved_state.Stored {
     )
     proved require kept_closed
 
+    kept_account_size = tx.keeps_rule(
+      "an account keeps no empty total, and once it's full gains only its permit's species",
+      after.used.all_changes(before.used, ((permit, species), old_total, new_total) => {
+        total = new_total else return true
+        is_gained = (old_total else 0) <= 0 and total > 0
+        total != 0
+          and (not is_gained
+            or before.used.count_under(permit) < ledger.full_account_size
+            or before.permits.get(permit)?.allowed.has(species) == true)
+      }),
+    )
+    proved require kept_account_size
+
     own = Stamp { by: tx.user_id, at: tx.now }
     kept_permit_stamps = tx.keeps_rule(
       "a permit's new stamp has the caller's name and the time",

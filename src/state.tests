@@ -253,6 +253,20 @@ test "nothing changes on a settled permit" {
   expect broken_rule(before, "fay", forester, state => put_permit(edit state, "A", 100)) != ""
 }
 
+test "an account keeps no empty total, and once it's full gains only its permit's species" {
+  rule = "an account keeps no empty total, and once it's full gains only its permit's species"
+  var before = with_tickets()
+  for i in 1..1_000 { before.used.put(("A", "s{i}"), 1) }
+  expect broken_rule(before, "sam", scaler, state => state.used.put(("A", "s1"), 0)) == rule
+  expect broken_rule(before, "sam", scaler, state => state.used.put(("A", "oak"), 1)) == ""
+
+  before.used.put(("A", "oak"), 1)
+  expect broken_rule(before, "sam", scaler, state => state.used.put(("A", "elm"), 1)) == rule
+  for key in [("A", "oak"), ("A", "pine"), ("B", "elm")] {
+    expect broken_rule(before, "sam", scaler, state => state.used.put(key, 2)) == ""
+  }
+}
+
 type Act = open | settle | issue | void | report | measure | correct | move | cancel
 
 // Each act has the stamp of Fay, Cal or Sam, at the epoch.
