@@ -21,6 +21,7 @@ SPEC.md leaves these open. Each has the answer that the program gives today.
 8. A statement credits each counted load once, to its ticket's crew, and the crews' volumes add up to what the permit has used.
 9. A species' overrun flags add up to the amount by which the permit is over its allowance.
 10. A crew's replies show nothing of another crew's work, beyond what README.md lists.
+11. Once a permit's loads have 1,000 species among them, it takes no other that it doesn't list. Such an entry or move gets 409 `too_many_species`, until a correction, a move or a cancellation makes room.
 
 ## Other rules
 - Ticket numbers are unique across all permits. A block that overlaps an issued number is refused whole.

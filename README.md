@@ -77,13 +77,14 @@ These hold for every route:
 - Each new `by` and `at` on a permit, ticket or load is the signed-in caller and the time of the change.
 - A load changes ticket only by a recorded move, which names the ticket that it left and the one that it went to.
 - A load goes last in the order for overruns when it's first measured. It keeps that place, and shares it with no other.
+- Once a permit's account has 1,000 species, it gains only those that the permit lists. A total that comes back to zero isn't kept.
 - Each new void, move and cancellation has a reason that passes the test for a visible character. Which characters pass is only tested.
 
 These are proved of the functions behind the routes. They stop short of the handlers, which pass in the request and write the reply:
-- **Measuring.** A scaler's entry is accepted exactly when it repeats a revision, or is the next one for a load that's neither canceled nor settled. It has to give a number that the load has been on, or for a new load, an issued one with fewer than 100 loads. It's stored with the volumes that were sent, a new load is on the ticket that was sent, and no other load changes. Sending a revision that the load already has changes nothing.
+- **Measuring.** A scaler's entry is accepted exactly when it repeats a revision, or is the next one for a load that's neither canceled nor settled, on an account that has room for its species. It has to give a number that the load has been on, or for a new load, an issued one with fewer than 100 loads. It's stored with the volumes that were sent, a new load is on the ticket that was sent, and no other load changes. Sending a revision that the load already has changes nothing.
 - **Reporting.** A crew's valid report is accepted, and is stored with its truck. A new load is on the ticket that was sent, and no other load changes.
 - **Issuing and voiding.** An accepted request gives each number in its range the permit and crew, or the reason, that was sent. Other tickets, and those that were already void, are left alone. A number that's on a load isn't voided.
-- **Moving and canceling.** A forester's new move is accepted exactly when the load is on `from` and isn't canceled, `to` is unused, and both permits are open. An accepted move is on the load's record, and sending one that's there changes nothing. A load on an open permit can always be canceled. Neither changes another load.
+- **Moving and canceling.** A forester's new move is accepted exactly when the load is on `from` and isn't canceled, `to` is unused, both permits are open, and the new one has room for its species. An accepted move is on the load's record, and sending one that's there changes nothing. A load on an open permit can always be canceled. Neither changes another load.
 - **Settling.** A forester's request to settle an open permit succeeds whenever its numbers are all accounted for. Otherwise the refusal lists exactly the numbers that aren't.
 - **Statements.** Each measured load that isn't canceled is credited once, at its latest volumes, to the crew whose ticket it's on. The crews' volumes add up to what the permit has used. The permit's balances have every species that it lists or has used, and what remains is what's allowed less what's used.
 - **Overruns.** When all of a permit's loads are asked for together, a species' flags add up to the permit's excess. When only some are, they add up to no more than that. No flag is larger than its load's volume. Which loads get the flags is only tested, as is that a load has the same ones alone, on any page and under `only_overruns`.

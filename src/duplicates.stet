@@ -54,6 +54,7 @@ pub fn move(
     fail error.conflict("Ticket {spare} is void or on a load.", code: "ticket_in_use")
   }
 
+  if load.volumes() is some(volumes) { ledger.check_room(state, ticket.permit, volumes) }
   load.ticket = spare
   load.permit = ticket.permit
   load.moves.push(asked)
@@ -98,6 +99,9 @@ spec fn can_move(state: State, id: Str, source: Number, spare: Number) -> Bool {
     and permits.is_open(state, ticket.permit)
     and ticket.voided is none
     and not tickets.is_on_a_load(state, spare)
+    and if load.measurements.last() is some(latest) {
+      ledger.has_room(state, ticket.permit, latest.volumes)
+    }
 }
 
 spec fn can_cancel(state: State, id: Str) -> Bool {

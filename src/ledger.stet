@@ -1,5 +1,6 @@
 // What has come off each permit. The totals are stored so that a load needn't add up all the
 // others, and `save_load` is what keeps them equal to that sum.
+import error
 import json { Json }
 import ./loads { Load, Volumes }
 import ./permits { Permit }
@@ -55,6 +56,22 @@ fn balance(allowed: CubicMeters, total: CubicMeters) -> Balance {
   Balance { allowed, used: total, remaining: allowed - total }
 }
 
+// A permit's own species always fit, so a faulty client can't shut out the loads that it expects.
+pub fn check_room(state: State, permit: Str, volumes: Volumes) {
+  claim succeeds == has_room(state, permit, volumes)
+
+  if state.used.count_under(permit) < full_account_size { return }
+  terms = state.permits.get(permit) else panic("a load is on a stored permit")
+  for species, volume in volumes {
+    if volume > 0 and used(state, permit, species) <= 0 and not terms.allowed.has(species) {
+      fail error.conflict(
+        "That permit's loads have 1,000 species, so it can't take another that it doesn't list.",
+        code: "too_many_species",
+      )
+    }
+  }
+}
+
 // Saves a load, after giving back whatever its earlier version took.
 pub fn save_load(edit state: State, id: Str, take load: Load) {
   if state.loads.get(id) is some(earlier) and earlier.volumes() is some(volumes) {
@@ -77,7 +94,10 @@ fn add_volumes(edit totals: Totals, permit: Str, volumes: Volumes, sign: Int) {
         }
   }
 
+  claim adds_no_empty(totals, old totals)
+
   for species, volume in volumes {
+    invariant adds_no_empty(totals, old totals)
     invariant every id: Text, other: Text {
       liters(totals, id, other)
         == liters(old totals, id, other)
@@ -88,8 +108,8 @@ fn add_volumes(edit totals: Totals, permit: Str, volumes: Volumes, sign: Int) {
           }
     }
 
-    total = totals.get((permit, species)) else 0
-    totals.put((permit, species), total + volume * sign)
+    total = (totals.get((permit, species)) else 0) + volume * sign
+    if total == 0 { totals.remove((permit, species)) } else { totals.put((permit, species), total) }
   }
 }
 
@@ -102,6 +122,21 @@ spec fn liters(totals: Totals, permit: Str, species: Str) -> Int {
 
 pub spec fn used_liters(state: State, permit: Str, species: Str) -> Int {
   liters(state.used, permit, species)
+}
+
+spec fn adds_no_empty(after: Totals, before: Totals) -> Bool {
+  every permit: Text, species: Text {
+    if after.row((permit, species))?.units == 0 { before.row((permit, species))?.units == 0 }
+  }
+}
+
+// The account has under 1,000 species, or these volumes bring it none that its permit doesn't list.
+pub spec fn has_room(state: State, permit: Str, volumes: Volumes) -> Bool {
+  state.used.count_under(permit) < 1_000 or every species: Text {
+    (volumes.get(species)?.units else 0) == 0
+      or used_liters(state, permit, species) > 0
+      or state.permits.row(permit)?.allowed.has(species) == true
+  }
 }
 
 spec fn are_right(shown: Map<Text, Balance>, state: State, id: Str, permit: Permit) -> Bool {

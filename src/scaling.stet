@@ -64,6 +64,7 @@ pub fn measure(edit state: State, tx: Tx, id: Id, entry: Entry) -> Outcome {
     )
     :next => {
       loads.check_changeable(state, load)
+      ledger.check_room(state, load.permit, entry.volumes)
       if load.measurements.is_empty() {
         state.last_arrival += 1
         load.arrival = state.last_arrival
@@ -78,12 +79,15 @@ pub fn measure(edit state: State, tx: Tx, id: Id, entry: Entry) -> Outcome {
 
 // ## What the claims say
 
-// An entry repeats one of its load's revisions, or is the next for a load that can still change.
+// An entry repeats one of its load's revisions, or is the next for a load that can still change,
+// on an account that has room for its species.
 spec fn is_valid(state: State, id: Str, entry: Entry) -> Bool {
   load = loads.as_found(state, id, entry.ticket) else return false
   if load.measurements.get(entry.revision - 1) is some(earlier) {
     return earlier.volumes == entry.volumes
   }
 
-  entry.revision == load.measurements.size + 1 and loads.can_change(state, load)
+  entry.revision == load.measurements.size + 1
+    and loads.can_change(state, load)
+    and ledger.has_room(state, load.permit, entry.volumes)
 }
