@@ -1,0 +1,50 @@
+// Steps for the scripts here and in slow/, which run the built server.
+import exec
+import json
+import settings
+import web
+
+const admin_token = "the-administrators-token"
+
+// Starts the server, and waits until it says that it's ready.
+pub fn start() -> exec.Child {
+  program = settings.program("PROGRAM") else panic("PROGRAM isn't set")
+  options = exec.Start {
+    output: :pipe,
+    env: [exec.Variable { name: "ADMIN_TOKEN", value: admin_token }],
+    overrides: exec.any_environment(),
+  }
+
+  :started(server) = exec.start(program, options) else panic("the server didn't start")
+  if Exec.stream(server, :output)?.next() is none { panic("the server didn't start") }
+  server
+}
+
+fn client(token: Str) -> web.Client {
+  url = settings.url("URL") else panic("URL isn't set")
+  web.Client { site: web.site(url), auth: web.bearer_from_secret(copy token, url), timeout: 60s }
+}
+
+pub fn call(api: web.Client, method: Str, path: Url, body: Str, status: Int) -> json.Doc {
+  request = web.Request {
+    method,
+    body: if body.is_empty() { :empty } else { :bytes("application/json", body) },
+  }
+
+  :response(response) = api.send(path, request) else panic("{method} got no response")
+  if response.status != status { panic("{method} got {response.status} and not {status}") }
+  json.parse(if response.body.is_empty() { "null".bytes } else { response.body })
+}
+
+pub fn add_user(role: Str) -> web.Client {
+  user = json.object().put("name", role).put("role", role).finish()
+  client(call(client(admin_token), "POST", "/users", user, 201).at("token").text())
+}
+
+// The most species that a permit or a load may have, with the longest names.
+pub fn every_species(volume: Int) -> Map<Text, Int> {
+  var volumes = Map<Text, Int>()
+  for i in 1..50 { volumes["{i}".pad_start(64, 'x')] = volume }
+  volumes["pine"] = volume
+  volumes
+}
