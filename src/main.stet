@@ -9,14 +9,22 @@ import server/config
 import server/http
 import server/saved_state
 import ./access
+import ./overruns
 import ./privacy
 import ./routes/loads
 import ./routes/permits
 import ./routes/tickets
 import ./routes/users
 import ./state { database }
+import ./statement
 
 const min_admin_token_bytes = 16
+
+// These may read all of a permit's loads. A change would hold up every other writer meanwhile, and
+// is refused if it takes too long.
+claim before overruns.of_loads(_, _, _, _) inside saved_state.Database.read { true }
+claim before overruns.flagged_loads(_, _) inside saved_state.Database.read { true }
+claim before statement.by_crew(_, _) inside saved_state.Database.read { true }
 
 fn add_routes(edit router: http.Router<Text>) {
   users.add_routes(edit router)
