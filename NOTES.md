@@ -31,6 +31,7 @@ SPEC.md leaves these open. Each has the answer that the program gives today.
 - A scaler may measure a load that its crew hasn't reported, and it counts the same.
 - A load on a number that was never issued is refused, since no permit is known for it. So is a new load on a settled permit.
 - A resent report or measurement gets the load as it is now, even once it's been corrected, moved, canceled or settled.
+- The reply to a report, entry, move or cancellation has the load as it is just after the write, even under a repeated `idempotency-key`. So it may show a later change too. If a busy server can't read the load, it answers with an error though the write is saved, and a resend is safe.
 - A resent move gets 200 if it's the load's latest, and 409 otherwise.
 - Sending a permit or a block again gets 409, unless the request repeats its `idempotency-key` header.
 - A load may move to another crew's ticket or another open permit. Its volumes and its credit on the statement go with it. Entries may still give its old number, and the crew that reported it still sees it.

@@ -79,6 +79,7 @@ These hold for every route:
 - A load goes last in the order for overruns when it's first measured. It keeps that place, and shares it with no other.
 - Once a permit's account has 1,000 species, it gains only those that the permit lists. A total that comes back to zero isn't kept.
 - Each new void, move and cancellation has a reason that passes the test for a visible character. Which characters pass is only tested.
+- No write holds up the others while it works out overrun flags or a statement.
 
 These are proved of the functions behind the routes. They stop short of the handlers, which pass in the request and write the reply:
 - **Measuring.** A scaler's entry is accepted exactly when it repeats a revision, or is the next one for a load that's neither canceled nor settled, on an account that has room for its species. It has to give a number that the load has been on, or for a new load, an issued one with fewer than 100 loads. It's stored with the volumes that were sent, a new load is on the ticket that was sent, and no other load changes. Sending a revision that the load already has changes nothing.
@@ -92,10 +93,10 @@ These are proved of the functions behind the routes. They stop short of the hand
 
 ## What's checked at run time
 
-The rules for every route are also checked at each change, which is refused if it breaks one. The exceptions are the three that are about every row: that the totals add up, that a permit is accounted for when it settles, and that no two loads share a place in the order. Rows that were saved before a rule was written aren't checked against it.
+The rules for every route are also checked at each change, which is refused if it breaks one. The exceptions are the one about holding up others, and the three that are about every row: that the totals add up, that a permit is accounted for when it settles, and that no two loads share a place in the order. Rows that were saved before a rule was written aren't checked against it.
 
 Sizes, ranges and reasons are checked as each request is read. The proof about overruns rests on a check, made on every call, that the store's index doesn't give a flagged load twice.
 
 ## What's only tested
 
-Signing in, which roles may read what, the handlers and the JSON of replies, and that valid users, permits, blocks and voids are accepted. The tests also compare the server with a plain model that has two crews, compare a crew's replies with and without another crew's work, race requests against each other, and inject crashes and disk faults while loads are measured. A script runs the built server on a permit with 100,000 tickets.
+Signing in, which roles may read what, the handlers and the JSON of replies, and that valid users, permits, blocks and voids are accepted. The tests also compare the server with a plain model that has two crews, compare a crew's replies with and without another crew's work, race requests against each other, and inject crashes and disk faults while loads are measured. A script runs the built server on a permit with 100,000 tickets, and one in slow/, which is run by hand, on 400,000 loads.

@@ -81,7 +81,7 @@ pub Worker is verbs.Caller<Text> {
   }
 }
 
-fn Worker.sees_every_crew(self) -> Bool { @caller.role != Role.crew.code }
+fn sees_every_crew(caller: SignedIn<Text>) -> Bool { caller.role != Role.crew.code }
 
 // Another crew's ticket or load gets 404, as if it didn't exist.
 pub fn Worker.ticket(self, state: State, number: Int) -> Ticket {
@@ -90,13 +90,14 @@ pub fn Worker.ticket(self, state: State, number: Int) -> Ticket {
       and (@caller.role != Role.crew.code or stored.crew == @caller.id))
 
   ticket = error.found(state.tickets.get(number))
-  if not (@sees_every_crew() or ticket.crew == @caller.id) { fail error.not_found() }
+  if not (sees_every_crew(@caller) or ticket.crew == @caller.id) { fail error.not_found() }
   ticket
 }
 
-pub fn Worker.load(self, state: State, id: Str) -> Load {
+// `caller` is that of a Worker, a Crew, a Scaler or a Forester.
+pub fn load_for(caller: SignedIn<Text>, state: State, id: Str) -> Load {
   load = error.found(state.loads.get(id))
-  if not (@sees_every_crew() or loads.is_work_of(state, load, @caller.id)) {
+  if not (sees_every_crew(caller) or loads.is_work_of(state, load, caller.id)) {
     fail error.not_found()
   }
 

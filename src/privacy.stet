@@ -42,8 +42,8 @@ pub fn hides_from_load_lookups(
 
   if crew.caller.role != Role.crew.code { return proof_only(true) }
   other = with_secret(state, crew.caller.id, id, secret) else return proof_only(true)
-  before = answer(() => crew.load(state, asked))
-  after = answer(() => crew.load(other, asked))
+  before = answer(() => access.load_for(crew.caller, state, asked))
+  after = answer(() => access.load_for(crew.caller, other, asked))
   proof_only(identical(before, after))
 }
 

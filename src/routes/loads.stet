@@ -1,14 +1,14 @@
 // Recording loads, and looking them up.
 import error
 import json { Json }
-import server/http { Request, Response }
+import server/http { Request, Response, SignedIn }
 import server/verbs { Verbs }
 import ../access { Crew, Forester, Scaler, Worker }
 import ../duplicates
 import ../loads { Haul, Load, Measurement, Move, Outcome, Truck }
 import ../overruns { Overrun }
 import ../scaling { Entry }
-import ../state { database, State }
+import ../state { database }
 import ../tickets { Number }
 import ../users { Decision }
 import ../values { Id, ReadableReason }
@@ -51,13 +51,22 @@ fn view(id: Str, load: Load, take overrun: Overrun) -> LoadView {
   }
 }
 
-fn saved_view(state: State, id: Str) -> LoadView {
-  load = state.loads.get(id) else panic("the change has saved or found this load")
-  view(id, load, overruns.of_load(state, id, load))
+fn read_view(caller: SignedIn<Text>, request: Request, id: Id) -> LoadView {
+  database.read(request, state => {
+    load = access.load_for(caller, state, id)
+    view(id, load, overruns.of_load(state, id, load))
+  })
 }
 
-fn reply(state: State, id: Str, outcome: Outcome) -> Response {
-  http.json_of(if outcome == :saved { 201 } else { 200 }, saved_view(state, id))
+fn status_of(outcome: Outcome) -> Response {
+  http.empty(if outcome == :saved { 201 } else { 200 })
+}
+
+// A write's reply gets its load afterward, since the flags can take too long to find in a change.
+fn with_load(take written: Response, caller: SignedIn<Text>, request: Request, id: Id) -> Response {
+  if written.status >= 400 { return written }
+  reply = http.json_of(written.status, read_view(caller, request, id))
+  if written.is_repeat { reply.as_repeat() } else { reply }
 }
 
 data Filter is http.Query { only_overruns: Bool = false }
@@ -79,42 +88,45 @@ fn list(_: Forester, request: Request, id: Id, wanted: Wanted, filter: Filter) -
 }
 
 fn show(worker: Worker, request: Request, id: Id) -> LoadView {
-  database.read(request, state => {
-    load = worker.load(state, id)
-    view(id, load, overruns.of_load(state, id, load))
-  })
+  read_view(worker.caller, request, id)
 }
 
 data Report is Json { ticket: Number, truck: Truck }
 
 fn report(crew: Crew, request: Request, id: Id, sent: Report) -> Response {
-  database.write(request, crew.caller, (state, tx) => {
-    outcome = loads.report(edit state, tx, id, sent.ticket, sent.truck)
-    reply(state, id, outcome)
+  written = database.write(request, crew.caller, (state, tx) => {
+    status_of(loads.report(edit state, tx, id, sent.ticket, sent.truck))
   })
+
+  with_load(written, crew.caller, request, id)
 }
 
 fn measure(scaler: Scaler, request: Request, id: Id, entry: Entry) -> Response {
-  database.write(request, scaler.caller, (state, tx) => {
-    outcome = scaling.measure(edit state, tx, id, entry)
-    reply(state, id, outcome)
+  written = database.write(request, scaler.caller, (state, tx) => {
+    status_of(scaling.measure(edit state, tx, id, entry))
   })
+
+  with_load(written, scaler.caller, request, id)
 }
 
 data Moving is Json { from: Number, to: Number, reason: ReadableReason }
 
 fn move(forester: Forester, request: Request, id: Id, moving: Moving) -> Response {
-  database.write(request, forester.caller, (state, tx) => {
+  written = database.write(request, forester.caller, (state, tx) => {
     duplicates.move(edit state, tx, id, moving.from, moving.to, moving.reason)
-    http.json_of(200, saved_view(state, id))
+    http.empty(200)
   })
+
+  with_load(written, forester.caller, request, id)
 }
 
 data Canceling is Json { reason: ReadableReason }
 
 fn cancel(forester: Forester, request: Request, id: Id, canceling: Canceling) -> Response {
-  database.write(request, forester.caller, (state, tx) => {
+  written = database.write(request, forester.caller, (state, tx) => {
     duplicates.cancel(edit state, tx, id, canceling.reason)
-    http.json_of(200, saved_view(state, id))
+    http.empty(200)
   })
+
+  with_load(written, forester.caller, request, id)
 }

@@ -1,5 +1,7 @@
 import server/scenarios
-import ../scenes { add_user, haul, issue_block, refusal, set_up, ticket_status, with_server }
+import ../scenes {
+  add_user, haul, issue_block, move_load, refusal, scale, set_up, ticket_status, with_server,
+}
 
 with scenarios
 
@@ -50,5 +52,33 @@ test "a ticket can be on 100 loads at most" {
     for i in 0..100 { expect haul(cal, "L{i}", 1).status() == 201 }
     expect refusal(haul(cal, "L100", 1)) == "409 too_many_loads"
     expect haul(cal, "L99", 1).status() == 200
+  })
+}
+
+test "a repeat under an idempotency key gets its first status, and the load as it is now" {
+  with_server(() => {
+    team = set_up()
+    cal = team.crew.with_header("idempotency-key", "k1")
+    expect haul(cal, "L1", 1).status() == 201
+    expect scale(team.scaler, "L1", 1, `{"pine":130}`).status() == 201
+
+    again = haul(cal, "L1", 1)
+    expect again.status() == 201 and again.body == team.crew.get("/loads/L1").body
+    expect again.header("x-already-done") == "1"
+    expect refusal(haul(cal, "L2", 2)) == "409 key_reused"
+  })
+}
+
+test "a repeat under an idempotency key doesn't show a load that the crew has since lost" {
+  with_server(() => {
+    team = set_up()
+    dee = add_user("dee", "crew").with_header("idempotency-key", "k1")
+    expect issue_block(team.forester, "A", "dee", 10, 10).status() == 201
+    expect haul(team.crew, "L1", 1).status() == 201
+    expect move_load(team.forester, "L1", 1, 10).status() == 200
+    expect haul(dee, "L1", 10).status() == 200
+
+    expect move_load(team.forester, "L1", 10, 2).status() == 200
+    expect haul(dee, "L1", 10).status() == 404
   })
 }
