@@ -23,3 +23,13 @@ test "a statement has each crew's measured loads, as last corrected" {
     expect team.forester.get("/permits/missing/statement").status() == 404
   })
 }
+
+test "a statement leaves out a species that a crew has delivered none of" {
+  with_server(() => {
+    team = set_up()
+    expect scale(team.scaler, "L1", 1, `{"pine":10,"fir":0,"oak":0}`).status() == 201
+    expect scale(team.scaler, "L2", 2, `{"pine":0,"elm":0}`).status() == 201
+    expect team.forester.get("/permits/A/statement").json_at("crews.cal")
+      == `{"loads":2,"volumes":{"pine":10.000}}`
+  })
+}
