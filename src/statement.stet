@@ -32,6 +32,7 @@ fn Delivered.credit(edit self, volumes: Volumes) {
 pub fn by_crew(state: State, permit: Str) -> Map<Text, Delivered> {
   claim credits_each_load(result, state, permit)
   claim if ledger.is_balanced(state) { adds_up(result, state, permit) }
+  claim if ledger.is_balanced(state) { names_only_used_species(result, state, permit) }
 
   var crews = Map<Text, Delivered>()
   rows = state.loads.all_with_key(it => it.permit, permit)
@@ -70,6 +71,15 @@ spec fn credits_each_load(crews: Map<Text, Delivered>, state: State, permit: Str
 spec fn adds_up(crews: Map<Text, Delivered>, state: State, permit: Str) -> Bool {
   every species: Text {
     all_liters(crews, species) == ledger.used_liters(state, permit, species)
+  }
+}
+
+// So the limit on an account's species also limits each crew's lines.
+spec fn names_only_used_species(crews: Map<Text, Delivered>, state: State, permit: Str) -> Bool {
+  every crew: Text, species: Text {
+    if crews.get(crew)?.volumes.has(species) == true {
+      ledger.used_liters(state, permit, species) > 0
+    }
   }
 }
 
