@@ -35,6 +35,7 @@ SPEC.md leaves these open. Each has the answer that the program gives today.
 - A resent move gets 200 if it's the load's latest, and 409 otherwise.
 - Sending a permit or a block again gets 409, unless the request repeats its `idempotency-key` header.
 - A load may move to another crew's ticket or another open permit. Its volumes and its credit on the statement go with it. Entries may still give its old number, and the crew that reported it still sees it.
+- A crew's volumes on a statement leave out any species that it has delivered none of, even one that was entered as 0.
 - A species that a permit doesn't list has an allowance of 0, so all of it is an overrun.
 - Loads use up an allowance in the order that they were first measured. Correcting, moving or canceling one can change the flags of later ones.
 - Ids have 1 to 64 letters, digits, `-` and `_`. So do the names of users and species, in lower case.

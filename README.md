@@ -87,7 +87,7 @@ These are proved of the functions behind the routes. They stop short of the hand
 - **Issuing and voiding.** An accepted request gives each number in its range the permit and crew, or the reason, that was sent. Other tickets, and those that were already void, are left alone. A number that's on a load isn't voided.
 - **Moving and canceling.** A forester's new move is accepted exactly when the load is on `from` and isn't canceled, `to` is unused, both permits are open, and the new one has room for its species. An accepted move is on the load's record, and sending one that's there changes nothing. A load on an open permit can always be canceled. Neither changes another load.
 - **Settling.** A forester's request to settle an open permit succeeds whenever its numbers are all accounted for. Otherwise the refusal lists exactly the numbers that aren't.
-- **Statements.** Each measured load that isn't canceled is credited once, at its latest volumes, to the crew whose ticket it's on. The crews' volumes add up to what the permit has used. The permit's balances have every species that it lists or has used, and what remains is what's allowed less what's used.
+- **Statements.** Each measured load that isn't canceled is credited once, at its latest volumes, to the crew whose ticket it's on. The crews' volumes add up to what the permit has used, and name no species that it hasn't. The permit's balances have every species that it lists or has used, and what remains is what's allowed less what's used.
 - **Overruns.** When all of a permit's loads are asked for together, a species' flags add up to the permit's excess. When only some are, they add up to no more than that. No flag is larger than its load's volume. Which loads get the flags is only tested, as is that a load has the same ones alone, on any page and under `only_overruns`.
 - **Privacy.** Adding or changing another crew's load makes no difference to the load, the ticket or the refusal that a crew gets when it looks one up. Nor does it to the answer to a report, except to show that the id is in use. This leaves out overrun flags, the order of a ticket's loads, `GET /tickets` and changes to other crews' tickets, which are only tested.
 

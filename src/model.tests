@@ -206,7 +206,11 @@ fn Model.check_account(self, team: Team, permit: Str) {
       == credited.size
     for crew, volumes in credited {
       expect statement.int_at("crews.{crew}.loads") == volumes.size
-      expect statement.json_at("crews.{crew}.volumes.{species}") == "{volumes.sum()}.000"
+      if volumes.sum() == 0 {
+        expect not statement.json_at("crews.{crew}.volumes").contains(species)
+      } else {
+        expect statement.json_at("crews.{crew}.volumes.{species}") == "{volumes.sum()}.000"
+      }
     }
   }
 }

@@ -16,6 +16,11 @@ fn Delivered.credit(edit self, volumes: Volumes) {
     @liters(species) == (old self).liters(species) + (volumes.get(species)?.units else 0)
   }
 
+  claim every species: Text {
+    @volumes.has(species)
+      == ((old self).volumes.has(species) or (volumes.get(species)?.units else 0) > 0)
+  }
+
   @loads += 1
   for species, volume in volumes {
     invariant every other: Text {
@@ -24,7 +29,13 @@ fn Delivered.credit(edit self, volumes: Volumes) {
           + if _rest.has(other) { 0 } else { volumes.get(other)?.units else 0 }
     }
 
-    @volumes.get_or_insert(species, 0) += volume
+    invariant every other: Text {
+      @volumes.has(other)
+        == ((old self).volumes.has(other)
+          or (not _rest.has(other) and (volumes.get(other)?.units else 0) > 0))
+    }
+
+    if volume > 0 { @volumes.get_or_insert(species, 0) += volume }
   }
 }
 
@@ -41,12 +52,14 @@ pub fn by_crew(state: State, permit: Str) -> Map<Text, Delivered> {
   for row in rows {
     invariant every id: Text { identical(left.get(id), _rest.rows_left().get(id)) }
     invariant has_all_but(crews, left, state, permit)
+    invariant if ledger.is_balanced(state) { names_only_used_species(crews, state, permit) }
 
     load = row.value()
     id = row.key()
     spec left = left.without(id)
     volumes = load.volumes() else continue
     ticket = state.tickets.get(load.ticket) else panic("a load is on an issued ticket")
+    proof is_within_used(state, permit, id, load)
     crews.get_or_insert(ticket.crew, Delivered {}).credit(volumes)
   }
 

@@ -67,6 +67,27 @@ proof fn starts_even(
   }
 }
 
+proof fn is_within_used(state: State, permit: Str, id: Text, load: Load) {
+  require identical(state.loads.row(id), some(load))
+  claim if ledger.is_balanced(state) {
+    every species: Text {
+      owed_liters(load, permit, species) <= ledger.used_liters(state, permit, species)
+    }
+  }
+
+  prove every species: Text {
+    owed_liters(load, permit, species)
+      <= state.loads.sum(other => owed_liters(other, permit, species))
+  } by {
+    sums.sum_is_total(state, other => owed_liters(other, permit, species))
+    sums.total_without(
+      state.loads.contents(),
+      id,
+      (_, other) => owed_liters(other, permit, species),
+    )
+  }
+}
+
 proof fn ends_even(
   crews: Map<Text, Delivered>,
   left: SpecMap<Text, Load>,
