@@ -1,9 +1,14 @@
 import tasks
 import server/scenarios { wait }
+import ./loads { Load, Measurement, Volume }
 import ./scenes {
   cancel_load, haul, issue_block, move_load, refusal, scale, set_up, settle_permit, used,
   void_range, with_server,
 }
+
+import ./tickets { Ticket }
+import ./users { Stamp }
+import ./values { Species }
 
 with scenarios
 
@@ -86,4 +91,20 @@ test "a load that races a settlement is either refused or stops it" {
     expect statuses == [200, 409] or statuses == [409, 201]
     expect used(team, "A", "pine") == if statuses[0] == 200 { "30.000" } else { "35.000" }
   })
+}
+
+// Copying each load would take a full permit past the time that a change may have.
+test "checking a permit's tickets doesn't copy their loads' histories" {
+  stamp = Stamp { by: "sam", at: Moment.epoch() }
+  var volumes = Map<Species, Volume>()
+  for i in 0..50 { volumes["{i}".pad_start(64, 'x')] = 1 }
+  measurements = List.filled(100, Measurement { volumes, measured: stamp })
+
+  var state = State {}
+  state.tickets.put(1, Ticket { permit: "A", crew: "cal", issued: stamp })
+  state.loads.put("L1", Load { ticket: 1, permit: "A", measurements, arrival: 1 })
+
+  // The load's names alone take 320 KB.
+  limits = tasks.Limits { memory: 64 << 10 }
+  expect tasks.isolated(limits: limits, () => find_blockers(state, "A")).is_empty()
 }
