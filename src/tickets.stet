@@ -37,8 +37,11 @@ pub fn status(state: State, number: Int, ticket: Ticket) -> Status {
 
   if ids.size > 1 { return :duplicated }
   if is_voided { return :voided_but_used }
-  load = state.loads.get(ids[0]) else panic("the index has only stored loads")
-  if load.measurements.is_empty() { :in_transit } else { :measured }
+
+  // Settling asks this of every ticket, and `get` would copy all of the load's revisions.
+  revisions = state.loads.read(ids[0], load => load.measurements.size)
+    else panic("the index has only stored loads")
+  if revisions == 0 { :in_transit } else { :measured }
 }
 
 fn check_range(first: Number, last: Number) {
