@@ -73,7 +73,7 @@ These hold for every route:
 - What a permit has used of each species is the sum of its loads' latest measurements, leaving out canceled loads.
 - A permit is settled only if each of its numbers is either measured and on one load, or voided and on none. After that, its tickets, loads and totals never change.
 - A number is issued once, and keeps its crew and permit. No load is removed, and no measurement is rewritten.
-- Only the administrator changes users. Only a forester sets up, issues, voids, moves, cancels and settles. Only a scaler measures, and only the crew that has a load's ticket reports it.
+- Only the administrator changes users. Only a forester sets up, issues, voids, moves, cancels and settles. Only a scaler measures, and only the crew that has a load's ticket reports it. A load is created in no other way.
 - Each new `by` and `at` on a permit, ticket or load is the signed-in caller and the time of the change.
 - A load changes ticket only by a recorded move, which names the ticket that it left and the one that it went to.
 - A load goes last in the order for overruns when it's first measured. It keeps that place, and shares it with no other.

@@ -145,6 +145,16 @@ pub State is saved_state.Stored {
     )
     proved require kept_arrivals
 
+    // The rules about roles don't cover a load with neither, which would still use up its ticket.
+    kept_origins = tx.keeps_rule(
+      "a new load has been reported or measured",
+      after.loads.all_changes(before.loads, (_, old_load, new_load) => {
+        load = new_load else return true
+        old_load is not none or load.haul is not none or not load.measurements.is_empty()
+      }),
+    )
+    proved require kept_origins
+
     kept_decisions = tx.keeps_rule(
       "only a forester moves or cancels a load, and that stays on its record",
       after.loads.all_changes(before.loads, (_, old_load, new_load) => {

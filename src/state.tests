@@ -161,6 +161,14 @@ test "a load goes last in the order when it's first measured, and keeps its plac
   expect broken_rule(before, "sam", scaler, state => { state.last_arrival = 0 }) == rule
 }
 
+test "a new load has been reported or measured" {
+  before = with_tickets()
+  bare = Load { ticket: 1, permit: "A" }
+  role = each(crew, scaler, forester, admin_code)
+  expect broken_rule(before, "dee", role, state => state.loads.put("L1", bare))
+    == "a new load has been reported or measured"
+}
+
 test "only a forester moves or cancels a load, and that stays on its record" {
   rule = "only a forester moves or cancels a load, and that stays on its record"
   load = hauled("T-1")
