@@ -3,12 +3,17 @@
 ## Open questions
 SPEC.md leaves these open. Each has the answer that the program gives today.
 - **What makes two entries the same load?** A ticket number can't, since it may be on two loads. So the client names each load by an id that the crew and the mill can both read, such as the trucker's docket number. If they use different ids for one truck, its ticket shows as a duplicate until a forester cancels one.
+- **May a scaler correct a mistyped ticket number?** No, a forester has to move the load. The scaler's correction gets 409 `id_taken`. If they then enter the truck again under a new id, it's deducted twice, and if the mistyped number was a spare, the permit can settle that way. Refusing to settle with a load that no crew reported would catch it, but crews would then have to report every load.
+- **May a forester cancel a load that isn't a duplicate?** Yes, since the service can't tell that a record is of a real truck. They can then void its ticket and settle without that wood. Both acts stay on record, with their reasons, but the statement doesn't list them.
 - **Who hands out tokens?** An administrator, who can do nothing else.
 - **Does a permit belong to one forester?** No. The service is for one company, any forester may manage any permit, and each act records who did it.
 - **Who may void a ticket?** Only a forester, since a crew that could void its own tickets could hide a load.
 - **What if a load turns up on a voided ticket?** It's recorded and deducted, and it blocks settlement until a forester moves or cancels it. SPEC.md doesn't list this among the reasons to refuse.
 - **Does an overrun block settlement?** No. The wood has been cut, so it's deducted in full and flagged.
-- **How much may a crew learn of other crews?** It can tell that a load id is in use, and its own overrun flags show something of a shared permit's total. Hiding those would take ids that belong to one crew, and keeping flags from crews. README.md has the whole list.
+- **How much may a crew learn of other crews?** It can tell that a load id is in use, and its own overrun flags show something of a shared permit's total. Hiding those would take ids that belong to one crew, and keeping flags from crews. README.md has the whole list. Shared ids also let one crew take an id for good before another's truck needs it, and that truck then has to use another.
+- **How many species may an account have?** About 1,000, so that a faulty client can't slow the service (rule 11). The alternative is to refuse every species that the permit doesn't list.
+- **How often may a load be moved?** Without limit, since only foresters move loads. Thousands of moves of one load make it slow to change.
+- **Must a truck's name be visible?** No. It can't be blank, but may be an invisible symbol or a control character. No rule depends on it.
 
 ## Rules that must always hold
 1. A load's volumes come off its permit exactly once, however often its entry is resent or corrected.
@@ -21,7 +26,7 @@ SPEC.md leaves these open. Each has the answer that the program gives today.
 8. A statement credits each counted load once, to its ticket's crew, and the crews' volumes add up to what the permit has used.
 9. A species' overrun flags add up to the amount by which the permit is over its allowance.
 10. A crew's replies show nothing of another crew's work, beyond what README.md lists.
-11. Once a permit's loads have 1,000 species among them, it takes no other that it doesn't list. Such an entry or move gets 409 `too_many_species`, until a correction, a move or a cancellation makes room.
+11. Once a permit's loads have some volume of 1,000 species among them, it takes no volume of another that it doesn't list. Such an entry or move gets 409 `too_many_species`, until a correction, a move or a cancellation makes room.
 
 ## Other rules
 - Ticket numbers are unique across all permits. A block that overlaps an issued number is refused whole.
