@@ -80,11 +80,6 @@ proof fn is_within_used(state: State, permit: Str, id: Text, load: Load) {
       <= state.loads.sum(other => owed_liters(other, permit, species))
   } by {
     sums.sum_is_total(state, other => owed_liters(other, permit, species))
-    sums.total_without(
-      state.loads.contents(),
-      id,
-      (_, other) => owed_liters(other, permit, species),
-    )
   }
 }
 
