@@ -1,11 +1,15 @@
 import tasks
 import server/scenarios { wait }
+import ./ledger
 import ./loads { Load, Measurement, Volume }
+import ./overruns
+import ./permits { Permit }
 import ./scenes {
   cancel_load, haul, issue_block, move_load, refusal, scale, set_up, settle_permit, used,
   void_range, with_server,
 }
 
+import ./statement
 import ./tickets { Ticket }
 import ./users { Stamp }
 import ./values { Species }
@@ -93,18 +97,23 @@ test "a load that races a settlement is either refused or stops it" {
   })
 }
 
-// Copying each load would take a full permit past the time that a change may have.
-test "checking a permit's tickets doesn't copy their loads' histories" {
+// Copying each load would take a full permit past the time that a request may have.
+test "a walk over a permit's loads doesn't copy their histories" {
   stamp = Stamp { by: "sam", at: Moment.epoch() }
   var volumes = Map<Species, Volume>()
   for i in 0..50 { volumes["{i}".pad_start(64, 'x')] = 1 }
   measurements = List.filled(100, Measurement { volumes, measured: stamp })
 
   var state = State {}
+  state.permits.put("A", Permit { allowed: Map.of_pairs([("pine", 1)]), opened: stamp })
   state.tickets.put(1, Ticket { permit: "A", crew: "cal", issued: stamp })
-  state.loads.put("L1", Load { ticket: 1, permit: "A", measurements, arrival: 1 })
+  ledger.save_load(edit state, "L1", Load { ticket: 1, permit: "A", measurements, arrival: 1 })
 
   // The load's names alone take 320 KB.
   limits = tasks.Limits { memory: 64 << 10 }
   expect tasks.isolated(limits: limits, () => find_blockers(state, "A")).is_empty()
+  expect tasks.isolated(limits: limits, () => statement.by_crew(state, "A")).has("cal")
+  expect tasks.isolated(limits: limits, () => overruns.flagged_loads(state, "A")).has("L1")
+  ids = Set<Text>.of(["L1"])
+  expect tasks.isolated(limits: limits, () => overruns.of_loads(state, "A", ids)).has("L1")
 }
