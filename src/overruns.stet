@@ -79,6 +79,12 @@ fn remove_share(edit excess: Overrun, volumes: Volumes) -> Bool {
   has_share
 }
 
+fn counted_volumes(load: Load) -> Volumes {
+  claim identical(some(result), load.volumes())
+
+  load.volumes() else panic("only a load that counts is in the index of arrivals")
+}
+
 pub fn of_load(state: State, id: Str, load: Load) -> Overrun {
   arrival = load.arrival else return Overrun()
   of_loads(state, load.permit, Set.of([copy id]), arrival).get(id) else Overrun()
@@ -123,8 +129,9 @@ pub fn of_loads(state: State, permit: Str, ids: Set<Text>, since: Int = 0) -> Ma
     }
 
     if excess.is_empty() { return overruns }
-    (id, load) = (row.key(), row.value())
-    volumes = load.volumes() else panic("only a load that counts is in this index")
+    id = row.key()
+    spec load = row.value()
+    volumes = row.read(counted_volumes)
     prove identical(state.loads.row(id), some(load)) and load.permit == permit
     prove every species: Text {
       (volumes.get(species)?.units else 0) == owed_liters(load, permit, species)
@@ -155,8 +162,7 @@ pub fn flagged_loads(state: State, permit: Str) -> Set<Text> {
   var ids = Set<Text>(), excess = excess_of(state, permit)
   for row in state.loads.all_by(it => it.arrival).under(permit).reversed() {
     if excess.is_empty() { break }
-    volumes = row.value().volumes() else panic("only a load that counts is in this index")
-    if remove_share(edit excess, volumes) { ids.add(row.key()) }
+    if remove_share(edit excess, row.read(counted_volumes)) { ids.add(row.key()) }
   }
 
   ids

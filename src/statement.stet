@@ -54,11 +54,18 @@ pub fn by_crew(state: State, permit: Str) -> Map<Text, Delivered> {
     invariant has_all_but(crews, left, state, permit)
     invariant if ledger.is_balanced(state) { names_only_used_species(crews, state, permit) }
 
-    load = row.value()
+    spec load = row.value()
     id = row.key()
     spec left = left.without(id)
-    volumes = load.volumes() else continue
-    ticket = state.tickets.get(load.ticket) else panic("a load is on an issued ticket")
+    (number, counted) = row.read(stored => (stored.ticket, stored.volumes()))
+    prove identical(state.loads.row(id), some(load)) and load.permit == permit
+    prove number == load.ticket and identical(counted, load.volumes())
+    volumes = counted else continue
+    prove every species: Text {
+      (volumes.get(species)?.units else 0) == owed_liters(load, permit, species)
+    }
+
+    ticket = state.tickets.get(number) else panic("a load is on an issued ticket")
     proof is_within_used(state, permit, id, load)
     crews.get_or_insert(ticket.crew, Delivered {}).credit(volumes)
   }
