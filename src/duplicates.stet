@@ -27,7 +27,15 @@ pub fn move(
   claim if is_on_record(old state, id, source, spare, reason) { identical(state, old state) }
 
   claim if not is_on_record(old state, id, source, spare, reason) {
-    succeeds == (tx.role == Role.forester.code and can_move(old state, id, source, spare))
+    succeeds == (may_move(old state, tx.role, id) and can_move(old state, id, source, spare))
+  }
+
+  // A scaler is turned away only from a new move, so a resend gets the answer that a forester
+  // would.
+  claim if tx.role == Role.scaler.code and (old state).loads.row(id) is not none {
+    (fails error.Error { status: 403, .. })
+      == not (may_move(old state, tx.role, id)
+        or is_on_record(old state, id, source, spare, reason))
   }
 
   claim loads.changes_only(state, old state, id)
@@ -89,6 +97,13 @@ spec fn is_on_record(state: State, id: Str, source: Int, spare: Int, reason: Str
   state.loads.row(id) is some(load) and any made in load.moves {
     made.from == source and made.to == spare and made.reason == reason
   }
+}
+
+spec fn may_move(state: State, role: Int, id: Str) -> Bool {
+  if role != Role.scaler.code { return role == Role.forester.code }
+  state.loads.row(id) is some(load)
+    and load.haul is none
+    and every made in load.moves { state.users.row(made.decided.by)?.role == Role.scaler }
 }
 
 spec fn can_move(state: State, id: Str, source: Number, spare: Number) -> Bool {

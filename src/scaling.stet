@@ -40,6 +40,12 @@ pub fn measure(edit state: State, tx: Tx, id: Id, entry: Entry) -> Outcome {
 
   claim succeeds == (tx.role == Role.scaler.code and is_valid(old state, id, entry))
 
+  // A refusal that blamed the id would have the scaler enter the same truck under a new one.
+  claim (fails error.Error { status: 409, code: "wrong_ticket", .. })
+    == (tx.role == Role.scaler.code
+      and (old state).loads.row(id) is not none
+      and loads.as_found(old state, id, entry.ticket) is none)
+
   // A new load is on the ticket that was sent. One that was here only gains the measurement.
   claim if succeeds and state.loads.row(id) is some(saved) {
     loads.as_found(old state, id, entry.ticket) is some(found)
