@@ -44,7 +44,7 @@ pub fn Load.volumes(self) -> Volumes? {
 }
 
 // A move doesn't change the number on the load's paper, so later entries may still give that.
-fn Load.has_carried(self, number: Number) -> Bool {
+pub fn Load.has_carried(self, number: Number) -> Bool {
   @ticket == number or @moves.any(move => move.from == number)
 }
 
@@ -70,15 +70,11 @@ fn id_taken() -> error.Error {
   error.conflict("A different load has that id.", code: "id_taken")
 }
 
-// Returns the load that an entry is about, which is a new one if the id is new. Its ticket may
-// already be in use. The truck is real either way, so it's recorded, and the ticket shows as a
-// duplicate.
+// Returns the load that has this id, whatever number it's on, or else a new one on `number`. That
+// ticket may already be in use. The truck is real either way, so it's recorded, and the ticket
+// shows as a duplicate.
 pub fn find_or_start(state: State, id: Id, number: Number) -> Load {
-  if state.loads.get(id) is some(load) {
-    if not load.has_carried(number) { fail id_taken() }
-    return load
-  }
-
+  if state.loads.get(id) is some(load) { return load }
   ticket = state.tickets.get(number) else fail unknown_ticket()
   if state.loads.count_by(it => it.ticket, number) >= max_loads_per_ticket {
     fail error.conflict("That ticket is on too many loads.", code: "too_many_loads")
@@ -103,7 +99,7 @@ pub fn report(edit state: State, tx: Tx, id: Id, number: Number, truck: Truck) -
   reported = users.act_as(tx, :crew)
   if state.tickets.get(number)?.crew != tx.user_id { fail unknown_ticket() }
   var load = find_or_start(state, id, number)
-  if not is_work_of(state, load, tx.user_id) { fail id_taken() }
+  if not (load.has_carried(number) and is_work_of(state, load, tx.user_id)) { fail id_taken() }
   if load.haul is some(haul) {
     if haul.truck != truck { fail id_taken() }
     return :resent

@@ -62,6 +62,13 @@ pub fn measure(edit state: State, tx: Tx, id: Id, entry: Entry) -> Outcome {
 
   measured = users.act_as(tx, :scaler)
   var load = loads.find_or_start(state, id, entry.ticket)
+  if not load.has_carried(entry.ticket) {
+    fail error.conflict(
+      "That load is on ticket {load.ticket}. If this is the same truck, the load has to be moved. A new id is only for another truck.",
+      code: "wrong_ticket",
+    )
+  }
+
   match judge(load, entry) {
     :resend => :resent
     :conflict => fail error.conflict(

@@ -1,6 +1,8 @@
 import tasks
 import server/scenarios
-import ./scenes { add_user, haul, refusal, scale, set_up, ticket_status, used, with_server }
+import ./scenes {
+  add_user, cancel_load, haul, move_load, refusal, scale, set_up, ticket_status, used, with_server,
+}
 
 with scenarios
 
@@ -41,13 +43,30 @@ test "an entry that's neither a resend nor the next revision is refused" {
     expect scale(sam, "L1", 1, `{"pine":30}`).status() == 201
     expect refusal(scale(sam, "L1", 1, `{"pine":31}`)) == "409 wrong_revision"
     expect refusal(scale(sam, "L1", 1, `{"pine":31}`, revision: 3)) == "409 wrong_revision"
-    expect refusal(scale(sam, "L1", 2, `{"pine":30}`)) == "409 id_taken"
+    expect refusal(scale(sam, "L1", 2, `{"pine":30}`)) == "409 wrong_ticket"
     expect refusal(scale(sam, "L2", 99, `{"pine":30}`)) == "422 unknown_ticket"
     for volumes in [`{}`, `{"pine":-1}`, `{"pine":10000.001}`, `{"pine":1,"pine":1}`] {
       expect scale(sam, "L2", 2, volumes).status() == 400
     }
 
     expect used(team, "A", "pine") == "30.000"
+  })
+}
+
+test "an entry with a number that its load has never been on is told where the load is now" {
+  with_server(() => {
+    team = set_up()
+    expect haul(team.crew, "L1", 1).status() == 201
+    expect move_load(team.forester, "L1", 1, 2).status() == 200
+    if each(false, true) { expect cancel_load(team.forester, "L1").status() == 200 }
+
+    before = team.forester.get("/loads/L1").body
+    for number in [3, 99] {
+      reply = scale(team.scaler, "L1", number, `{"pine":30}`)
+      expect refusal(reply) == "409 wrong_ticket" and reply.contains("is on ticket 2.")
+    }
+
+    expect team.forester.get("/loads/L1").body == before and used(team, "A", "pine") == "0.000"
   })
 }
 
