@@ -3,7 +3,6 @@
 ## Open questions
 SPEC.md leaves these open. Each has the answer that the program gives today.
 - **What makes two entries the same load?** A ticket number can't, since it may be on two loads. So the client names each load by an id that the crew and the mill can both read, such as the trucker's docket number. If they use different ids for one truck, its ticket shows as a duplicate until a forester cancels one.
-- **May a scaler correct a mistyped ticket number?** No, a forester has to move the load. The scaler's correction gets 409 `id_taken`. If they then enter the truck again under a new id, it's deducted twice, and if the mistyped number was a spare, the permit can settle that way. Refusing to settle with a load that no crew reported would catch it, but crews would then have to report every load.
 - **May a forester cancel a load that isn't a duplicate?** Yes, since the service can't tell that a record is of a real truck. They can then void its ticket and settle without that wood. Both acts stay on record, with their reasons, but the statement doesn't list them.
 - **Who hands out tokens?** An administrator, who can do nothing else.
 - **Does a permit belong to one forester?** No. The service is for one company, any forester may manage any permit, and each act records who did it.
@@ -16,7 +15,7 @@ SPEC.md leaves these open. Each has the answer that the program gives today.
 - **Must a truck's name be visible?** No. It can't be blank, but may be an invisible symbol or a control character. No rule depends on it.
 
 ## Rules that must always hold
-1. A load's volumes come off its permit exactly once, however often its entry is resent or corrected.
+1. A load's volumes come off one permit, exactly once, however often its entry is resent or corrected, whoever moves it and however often that's resent.
 2. A permit isn't settled while one of its numbers is neither measured nor voided with a reason, or is on two loads. The refusal names every such ticket.
 3. Once a permit is settled, nothing on its account changes.
 4. A ticket number is issued once, to one crew on one permit.
@@ -27,6 +26,7 @@ SPEC.md leaves these open. Each has the answer that the program gives today.
 9. A species' overrun flags add up to the amount by which the permit is over its allowance.
 10. A crew's replies show nothing of another crew's work, beyond what README.md lists.
 11. Once a permit's loads have some volume of 1,000 species among them, it takes no volume of another that it doesn't list. Such an entry or move gets 409 `too_many_species`, until a correction, a move or a cancellation makes room.
+12. A scaler never moves a load that a crew has reported or a forester has moved.
 
 ## Other rules
 - Ticket numbers are unique across all permits. A block that overlaps an issued number is refused whole.
@@ -37,7 +37,8 @@ SPEC.md leaves these open. Each has the answer that the program gives today.
 - A load on a number that was never issued is refused, since no permit is known for it. So is a new load on a settled permit.
 - A resent report or measurement gets the load as it is now, even once it's been corrected, moved, canceled or settled.
 - The reply to a report, entry, move or cancellation has the load as it is just after the write, even under a repeated `idempotency-key`. So it may show a later change too. If a busy server can't read the load, it answers with an error though the write is saved, and a resend is safe.
-- A resent move gets 200 if it's the load's latest, and 409 otherwise.
+- A resent move gets 200 if it's the load's latest, and 409 otherwise. That's so for a scaler or a forester, whoever made it.
+- A scaler may move a load that another scaler entered or moved. If a new move needs a forester, the 403 comes before any 409 or 422.
 - Sending a permit or a block again gets 409, unless the request repeats its `idempotency-key` header.
 - A load may move to another crew's ticket or another open permit. Its volumes and its credit on the statement go with it. Entries may still give its old number, and the crew that reported it still sees it.
 - A crew's volumes on a statement leave out any species that it has delivered none of, even one that was entered as 0.

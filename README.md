@@ -38,20 +38,20 @@ This takes a permit from start to finish:
 | | `POST /permits/:id/blocks` | `crew`, `first`, `last` |
 | | `POST /permits/:id/voids` | `first`, `last`, `reason` |
 | | `GET /permits/:id/tickets`, `/permits/:id/loads` | Loads take `?only_overruns=true` |
-| | `POST /loads/:id/move` | `from`, `to`, `reason` |
 | | `POST /loads/:id/cancel` | `reason` |
 | | `POST /permits/:id/settle` | |
 | | `GET /permits/:id/statement` | Each crew's measured loads and volumes |
 | Crew | `GET /tickets` | Its own tickets |
 | | `PUT /loads/:id` | `ticket`, `truck` |
 | Scaler | `PUT /loads/:id/scale` | `ticket`, `volumes`, and `revision`, which defaults to 1 |
+| Forester or scaler | `POST /loads/:id/move` | `from`, `to`, `reason` |
 | Forester, crew or scaler | `GET /tickets/:number`, `/loads/:id` | A crew sees only its own |
 | Anyone | `GET /healthz` | |
 
 Volumes are cubic meters by species, to three places. A list is `{"items":[…],"next":…}`, and takes `?limit=` and `?from=`, which is the last page's `next`. An error is `{"error":"code","message":"…"}`.
 
 - **Resends and corrections.** The client chooses a load's id, such as its docket number. A new entry gets 201, and one that's already saved gets 200 and changes nothing. A correction has the next `revision`, and replaces all of the load's volumes. Any other entry gets 409.
-- **Mistyped numbers.** A scaler's entry with a number that its load has never been on gets 409 `wrong_ticket`, which names the load's ticket. If it's the same truck, the load has to be moved. The service can't tell that two ids on two numbers are one truck, so one that's entered again under a new id is deducted and credited twice, and the permit can settle that way.
+- **Mistyped numbers.** A scaler's entry with a number that its load has never been on gets 409 `wrong_ticket`, which names the load's ticket. If it's the same truck, the load has to be moved. A scaler may move one that no crew has reported and no forester has moved. Their new move of any other gets 403 `wrong_role`, and they have to ask a forester. The service can't tell that two ids on two numbers are one truck, so one that's entered again under a new id is deducted and credited twice, and the permit can settle that way.
 - **Duplicates.** A second load on a number is recorded and deducted, and the ticket becomes `duplicated`. If both trucks are real, a forester moves one to an unused ticket. If one truck was entered twice, they cancel one record, which gives its volumes back. A move with the same `from`, `to` and `reason` as an earlier one counts as a resend, so to make it again, give another reason.
 - **Overruns.** A load that doesn't fit is deducted in full. Its `overrun` has the part that didn't fit, and the permit's `remaining` goes below zero.
 - **Settlement.** A refusal is a 409 whose `tickets` has three lists of numbers: `unaccounted`, `duplicated` and `voided_but_used`.
@@ -63,7 +63,7 @@ A crew sees its own tickets, the loads that are on them, and the loads that it r
 - **Overruns.** The flag on a crew's own load depends on every load that was measured before it on that permit. It shows whether the allowance has run out, and if the load partly fits, exactly how much was left and how that changes when earlier loads are corrected, moved or canceled. It doesn't show whose they were.
 - **Moved loads.** A load that's moved to another crew's ticket is seen whole by that crew and by the one that reported it. That includes its truck, reporter, ticket numbers, permit, measurements and flags.
 - **Settlement.** A new report on a crew's own ticket gets 409 `permit_settled` once the permit is settled, which shows that every crew's tickets on it were accounted for.
-- **Reasons.** A crew reads whatever a forester wrote about its tickets and loads.
+- **Reasons.** A crew reads whatever a forester or a scaler wrote about its tickets and loads.
 - **Timing.** Nothing checks what can be learned from how long a reply takes.
 
 ## What's proved
@@ -74,7 +74,8 @@ These hold for every route:
 - What a permit has used of each species is the sum of its loads' latest measurements, leaving out canceled loads.
 - A permit is settled only if each of its numbers is either measured and on one load, or voided and on none. After that, its tickets, loads and totals never change.
 - A number is issued once, and keeps its crew and permit. No load is removed, and no measurement is rewritten.
-- Only the administrator changes users. Only a forester sets up, issues, voids, moves, cancels and settles. Only a scaler measures, and only the crew that has a load's ticket reports it. A load is created in no other way.
+- Only the administrator changes users. Only a forester sets up, issues, voids, cancels and settles. Only a scaler measures, and only the crew that has a load's ticket reports it. A load is created in no other way.
+- Only a forester or a scaler moves a load. A scaler never moves one that a crew has reported, or whose moves name anyone but scalers.
 - Each new `by` and `at` on a permit, ticket or load is the signed-in caller and the time of the change.
 - A load changes ticket only by a recorded move, which names the ticket that it left and the one that it went to.
 - A load goes last in the order for overruns when it's first measured. It keeps that place, and shares it with no other.
@@ -86,7 +87,7 @@ These are proved of the functions behind the routes. They stop short of the hand
 - **Measuring.** A scaler's entry is accepted exactly when it repeats a revision, or is the next one for a load that's neither canceled nor settled, on an account that has room for its species. It has to give a number that the load has been on, or for a new load, an issued one with fewer than 100 loads. It's stored with the volumes that were sent, a new load is on the ticket that was sent, and no other load changes. Sending a revision that the load already has changes nothing. An entry gets `wrong_ticket` exactly when its load has never been on that number.
 - **Reporting.** A crew's valid report is accepted, and is stored with its truck. A new load is on the ticket that was sent, and no other load changes.
 - **Issuing and voiding.** An accepted request gives each number in its range the permit and crew, or the reason, that was sent. Other tickets, and those that were already void, are left alone. A number that's on a load isn't voided.
-- **Moving and canceling.** A forester's new move is accepted exactly when the load is on `from` and isn't canceled, `to` is unused, both permits are open, and the new one has room for its species. An accepted move is on the load's record, and sending one that's there changes nothing. A load on an open permit can always be canceled. Neither changes another load.
+- **Moving and canceling.** A forester's new move is accepted exactly when the load is on `from` and isn't canceled, `to` is unused, both permits are open, and the new one has room for its species. So is a scaler's, if the load is unreported and only scalers have moved it. Otherwise it gets 403. An accepted move is on the load's record, and sending one that's there changes nothing and never gets a scaler a 403. A load on an open permit can always be canceled. Neither changes another load.
 - **Settling.** A forester's request to settle an open permit succeeds whenever its numbers are all accounted for. Otherwise the refusal lists exactly the numbers that aren't.
 - **Statements.** Each measured load that isn't canceled is credited once, at its latest volumes, to the crew whose ticket it's on. The crews' volumes add up to what the permit has used, and name no species that it hasn't. The permit's balances have every species that it lists or has used, and what remains is what's allowed less what's used.
 - **Overruns.** When all of a permit's loads are asked for together, a species' flags add up to the permit's excess. When only some are, they add up to no more than that. No flag is larger than its load's volume. Which loads get the flags is only tested, as is that a load has the same ones alone, on any page and under `only_overruns`.

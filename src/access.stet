@@ -70,6 +70,17 @@ pub Scaler is verbs.Caller<Text> {
   }
 }
 
+// A forester or a scaler. Which loads a scaler may move is decided inside the change.
+pub check Mover { pub caller: SignedIn<Text> }
+
+pub Mover is verbs.Caller<Text> {
+  checks = ["mover"]
+  fn admit(take by: SignedIn<Text>, _given: (), edit _tx: NoDatabase) -> Mover {
+    check_role(by, [Role.scaler.code, Role.forester.code])
+    Mover { caller: by }
+  }
+}
+
 // Anyone but the administrator.
 pub check Worker { pub caller: SignedIn<Text> }
 

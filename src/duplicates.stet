@@ -1,10 +1,10 @@
 // How a forester resolves a number that's on two loads. If both trucks are real, one is moved to
 // a spare ticket. If one truck was entered under two ids, one record is canceled. The same steps
-// mend a load that's on a mistyped or voided number.
+// mend a load that's on a mistyped or voided number, and a scaler may make some of those moves.
 import error
 import server/saved_state { Tx }
 import ./ledger
-import ./loads { Move }
+import ./loads { Load, Move }
 import ./permits
 import ./state { State }
 import ./tickets { Number }
@@ -12,7 +12,7 @@ import ./users { Decision, Role }
 import ./values { Id, ReadableReason }
 
 // If the spare ticket is on another permit, the load's volumes go with it. `source` is the ticket
-// that the forester saw it on. The load may have come back to that ticket since, so a resend is
+// that the caller saw it on. The load may have come back to that ticket since, so a resend is
 // known by its two numbers and its reason.
 pub fn move(
   edit state: State,
@@ -40,16 +40,25 @@ pub fn move(
 
   claim loads.changes_only(state, old state, id)
 
-  decided = users.act_as(tx, :forester)
+  is_scaler = tx.role == Role.scaler.code
+  decided = users.act_as(tx, if is_scaler { :scaler } else { :forester })
   var load = error.found(state.loads.get(id))
   asked = Move { from: source, to: spare, reason, decided }
   if load.moves.last() is some(last) and repeats(asked, last) { return }
+  is_resend = load.moves.any(earlier => repeats(asked, earlier))
+  if is_scaler and not is_resend and not is_left_to_scalers(state, load) {
+    fail error.forbidden(
+      "A crew has reported that load, or a forester has moved it. Ask a forester to move it.",
+      code: "wrong_role",
+    )
+  }
+
   loads.check_changeable(state, load)
   if load.ticket != source {
     fail error.conflict("That load is on ticket {load.ticket}.", code: "wrong_ticket")
   }
 
-  if load.moves.any(earlier => repeats(asked, earlier)) {
+  if is_resend {
     fail error.conflict(
       "That move was made, and the load has been moved back. To make it again, give another reason.",
       code: "already_moved",
@@ -67,6 +76,11 @@ pub fn move(
   load.permit = ticket.permit
   load.moves.push(asked)
   ledger.save_load(edit state, id, load)
+}
+
+// A move's stamp tells its maker's role, since a user is never removed or given another.
+fn is_left_to_scalers(state: State, load: Load) -> Bool {
+  load.haul is none and load.moves.all(made => state.users.get(made.decided.by)?.role == :scaler)
 }
 
 fn repeats(asked: Move, earlier: Move) -> Bool {

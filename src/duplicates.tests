@@ -1,7 +1,8 @@
+import tasks
 import server/scenarios
 import ./scenes {
-  add_user, cancel_load, haul, issue_block, move_load, refusal, scale, set_up, ticket_status, used,
-  void_range, with_server,
+  add_user, admin, cancel_load, haul, issue_block, move_load, refusal, scale, set_up, ticket_status,
+  used, void_range, with_server,
 }
 
 with scenarios
@@ -111,5 +112,51 @@ test "a crew can still see and resend its report once the load is on another cre
     expect haul(team.crew, "L1", 1).status() == 201
     expect move_load(team.forester, "L1", 1, 10).status() == 200
     expect haul(team.crew, "L1", 1).status() == 200 and team.crew.get("/loads/L1").status() == 200
+  })
+}
+
+test "a scaler may move a load that another scaler entered and moved" {
+  with_server(() => {
+    team = set_up()
+    expect scale(team.scaler, "L1", 1, `{"pine":30}`).status() == 201
+    expect move_load(team.scaler, "L1", 1, 2).status() == 200
+    expect admin().delete("/users/sam/token").status() == 200
+
+    sue = add_user("sue", "scaler")
+    expect move_load(sue, "L1", 2, 3).text_at("moves.1.decided.by") == "sue"
+    expect move_load(sue, "missing", 1, 2).status() == 404
+  })
+}
+
+test "when a scaler's move races a crew's report, only the first is saved" {
+  with_server(() => {
+    team = set_up()
+    _ = add_user("dee", "crew")
+    expect issue_block(team.forester, "B", "dee", 10, 10).status() == 201
+    expect scale(team.scaler, "L1", 1, `{"pine":30}`).status() == 201
+    statuses = simulate(only: [], () => tasks.map_index(2, i => {
+      reply = if i == 0 { move_load(team.scaler, "L1", 1, 10) } else { haul(team.crew, "L1", 1) }
+      reply.status()
+    }))
+
+    expect statuses == [200, 409] or statuses == [403, 201]
+    (charged, spared) = if statuses[0] == 200 { ("B", "A") } else { ("A", "B") }
+    expect used(team, charged, "pine") == "30.000" and used(team, spared, "pine") == "0.000"
+  })
+}
+
+test "whatever fails, a move that a scaler and a forester both send is made once" {
+  with_server(() => {
+    team = set_up()
+    movers = [team.scaler, team.forester]
+    expect issue_block(team.forester, "B", "cal", 10, 10).status() == 201
+    expect scale(team.scaler, "L1", 1, `{"pine":30}`).status() == 201
+    _ = simulate(() => tasks.map_index(2, i => move_load(movers[i], "L1", 1, 10)))
+
+    for mover in movers {
+      expect move_load(mover, "L1", 1, 10).int_at("moves.size") == 1
+    }
+
+    expect used(team, "A", "pine") == "0.000" and used(team, "B", "pine") == "30.000"
   })
 }

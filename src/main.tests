@@ -28,7 +28,7 @@ const roles_by_route: List<(Text, Text, Text)> = [
   ("GET", "/loads/L1", "forester crew scaler"),
   ("PUT", "/loads/L1", "crew"),
   ("PUT", "/loads/L1/scale", "scaler"),
-  ("POST", "/loads/L1/move", "forester"),
+  ("POST", "/loads/L1/move", "forester scaler"),
   ("POST", "/loads/L1/cancel", "forester"),
 ]
 
@@ -63,7 +63,7 @@ fn set_up_crew(name: Str) -> Customer {
   }
 
   expect settle_permit(forester, "{name}-settled").status() == 200
-  expect issue_block(forester, name, name, first, first + 3).status() == 201
+  expect issue_block(forester, name, name, first, first + 4).status() == 201
   expect void_range(forester, name, first + 3, first + 3).status() == 204
   for load in ["{name}-1", "{name}-2", "{name}-3"] {
     expect haul(crew, load, first).status() == 201
@@ -74,6 +74,8 @@ fn set_up_crew(name: Str) -> Customer {
   expect move_load(forester, "{name}-2", first + 1, first + 2).status() == 200
   expect move_load(forester, "{name}-2", first + 2, first + 1).status() == 200
   expect cancel_load(forester, "{name}-3").status() == 200
+  expect scale(scaler, "{name}-4", first, `{"pine":30}`).status() == 201
+  expect move_load(scaler, "{name}-4", first, first + 4).status() == 200
   Customer {
     people: [crew],
     staff: [forester, scaler, admin()],

@@ -14,6 +14,7 @@ type LoadNumber = Int where 1 <= it <= 4
 type Twenties = Int where 0 <= it <= 3
 
 type Crew = cal | dee
+type Mover = fay | sam
 type Why = mistyped | duplicate
 
 data Scaled { pine: Twenties, fir: Twenties }
@@ -24,7 +25,7 @@ type Step =
   | report(LoadNumber, TicketNumber?, Crew?)
   | measure(LoadNumber, TicketNumber?, Scaled)
   | resend(LoadNumber)
-  | move(LoadNumber, TicketNumber, Why)
+  | move(LoadNumber, TicketNumber, Why, Mover)
   | cancel(LoadNumber)
   | void(TicketNumber)
   | settle(TicketNumber)
@@ -34,6 +35,7 @@ data Truckload {
   id: Int,
   tickets: List<Int>,  // every one that it's been on, with the present one last
   moves: List<(Int, Int, Why)> = [],
+  is_moved_by_fay: Bool = false,
   reporter: Crew? = none,
   entries: List<Scaled> = [],
   is_canceled: Bool = false,
@@ -119,17 +121,22 @@ fn Model.take_step(edit self, team: Team, crews: [TestClient], step: Step) {
       }
 
       for at, (source, spare, why) in load.moves {
-        expect move_load(team.forester, "L{id}", source, spare, why.name).status()
-          == if at == load.moves.size - 1 { 200 } else { 409 }
+        reply = move_load(team.forester, "L{id}", source, spare, why.name)
+        expect reply.status() == if at == load.moves.size - 1 { 200 } else { 409 }
+        expect move_load(team.scaler, "L{id}", source, spare, why.name).body == reply.body
       }
     }
-    :move(id, spare, why) => {
+    :move(id, spare, why, mover) => {
       var load = @loads.get(id) else return
       made = (load.ticket(), Int(spare), why)
       is_spare = @is_open(spare) and @on(spare).is_empty() and not @voided.has(spare)
-      is_allowed = @may_change(load) and is_spare and not load.moves.has(made)
-      expect move_load(team.forester, "L{id}", load.ticket(), spare, why.name).status()
-        == if is_allowed { 200 } else { 409 }
+      needs_fay = load.reporter is not none or load.is_moved_by_fay
+      is_forbidden = mover == :sam and needs_fay and not load.moves.has(made)
+      is_allowed = not is_forbidden and @may_change(load) and is_spare and not load.moves.has(made)
+      client = if mover == :fay { team.forester } else { team.scaler }
+      expect move_load(client, "L{id}", load.ticket(), spare, why.name).status()
+        == if is_allowed { 200 } else if is_forbidden { 403 } else { 409 }
+      if mover == :fay { load.is_moved_by_fay = true }
       load.tickets.push(spare)
       load.moves.push(made)
       if is_allowed { @loads[id] = load }
@@ -253,10 +260,10 @@ test "they agree as a load moves between crews and permits, and both are settled
     :report(1, none, none),
     :measure(1, none, heavy),
     :measure(2, none, heavy),
-    :move(1, 4, :mistyped),
-    :move(1, 1, :mistyped),
+    :move(1, 4, :mistyped, :fay),
+    :move(1, 1, :mistyped, :fay),
     :resend(1),
-    :move(1, 5, :mistyped),
+    :move(1, 5, :mistyped, :fay),
     :report(1, none, none),
     :measure(1, 1, Scaled { pine: 3, fir: 3 }),
     :void(1),
@@ -267,6 +274,27 @@ test "they agree as a load moves between crews and permits, and both are settled
     :restart,
     :resend(1),
     :cancel(2),
+  ])
+}
+
+test "they agree on a scaler's moves and resends, whatever happens to the load next"
+    with scenarios {
+  next = each(
+    Step.report(1, none, none),
+    Step.move(1, 1, :duplicate, :fay),
+    Step.cancel(1),
+    Step.settle(4),
+  )
+  compare([
+    :measure(1, none, Scaled { pine: 3, fir: 3 }),
+    :move(1, 5, :mistyped, :sam),
+    :move(1, 4, :mistyped, :sam),
+    next,
+    :restart,
+    :resend(1),
+    :move(1, 2, :mistyped, :sam),
+    :move(1, 2, :mistyped, :fay),
+    :resend(1),
   ])
 }
 

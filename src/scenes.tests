@@ -74,14 +74,14 @@ pub fn void_range(
 }
 
 pub fn move_load(
-  forester: TestClient,
+  mover: TestClient,
   load: Str,
   source: Int,
   spare: Int,
   reason: Str = "wrong number",
 ) -> Reply {
   moving = json.object().put("from", source).put("to", spare).put("reason", reason)
-  forester.post("/loads/{load}/move", moving.finish())
+  mover.post("/loads/{load}/move", moving.finish())
 }
 
 pub fn cancel_load(forester: TestClient, load: Str) -> Reply {

@@ -156,19 +156,29 @@ pub State is saved_state.Stored {
     proved require kept_origins
 
     kept_decisions = tx.keeps_rule(
-      "only a forester moves or cancels a load, and that stays on its record",
+      "only a forester cancels a load, and a move or a cancellation stays on its record",
       after.loads.all_changes(before.loads, (_, old_load, new_load) => {
         load = new_load else return false
         was = old_load else return load.moves.is_empty() and load.canceled is none
         if was.canceled is not none { return load == was }
-        if load.moves == was.moves {
-          return load.ticket == was.ticket and (is_forester or load.canceled is none)
-        }
-
-        is_forester and load.moves.first_items(was.moves.size) == was.moves
+        if load.canceled is not none and not is_forester { return false }
+        if load.moves == was.moves { return load.ticket == was.ticket }
+        load.moves.first_items(was.moves.size) == was.moves
       }),
     )
     proved require kept_decisions
+
+    kept_movers = tx.keeps_rule(
+      "a forester moves a load, or a scaler does if it's unreported and only scalers have moved it",
+      after.loads.all_changes(before.loads, (_, old_load, new_load) => {
+        (was, load) = (old_load else return true, new_load else return true)
+        if is_forester or load.moves == was.moves { return true }
+        tx.role == Role.scaler.code
+          and was.haul is none
+          and was.moves.all(made => before.users.get(made.decided.by)?.role == :scaler)
+      }),
+    )
+    proved require kept_movers
 
     kept_moves = tx.keeps_rule(
       "a move is recorded as one step, from the load's old ticket to its new one",

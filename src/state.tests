@@ -169,8 +169,8 @@ test "a new load has been reported or measured" {
     == "a new load has been reported or measured"
 }
 
-test "only a forester moves or cancels a load, and that stays on its record" {
-  rule = "only a forester moves or cancels a load, and that stays on its record"
+test "only a forester cancels a load, and a move or a cancellation stays on its record" {
+  rule = "only a forester cancels a load, and a move or a cancellation stays on its record"
   load = hauled("T-1")
   moved = Load {
     ..load,
@@ -182,7 +182,7 @@ test "only a forester moves or cancels a load, and that stays on its record" {
 
   var before = with_tickets()
   before.loads.put("L1", load)
-  for later in [moved, canceled] {
+  for later in [canceled, Load { ..moved, canceled: canceled.canceled }] {
     expect broken_rule(before, "fay", forester, state => state.loads.put("L1", later)) == ""
     expect broken_rule(before, "sam", scaler, state => state.loads.put("L1", later)) == rule
   }
@@ -193,6 +193,37 @@ test "only a forester moves or cancels a load, and that stays on its record" {
     before.loads.put("L1", earlier)
     expect broken_rule(before, "fay", forester, state => state.loads.put("L1", load)) == rule
   }
+}
+
+// Moves L1 to whichever of tickets 1 and 2 it isn't on.
+fn move_as(edit state: State, name: Str) {
+  _ = state.loads.update("L1", load => {
+    to: Number = 3 - load.ticket
+    load.moves.push(Move { from: load.ticket, to, reason: "why", decided: stamp(name) })
+    load.ticket = to
+  })
+}
+
+test "a forester moves a load, or a scaler does if it's unreported and only scalers have moved it" {
+  rule =
+    "a forester moves a load, or a scaler does if it's unreported and only scalers have moved it"
+  var before = with_tickets()
+  put_user(edit before, "fay", :forester)
+  put_user(edit before, "sue", :scaler)
+  put_measured(edit before, [30])
+  move_as(edit before, "sue")
+  expect broken_rule(before, "sam", scaler, state => move_as(edit state, "sam")) == ""
+  expect broken_rule(before, "cal", crew, state => move_as(edit state, "cal")) == rule
+  expect broken_rule(before, "admin", admin_code, state => move_as(edit state, "admin")) == rule
+
+  if each(true, false) {
+    _ = before.loads.update("L1", load => { load.haul = hauled("T-1").haul })
+  } else {
+    for name in ["fay", "sue"] { move_as(edit before, name) }
+  }
+
+  expect broken_rule(before, "sam", scaler, state => move_as(edit state, "sam")) == rule
+  expect broken_rule(before, "fay", forester, state => move_as(edit state, "fay")) == ""
 }
 
 fn put_moved(edit state: State, ticket: Number, steps: [(Number, Number)]) {

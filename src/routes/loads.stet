@@ -3,7 +3,7 @@ import error
 import json { Json }
 import server/http { Request, Response, SignedIn }
 import server/verbs { Verbs }
-import ../access { Crew, Forester, Scaler, Worker }
+import ../access { Crew, Forester, Mover, Scaler, Worker }
 import ../duplicates
 import ../loads { Haul, Load, Measurement, Move, Outcome, Truck }
 import ../overruns { Overrun }
@@ -111,13 +111,13 @@ fn measure(scaler: Scaler, request: Request, id: Id, entry: Entry) -> Response {
 
 data Moving is Json { from: Number, to: Number, reason: ReadableReason }
 
-fn move(forester: Forester, request: Request, id: Id, moving: Moving) -> Response {
-  written = database.write(request, forester.caller, (state, tx) => {
+fn move(mover: Mover, request: Request, id: Id, moving: Moving) -> Response {
+  written = database.write(request, mover.caller, (state, tx) => {
     duplicates.move(edit state, tx, id, moving.from, moving.to, moving.reason)
     http.empty(200)
   })
 
-  with_load(written, forester.caller, request, id)
+  with_load(written, mover.caller, request, id)
 }
 
 data Canceling is Json { reason: ReadableReason }
