@@ -91,3 +91,13 @@ pub fn cancel_load(forester: TestClient, load: Str) -> Reply {
 pub fn settle_permit(forester: TestClient, permit: Str) -> Reply {
   forester.post("/permits/{permit}/settle", "")
 }
+
+// The ids of a permit's loads that pass a query's filters, read two to a page.
+pub fn listed_loads(forester: TestClient, permit: Str, filters: Str) -> List<Text> {
+  var ids = List<Text>(), cursor = ""
+  loop {
+    page = json.parse(forester.get("/permits/{permit}/loads?limit=2&from={cursor}&" + filters).body)
+    for item in page.at("items").items() { ids.push(item.at("id").text()) }
+    cursor = page.at("next").opt_text() else return ids
+  }
+}

@@ -1,5 +1,7 @@
 import server/scenarios
-import ./scenes { add_user, cancel_load, haul, issue_block, scale, set_up, with_server }
+import ./scenes {
+  add_user, cancel_load, haul, issue_block, listed_loads, scale, set_up, with_server,
+}
 
 with scenarios
 
@@ -31,5 +33,37 @@ test "a statement leaves out a species that a crew has delivered none of" {
     expect scale(team.scaler, "L2", 2, `{"pine":0,"elm":0}`).status() == 201
     expect team.forester.get("/permits/A/statement").json_at("crews.cal")
       == `{"loads":2,"volumes":{"pine":10.000}}`
+  })
+}
+
+test "a statement counts the unreported and the canceled loads, and filters list them" {
+  with_server(() => {
+    team = set_up()
+    fay = team.forester
+    expect issue_block(fay, "B", "cal", 10, 10).status() == 201
+    for id in ["B1", "B2"] {
+      expect scale(team.scaler, id, 10, `{"pine":60}`).status() == 201
+    }
+
+    // U stands for unreported, R for reported and C for canceled. R2 and C3 aren't measured.
+    for id in ["U1", "U2", "U3", "R1", "C1", "C2", "C4"] {
+      expect scale(team.scaler, id, 1, `{"pine":60}`).status() == 201
+    }
+
+    for id in ["R1", "R2", "C2", "C3"] { expect haul(team.crew, id, 1).status() == 201 }
+    for id in ["B2", "C1", "C2", "C3", "C4"] { expect cancel_load(fay, id).status() == 200 }
+
+    report = fay.get("/permits/A/statement")
+    expect report.int_at("unreported_loads") == 3 and report.int_at("canceled_loads") == 4
+    expect report.json_at("crews.cal") == `{"loads":4,"volumes":{"pine":240.000}}`
+
+    expect listed_loads(fay, "A", "only_unreported=true") == ["U1", "U2", "U3"]
+    expect listed_loads(fay, "A", "only_canceled=true") == ["C1", "C2", "C3", "C4"]
+    expect listed_loads(fay, "A", "only_unreported=true&only_overruns=true") == ["U2", "U3"]
+    expect listed_loads(fay, "A", "only_canceled=true&only_overruns=true").is_empty()
+    expect listed_loads(fay, "A", "only_canceled=true&only_unreported=true").is_empty()
+    expect listed_loads(fay, "A", "only_canceled=false&only_unreported=false").size == 9
+    expect fay.get("/permits/A/loads?only_unreported=true").json_at("items.1")
+      == fay.get("/loads/U2").body
   })
 }

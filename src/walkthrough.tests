@@ -1,7 +1,8 @@
 // Follows two permits through a scaler's mistyped numbers. Each step starts where the last ended.
 import server/scenarios { TestClient }
 import ./scenes {
-  Team, add_user, haul, issue_block, move_load, refusal, scale, ticket_status, used, with_server,
+  Team, add_user, cancel_load, haul, issue_block, listed_loads, move_load, refusal, scale,
+  settle_permit, ticket_status, used, void_range, with_server,
 }
 
 test "each truck is paid for once, though its number was mistyped" with scenarios {
@@ -18,6 +19,7 @@ test "each truck is paid for once, though its number was mistyped" with scenario
     move_to_the_right_number(team)
     report_the_moved_load(team)
     overrule_a_scalers_move(team)
+    settle_without_a_canceled_load(team)
   })
 }
 
@@ -47,7 +49,11 @@ fn move_to_the_right_number(team: Team) {
 }
 
 fn report_the_moved_load(team: Team) {
+  expect unreported_and_canceled(team, "A") == (1, 0)
+  expect listed_loads(team.forester, "A", "only_unreported=true") == ["D-77"]
   expect haul(team.crew, "D-77", 101).status() == 201
+  expect unreported_and_canceled(team, "A") == (0, 0)
+  expect listed_loads(team.forester, "A", "only_unreported=true").is_empty()
 
   resent = move_load(team.scaler, "D-77", 103, 101, "Mistyped")
   expect resent.status() == 200 and resent.int_at("moves.size") == 1
@@ -67,4 +73,23 @@ fn overrule_a_scalers_move(team: Team) {
   expect refusal(move_load(sam, "D-78", 102, 201)) == "409 already_moved"
   expect refusal(move_load(sam, "D-78", 102, 103)) == "403 wrong_role"
   expect used(team, "A", "pine") == "55.000" and used(team, "B", "pine") == "0.000"
+}
+
+fn settle_without_a_canceled_load(team: Team) {
+  fay = team.forester
+  expect refusal(cancel_load(team.scaler, "D-78")) == "403 wrong_role"
+  expect cancel_load(fay, "D-78").status() == 200
+  expect void_range(fay, "A", 102, 103).status() == 204
+  expect settle_permit(fay, "A").status() == 200
+
+  expect fay.get("/permits/A/statement").json_at("crews")
+    == `{"cal":{"loads":1,"volumes":{"pine":30.000}}}`
+  expect unreported_and_canceled(team, "A") == (0, 1)
+  expect listed_loads(fay, "A", "only_canceled=true") == ["D-78"]
+  expect listed_loads(fay, "A", "only_canceled=true&only_unreported=true").is_empty()
+}
+
+fn unreported_and_canceled(team: Team, permit: Str) -> (Int, Int) {
+  statement = team.forester.get("/permits/{permit}/statement")
+  (statement.int_at("unreported_loads"), statement.int_at("canceled_loads"))
 }
