@@ -3,8 +3,8 @@
 import json
 import server/scenarios { Reply, TestClient, kill, start }
 import ./scenes {
-  Team, add_user, cancel_load, haul, issue_block, move_load, scale, set_up, settle_permit,
-  void_range, with_server,
+  Team, add_user, cancel_load, haul, issue_block, listed_loads, move_load, scale, set_up,
+  settle_permit, void_range, with_server,
 }
 
 // The ranges are small so that steps often meet. Cal's crew has tickets 1 to 3 on permit A and 4
@@ -222,6 +222,24 @@ fn Model.check_account(self, team: Team, permit: Str) {
   }
 }
 
+fn Model.check_counts(self, team: Team, permit: Str) {
+  var unreported = List<Text>(), canceled = List<Text>()
+  for id, load in @loads {
+    if permit_of(load.ticket()) != permit { continue }
+    if load.is_canceled {
+      canceled.push("L{id}")
+    } else if load.reporter is none and not load.entries.is_empty() {
+      unreported.push("L{id}")
+    }
+  }
+
+  statement = team.forester.get("/permits/{permit}/statement")
+  for (kind, ids) in [("unreported", unreported), ("canceled", canceled)] {
+    expect statement.int_at("{kind}_loads") == ids.size
+    expect listed_loads(team.forester, permit, "only_{kind}=true") == ids.sorted()
+  }
+}
+
 fn Model.check_sight(self, crews: [TestClient]) {
   for id, load in @loads {
     for crew in Crew.all {
@@ -240,7 +258,11 @@ fn compare(steps: [Step]) {
     var model = Model {}
     for step in steps {
       model.take_step(team, crews, step)
-      for permit in ["A", "B"] { model.check_account(team, permit) }
+      for permit in ["A", "B"] {
+        model.check_account(team, permit)
+        model.check_counts(team, permit)
+      }
+
       model.check_sight(crews)
     }
 
