@@ -3,7 +3,7 @@
 ## Open questions
 SPEC.md leaves these open. Each has the answer that the program gives today.
 - **What makes two entries the same load?** A ticket number can't, since it may be on two loads. So the client names each load by an id that the crew and the mill can both read, such as the trucker's docket number. If they use different ids for one truck, its ticket shows as a duplicate until a forester cancels one.
-- **May a forester cancel a load that isn't a duplicate?** Yes, since the service can't tell that a record is of a real truck. They can then void its ticket and settle without that wood. Both acts stay on record, with their reasons, but the statement doesn't list them.
+- **May a forester cancel a load that isn't a duplicate?** Yes, since the service can't tell that a record is of a real truck. They can then void its ticket and settle without that wood. Both acts stay on record, with their reasons, and the statement counts the canceled load.
 - **Who hands out tokens?** An administrator, who can do nothing else.
 - **Does a permit belong to one forester?** No. The service is for one company, any forester may manage any permit, and each act records who did it.
 - **Who may void a ticket?** Only a forester, since a crew that could void its own tickets could hide a load.
@@ -27,6 +27,7 @@ SPEC.md leaves these open. Each has the answer that the program gives today.
 10. A crew's replies show nothing of another crew's work, beyond what README.md lists.
 11. Once a permit's loads have some volume of 1,000 species among them, it takes no volume of another that it doesn't list. Such an entry or move gets 409 `too_many_species`, until a correction, a move or a cancellation makes room.
 12. A scaler never moves a load that a crew has reported or a forester has moved.
+13. A statement's `unreported_loads` and `canceled_loads` are each the number of loads that its filter lists.
 
 ## Other rules
 - Ticket numbers are unique across all permits. A block that overlaps an issued number is refused whole.

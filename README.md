@@ -37,10 +37,10 @@ This takes a permit from start to finish:
 | | `GET /permits`, `/permits/:id` | What's allowed, used and remaining of each species |
 | | `POST /permits/:id/blocks` | `crew`, `first`, `last` |
 | | `POST /permits/:id/voids` | `first`, `last`, `reason` |
-| | `GET /permits/:id/tickets`, `/permits/:id/loads` | Loads take `?only_overruns=true` |
+| | `GET /permits/:id/tickets`, `/permits/:id/loads` | Loads take `?only_overruns=true`, `only_unreported=true` and `only_canceled=true`, and have to pass all that are given |
 | | `POST /loads/:id/cancel` | `reason` |
 | | `POST /permits/:id/settle` | |
-| | `GET /permits/:id/statement` | Each crew's measured loads and volumes |
+| | `GET /permits/:id/statement` | Each crew's measured loads and volumes, `unreported_loads` and `canceled_loads` |
 | Crew | `GET /tickets` | Its own tickets |
 | | `PUT /loads/:id` | `ticket`, `truck` |
 | Scaler | `PUT /loads/:id/scale` | `ticket`, `volumes`, and `revision`, which defaults to 1 |
@@ -55,6 +55,7 @@ Volumes are cubic meters by species, to three places. A list is `{"items":[…],
 - **Duplicates.** A second load on a number is recorded and deducted, and the ticket becomes `duplicated`. If both trucks are real, a forester moves one to an unused ticket. If one truck was entered twice, they cancel one record, which gives its volumes back. A move with the same `from`, `to` and `reason` as an earlier one counts as a resend, so to make it again, give another reason.
 - **Overruns.** A load that doesn't fit is deducted in full. Its `overrun` has the part that didn't fit, and the permit's `remaining` goes below zero.
 - **Settlement.** A refusal is a 409 whose `tickets` has three lists of numbers: `unaccounted`, `duplicated` and `voided_but_used`.
+- **Statements.** `unreported_loads` counts the permit's loads that are measured, not canceled, and reported by no crew. `canceled_loads` counts its canceled loads, measured or not. Neither blocks settlement or changes a crew's figures, so list those loads by their filters before you pay.
 
 ## What a crew can learn of other crews
 
@@ -90,6 +91,7 @@ These are proved of the functions behind the routes. They stop short of the hand
 - **Moving and canceling.** A forester's new move is accepted exactly when the load is on `from` and isn't canceled, `to` is unused, both permits are open, and the new one has room for its species. So is a scaler's, if the load is unreported and only scalers have moved it. Otherwise it gets 403. An accepted move is on the load's record, and sending one that's there changes nothing and never gets a scaler a 403. A load on an open permit can always be canceled. Neither changes another load.
 - **Settling.** A forester's request to settle an open permit succeeds whenever its numbers are all accounted for. Otherwise the refusal lists exactly the numbers that aren't.
 - **Statements.** Each measured load that isn't canceled is credited once, at its latest volumes, to the crew whose ticket it's on. The crews' volumes add up to what the permit has used, and name no species that it hasn't. The permit's balances have every species that it lists or has used, and what remains is what's allowed less what's used.
+- **Unreported and canceled loads.** The loads that are found for each of a statement's counts, and for its filter, are exactly the permit's loads of that kind. Counting them, paging them and combining filters are only tested.
 - **Overruns.** When all of a permit's loads are asked for together, a species' flags add up to the permit's excess. When only some are, they add up to no more than that. No flag is larger than its load's volume. Which loads get the flags is only tested, as is that a load has the same ones alone, on any page and under `only_overruns`.
 - **Privacy.** Adding or changing another crew's load makes no difference to the load, the ticket or the refusal that a crew gets when it looks one up. Nor does it to the answer to a report, except to show that the id is in use. This leaves out overrun flags, the order of a ticket's loads, `GET /tickets` and changes to other crews' tickets, which are only tested.
 

@@ -44,18 +44,25 @@ TicketIndexes is store.Indexes<Int, Ticket> {
   }
 }
 
-// A canceled load is found only by its permit.
+// A canceled load is only in `permit` and `canceled`.
 pub data LoadIndexes {
   ticket: store.Index<Int>,
   permit: store.Index<Text>,
   arrival: store.Index<(Text, Int)>,  // within its permit
+  unreported: store.Index<Text>,      // by permit
+  canceled: store.Index<Text>,        // by permit
 }
 
 LoadIndexes is store.Indexes<Text, Load> {
   fn add_keys(edit self, _id: Text, load: Load) {
     @permit.add(load.permit)
-    if load.canceled is not none { return }
+    if load.canceled is not none {
+      @canceled.add(load.permit)
+      return
+    }
+
     @ticket.add(load.ticket)
+    if load.haul is none and not load.measurements.is_empty() { @unreported.add(load.permit) }
     if load.arrival is some(arrival) { @arrival.add((load.permit, arrival)) }
   }
 }

@@ -1,7 +1,9 @@
-// What each crew has delivered on a permit, which is what its pay is worked out from.
+// What each crew has delivered on a permit, which is what its pay is worked out from, and the
+// loads that whoever pays should look into.
 part proofs/statement
 
 import json { Json }
+import server/store
 import ./ledger { owed_liters }
 import ./loads { Load, Volumes }
 import ./state { State }
@@ -73,6 +75,31 @@ pub fn by_crew(state: State, permit: Str) -> Map<Text, Delivered> {
   prove every id: Text { not left.has(id) }
   proof ends_even(crews, left, state, permit)
   crews
+}
+
+pub type LoadWalk = store.Iter<Text, Load, store.InMemory, store.ByIndex<Text>>
+
+// A statement counts this walk and a filter lists it, so the two agree.
+pub fn unreported_loads(state: State, permit: Str) -> LoadWalk {
+  claim every id: Text {
+    result.rows_left().has(id)
+      == (state.loads.row(id) is some(load)
+        and load.permit == permit
+        and load.measurements.size > 0
+        and load.canceled is none
+        and load.haul is none)
+  }
+
+  state.loads.all_with_key(it => it.unreported, permit)
+}
+
+pub fn canceled_loads(state: State, permit: Str) -> LoadWalk {
+  claim every id: Text {
+    result.rows_left().has(id)
+      == (state.loads.row(id) is some(load) and load.permit == permit and load.canceled is not none)
+  }
+
+  state.loads.all_with_key(it => it.canceled, permit)
 }
 
 // ## What the claims say

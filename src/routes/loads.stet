@@ -9,6 +9,7 @@ import ../loads { Haul, Load, Measurement, Move, Outcome, Truck }
 import ../overruns { Overrun }
 import ../scaling { Entry }
 import ../state { database }
+import ../statement
 import ../tickets { Number }
 import ../users { Decision }
 import ../values { Id, ReadableReason }
@@ -69,14 +70,26 @@ fn with_load(take written: Response, caller: SignedIn<Text>, request: Request, i
   if written.is_repeat { reply.as_repeat() } else { reply }
 }
 
-data Filter is http.Query { only_overruns: Bool = false }
+data Filter is http.Query {
+  only_overruns: Bool = false,
+  only_unreported: Bool = false,
+  only_canceled: Bool = false,
+}
 
 fn list(_: Forester, request: Request, id: Id, wanted: Wanted, filter: Filter) -> Page<LoadView> {
   database.read(request, state => {
     _ = error.found(state.permits.get(id))
     flagged = if filter.only_overruns { some(overruns.flagged_loads(state, id)) } else { none }
-    rows = state.loads.all_with_key(it => it.permit, id)
+    rows = if filter.only_unreported {
+      statement.unreported_loads(state, id)
+    } else if filter.only_canceled {
+      statement.canceled_loads(state, id)
+    } else {
+      state.loads.all_with_key(it => it.permit, id)
+    }
+
     var page = pages.of(rows.page(wanted.from, wanted.limit, (load_id, load) => {
+      if filter.only_canceled and load.canceled is none { return none }
       if flagged is some(ids) and not ids.has(load_id) { return none }
       view(load_id, load, Overrun())
     }))

@@ -53,12 +53,19 @@ fn show(_: Forester, request: Request, id: Id) -> PermitView {
   database.read(request, state => view(state, id))
 }
 
-data Statement is Json { permit: PermitView, crews: Map<Text, Delivered> }
+data Statement is Json {
+  permit: PermitView,
+  crews: Map<Text, Delivered>,
+  unreported_loads: Int,
+  canceled_loads: Int,
+}
 
 fn show_statement(_: Forester, request: Request, id: Id) -> Statement {
   database.read(request, state => Statement {
     permit: view(state, id),
     crews: statement.by_crew(state, id),
+    unreported_loads: statement.unreported_loads(state, id).count(),
+    canceled_loads: statement.canceled_loads(state, id).count(),
   })
 }
 
