@@ -160,3 +160,25 @@ test "whatever fails, a move that a scaler and a forester both send is made once
     expect used(team, "A", "pine") == "0.000" and used(team, "B", "pine") == "30.000"
   })
 }
+
+test "a load with 100 moves keeps its other refusals, and can still be reported and canceled" {
+  with_server(() => {
+    team = set_up()
+    fay = team.forester
+    expect scale(team.scaler, "L1", 1, `{"pine":30}`).status() == 201
+    for i in 0..100 {
+      mover = if i < 50 { team.scaler } else { fay }
+      expect move_load(mover, "L1", 1 + i % 2, 2 - i % 2, "move {i}").status() == 200
+    }
+
+    expect refusal(move_load(fay, "L1", 1, 2)) == "409 too_many_moves"
+    expect refusal(move_load(team.scaler, "L1", 1, 2)) == "403 wrong_role"
+    expect refusal(move_load(fay, "L1", 2, 3)) == "409 wrong_ticket"
+    expect refusal(move_load(fay, "L1", 1, 2, "move 0")) == "409 already_moved"
+    expect refusal(move_load(fay, "L1", 1, 1)) == "409 ticket_in_use"
+    expect refusal(move_load(fay, "L1", 1, 99)) == "422 unknown_ticket"
+
+    expect haul(team.crew, "L1", 1).status() == 201
+    expect cancel_load(fay, "L1").status() == 200 and used(team, "A", "pine") == "0.000"
+  })
+}

@@ -20,6 +20,7 @@ test "each truck is paid for once, though its number was mistyped" with scenario
     report_the_moved_load(team)
     overrule_a_scalers_move(team)
     settle_without_a_canceled_load(team)
+    use_up_a_loads_moves(team)
   })
 }
 
@@ -87,6 +88,27 @@ fn settle_without_a_canceled_load(team: Team) {
   expect unreported_and_canceled(team, "A") == (0, 1)
   expect listed_loads(fay, "A", "only_canceled=true") == ["D-78"]
   expect listed_loads(fay, "A", "only_canceled=true&only_unreported=true").is_empty()
+}
+
+fn use_up_a_loads_moves(team: Team) {
+  (fay, sam) = (team.forester, team.scaler)
+  expect scale(sam, "D-79", 201, `{"pine":1}`).status() == 201
+  for i in 0..100 {
+    expect move_load(sam, "D-79", 201 + i % 2, 202 - i % 2, "Move {i + 1}").status() == 200
+  }
+
+  for mover in [sam, fay] {
+    expect refusal(move_load(mover, "D-79", 201, 202, "Move 101")) == "409 too_many_moves"
+  }
+
+  expect move_load(sam, "D-79", 202, 201, "Move 100").status() == 200
+  expect scale(sam, "D-79", 201, `{"pine":2}`, revision: 2).status() == 201
+  expect void_range(fay, "B", 202, 202).status() == 204
+  expect settle_permit(fay, "B").status() == 200
+
+  expect fay.get("/permits/B/statement").json_at("crews")
+    == `{"dee":{"loads":1,"volumes":{"pine":2.000}}}`
+  expect unreported_and_canceled(team, "B") == (1, 0)
 }
 
 fn unreported_and_canceled(team: Team, permit: Str) -> (Int, Int) {
