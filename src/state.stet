@@ -200,6 +200,18 @@ pub State is saved_state.Stored {
     )
     proved require kept_moves
 
+    // Older rows may have more moves, so this can't be part of a load's type.
+    kept_history_size = tx.keeps_rule(
+      "a load gains no move or measurement after its hundredth",
+      after.loads.all_new_values(before.loads, load => load.moves.size, size => size <= 100)
+        and after.loads.all_new_values(
+          before.loads,
+          load => load.measurements.size,
+          size => size <= 100,
+        ),
+    )
+    proved require kept_history_size
+
     kept_reasons = tx.keeps_rule(
       "a new void, move or cancellation has a reason that can be read",
       after.tickets.all_new_values(before.tickets, ticket => ticket.voided?.reason, is_explained)

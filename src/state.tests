@@ -195,6 +195,10 @@ test "only a forester cancels a load, and a move or a cancellation stays on its 
   }
 }
 
+fn add_report(edit state: State) {
+  _ = state.loads.update("L1", load => { load.haul = hauled("T-1").haul })
+}
+
 // Moves L1 to whichever of tickets 1 and 2 it isn't on.
 fn move_as(edit state: State, name: Str) {
   _ = state.loads.update("L1", load => {
@@ -217,7 +221,7 @@ test "a forester moves a load, or a scaler does if it's unreported and only scal
   expect broken_rule(before, "admin", admin_code, state => move_as(edit state, "admin")) == rule
 
   if each(true, false) {
-    _ = before.loads.update("L1", load => { load.haul = hauled("T-1").haul })
+    add_report(edit before)
   } else {
     for name in ["fay", "sue"] { move_as(edit before, name) }
   }
@@ -248,6 +252,21 @@ test "a move is recorded as one step, from the load's old ticket to its new one"
     expect broken_rule(before, "fay", forester, state => put_moved(edit state, ticket, steps))
       == rule
   }
+}
+
+test "a load gains no move or measurement after its hundredth" {
+  size = each(99, 100, 150)
+  rule = if size < 100 { "" } else { "a load gains no move or measurement after its hundredth" }
+  var before = with_tickets()
+  put_measured(edit before, List<loads.Volume>.filled(size, 30))
+  corrected = List<loads.Volume>.filled(size + 1, 30)
+  expect broken_rule(before, "sam", scaler, state => put_measured(edit state, corrected)) == rule
+
+  for _ in 0..size { move_as(edit before, "fay") }
+  expect broken_rule(before, "fay", forester, state => move_as(edit state, "fay")) == rule
+
+  // A load whose moves are older than this rule can still be changed.
+  expect broken_rule(before, "cal", crew, state => add_report(edit state)) == ""
 }
 
 test "a new void, move or cancellation has a reason that can be read" {
