@@ -11,7 +11,6 @@ SPEC.md leaves these open. Each has the answer that the program gives today.
 - **Does an overrun block settlement?** No. The wood has been cut, so it's deducted in full and flagged.
 - **How much may a crew learn of other crews?** It can tell that a load id is in use, and its own overrun flags show something of a shared permit's total. Hiding those would take ids that belong to one crew, and keeping flags from crews. README.md has the whole list. Shared ids also let one crew take an id for good before another's truck needs it, and that truck then has to use another.
 - **How many species may an account have?** About 1,000, so that a faulty client can't slow the service (rule 11). The alternative is to refuse every species that the permit doesn't list.
-- **How often may a load be moved?** Without limit, since only foresters move loads. Thousands of moves of one load make it slow to change.
 - **Must a truck's name be visible?** No. It can't be blank, but may be an invisible symbol or a control character. No rule depends on it.
 
 ## Rules that must always hold
@@ -28,6 +27,7 @@ SPEC.md leaves these open. Each has the answer that the program gives today.
 11. Once a permit's loads have some volume of 1,000 species among them, it takes no volume of another that it doesn't list. Such an entry or move gets 409 `too_many_species`, until a correction, a move or a cancellation makes room.
 12. A scaler never moves a load that a crew has reported or a forester has moved.
 13. A statement's `unreported_loads` and `canceled_loads` are each the number of loads that its filter lists.
+14. A load takes at most 100 moves, whoever makes them. A further move that would otherwise be accepted gets 409 `too_many_moves`. The load can still be reported, corrected and canceled, and so can one that was saved with more.
 
 ## Other rules
 - Ticket numbers are unique across all permits. A block that overlaps an issued number is refused whole.

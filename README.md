@@ -52,7 +52,7 @@ Volumes are cubic meters by species, to three places. A list is `{"items":[…],
 
 - **Resends and corrections.** The client chooses a load's id, such as its docket number. A new entry gets 201, and one that's already saved gets 200 and changes nothing. A correction has the next `revision`, and replaces all of the load's volumes. Any other entry gets 409.
 - **Mistyped numbers.** A scaler's entry with a number that its load has never been on gets 409 `wrong_ticket`, which names the load's ticket. If it's the same truck, the load has to be moved. A scaler may move one that no crew has reported and no forester has moved. Their new move of any other gets 403 `wrong_role`, and they have to ask a forester. The service can't tell that two ids on two numbers are one truck, so one that's entered again under a new id is deducted and credited twice, and the permit can settle that way.
-- **Duplicates.** A second load on a number is recorded and deducted, and the ticket becomes `duplicated`. If both trucks are real, a forester moves one to an unused ticket. If one truck was entered twice, they cancel one record, which gives its volumes back. A move with the same `from`, `to` and `reason` as an earlier one counts as a resend, so to make it again, give another reason.
+- **Duplicates.** A second load on a number is recorded and deducted, and the ticket becomes `duplicated`. If both trucks are real, a forester moves one to an unused ticket. If one truck was entered twice, they cancel one record, which gives its volumes back. A move with the same `from`, `to` and `reason` as an earlier one counts as a resend, so to make it again, give another reason. A load takes 100 moves at most.
 - **Overruns.** A load that doesn't fit is deducted in full. Its `overrun` has the part that didn't fit, and the permit's `remaining` goes below zero.
 - **Settlement.** A refusal is a 409 whose `tickets` has three lists of numbers: `unaccounted`, `duplicated` and `voided_but_used`.
 - **Statements.** `unreported_loads` counts the permit's loads that are measured, not canceled, and reported by no crew. `canceled_loads` counts its canceled loads, measured or not. Neither blocks settlement or changes a crew's figures, so list those loads by their filters before you pay.
@@ -79,6 +79,7 @@ These hold for every route:
 - Only a forester or a scaler moves a load. A scaler never moves one that a crew has reported, or whose moves name anyone but scalers.
 - Each new `by` and `at` on a permit, ticket or load is the signed-in caller and the time of the change.
 - A load changes ticket only by a recorded move, which names the ticket that it left and the one that it went to.
+- A load gains no move or measurement after its hundredth.
 - A load goes last in the order for overruns when it's first measured. It keeps that place, and shares it with no other.
 - Once a permit's account has 1,000 species, it gains only those that the permit lists. A total that comes back to zero isn't kept.
 - Each new void, move and cancellation has a reason that passes the test for a visible character. Which characters pass is only tested.
@@ -88,7 +89,7 @@ These are proved of the functions behind the routes. They stop short of the hand
 - **Measuring.** A scaler's entry is accepted exactly when it repeats a revision, or is the next one for a load that's neither canceled nor settled, on an account that has room for its species. It has to give a number that the load has been on, or for a new load, an issued one with fewer than 100 loads. It's stored with the volumes that were sent, a new load is on the ticket that was sent, and no other load changes. Sending a revision that the load already has changes nothing. An entry gets `wrong_ticket` exactly when its load has never been on that number.
 - **Reporting.** A crew's valid report is accepted, and is stored with its truck. A new load is on the ticket that was sent, and no other load changes.
 - **Issuing and voiding.** An accepted request gives each number in its range the permit and crew, or the reason, that was sent. Other tickets, and those that were already void, are left alone. A number that's on a load isn't voided.
-- **Moving and canceling.** A forester's new move is accepted exactly when the load is on `from` and isn't canceled, `to` is unused, both permits are open, and the new one has room for its species. So is a scaler's, if the load is unreported and only scalers have moved it. Otherwise it gets 403. An accepted move is on the load's record, and sending one that's there changes nothing and never gets a scaler a 403. A load on an open permit can always be canceled. Neither changes another load.
+- **Moving and canceling.** A forester's new move is accepted exactly when the load is on `from`, isn't canceled and has fewer than 100 moves, `to` is unused, both permits are open, and the new one has room for its species. So is a scaler's, if the load is unreported and only scalers have moved it. Otherwise it gets 403. An accepted move is on the load's record, and sending one that's there changes nothing and never gets a scaler a 403. A load on an open permit can always be canceled. Neither changes another load.
 - **Settling.** A forester's request to settle an open permit succeeds whenever its numbers are all accounted for. Otherwise the refusal lists exactly the numbers that aren't.
 - **Statements.** Each measured load that isn't canceled is credited once, at its latest volumes, to the crew whose ticket it's on. The crews' volumes add up to what the permit has used, and name no species that it hasn't. The permit's balances have every species that it lists or has used, and what remains is what's allowed less what's used.
 - **Unreported and canceled loads.** The loads that are found for each of a statement's counts, and for its filter, are exactly the permit's loads of that kind. Counting them, paging them and combining filters are only tested.

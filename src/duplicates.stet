@@ -11,6 +11,9 @@ import ./tickets { Number }
 import ./users { Decision, Role }
 import ./values { Id, ReadableReason }
 
+// Each write to a load saves all of its moves again.
+const max_moves = 100
+
 // If the spare ticket is on another permit, the load's volumes go with it. `source` is the ticket
 // that the caller saw it on. The load may have come back to that ticket since, so a resend is
 // known by its two numbers and its reason.
@@ -72,6 +75,10 @@ pub fn move(
   }
 
   if load.volumes() is some(volumes) { ledger.check_room(state, ticket.permit, volumes) }
+  if load.moves.size >= max_moves {
+    fail error.conflict("A load can be moved 100 times at most.", code: "too_many_moves")
+  }
+
   load.ticket = spare
   load.permit = ticket.permit
   load.moves.push(asked)
@@ -124,6 +131,7 @@ spec fn can_move(state: State, id: Str, source: Number, spare: Number) -> Bool {
   load = state.loads.row(id) else return false
   ticket = state.tickets.row(spare) else return false
   load.ticket == source
+    and load.moves.size < 100
     and loads.can_change(state, load)
     and permits.is_open(state, ticket.permit)
     and ticket.voided is none

@@ -131,8 +131,10 @@ fn Model.take_step(edit self, team: Team, crews: [TestClient], step: Step) {
       made = (load.ticket(), Int(spare), why)
       is_spare = @is_open(spare) and @on(spare).is_empty() and not @voided.has(spare)
       needs_fay = load.reporter is not none or load.is_moved_by_fay
-      is_forbidden = mover == :sam and needs_fay and not load.moves.has(made)
-      is_allowed = not is_forbidden and @may_change(load) and is_spare and not load.moves.has(made)
+      is_new = not load.moves.has(made)
+      is_forbidden = is_new and mover == :sam and needs_fay
+      is_allowed =
+        is_new and not is_forbidden and @may_change(load) and is_spare and load.moves.size < 100
       client = if mover == :fay { team.forester } else { team.scaler }
       expect move_load(client, "L{id}", load.ticket(), spare, why.name).status()
         == if is_allowed { 200 } else if is_forbidden { 403 } else { 409 }
