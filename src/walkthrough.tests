@@ -1,7 +1,7 @@
 // Follows two permits through a scaler's mistyped numbers. Each step starts where the last ended.
 import server/scenarios { TestClient }
 import ./scenes {
-  Team, add_user, cancel_load, haul, issue_block, listed_loads, move_load, refusal, scale,
+  Team, add_user, admin, cancel_load, haul, issue_block, listed_loads, move_load, refusal, scale,
   settle_permit, ticket_status, used, void_range, with_server,
 }
 
@@ -21,6 +21,7 @@ test "each truck is paid for once, though its number was mistyped" with scenario
     overrule_a_scalers_move(team)
     settle_without_a_canceled_load(team)
     use_up_a_loads_moves(team)
+    turn_other_roles_away(team)
   })
 }
 
@@ -109,6 +110,13 @@ fn use_up_a_loads_moves(team: Team) {
   expect fay.get("/permits/B/statement").json_at("crews")
     == `{"dee":{"loads":1,"volumes":{"pine":2.000}}}`
   expect unreported_and_canceled(team, "B") == (1, 0)
+}
+
+fn turn_other_roles_away(team: Team) {
+  expect refusal(admin().get("/loads/D-77")) == "403 wrong_role"
+  for caller in [admin(), team.crew] {
+    expect refusal(move_load(caller, "D-77", 101, 102)) == "403 wrong_role"
+  }
 }
 
 fn unreported_and_canceled(team: Team, permit: Str) -> (Int, Int) {
