@@ -107,6 +107,14 @@ pub fn Worker.ticket(self, state: State, number: Int) -> Ticket {
 
 // `caller` is that of a Worker, a Crew, a Scaler or a Forester.
 pub fn load_for(caller: SignedIn<Text>, state: State, id: Str) -> Load {
+  claim succeeds
+    == (state.loads.row(id) is some(stored)
+      and if caller.role == Role.crew.code {
+        state.tickets.row(stored.ticket)?.crew == caller.id or stored.haul?.reported.by == caller.id
+      } else {
+        caller.role == Role.scaler.code or caller.role == Role.forester.code
+      })
+
   load = error.found(state.loads.get(id))
   if not (sees_every_crew(caller) or loads.is_work_of(state, load, caller.id)) {
     fail error.not_found()
