@@ -94,6 +94,7 @@ These are proved of the functions behind the routes. They stop short of the hand
 - **Statements.** Each measured load that isn't canceled is credited once, at its latest volumes, to the crew whose ticket it's on. The crews' volumes add up to what the permit has used, and name no species that it hasn't. The permit's balances have every species that it lists or has used, and what remains is what's allowed less what's used.
 - **Unreported and canceled loads.** The loads that are found for each of a statement's counts, and for its filter, are exactly the permit's loads of that kind. Counting them, paging them and combining filters are only tested.
 - **Overruns.** When all of a permit's loads are asked for together, a species' flags add up to the permit's excess. When only some are, they add up to no more than that. No flag is larger than its load's volume. Which loads get the flags is only tested, as is that a load has the same ones alone, on any page and under `only_overruns`.
+- **Looking up a load.** A forester or a scaler finds any load, and a crew just those that are on its tickets or that it reported. The administrator finds none.
 - **Privacy.** Adding or changing another crew's load makes no difference to the load, the ticket or the refusal that a crew gets when it looks one up. Nor does it to the answer to a report, except to show that the id is in use. This leaves out overrun flags, the order of a ticket's loads, `GET /tickets` and changes to other crews' tickets, which are only tested.
 
 ## What's checked at run time
@@ -104,4 +105,4 @@ Sizes, ranges and reasons are checked as each request is read. The proof about o
 
 ## What's only tested
 
-Signing in, which roles may read what, the handlers and the JSON of replies, and that valid users, permits, blocks and voids are accepted. The tests also compare the server with a plain model that has two crews, compare a crew's replies with and without another crew's work, race requests against each other, and inject crashes and disk faults while loads are measured. A script runs the built server on a permit with 100,000 tickets, and one in slow/, which is run by hand, on 400,000 loads.
+Signing in, which roles may call each route that reads, the handlers and the JSON of replies, and that valid users, permits, blocks and voids are accepted. The tests also compare the server with a plain model that has two crews, compare a crew's replies with and without another crew's work, race requests against each other, and inject crashes and disk faults while loads are measured. A script runs the built server on a permit with 100,000 tickets, and one in slow/, which is run by hand, on 400,000 loads.

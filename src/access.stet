@@ -87,9 +87,13 @@ pub check Worker { pub caller: SignedIn<Text> }
 pub Worker is verbs.Caller<Text> {
   checks = ["worker"]
   fn admit(take by: SignedIn<Text>, _given: (), edit _tx: NoDatabase) -> Worker {
-    check_role(by, [Role.crew.code, Role.scaler.code, Role.forester.code])
+    check_worker(by)
     Worker { caller: by }
   }
+}
+
+fn check_worker(caller: SignedIn<Text>) {
+  check_role(caller, [Role.crew.code, Role.scaler.code, Role.forester.code])
 }
 
 fn sees_every_crew(caller: SignedIn<Text>) -> Bool { caller.role != Role.crew.code }
@@ -105,7 +109,7 @@ pub fn Worker.ticket(self, state: State, number: Int) -> Ticket {
   ticket
 }
 
-// `caller` is that of a Worker, a Crew, a Scaler or a Forester.
+// Routes with several types of caller use this, so it tests the role itself.
 pub fn load_for(caller: SignedIn<Text>, state: State, id: Str) -> Load {
   claim succeeds
     == (state.loads.row(id) is some(stored)
@@ -115,6 +119,7 @@ pub fn load_for(caller: SignedIn<Text>, state: State, id: Str) -> Load {
         caller.role == Role.scaler.code or caller.role == Role.forester.code
       })
 
+  check_worker(caller)
   load = error.found(state.loads.get(id))
   if not (sees_every_crew(caller) or loads.is_work_of(state, load, caller.id)) {
     fail error.not_found()
