@@ -1,24 +1,11 @@
 # Notes
 
-## Open questions
-SPEC.md leaves these open. Each has the answer that the program gives today.
-- **What makes two entries the same load?** A ticket number can't, since it may be on two loads. So the client names each load by an id that the crew and the mill can both read, such as the trucker's docket number. If they use different ids for one truck, its ticket shows as a duplicate until a forester cancels one.
-- **May a forester cancel a load that isn't a duplicate?** Yes, since the service can't tell that a record is of a real truck. They can then void its ticket and settle without that wood. Both acts stay on record, with their reasons, and the statement counts the canceled load.
-- **Who hands out tokens?** An administrator, who can do nothing else.
-- **Does a permit belong to one forester?** No. The service is for one company, any forester may manage any permit, and each act records who did it.
-- **Who may void a ticket?** Only a forester, since a crew that could void its own tickets could hide a load.
-- **What if a load turns up on a voided ticket?** It's recorded and deducted, and it blocks settlement until a forester moves or cancels it. SPEC.md doesn't list this among the reasons to refuse.
-- **Does an overrun block settlement?** No. The wood has been cut, so it's deducted in full and flagged.
-- **How much may a crew learn of other crews?** It can tell that a load id is in use, and its own overrun flags show something of a shared permit's total. Hiding those would take ids that belong to one crew, and keeping flags from crews. README.md has the whole list. Shared ids also let one crew take an id for good before another's truck needs it, and that truck then has to use another.
-- **How many species may an account have?** About 1,000, so that a faulty client can't slow the service (rule 11). The alternative is to refuse every species that the permit doesn't list.
-- **Must a truck's name be visible?** No. It can't be blank, but may be an invisible symbol or a control character. No rule depends on it.
-
 ## Rules that must always hold
 1. A load's volumes come off one permit, exactly once, however often its entry is resent or corrected, whoever moves it and however often that's resent.
 2. A permit isn't settled while one of its numbers is neither measured nor voided with a reason, or is on two loads. The refusal names every such ticket.
 3. Once a permit is settled, nothing on its account changes.
 4. A ticket number is issued once, to one crew on one permit.
-5. Everyone does only what their role allows, and a crew uses only its own tickets.
+5. Everyone does only what their role allows, and a crew uses only its own tickets. The administrator manages users and their tokens, and can do and see nothing else.
 6. No load or measurement is ever lost or rewritten.
 7. Each act is recorded with who did it and when, and a move with the tickets that the load left and went to. A resend never undoes a later move.
 8. A statement credits each counted load once, to its ticket's crew, and the crews' volumes add up to what the permit has used.
@@ -30,11 +17,18 @@ SPEC.md leaves these open. Each has the answer that the program gives today.
 14. A load takes at most 100 moves, whoever makes them. A further move that would otherwise be accepted gets 409 `too_many_moves`. The load can still be reported, corrected and canceled, and so can one that was saved with more.
 
 ## Other rules
+- A load is known by an id that the crew and the mill can both read, such as the trucker's docket number. If they use two ids for one truck on one number, its ticket shows as a duplicate until a forester cancels one.
+- All crews share load ids, so one can take an id for good before another's truck needs it. That truck then has to use another.
+- Any forester may manage any permit.
+- Only a forester voids a ticket or cancels a load. They may cancel one that isn't a duplicate, void its ticket and settle without that wood.
+- A load on a voided ticket is recorded and deducted, and blocks settlement until it's moved or canceled.
+- An overrun doesn't block settlement.
+- A truck's name can't be blank, but may be an invisible symbol or a control character.
 - Ticket numbers are unique across all permits. A block that overlaps an issued number is refused whole.
 - A void, a cancellation and a settlement are final. A permit's allowances, a user's role and a reported truck can't be edited.
 - A reason needs at least one visible letter, digit, punctuation mark or symbol. An invisible one that's already stored still stands.
 - A ticket that's on a load can't be voided. A range is voided whole or not at all, and a ticket that's already void keeps its first reason.
-- A scaler may measure a load that its crew hasn't reported, and it counts the same.
+- A crew needn't report a load. A scaler may measure it anyway, and it counts the same.
 - A load on a number that was never issued is refused, since no permit is known for it. So is a new load on a settled permit.
 - A resent report or measurement gets the load as it is now, even once it's been corrected, moved, canceled or settled.
 - The reply to a report, entry, move or cancellation has the load as it is just after the write, even under a repeated `idempotency-key`. So it may show a later change too. If a busy server can't read the load, it answers with an error though the write is saved, and a resend is safe.
