@@ -45,8 +45,15 @@ fn main() {
     .put("reason", "🌲".repeat(500))
   _ = call(forester, "POST", "/permits/A/voids", voiding.finish(), 204)
 
-  // Nearly all of these overrun the permit, which is the most work for the flags.
+  // The first load gets the largest record that a load can have.
   for revision in 1..100 { _ = scale(scaler, 1, revision, every_species(10_000)) }
+  for i in 0..=100 {
+    reason = "🌲".repeat(497) + i.zero_pad(3)
+    moving = json.object().put("from", 1 + i % 2).put("to", 2 - i % 2).put("reason", reason)
+    _ = call(scaler, "POST", "/loads/L1/move", moving.finish(), if i < 100 { 200 } else { 409 })
+  }
+
+  // Nearly all of these overrun the permit, which is the most work for the flags.
   _ = tasks.map_index(senders, sender => {
     volumes = every_species(30)
     for ticket in 2 + sender..=load_count by senders { _ = scale(scaler, ticket, 1, volumes) }
@@ -58,11 +65,17 @@ fn main() {
   _ = exec.stop(server, :kill, 0s)
   server = start()
   _ = call(forester, "GET", "/permits/A/loads?only_overruns=true&limit=1000", "", 200)
+  _ = call(forester, "GET", "/permits/A/loads?only_unreported=true&limit=1000", "", 200)
+  _ = call(forester, "GET", "/permits/A/loads?only_unreported=true&only_canceled=true", "", 200)
   _ = call(forester, "GET", "/permits/A/tickets?limit=1000", "", 200)
   statement = call(forester, "GET", "/permits/A/statement", "", 200)
   used = statement.at("permit").at("species").at("pine").at("used").float()
   if used != F64(2_000 + 30 * (load_count - 1)) { panic("the permit has used {used} of pine") }
   if statement.at("crews").at("crew").at("loads").int() != load_count { panic("a load is lost") }
+  if statement.at("unreported_loads").int() != load_count {
+    panic("a load isn't counted as unreported")
+  }
+
   if statement.at("permit").at("settled").at("by").text() != "forester" {
     panic("it isn't settled")
   }
