@@ -86,10 +86,10 @@ These hold for every route:
 - No write holds up the others while it works out overrun flags or a statement.
 
 These are proved of the functions behind the routes. They stop short of the handlers, which pass in the request and write the reply:
-- **Measuring.** A scaler's entry is accepted exactly when it repeats a revision, or is the next one for a load that's neither canceled nor settled, on an account that has room for its species. It has to give a number that the load has been on, or for a new load, an issued one with fewer than 100 loads. It's stored with the volumes that were sent, a new load is on the ticket that was sent, and no other load changes. Sending a revision that the load already has changes nothing. An entry gets `wrong_ticket` exactly when its load has never been on that number.
+- **Measuring.** A scaler's entry is accepted exactly when it repeats a revision, or is the next one for a load that's neither canceled nor settled, on an account that has room for its species. It has to give a number that the load has been on, or for a new load, an issued one with fewer than 100 loads. It's stored with the volumes that were sent, a new load is on the ticket that was sent, and no other load changes. Sending a revision that the load already has changes nothing. An entry gets `wrong_ticket` exactly when its id is that of a load that has never been on its number. The message is only tested.
 - **Reporting.** A crew's valid report is accepted, and is stored with its truck. A new load is on the ticket that was sent, and no other load changes.
 - **Issuing and voiding.** An accepted request gives each number in its range the permit and crew, or the reason, that was sent. Other tickets, and those that were already void, are left alone. A number that's on a load isn't voided.
-- **Moving and canceling.** A forester's new move is accepted exactly when the load is on `from`, isn't canceled and has fewer than 100 moves, `to` is unused, both permits are open, and the new one has room for its species. So is a scaler's, if the load is unreported and only scalers have moved it. Otherwise it gets 403. An accepted move is on the load's record, and sending one that's there changes nothing and never gets a scaler a 403. A load on an open permit can always be canceled. Neither changes another load.
+- **Moving and canceling.** A forester's new move is accepted exactly when the load is on `from`, isn't canceled and has fewer than 100 moves, `to` is unused, both permits are open, and the new one has room for its species. So is a scaler's, if the load is unreported and only scalers have moved it. Their new move of any other load gets 403. An accepted move is on the load's record, and sending one that's there changes nothing and never gets a scaler a 403. Which answer such a resend gets is only tested, as is which 409 a move gets. A load on an open permit can always be canceled. Neither changes another load.
 - **Settling.** A forester's request to settle an open permit succeeds whenever its numbers are all accounted for. Otherwise the refusal lists exactly the numbers that aren't.
 - **Statements.** Each measured load that isn't canceled is credited once, at its latest volumes, to the crew whose ticket it's on. The crews' volumes add up to what the permit has used, and name no species that it hasn't. The permit's balances have every species that it lists or has used, and what remains is what's allowed less what's used.
 - **Unreported and canceled loads.** The loads that are found for each of a statement's counts, and for its filter, are exactly the permit's loads of that kind. Counting them, paging them and combining filters are only tested.
@@ -105,4 +105,4 @@ Sizes, ranges and reasons are checked as each request is read. The proof about o
 
 ## What's only tested
 
-Signing in, which roles may call each route that reads, the handlers and the JSON of replies, and that valid users, permits, blocks and voids are accepted. The tests also compare the server with a plain model that has two crews, compare a crew's replies with and without another crew's work, race requests against each other, and inject crashes and disk faults while loads are measured. A script runs the built server on a permit with 100,000 tickets, and one in slow/, which is run by hand, on 400,000 loads.
+Signing in, which roles may call each route that reads, the handlers and the JSON of replies, and that valid users, permits, blocks and voids are accepted. The tests also compare the server with a plain model that has two crews, compare a crew's replies with and without another crew's work, race requests against each other, and inject crashes and disk faults while loads are measured and moved. A script runs the built server on a permit with 100,000 tickets, and one in slow/, which is run by hand, on 400,000 loads.

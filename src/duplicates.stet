@@ -33,8 +33,7 @@ pub fn move(
     succeeds == (may_move(old state, tx.role, id) and can_move(old state, id, source, spare))
   }
 
-  // A scaler is turned away only from a new move, so a resend gets the answer that a forester
-  // would.
+  // A scaler's resend is never forbidden, whatever has happened to the load since.
   claim if tx.role == Role.scaler.code and (old state).loads.row(id) is not none {
     (fails error.Error { status: 403, .. })
       == not (may_move(old state, tx.role, id)
