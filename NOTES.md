@@ -15,6 +15,10 @@
 12. A scaler never moves a load that a crew has reported or a forester has moved.
 13. A statement's `unreported_loads` and `canceled_loads` are each the number of loads that its filter lists.
 14. A load takes at most 100 moves, whoever makes them. A further move that would otherwise be accepted gets 409 `too_many_moves`. The load can still be reported, corrected and canceled, and so can one that was saved with more.
+15. A crew is due what its counted wood earns at its latest rates, less each uncanceled advance exactly once. Its slip and the statement agree to the cent.
+16. Once a permit is settled, nobody's pay on it changes, and if it has rates or an uncanceled advance, none of its wood is unpriced.
+17. No crew learns another's rates or advances, and no scaler learns any.
+18. No revision of a crew's rates and no advance is ever lost or rewritten. An advance can only be canceled, once.
 
 ## Other rules
 - A load is known by an id that the crew and the mill can both read, such as the trucker's docket number. If they use two ids for one truck on one number, its ticket shows as a duplicate until a forester cancels one.
@@ -39,5 +43,10 @@
 - A crew's volumes on a statement leave out any species that it has delivered none of, even one that was entered as 0.
 - A species that a permit doesn't list has an allowance of 0, so all of it is an overrun.
 - Loads use up an allowance in the order that they were first measured. Correcting, moving or canceling one can change the flags of later ones.
+- Rates may price a species that the permit doesn't list. A revision replaces all of the last one, so a field that it leaves out goes back to its default.
+- Rates count as a resend if their values, with the defaults filled in, are that revision's. It doesn't matter which forester sends them, or in what order the species come. The same goes for an advance and its amount.
+- On a settled permit, rates that are neither a resend nor the next revision still get `wrong_revision`, and another amount under an advance's id still gets `id_taken`. `permit_settled` comes before `too_many_advances`.
+- Canceling an advance again gets 200 and keeps the first reason. One that was never recorded gets 404.
+- On the routes for pay, a wrong role's 403 comes first, then a bad body's 400, and then the 404 for a crew with no ticket on the permit.
 - Ids have 1 to 64 letters, digits, `-` and `_`. So do the names of users and species, in lower case.
 - The limits are 10,000 numbers in a request, 100,000 tickets on a permit, 100 loads on a ticket, 100 revisions of a load, and 50 species in a permit or an entry. A ticket number has up to 12 digits, a reason 500 characters and a truck 64. Of each species, a load may have 10,000 m³ and a permit a billion.
