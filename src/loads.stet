@@ -60,7 +60,10 @@ pub fn check_changeable(state: State, load: Load) {
   }
 }
 
-pub type Outcome = saved | resent
+pub table Outcome | status: u16 {
+  saved           | 201
+  resent          | 200
+}
 
 pub fn unknown_ticket() -> error.Error {
   error.new(422, "That ticket number isn't known.", code: "unknown_ticket")

@@ -12,6 +12,7 @@ import ./access
 import ./overruns
 import ./privacy
 import ./routes/loads
+import ./routes/pay
 import ./routes/permits
 import ./routes/tickets
 import ./routes/users
@@ -31,6 +32,7 @@ fn add_routes(edit router: http.Router<Text>) {
   permits.add_routes(edit router)
   tickets.add_routes(edit router)
   loads.add_routes(edit router)
+  pay.add_routes(edit router)
   router.health("/healthz", () => true)
 }
 

@@ -3,8 +3,8 @@ import server/access_test { Customer }
 import server/request_search
 import server/scenarios { anonymous }
 import ./scenes {
-  add_user, admin, cancel_load, haul, issue_block, move_load, scale, set_up, settle_permit,
-  void_range, with_server,
+  add_user, admin, cancel_load, haul, issue_block, move_load, scale, set_rates, set_up,
+  settle_permit, void_range, with_server,
 }
 
 with scenarios
@@ -23,6 +23,7 @@ const roles_by_route: List<(Text, Text, Text)> = [
   ("POST", "/permits/A/blocks", "forester"),
   ("POST", "/permits/A/voids", "forester"),
   ("POST", "/permits/A/settle", "forester"),
+  ("PUT", "/permits/A/crews/cal/rates", "forester"),
   ("GET", "/tickets", "crew"),
   ("GET", "/tickets/1", "forester crew scaler"),
   ("GET", "/loads/L1", "forester crew scaler"),
@@ -76,6 +77,13 @@ fn set_up_crew(name: Str) -> Customer {
   expect cancel_load(forester, "{name}-3").status() == 200
   expect scale(scaler, "{name}-4", first, `{"pine":30}`).status() == 201
   expect move_load(scaler, "{name}-4", first, first + 4).status() == 200
+  for rates in [
+    `{"revision":1,"rates":{"pine":18.5}}`,
+    `{"revision":2,"rates":{"pine":19,"fir":21},"other_rate":10,"overrun_percent":50}`,
+  ] {
+    expect set_rates(forester, name, name, rates).status() == 201
+  }
+
   Customer {
     people: [crew],
     staff: [forester, scaler, admin()],

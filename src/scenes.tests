@@ -101,3 +101,7 @@ pub fn listed_loads(forester: TestClient, permit: Str, filters: Str) -> List<Tex
     cursor = page.at("next").opt_text() else return ids
   }
 }
+
+pub fn set_rates(forester: TestClient, permit: Str, crew: Str, body: Str) -> Reply {
+  forester.put("/permits/{permit}/crews/{crew}/rates", body)
+}

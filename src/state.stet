@@ -6,6 +6,7 @@ import ./ledger
 import ./loads { Load }
 import ./overruns
 import ./permits { Permit }
+import ./rates { RateHistory }
 import ./settlement
 import ./tickets { Ticket }
 import ./users { Role, Stamp, User, admin_code }
@@ -21,6 +22,7 @@ pub type State {
   pub last_arrival: Int = 0,
   // by number
   pub tickets: store.Table<Int, Ticket, store.InMemory, TicketIndexes> = store.Table(),
+  pub rates: store.Table<(Text, Text), RateHistory> = store.Table(),  // by permit and crew
 }
 
 pub State is store.Tables
@@ -35,12 +37,17 @@ UserIndexes is store.Indexes<Text, User> {
   }
 }
 
-pub data TicketIndexes { permit: store.Index<Text>, crew: store.Index<Text> }
+pub data TicketIndexes {
+  permit: store.Index<Text>,
+  crew: store.Index<Text>,
+  holder: store.Index<(Text, Text)>,  // by permit and crew
+}
 
 TicketIndexes is store.Indexes<Int, Ticket> {
   fn add_keys(edit self, _number: Int, ticket: Ticket) {
     @permit.add(ticket.permit)
     @crew.add(ticket.crew)
+    @holder.add((ticket.permit, ticket.crew))
   }
 }
 
@@ -76,7 +83,7 @@ pub State is saved_state.Stored {
 
   fn rules(before: State, after: State, edit tx: Tx) {
     // A new table won't compile until it's listed here.
-    State { users: _, permits: _, tickets: _, loads: _, used: _, last_arrival: _ } = after
+    State { users: _, permits: _, tickets: _, loads: _, used: _, last_arrival: _, rates: _ } = after
 
     kept_users = tx.keeps_rule(
       "only the administrator changes users, and a user keeps their name and role",
@@ -212,6 +219,18 @@ pub State is saved_state.Stored {
     )
     proved require kept_history_size
 
+    kept_rates = tx.keeps_rule(
+      "only a forester adds a revision of a crew's rates, and none is rewritten",
+      after.rates.all_changes(before.rates, (_, old_history, new_history) => {
+        (earlier, later) = (old_history?.revisions else [], new_history?.revisions else [])
+        old_history == new_history
+          or (is_forester
+            and later.size == earlier.size + 1
+            and later.first_items(earlier.size) == earlier)
+      }),
+    )
+    proved require kept_rates
+
     kept_reasons = tx.keeps_rule(
       "a new void, move or cancellation has a reason that can be read",
       after.tickets.all_new_values(before.tickets, ticket => ticket.voided?.reason, is_explained)
@@ -233,8 +252,9 @@ pub State is saved_state.Stored {
         and after.loads.all_changes(before.loads, (_, old_load, new_load) => {
           not after.is_settled(old_load?.permit) and not after.is_settled(new_load?.permit)
         })
-        and after.used.all_changes(
-          before.used,
+        and after.used.all_changes(before.used, ((permit, _), _, _) => not after.is_settled(permit))
+        and after.rates.all_changes(
+          before.rates,
           ((permit, _), _, _) => not after.is_settled(permit),
         ),
     )
@@ -284,6 +304,14 @@ pub State is saved_state.Stored {
       }),
     )
     proved require kept_load_stamps
+
+    kept_rate_stamps = tx.keeps_rule(
+      "a revision's new stamp has the caller's name and the time",
+      after.rates.all_changes(before.rates, (_, was, history) => {
+        history?.revisions.size == was?.revisions.size or history?.revisions.last()?.set == own
+      }),
+    )
+    proved require kept_rate_stamps
 
     // These are about every row, so they're proved and never run.
     if not tx.skips_proof {

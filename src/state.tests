@@ -1,6 +1,7 @@
 // These tests break each rule in `State.rules` on purpose. The routes never do, so nothing else
 // would notice if a rule were weakened or removed.
 import ./loads { Haul, Measurement, Move }
+import ./rates { Price, Rates, Terms }
 import ./tickets { Number }
 import ./users { Decision, Stamp }
 import ./values
@@ -269,6 +270,27 @@ test "a load gains no move or measurement after its hundredth" {
   expect broken_rule(before, "cal", crew, state => add_report(edit state)) == ""
 }
 
+// Gives Cal's crew a revision on permit A for each of these prices.
+fn put_rates(edit state: State, pine: [Price]) {
+  revisions = pine.map(price => Rates {
+    terms: Terms { rates: Map.of_pairs([("pine", price)]), other_rate: none, overrun_percent: 100 },
+    set: stamp(),
+  })
+
+  state.rates.put(("A", "cal"), RateHistory { revisions })
+}
+
+test "only a forester adds a revision of a crew's rates, and none is rewritten" {
+  rule = "only a forester adds a revision of a crew's rates, and none is rewritten"
+  var before = with_tickets()
+  put_rates(edit before, [18])
+  expect broken_rule(before, "fay", forester, state => put_rates(edit state, [18, 19])) == ""
+  expect broken_rule(before, "cal", crew, state => put_rates(edit state, [18, 19])) == rule
+  expect broken_rule(before, "fay", forester, state => put_rates(edit state, [19])) == rule
+  expect broken_rule(before, "fay", forester, state => put_rates(edit state, [19, 19])) == rule
+  expect broken_rule(before, "fay", forester, state => state.rates.remove(("A", "cal"))) == rule
+}
+
 test "a new void, move or cancellation has a reason that can be read" {
   rule = "a new void, move or cancellation has a reason that can be read"
   reason: values.Reason = "\u{200b}"
@@ -306,6 +328,7 @@ test "nothing changes on a settled permit" {
   expect broken_rule(before, "fay", forester, state => put_ticket(edit state, 3, "A", "cal"))
     == rule
   expect broken_rule(before, "sam", scaler, state => state.used.put(("A", "pine"), 1)) == rule
+  expect broken_rule(before, "fay", forester, state => put_rates(edit state, [18])) == rule
 
   // Nor can it be opened again.
   expect broken_rule(before, "fay", forester, state => put_permit(edit state, "A", 100)) != ""
@@ -325,7 +348,7 @@ test "an account keeps no empty total, and once it's full gains only its permit'
   }
 }
 
-type Act = open | settle | issue | void | report | measure | correct | move | cancel
+type Act = open | settle | issue | void | report | measure | correct | move | cancel | set_rates
 
 // Each act has the stamp of Fay, Cal or Sam, at the epoch.
 fn act(edit state: State, which: Act) {
@@ -338,6 +361,7 @@ fn act(edit state: State, which: Act) {
     :measure => put_measured(edit state, [30])
     :correct => put_measured(edit state, [30, 31])
     :move => put_moved(edit state, 2, [(1, 2)])
+    :set_rates => put_rates(edit state, [18])
     :cancel => {
       canceled = Decision { reason: "why", decided: stamp() }
       state.loads.put("L1", Load { ..hauled("T-1"), canceled })
@@ -353,6 +377,7 @@ test "a new stamp has the caller's name and the time of the change" {
     :report => ("load", "cal", crew)
     :measure | :correct => ("load", "sam", scaler)
     :move | :cancel => ("load", "fay", forester)
+    :set_rates => ("revision", "fay", forester)
   }
 
   rule = "a {row}'s new stamp has the caller's name and the time"

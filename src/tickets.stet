@@ -44,6 +44,11 @@ pub fn status(state: State, number: Int, ticket: Ticket) -> Status {
   if revisions == 0 { :in_transit } else { :measured }
 }
 
+// A crew has pay on a permit only if it has a ticket there, even a void one.
+pub fn check_holder(state: State, permit: Str, crew: Str) {
+  if state.tickets.count_by(it => it.holder, (permit, crew)) == 0 { fail error.not_found() }
+}
+
 fn check_range(first: Number, last: Number) {
   if not (first <= last < first + max_range_size) {
     fail error.bad_request("first to last must cover 1 to 10,000 numbers.", code: "bad_range")

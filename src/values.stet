@@ -17,6 +17,7 @@ pub type Species = Name
 pub const max_species = 50
 
 pub type CubicMeters = Decimal(3)
+pub type Money = Decimal(2)
 
 // A reason as it's stored. Older rows may have an invisible one, so this can't be made stricter.
 pub type Reason = Text

@@ -59,9 +59,7 @@ fn read_view(caller: SignedIn<Text>, request: Request, id: Id) -> LoadView {
   })
 }
 
-fn status_of(outcome: Outcome) -> Response {
-  http.empty(if outcome == :saved { 201 } else { 200 })
-}
+fn status_of(outcome: Outcome) -> Response { http.empty(outcome.status) }
 
 // A write's reply gets its load afterward, since the flags can take too long to find in a change.
 fn with_load(take written: Response, caller: SignedIn<Text>, request: Request, id: Id) -> Response {
