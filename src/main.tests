@@ -3,8 +3,8 @@ import server/access_test { Customer }
 import server/request_search
 import server/scenarios { anonymous }
 import ./scenes {
-  add_user, admin, cancel_load, haul, issue_block, move_load, scale, set_rates, set_up,
-  settle_permit, void_range, with_server,
+  add_user, admin, cancel_advance, cancel_load, haul, issue_block, move_load, pay_advance, scale,
+  set_rates, set_up, settle_permit, void_range, with_server,
 }
 
 with scenarios
@@ -24,6 +24,8 @@ const roles_by_route: List<(Text, Text, Text)> = [
   ("POST", "/permits/A/voids", "forester"),
   ("POST", "/permits/A/settle", "forester"),
   ("PUT", "/permits/A/crews/cal/rates", "forester"),
+  ("PUT", "/permits/A/crews/cal/advances/CH-1", "forester"),
+  ("POST", "/permits/A/crews/cal/advances/CH-1/cancel", "forester"),
   ("GET", "/tickets", "crew"),
   ("GET", "/tickets/1", "forester crew scaler"),
   ("GET", "/loads/L1", "forester crew scaler"),
@@ -84,6 +86,11 @@ fn set_up_crew(name: Str) -> Customer {
     expect set_rates(forester, name, name, rates).status() == 201
   }
 
+  for id in ["{name}-kept", "{name}-stopped"] {
+    expect pay_advance(forester, name, name, id, "100").status() == 201
+  }
+
+  expect cancel_advance(forester, name, name, "{name}-stopped").status() == 200
   Customer {
     people: [crew],
     staff: [forester, scaler, admin()],

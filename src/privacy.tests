@@ -2,8 +2,8 @@
 import server/scenarios { Reply, TestClient }
 import server/two_worlds
 import ./scenes {
-  Team, add_user, cancel_load, haul, issue_block, move_load, refusal, scale, set_up, settle_permit,
-  void_range, with_server,
+  Team, add_user, cancel_advance, cancel_load, haul, issue_block, move_load, pay_advance, refusal,
+  scale, set_up, settle_permit, void_range, with_server,
 }
 
 with scenarios
@@ -25,6 +25,19 @@ fn work_for_cal(team: Team, volumes: Str) -> Reply {
   haul(team.crew, "C1", 1)
 }
 
+// When `two_worlds` makes up its own requests for either of these, it outgrows the test runner's
+// limit on a message. So each scene sends them itself, by `try_advances`.
+const record_route = "PUT /permits/:id/crews/:crew/advances/:advance"
+const cancel_route = "POST /permits/:id/crews/:crew/advances/:advance/cancel"
+
+fn try_advances(outsider: TestClient) {
+  for crew in ["cal", "dee"] {
+    for id in ["CH-1", "CH-2", "new"] {
+      _ = (pay_advance(outsider, "A", crew, id, "5"), cancel_advance(outsider, "A", crew, id))
+    }
+  }
+}
+
 test "a crew can't tell that another has worked, unless they share a permit that's overrun" {
   set_time_limit(120s)
   (permit, volumes) = each(("A", `{"pine":10}`), ("B", `{"pine":90}`))
@@ -42,9 +55,11 @@ test "a crew can't tell that another has worked, unless they share a permit that
       }
 
       _ = (haul(dee, "D1", 10), haul(dee, "D1", 11), haul(dee, "D2", 10))
+      try_advances(dee)
       worlds.also_get(["/tickets?limit=1", "/tickets/4", "/loads/C1", "/loads/C2", "/loads/C3"])
     },
-    except: ["PUT /loads/:id"],  // The next test shows why. Other reports are compared above.
+    // The next test shows why for a report. Other reports are compared above.
+    except: ["PUT /loads/:id", record_route, cancel_route],
   )
 }
 
@@ -99,8 +114,9 @@ test "an overrun doesn't show whose loads made up that total, or how many" {
       )
       expect scale(team.scaler, "D1", 10, `{"pine":30}`).status() == 201
       expect haul(dee, "D1", 10).json_at("overrun") == `{"pine":20.000}`
+      try_advances(dee)
     },
-    except: ["PUT /loads/:id"],
+    except: ["PUT /loads/:id", record_route, cancel_route],
   )
 }
 

@@ -105,3 +105,18 @@ pub fn listed_loads(forester: TestClient, permit: Str, filters: Str) -> List<Tex
 pub fn set_rates(forester: TestClient, permit: Str, crew: Str, body: Str) -> Reply {
   forester.put("/permits/{permit}/crews/{crew}/rates", body)
 }
+
+pub fn pay_advance(forester: TestClient, permit: Str, crew: Str, id: Str, amount: Str) -> Reply {
+  forester.put("/permits/{permit}/crews/{crew}/advances/{id}", "\{\"amount\":{amount}}")
+}
+
+pub fn cancel_advance(
+  forester: TestClient,
+  permit: Str,
+  crew: Str,
+  id: Str,
+  reason: Str = "Check stopped",
+) -> Reply {
+  canceling = json.object().put("reason", reason)
+  forester.post("/permits/{permit}/crews/{crew}/advances/{id}/cancel", canceling.finish())
+}

@@ -2,6 +2,7 @@
 import error
 import server/saved_state { Tx }
 import server/store
+import ./advances { Advance }
 import ./ledger
 import ./loads { Load }
 import ./overruns
@@ -23,6 +24,9 @@ pub type State {
   // by number
   pub tickets: store.Table<Int, Ticket, store.InMemory, TicketIndexes> = store.Table(),
   pub rates: store.Table<(Text, Text), RateHistory> = store.Table(),  // by permit and crew
+  // by permit, crew and id
+  pub advances: store.Table<(Text, Text, Text), Advance, store.InMemory, AdvanceIndexes> =
+    store.Table(),
 }
 
 pub State is store.Tables
@@ -74,6 +78,14 @@ LoadIndexes is store.Indexes<Text, Load> {
   }
 }
 
+pub data AdvanceIndexes { uncanceled: store.Index<Text> }  // by permit
+
+AdvanceIndexes is store.Indexes<(Text, Text, Text), Advance> {
+  fn add_keys(edit self, key: (Text, Text, Text), advance: Advance) {
+    if advance.canceled is none { @uncanceled.add(key.0) }
+  }
+}
+
 pub State is saved_state.Stored {
   // A token may be revoked after its request has signed in.
   fn check_caller(self, user: saved_state.AppUser, _now: Moment) {
@@ -83,7 +95,16 @@ pub State is saved_state.Stored {
 
   fn rules(before: State, after: State, edit tx: Tx) {
     // A new table won't compile until it's listed here.
-    State { users: _, permits: _, tickets: _, loads: _, used: _, last_arrival: _, rates: _ } = after
+    State {
+      users: _,
+      permits: _,
+      tickets: _,
+      loads: _,
+      used: _,
+      last_arrival: _,
+      rates: _,
+      advances: _,
+    } = after
 
     kept_users = tx.keeps_rule(
       "only the administrator changes users, and a user keeps their name and role",
@@ -231,6 +252,16 @@ pub State is saved_state.Stored {
     )
     proved require kept_rates
 
+    kept_advances = tx.keeps_rule(
+      "only a forester records or cancels an advance, and each only once",
+      after.advances.all_changes(before.advances, (_, old_advance, new_advance) => {
+        advance = new_advance else return false
+        is_forester
+          and (old_advance is none or old_advance == Advance { ..advance, canceled: none })
+      }),
+    )
+    proved require kept_advances
+
     kept_reasons = tx.keeps_rule(
       "a new void, move or cancellation has a reason that can be read",
       after.tickets.all_new_values(before.tickets, ticket => ticket.voided?.reason, is_explained)
@@ -239,7 +270,12 @@ pub State is saved_state.Stored {
           load => load.moves.last()?.reason,
           is_explained,
         )
-        and after.loads.all_new_values(before.loads, load => load.canceled?.reason, is_explained),
+        and after.loads.all_new_values(before.loads, load => load.canceled?.reason, is_explained)
+        and after.advances.all_new_values(
+          before.advances,
+          advance => advance.canceled?.reason,
+          is_explained,
+        ),
     )
     proved require kept_reasons
 
@@ -256,6 +292,10 @@ pub State is saved_state.Stored {
         and after.rates.all_changes(
           before.rates,
           ((permit, _), _, _) => not after.is_settled(permit),
+        )
+        and after.advances.all_changes(
+          before.advances,
+          ((permit, _, _), _, _) => not after.is_settled(permit),
         ),
     )
     proved require kept_closed
@@ -312,6 +352,15 @@ pub State is saved_state.Stored {
       }),
     )
     proved require kept_rate_stamps
+
+    kept_advance_stamps = tx.keeps_rule(
+      "an advance's new stamp has the caller's name and the time",
+      after.advances.all_changes(before.advances, (_, was, advance) => {
+        is_kept_or(own, was?.paid, advance?.paid)
+          and is_kept_or(own, was?.canceled?.decided, advance?.canceled?.decided)
+      }),
+    )
+    proved require kept_advance_stamps
 
     // These are about every row, so they're proved and never run.
     if not tx.skips_proof {

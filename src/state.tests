@@ -291,6 +291,29 @@ test "only a forester adds a revision of a crew's rates, and none is rewritten" 
   expect broken_rule(before, "fay", forester, state => state.rates.remove(("A", "cal"))) == rule
 }
 
+// Gives Cal's crew an advance on permit A, which is canceled if there's a reason.
+fn put_advance(edit state: State, amount: advances.Amount, reason: values.Reason? = none) {
+  canceled = reason.map(given => Decision { reason: given, decided: stamp() })
+  state.advances.put(("A", "cal", "CH-1"), Advance { amount, paid: stamp(), place: 0, canceled })
+}
+
+test "only a forester records or cancels an advance, and each only once" {
+  rule = "only a forester records or cancels an advance, and each only once"
+  var before = with_tickets()
+  expect broken_rule(before, "cal", crew, state => put_advance(edit state, 5)) == rule
+
+  put_advance(edit before, 5)
+  expect broken_rule(before, "fay", forester, state => put_advance(edit state, 5, "why")) == ""
+  expect broken_rule(before, "cal", crew, state => put_advance(edit state, 5, "why")) == rule
+  expect broken_rule(before, "fay", forester, state => put_advance(edit state, 6)) == rule
+  expect broken_rule(before, "fay", forester, state => state.advances.remove(("A", "cal", "CH-1")))
+    == rule
+
+  put_advance(edit before, 5, "why")
+  expect broken_rule(before, "fay", forester, state => put_advance(edit state, 5)) == rule
+  expect broken_rule(before, "fay", forester, state => put_advance(edit state, 5, "other")) == rule
+}
+
 test "a new void, move or cancellation has a reason that can be read" {
   rule = "a new void, move or cancellation has a reason that can be read"
   reason: values.Reason = "\u{200b}"
@@ -301,6 +324,7 @@ test "a new void, move or cancellation has a reason that can be read" {
   var before = with_tickets()
   before.loads.put("L1", load)
   expect broken_rule(before, "fay", forester, state => put_void(edit state, 2, reason)) == rule
+  expect broken_rule(before, "fay", forester, state => put_advance(edit state, 5, reason)) == rule
   for later in [moved, canceled] {
     expect broken_rule(before, "fay", forester, state => state.loads.put("L1", later)) == rule
   }
@@ -329,6 +353,7 @@ test "nothing changes on a settled permit" {
     == rule
   expect broken_rule(before, "sam", scaler, state => state.used.put(("A", "pine"), 1)) == rule
   expect broken_rule(before, "fay", forester, state => put_rates(edit state, [18])) == rule
+  expect broken_rule(before, "fay", forester, state => put_advance(edit state, 5)) == rule
 
   // Nor can it be opened again.
   expect broken_rule(before, "fay", forester, state => put_permit(edit state, "A", 100)) != ""
@@ -348,7 +373,19 @@ test "an account keeps no empty total, and once it's full gains only its permit'
   }
 }
 
-type Act = open | settle | issue | void | report | measure | correct | move | cancel | set_rates
+type Act =
+  | open
+  | settle
+  | issue
+  | void
+  | report
+  | measure
+  | correct
+  | move
+  | cancel
+  | set_rates
+  | advance
+  | cancel_advance
 
 // Each act has the stamp of Fay, Cal or Sam, at the epoch.
 fn act(edit state: State, which: Act) {
@@ -362,6 +399,8 @@ fn act(edit state: State, which: Act) {
     :correct => put_measured(edit state, [30, 31])
     :move => put_moved(edit state, 2, [(1, 2)])
     :set_rates => put_rates(edit state, [18])
+    :advance => put_advance(edit state, 5)
+    :cancel_advance => put_advance(edit state, 5, "why")
     :cancel => {
       canceled = Decision { reason: "why", decided: stamp() }
       state.loads.put("L1", Load { ..hauled("T-1"), canceled })
@@ -372,17 +411,19 @@ fn act(edit state: State, which: Act) {
 test "a new stamp has the caller's name and the time of the change" {
   which = each(Act.all)
   (row, name, role) = match which {
-    :open | :settle => ("permit", "fay", forester)
-    :issue | :void => ("ticket", "fay", forester)
-    :report => ("load", "cal", crew)
-    :measure | :correct => ("load", "sam", scaler)
-    :move | :cancel => ("load", "fay", forester)
-    :set_rates => ("revision", "fay", forester)
+    :open | :settle => ("a permit", "fay", forester)
+    :issue | :void => ("a ticket", "fay", forester)
+    :report => ("a load", "cal", crew)
+    :measure | :correct => ("a load", "sam", scaler)
+    :move | :cancel => ("a load", "fay", forester)
+    :set_rates => ("a revision", "fay", forester)
+    :advance | :cancel_advance => ("an advance", "fay", forester)
   }
 
-  rule = "a {row}'s new stamp has the caller's name and the time"
+  rule = "{row}'s new stamp has the caller's name and the time"
   var before = with_tickets()
   if which == :correct { act(edit before, :measure) }
+  if which == :cancel_advance { act(edit before, :advance) }
   if which is :move | :cancel { before.loads.put("L1", hauled("T-1")) }
   expect broken_rule(before, name, role, state => act(edit state, which)) == ""
   expect broken_rule(before, name, role, state => act(edit state, which), delay: 1s) == rule

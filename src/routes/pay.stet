@@ -3,14 +3,17 @@ import json { Json }
 import server/http { Request, Response }
 import server/verbs { Verbs }
 import ../access { Forester }
+import ../advances { Advance, Amount }
 import ../rates { Percent, Price, Prices, Rates, Terms }
 import ../scaling { Revision }
 import ../state { database }
-import ../users { Stamp }
-import ../values { Id, Name }
+import ../users { Decision, Stamp }
+import ../values { Id, Money, Name, ReadableReason }
 
 pub fn add_routes(edit router: http.Router<Text>) {
   router.write("PUT /permits/:id/crews/:crew/rates", set_rates)
+  router.write("PUT /permits/:id/crews/:crew/advances/:advance", record_advance)
+  router.write("POST /permits/:id/crews/:crew/advances/:advance/cancel", cancel_advance)
 }
 
 data RatesView {
@@ -50,5 +53,44 @@ fn set_rates(forester: Forester, request: Request, id: Id, crew: Name, new: NewR
   database.write(request, forester.caller, (state, tx) => {
     (outcome, saved) = rates.set(edit state, tx, id, crew, new.revision, terms)
     http.json_of(outcome.status, rates_view(new.revision, saved))
+  })
+}
+
+data AdvanceView { id: Text, amount: Money, paid: Stamp, canceled: Decision? }
+AdvanceView is Json { writes_null = true }
+
+fn advance_view(id: Str, saved: Advance) -> AdvanceView {
+  AdvanceView { id, amount: saved.amount, paid: saved.paid, canceled: saved.canceled }
+}
+
+data NewAdvance is Json { amount: Amount }
+
+fn record_advance(
+  forester: Forester,
+  request: Request,
+  id: Id,
+  crew: Name,
+  advance: Id,
+  new: NewAdvance,
+) -> Response {
+  database.write(request, forester.caller, (state, tx) => {
+    (outcome, saved) = advances.record(edit state, tx, id, crew, advance, new.amount)
+    http.json_of(outcome.status, advance_view(advance, saved))
+  })
+}
+
+data Canceling is Json { reason: ReadableReason }
+
+fn cancel_advance(
+  forester: Forester,
+  request: Request,
+  id: Id,
+  crew: Name,
+  advance: Id,
+  canceling: Canceling,
+) -> Response {
+  database.write(request, forester.caller, (state, tx) => {
+    saved = advances.cancel(edit state, tx, id, crew, advance, canceling.reason)
+    http.json_of(200, advance_view(advance, saved))
   })
 }

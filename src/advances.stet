@@ -1,0 +1,71 @@
+// Money that a crew has been paid on a permit before its settlement.
+import error
+import server/saved_state { Tx }
+import ./loads { Outcome }
+import ./permits
+import ./state { State }
+import ./tickets
+import ./users { Decision, Stamp }
+import ./values { Id, Money, Name, ReadableReason }
+
+const max_advances = 1_000
+
+pub type Amount = Money where 0.01 <= it <= 1_000_000_000
+
+pub data Advance {
+  amount: Amount,
+  paid: Stamp,
+  place: Int,  // how many the crew already had on the permit, since stamps may tie or go back
+  canceled: Decision? = none,
+}
+
+pub fn record(
+  edit state: State,
+  tx: Tx,
+  permit: Id,
+  crew: Name,
+  id: Id,
+  amount: Amount,
+) -> (Outcome, Advance) {
+  paid = users.act_as(tx, :forester)
+  tickets.check_holder(state, permit, crew)
+  if state.advances.get((permit, crew, id)) is some(saved) {
+    if saved.amount != amount {
+      fail error.conflict("An advance of another amount has that id.", code: "id_taken")
+    }
+
+    return (:resent, saved)
+  }
+
+  permits.check_open(state, permit)
+  place = state.advances.count_under((permit, crew))
+  if place >= max_advances {
+    fail error.conflict(
+      "A crew can have 1,000 advances on a permit at most.",
+      code: "too_many_advances",
+    )
+  }
+
+  advance = Advance { amount, paid, place }
+  state.advances.insert((permit, crew, id), advance)
+  (:saved, advance)
+}
+
+// The record stays, but no longer comes off the crew's pay. One that's already canceled keeps its
+// first reason.
+pub fn cancel(
+  edit state: State,
+  tx: Tx,
+  permit: Id,
+  crew: Name,
+  id: Id,
+  reason: ReadableReason,
+) -> Advance {
+  decided = users.act_as(tx, :forester)
+  var advance = error.found(state.advances.get((permit, crew, id)))
+  if advance.canceled is not none { return advance }
+  permits.check_open(state, permit)
+  advance.canceled = Decision { reason, decided }
+  state.advances.put((permit, crew, id), advance)
+  advance
+}
