@@ -81,6 +81,17 @@ pub Mover is verbs.Caller<Text> {
   }
 }
 
+// A forester or a crew. `check_sees_pay` decides whose pay they may read.
+pub check PayReader { pub caller: SignedIn<Text> }
+
+pub PayReader is verbs.Caller<Text> {
+  checks = ["pay_reader"]
+  fn admit(take by: SignedIn<Text>, _given: (), edit _tx: NoDatabase) -> PayReader {
+    check_role(by, [Role.crew.code, Role.forester.code])
+    PayReader { caller: by }
+  }
+}
+
 // Anyone but the administrator.
 pub check Worker { pub caller: SignedIn<Text> }
 
@@ -126,4 +137,11 @@ pub fn load_for(caller: SignedIn<Text>, state: State, id: Str) -> Load {
   }
 
   load
+}
+
+// Another crew's pay gets 404, as if that crew had no ticket on the permit.
+pub fn PayReader.check_sees_pay(self, state: State, permit: Str, crew: Str) {
+  is_own = @caller.role == Role.crew.code and @caller.id == crew
+  if not (is_own or @caller.role == Role.forester.code) { fail error.not_found() }
+  tickets.check_holder(state, permit, crew)
 }

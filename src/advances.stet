@@ -19,6 +19,24 @@ pub data Advance {
   canceled: Decision? = none,
 }
 
+// With their ids, oldest first.
+pub fn of_crew(state: State, permit: Str, crew: Str) -> List<(Text, Advance)> {
+  var found = state.advances.all().under((permit, crew)).map(row => (row.key().2, row.value()))
+  found.sort_by(((_, advance)) => advance.place)
+  found
+}
+
+// What comes off the crew's pay.
+pub fn total(state: State, permit: Str, crew: Str) -> Money {
+  var sum: Money = 0
+  for row in state.advances.all().under((permit, crew)) {
+    advance = row.value()
+    if advance.canceled is none { sum += advance.amount }
+  }
+
+  sum
+}
+
 pub fn record(
   edit state: State,
   tx: Tx,

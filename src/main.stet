@@ -25,6 +25,7 @@ const min_admin_token_bytes = 16
 // is refused if it takes too long.
 claim before overruns.of_loads(_, _, _, _) inside saved_state.Database.read { true }
 claim before overruns.flagged_loads(_, _) inside saved_state.Database.read { true }
+claim before overruns.by_crew(_, _) inside saved_state.Database.read { true }
 claim before statement.by_crew(_, _) inside saved_state.Database.read { true }
 
 fn add_routes(edit router: http.Router<Text>) {

@@ -26,6 +26,7 @@ const roles_by_route: List<(Text, Text, Text)> = [
   ("PUT", "/permits/A/crews/cal/rates", "forester"),
   ("PUT", "/permits/A/crews/cal/advances/CH-1", "forester"),
   ("POST", "/permits/A/crews/cal/advances/CH-1/cancel", "forester"),
+  ("GET", "/permits/A/crews/cal/pay", "forester crew"),
   ("GET", "/tickets", "crew"),
   ("GET", "/tickets/1", "forester crew scaler"),
   ("GET", "/loads/L1", "forester crew scaler"),
@@ -95,7 +96,11 @@ fn set_up_crew(name: Str) -> Customer {
     people: [crew],
     staff: [forester, scaler, admin()],
     staff_only: [
-      "/users/*", "/permits/*", "/loads/:id/scale", "/loads/:id/move", "/loads/:id/cancel",
+      "/users/*",
+      "/permits/* except /permits/:id/crews/:crew/pay",
+      "/loads/:id/scale",
+      "/loads/:id/move",
+      "/loads/:id/cancel",
     ],
   }
 }

@@ -168,6 +168,26 @@ pub fn flagged_loads(state: State, permit: Str) -> Set<Text> {
   ids
 }
 
+// Adds up the flags of the loads that are on each crew's tickets.
+pub fn by_crew(state: State, permit: Str) -> Map<Text, Overrun> {
+  var crews = Map<Text, Overrun>(), excess = excess_of(state, permit)
+  for row in state.loads.all_by(it => it.arrival).under(permit).reversed() {
+    if excess.is_empty() { return crews }
+    (number, volumes) = row.read(stored => (stored.ticket, counted_volumes(stored)))
+    ticket = state.tickets.get(number) else panic("a load is on an issued ticket")
+    add_share(edit crews.get_or_insert(ticket.crew, Overrun()), excess, volumes)
+    _ = remove_share(edit excess, volumes)
+  }
+
+  crews
+}
+
+fn add_share(edit sum: Overrun, excess: Overrun, volumes: Volumes) {
+  for species, volume in volumes {
+    if excess.get(species) is some(left) { sum.get_or_insert(species, 0) += min(volume, left) }
+  }
+}
+
 // ## What the claims say
 
 spec fn liters(overrun: Overrun, species: Str) -> Int { overrun.get(species)?.units else 0 }

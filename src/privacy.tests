@@ -2,8 +2,8 @@
 import server/scenarios { Reply, TestClient }
 import server/two_worlds
 import ./scenes {
-  Team, add_user, cancel_advance, cancel_load, haul, issue_block, move_load, pay_advance, refusal,
-  scale, set_up, settle_permit, void_range, with_server,
+  Team, add_user, cancel_advance, cancel_load, haul, issue_block, move_load, pay_advance, pay_slip,
+  set_rates, refusal, scale, set_up, settle_permit, void_range, with_server,
 }
 
 with scenarios
@@ -140,5 +140,49 @@ test "only a crew with a ticket on a permit can learn that it's been settled" {
     expect settle_permit(team.forester, "B").status() == 200
     expect refusal(haul(dee, "L1", 10)) == "409 permit_settled"
     expect refusal(haul(team.crew, "L1", 10)) == "422 unknown_ticket"
+  })
+}
+
+test "neither another crew nor a scaler can tell that a crew has rates or advances" {
+  set_time_limit(120s)
+  two_worlds.run(
+    with_server,
+    worlds => {
+      team = set_up()
+      (fay, dee) = (team.forester, add_dee(team, "A"))
+      expect scale(team.scaler, "C1", 1, `{"pine":90}`).status() == 201
+      _ = worlds.secretly(owner: team.crew, outsiders: [dee, team.scaler], () => {
+        expect set_rates(fay, "A", "cal", `{"rates":{"pine":18},"other_rate":9}`).status() == 201
+        for id in ["CH-1", "CH-2"] {
+          expect pay_advance(fay, "A", "cal", id, "70").status() == 201
+        }
+
+        cancel_advance(fay, "A", "cal", "CH-2")
+      })
+
+      expect scale(team.scaler, "D1", 10, `{"pine":30,"oak":1}`).status() == 201
+      expect set_rates(fay, "A", "dee", `{"rates":{"pine":17}}`).status() == 201
+      expect pay_advance(fay, "A", "dee", "CH-1", "5").status() == 201
+      expect haul(dee, "D1", 10).status() == 201
+      expect move_load(team.scaler, "C1", 1, 11).status() == 200
+      for outsider in [dee, team.scaler] {
+        try_advances(outsider)
+        for crew in ["cal", "dee"] { _ = pay_slip(outsider, "A", crew) }
+      }
+    },
+    except: [record_route, cancel_route],
+  )
+}
+
+test "another crew's slip gets the same 404 as one that doesn't exist" {
+  with_server(() => {
+    team = set_up()
+    dee = add_dee(team, "A")
+    missing = pay_slip(team.forester, "B", "cal")
+    expect missing.status() == 404
+    for (permit, crew) in [("A", "cal"), ("A", "nobody"), ("B", "dee"), ("missing", "dee")] {
+      reply = pay_slip(dee, permit, crew)
+      expect reply.status() == 404 and reply.body == missing.body
+    }
   })
 }

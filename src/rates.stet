@@ -20,9 +20,15 @@ pub type Percent = Int where 0 <= it <= 100
 
 pub data Terms { rates: Prices, other_rate: Price?, overrun_percent: Percent }
 
+pub fn Terms.price_of(self, species: Str) -> Price? { @rates.get(species) else @other_rate }
+
 pub data Rates { terms: Terms, set: Stamp }
 
 pub data RateHistory { revisions: List<Rates> = [] }
+
+pub fn latest(state: State, permit: Str, crew: Str) -> Terms? {
+  try state.rates.read((permit, crew), history => history.revisions.last()?.terms)
+}
 
 pub fn set(
   edit state: State,

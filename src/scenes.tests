@@ -120,3 +120,13 @@ pub fn cancel_advance(
   canceling = json.object().put("reason", reason)
   forester.post("/permits/{permit}/crews/{crew}/advances/{id}/cancel", canceling.finish())
 }
+
+pub fn pay_slip(reader: TestClient, permit: Str, crew: Str) -> Reply {
+  reader.get("/permits/{permit}/crews/{crew}/pay")
+}
+
+// What's earned, advanced and due, as in "30.00 - 10.00 = 20.00". `under` starts their paths.
+pub fn figures(reply: Reply, under: Str = "") -> Text {
+  (earned, advanced) = (reply.json_at("{under}earned"), reply.json_at("{under}advanced"))
+  "{earned} - {advanced} = {reply.json_at("{under}due")}"
+}

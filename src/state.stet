@@ -375,7 +375,7 @@ pub State is saved_state.Stored {
   }
 }
 
-fn State.is_settled(self, permit: Str?) -> Bool {
+pub fn State.is_settled(self, permit: Str?) -> Bool {
   permit is some(id) and @permits.get(id)?.settled is not none
 }
 

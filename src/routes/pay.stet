@@ -1,9 +1,11 @@
 // A crew's pay on a permit.
+import format
 import json { Json }
 import server/http { Request, Response }
 import server/verbs { Verbs }
-import ../access { Forester }
+import ../access { Forester, PayReader }
 import ../advances { Advance, Amount }
+import ../pay { Figures, Line }
 import ../rates { Percent, Price, Prices, Rates, Terms }
 import ../scaling { Revision }
 import ../state { database }
@@ -14,6 +16,7 @@ pub fn add_routes(edit router: http.Router<Text>) {
   router.write("PUT /permits/:id/crews/:crew/rates", set_rates)
   router.write("PUT /permits/:id/crews/:crew/advances/:advance", record_advance)
   router.write("POST /permits/:id/crews/:crew/advances/:advance/cancel", cancel_advance)
+  router.read("GET /permits/:id/crews/:crew/pay", show_slip)
 }
 
 data RatesView {
@@ -92,5 +95,28 @@ fn cancel_advance(
   database.write(request, forester.caller, (state, tx) => {
     saved = advances.cancel(edit state, tx, id, crew, advance, canceling.reason)
     http.json_of(200, advance_view(advance, saved))
+  })
+}
+
+data SlipView is Json {
+  lines: Map<Text, Line>,
+  figures: format.Flat<Figures>,
+  revisions: List<RatesView>,
+  advances: List<AdvanceView>,
+  final: Bool,
+}
+
+fn show_slip(reader: PayReader, request: Request, id: Id, crew: Name) -> SlipView {
+  database.read(request, state => {
+    reader.check_sees_pay(state, id, crew)
+    slip = pay.slip(state, id, crew)
+    revisions = state.rates.get((id, crew))?.revisions else []
+    SlipView {
+      lines: slip.lines,
+      figures: format.Flat(slip.figures),
+      revisions: List.filled_by(revisions.size, at => rates_view(at + 1, revisions[at])),
+      advances: advances.of_crew(state, id, crew).map(((name, saved)) => advance_view(name, saved)),
+      final: state.is_settled(id),
+    }
   })
 }

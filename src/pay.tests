@@ -1,0 +1,113 @@
+import tasks
+import server/scenarios
+import ./scenes {
+  add_user, cancel_advance, cancel_load, figures, haul, issue_block, move_load, pay_advance,
+  pay_slip, scale, set_rates, set_up, with_server,
+}
+
+with scenarios
+
+test "an amount is rounded once, to the cent, halves up" {
+  expect amount_for(2.5, 0, 10.01, 100) == 25.03
+  expect amount_for(0.499, 0, 0.01, 100) == 0
+  expect amount_for(1.5, 1, 0.01, 50) == 0.01       // Rounding each part would give 0.02.
+  expect amount_for(0.001, 0.001, 100_000, 1) == 1  // Rounding the volume would give 0.
+}
+
+test "the most of a species that a permit can hold has an amount at the highest price" {
+  expect amount_for(100_000_000_000, 0, 100_000, 100) == 10_000_000_000_000_000
+}
+
+test "a slip is empty until there's wood, rates or an advance" {
+  with_server(() => {
+    team = set_up()
+    expect haul(team.crew, "L1", 1).status() == 201
+    expect scale(team.scaler, "L2", 2, `{"pine":0}`).status() == 201
+    expect pay_slip(team.crew, "A", "cal").body
+      == `{"lines":{},"earned":0.00,"advanced":0.00,"due":0.00,"revisions":[],"advances":[],"final":false}`
+  })
+}
+
+test "the latest revision alone prices all of a crew's wood, and zero is a price" {
+  with_server(() => {
+    team = set_up()
+    first = set_rates(
+      team.forester,
+      "A",
+      "cal",
+      `{"rates":{"fir":0},"other_rate":3,"overrun_percent":10}`,
+    )
+    expect scale(team.scaler, "L1", 1, `{"pine":110,"fir":5}`).status() == 201
+    earlier = pay_slip(team.crew, "A", "cal")
+    expect earlier.json_at("lines.pine")
+      == `{"volume":110.000,"overrun":10.000,"rate":3.00,"amount":303.00}`
+    expect earlier.json_at("lines.fir")
+      == `{"volume":5.000,"overrun":0.000,"rate":0.00,"amount":0.00}`
+
+    second = set_rates(team.forester, "A", "cal", `{"rates":{"pine":2},"revision":2}`)
+    later = pay_slip(team.crew, "A", "cal")
+    expect later.json_at("lines.fir")
+      == `{"volume":5.000,"overrun":0.000,"rate":null,"amount":null}`
+    expect figures(later) == "220.00 - 0.00 = 220.00"
+    expect later.json_at("revisions") == "[{first.body},{second.body}]"
+  })
+}
+
+test "pay follows a load that's moved or canceled, and the overruns of those after it" {
+  with_server(() => {
+    team = set_up()
+    (fay, dee) = (team.forester, add_user("dee", "crew"))
+    expect issue_block(fay, "A", "dee", 4, 4).status() == 201
+    expect issue_block(fay, "B", "cal", 5, 5).status() == 201
+    for (permit, crew, price) in [("A", "cal", 1), ("A", "dee", 2), ("B", "cal", 3)] {
+      terms = "\{\"rates\":\{\"pine\":{price}},\"overrun_percent\":0}"
+      expect set_rates(fay, permit, crew, terms).status() == 201
+    }
+
+    for (id, ticket) in [("L1", 1), ("L2", 4), ("L3", 2)] {
+      expect scale(team.scaler, id, ticket, `{"pine":70}`).status() == 201
+    }
+
+    expect pay_slip(team.crew, "A", "cal").json_at("earned") == "70.00"
+    expect pay_slip(dee, "A", "dee").json_at("earned") == "60.00"
+
+    expect move_load(fay, "L1", 1, 5).status() == 200
+    expect pay_slip(team.crew, "B", "cal").json_at("earned") == "210.00"
+    expect pay_slip(team.crew, "A", "cal").json_at("earned") == "30.00"
+    expect pay_slip(dee, "A", "dee").json_at("earned") == "140.00"
+
+    expect cancel_load(fay, "L2").status() == 200
+    expect pay_slip(team.crew, "A", "cal").json_at("earned") == "70.00"
+    expect pay_slip(dee, "A", "dee").json_at("lines") == `{}`
+  })
+}
+
+test "a slip lists its own advances oldest first, and takes off those that aren't canceled" {
+  with_server(() => {
+    team = set_up()
+    fay = team.forester
+    expect issue_block(fay, "B", "cal", 5, 5).status() == 201
+    expect pay_advance(fay, "B", "cal", "z", "1000").status() == 201
+    first = pay_advance(fay, "A", "cal", "z", "1")
+    expect pay_advance(fay, "A", "cal", "a", "10").status() == 201
+    third = pay_advance(fay, "A", "cal", "m", "100")
+    second = cancel_advance(fay, "A", "cal", "a")
+
+    shown = pay_slip(team.crew, "A", "cal")
+    expect shown.json_at("advances") == "[{first.body},{second.body},{third.body}]"
+    expect figures(shown) == "0.00 - 101.00 = -101.00"
+  })
+}
+
+test "whatever fails, an acknowledged advance is kept and a retry doesn't take it off twice" {
+  with_server(() => {
+    fay = set_up().forester
+    replies = simulate(() => tasks.map_index(2, i => pay_advance(fay, "A", "cal", "CH-{i}", "30")))
+    for i, reply in replies {
+      retry = pay_advance(fay, "A", "cal", "CH-{i}", "30")
+      if reply.end is :status(201) { expect retry.status() == 200 }
+    }
+
+    expect figures(pay_slip(fay, "A", "cal")) == "0.00 - 60.00 = -60.00"
+  })
+}
