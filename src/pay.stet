@@ -1,8 +1,10 @@
 // What each crew is due. Pay isn't stored, so it follows loads and rates as they change.
+import format
 import json { Json }
 import ./advances
 import ./overruns { Overrun }
 import ./rates { Percent, Price, Terms }
+import ./unpriced { Unpriced }
 import ./state { State }
 import ./statement { Delivered }
 import ./values { CubicMeters, Money }
@@ -22,9 +24,9 @@ pub data Figures is Json { earned: Money, advanced: Money, due: Money }
 pub data Slip { lines: Map<Text, Line>, figures: Figures }
 
 // A permit's counted wood, by crew.
-data Wood { delivered: Map<Text, Delivered>, overruns: Map<Text, Overrun> }
+pub data Wood { delivered: Map<Text, Delivered>, overruns: Map<Text, Overrun> }
 
-fn wood_on(state: State, permit: Str) -> Wood {
+pub fn wood_on(state: State, permit: Str) -> Wood {
   Wood { delivered: statement.by_crew(state, permit), overruns: overruns.by_crew(state, permit) }
 }
 
@@ -62,4 +64,34 @@ fn slip_from(state: State, permit: Str, crew: Str, wood: Wood) -> Slip {
 
 pub fn slip(state: State, permit: Str, crew: Str) -> Slip {
   slip_from(state, permit, crew, wood_on(state, permit))
+}
+
+pub data Payroll is Json {
+  crews: Map<Text, Figures>,
+  totals: format.Flat<Figures>,
+  unpriced: Unpriced,
+}
+
+pub fn payroll(state: State, permit: Str, wood: Wood) -> Payroll {
+  var crews = Map<Text, Figures>()
+  for crew in payees(state, permit, wood) {
+    crews[crew] = slip_from(state, permit, crew, wood).figures
+  }
+
+  all = crews.values()
+  totals = Figures {
+    earned: all.sum(crew => crew.earned),
+    advanced: all.sum(crew => crew.advanced),
+    due: all.sum(crew => crew.due),
+  }
+
+  Payroll { crews, totals: format.Flat(totals), unpriced: unpriced.find(state, permit) }
+}
+
+// The crews with a counted load, rates or any advance.
+fn payees(state: State, permit: Str, wood: Wood) -> Set<Text> {
+  var crews = Set.of(wood.delivered.keys())
+  for row in state.rates.all().under(permit) { crews.add(row.key().1) }
+  for row in state.advances.all().under(permit) { crews.add(row.key().1) }
+  crews
 }

@@ -111,3 +111,41 @@ test "whatever fails, an acknowledged advance is kept and a retry doesn't take i
     expect figures(pay_slip(fay, "A", "cal")) == "0.00 - 60.00 = -60.00"
   })
 }
+
+test "a statement has the pay of each crew with a counted load, rates or any advance" {
+  with_server(() => {
+    team = set_up()
+    fay = team.forester
+    for at, crew in ["priced", "advanced", "stopped", "empty", "idle"] {
+      _ = add_user(crew, "crew")
+      expect issue_block(fay, "A", crew, 10 + at, 10 + at).status() == 201
+    }
+
+    expect scale(team.scaler, "L1", 1, `{"pine":30,"yew":1,"ash":1,"elm":0}`).status() == 201
+    expect scale(team.scaler, "L2", 13, `{"pine":0}`).status() == 201
+    expect scale(team.scaler, "L3", 14, `{"pine":5}`).status() == 201
+    expect cancel_load(fay, "L3").status() == 200
+    for crew in ["cal", "priced"] {
+      expect set_rates(fay, "A", crew, `{"rates":{"pine":2}}`).status() == 201
+    }
+
+    for crew in ["cal", "advanced", "stopped"] {
+      expect pay_advance(fay, "A", crew, "CH-1", "7").status() == 201
+    }
+
+    expect cancel_advance(fay, "A", "stopped", "CH-1").status() == 200
+
+    report = fay.get("/permits/A/statement")
+    expect report.json_at("pay.crews.cal") == `{"earned":60.00,"advanced":7.00,"due":53.00}`
+    expect figures(report, "pay.crews.advanced.") == "0.00 - 7.00 = -7.00"
+    for crew in ["priced", "stopped", "empty"] {
+      expect figures(report, "pay.crews.{crew}.") == "0.00 - 0.00 = 0.00"
+    }
+
+    expect not report.contains("idle")
+    expect figures(report, "pay.") == "60.00 - 14.00 = 46.00"
+    expect report.json_at("pay.unpriced") == `{"cal":["ash","yew"]}`
+    expect fay.get("/permits/B/statement").json_at("pay")
+      == `{"crews":{},"earned":0.00,"advanced":0.00,"due":0.00,"unpriced":{}}`
+  })
+}

@@ -5,6 +5,7 @@ import server/http { Request, Response }
 import server/verbs { Verbs }
 import ../access { Forester }
 import ../ledger { Balance }
+import ../pay { Payroll }
 import ../permits { Allowances }
 import ../settlement { Blockers }
 import ../state { database, State }
@@ -58,14 +59,21 @@ data Statement is Json {
   crews: Map<Text, Delivered>,
   unreported_loads: Int,
   canceled_loads: Int,
+  pay: Payroll,
 }
 
 fn show_statement(_: Forester, request: Request, id: Id) -> Statement {
-  database.read(request, state => Statement {
-    permit: view(state, id),
-    crews: statement.by_crew(state, id),
-    unreported_loads: statement.unreported_loads(state, id).count(),
-    canceled_loads: statement.canceled_loads(state, id).count(),
+  database.read(request, state => {
+    permit = view(state, id)
+    wood = pay.wood_on(state, id)
+    payroll = pay.payroll(state, id, wood)
+    Statement {
+      permit,
+      crews: wood.delivered,
+      unreported_loads: statement.unreported_loads(state, id).count(),
+      canceled_loads: statement.canceled_loads(state, id).count(),
+      pay: payroll,
+    }
   })
 }
 
