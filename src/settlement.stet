@@ -4,6 +4,7 @@ import json { Json }
 import server/saved_state { Tx }
 import ./state { State }
 import ./tickets { is_measured, is_on_a_load, is_on_two_loads }
+import ./unpriced { Unpriced }
 import ./users { Role }
 
 // The tickets that stop a permit from being settled, in order.
@@ -39,7 +40,12 @@ pub fn find_blockers(state: State, permit: Str) -> Blockers {
   blockers
 }
 
-pub type Outcome = settled | refused(Blockers)
+// A permit that has neither rates nor an uncanceled advance is paid by hand.
+fn needs_prices(state: State, permit: Str) -> Bool {
+  state.rates.count_under(permit) > 0 or state.advances.count_by(it => it.uncanceled, permit) > 0
+}
+
+pub type Outcome = settled | refused(Blockers) | rates_missing(Unpriced)
 
 // Asking again for a permit that's settled changes nothing.
 pub fn settle(edit state: State, tx: Tx, id: Str) -> Outcome {
@@ -59,6 +65,11 @@ pub fn settle(edit state: State, tx: Tx, id: Str) -> Outcome {
   if permit.settled is not none { return :settled }
   blockers = find_blockers(state, id)
   if not blockers.is_empty() { return :refused(blockers) }
+  if needs_prices(state, id) {
+    missing = unpriced.find(state, id)
+    if not missing.is_empty() { return :rates_missing(missing) }
+  }
+
   permit.settled = stamp
   state.permits.put(id, permit)
   :settled

@@ -5,8 +5,8 @@ import ./loads { Load, Measurement, Volume }
 import ./overruns
 import ./permits { Permit }
 import ./scenes {
-  cancel_load, haul, issue_block, move_load, refusal, scale, set_up, settle_permit, used,
-  void_range, with_server,
+  add_user, cancel_advance, cancel_load, haul, issue_block, move_load, pay_advance, pay_slip,
+  refusal, scale, set_rates, set_up, settle_permit, used, void_range, with_server,
 }
 
 import ./statement
@@ -97,6 +97,61 @@ test "a load that races a settlement is either refused or stops it" {
   })
 }
 
+test "any crew's rates or uncanceled advance on a permit mean that all of its wood needs a price" {
+  has_rates = each(true, false)
+  with_server(() => {
+    team = set_up()
+    fay = team.forester
+    _ = add_user("dee", "crew")
+    expect issue_block(fay, "A", "dee", 4, 4).status() == 201
+    expect issue_block(fay, "B", "dee", 5, 5).status() == 201
+    expect scale(team.scaler, "L1", 1, `{"pine":30,"fir":1,"oak":0}`).status() == 201
+    expect scale(team.scaler, "on-B", 5, `{"elm":30}`).status() == 201
+    expect pay_advance(fay, "A", "dee", "CH-1", "5").status() == 201
+    if has_rates {
+      expect cancel_advance(fay, "A", "dee", "CH-1").status() == 200
+      expect set_rates(fay, "A", "dee", `{"rates":{"pine":1},"other_rate":1}`).status() == 201
+    }
+
+    expect settle_permit(fay, "B").status() == 200
+    expect refusal(settle_permit(fay, "A")) == "409 tickets_outstanding"
+    expect void_range(fay, "A", 2, 4).status() == 204
+    refused = settle_permit(fay, "A")
+    expect refusal(refused) == "409 rates_missing"
+    expect refused.json_at("unpriced") == `{"cal":["fir","pine"]}`
+
+    expect set_rates(fay, "A", "cal", `{"rates":{"pine":1,"fir":0}}`).status() == 201
+    expect settle_permit(fay, "A").status() == 200
+  })
+}
+
+test "a change that leaves wood unpriced and races a settlement is either refused or stops it" {
+  is_correction = each(true, false)
+  with_server(() => {
+    team = set_up()
+    fay = team.forester
+    expect scale(team.scaler, "L1", 1, `{"pine":30}`).status() == 201
+    expect set_rates(fay, "A", "cal", `{"rates":{"pine":1}}`).status() == 201
+    expect void_range(fay, "A", 2, 3).status() == 204
+    statuses = simulate(only: [], () => tasks.map_index(2, i => {
+      reply = if i == 0 {
+        settle_permit(fay, "A")
+      } else if is_correction {
+        scale(team.scaler, "L1", 1, `{"oak":30}`, revision: 2)
+      } else {
+        set_rates(fay, "A", "cal", `{"rates":{"oak":1},"revision":2}`)
+      }
+
+      reply.status()
+    }))
+
+    expect statuses == [200, 409] or statuses == [409, 201]
+    slip = pay_slip(team.crew, "A", "cal")
+    expect (slip.json_at("final"), slip.json_at("earned"))
+      == if statuses[0] == 200 { ("true", "30.00") } else { ("false", "0.00") }
+  })
+}
+
 // Copying each load would take a full permit past the time that a request may have.
 test "a walk over a permit's loads doesn't copy their histories" {
   stamp = Stamp { by: "sam", at: Moment.epoch() }
@@ -114,6 +169,8 @@ test "a walk over a permit's loads doesn't copy their histories" {
   expect tasks.isolated(limits: limits, () => find_blockers(state, "A")).is_empty()
   expect tasks.isolated(limits: limits, () => statement.by_crew(state, "A")).has("cal")
   expect tasks.isolated(limits: limits, () => overruns.flagged_loads(state, "A")).has("L1")
+  expect tasks.isolated(limits: limits, () => overruns.by_crew(state, "A")).has("cal")
+  expect tasks.isolated(limits: limits, () => unpriced.find(state, "A")).has("cal")
   ids = Set<Text>.of(["L1"])
   expect tasks.isolated(limits: limits, () => overruns.of_loads(state, "A", ids)).has("L1")
 }

@@ -10,6 +10,7 @@ import ../permits { Allowances }
 import ../settlement { Blockers }
 import ../state { database, State }
 import ../statement { Delivered }
+import ../unpriced { Unpriced }
 import ../users { Stamp }
 import ../values { Id }
 import ./pages { Page, Wanted }
@@ -77,8 +78,9 @@ fn show_statement(_: Forester, request: Request, id: Id) -> Statement {
   })
 }
 
-// This has the fields of any other error, and the tickets.
+// These have the fields of any other error, and what stands in the way.
 data Refusal is Json { error: Text, message: Text, tickets: Blockers }
+data RatesMissing is Json { error: Text, message: Text, unpriced: Unpriced }
 
 fn settle(forester: Forester, request: Request, id: Id) -> Response {
   database.write(
@@ -89,6 +91,14 @@ fn settle(forester: Forester, request: Request, id: Id) -> Response {
       :refused(tickets) => {
         message = "Each number has to be voided, or measured on one load."
         http.json(409, json.encode(Refusal { error: "tickets_outstanding", message, tickets }))
+      }
+      :rates_missing(missing) => {
+        message = "Each crew needs a rate for all of its wood."
+        http.json(409, json.encode(RatesMissing {
+          error: "rates_missing",
+          message,
+          unpriced: missing,
+        }))
       }
     },
   )
