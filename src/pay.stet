@@ -23,6 +23,10 @@ pub data Figures is Json { earned: Money, advanced: Money, due: Money }
 
 pub data Slip { lines: Map<Text, Line>, figures: Figures }
 
+fn Slip.unpriced_species(self) -> List<Text> {
+  @lines.keys().filter(species => @lines.get(species)?.rate is none).sorted()
+}
+
 // A permit's counted wood, by crew.
 pub data Wood { delivered: Map<Text, Delivered>, overruns: Map<Text, Overrun> }
 
@@ -73,9 +77,12 @@ pub data Payroll is Json {
 }
 
 pub fn payroll(state: State, permit: Str, wood: Wood) -> Payroll {
-  var crews = Map<Text, Figures>()
+  var crews = Map<Text, Figures>(), missing = Unpriced()
   for crew in payees(state, permit, wood) {
-    crews[crew] = slip_from(state, permit, crew, wood).figures
+    own = slip_from(state, permit, crew, wood)
+    crews[crew] = own.figures
+    species = own.unpriced_species()
+    if not species.is_empty() { missing[crew] = species }
   }
 
   all = crews.values()
@@ -85,7 +92,7 @@ pub fn payroll(state: State, permit: Str, wood: Wood) -> Payroll {
     due: all.sum(crew => crew.due),
   }
 
-  Payroll { crews, totals: format.Flat(totals), unpriced: unpriced.find(state, permit) }
+  Payroll { crews, totals: format.Flat(totals), unpriced: missing }
 }
 
 // The crews with a counted load, rates or any advance.

@@ -119,6 +119,7 @@ test "any crew's rates or uncanceled advance on a permit mean that all of its wo
     refused = settle_permit(fay, "A")
     expect refusal(refused) == "409 rates_missing"
     expect refused.json_at("unpriced") == `{"cal":["fir","pine"]}`
+    expect fay.get("/permits/A/statement").json_at("pay.unpriced") == refused.json_at("unpriced")
 
     expect set_rates(fay, "A", "cal", `{"rates":{"pine":1,"fir":0}}`).status() == 201
     expect settle_permit(fay, "A").status() == 200
