@@ -11,14 +11,47 @@ const ticket_count = 100_000
 const load_count = 90_000  // The last block is voided.
 const senders = 100
 
+type Money = Decimal(2)
+
 fn scale(scaler: web.Client, ticket: Int, revision: Int, volumes: Map<Text, Int>) -> json.Doc {
   entry = json.object().put("ticket", ticket).put("revision", revision).put("volumes", volumes)
   call(scaler, "PUT", "/loads/L{ticket}/scale", entry.finish(), 201)
 }
 
+// Gives the crew the most advances and revisions that it can have. One advance isn't canceled.
+fn arrange_pay(forester: web.Client) {
+  canceling = json.object().put("reason", "🌲".repeat(500)).finish()
+  for i in 0..1_000 {
+    _ = call(forester, "PUT", "/permits/A/crews/crew/advances/{i}", `{"amount":1000000000}`, 201)
+    if i > 0 {
+      _ = call(forester, "POST", "/permits/A/crews/crew/advances/{i}/cancel", canceling, 200)
+    }
+  }
+
+  refused = call(forester, "POST", "/permits/A/settle", "", 409)
+  if refused.at("unpriced").at("crew").decode<List<Text>>().size != 50 {
+    panic("the refusal doesn't name every species")
+  }
+
+  // With no `other_rate`, settling has to look at every species of every load.
+  for revision in 1..=100 {
+    rates = json.object()
+      .put("revision", revision)
+      .put("rates", every_species(1_000 * revision))
+      .put("overrun_percent", 50)
+    _ = call(forester, "PUT", "/permits/A/crews/crew/rates", rates.finish(), 201)
+  }
+}
+
+fn check_pay(figures: json.Node) {
+  overrun = 1_000 + 30 * (load_count - 1)
+  due = 50 * (1_000 * 100_000 + overrun * 50_000) - 1_000_000_000
+  if figures.at("due").decode<Money>() != Money(due) { panic("the crew isn't due {due}") }
+}
+
 fn main() {
   var server = start()
-  (forester, scaler, _) = (add_user("forester"), add_user("scaler"), add_user("crew"))
+  (forester, scaler, crew) = (add_user("forester"), add_user("scaler"), add_user("crew"))
   permit = json.object().put("id", "A").put("allowed", every_species(1_000)).finish()
   _ = call(forester, "POST", "/permits", permit, 201)
 
@@ -60,6 +93,7 @@ fn main() {
   })
 
   _ = scale(scaler, 1, 100, every_species(2_000))
+  arrange_pay(forester)
   _ = call(forester, "POST", "/permits/A/settle", "", 200)
 
   _ = exec.stop(server, :kill, 0s)
@@ -79,6 +113,9 @@ fn main() {
   if statement.at("permit").at("settled").at("by").text() != "forester" {
     panic("it isn't settled")
   }
+
+  check_pay(statement.at("pay"))
+  check_pay(call(crew, "GET", "/permits/A/crews/crew/pay", "", 200).root())
 
   if exec.stop(server, :term, 10s) is not :exited(0) { panic("the server didn't stop cleanly") }
 }

@@ -20,7 +20,10 @@ pub fn add_routes(edit router: http.Router<Text>) {
   router.write("POST /permits", open)
   router.read("GET /permits/:id", show)
   router.read("GET /permits/:id/statement", show_statement)
-  router.write("POST /permits/:id/settle", settle)
+
+  // Checking the largest permit's tickets and prices takes over half of the second that a change
+  // usually gets, so a slower machine could never settle it.
+  router.with(http.Options { cpu: 5s }, group => group.write("POST /permits/:id/settle", settle))
 }
 
 data PermitView { id: Text, species: Map<Text, Balance>, opened: Stamp, settled: Stamp? }
