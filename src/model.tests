@@ -3,8 +3,8 @@
 import json
 import server/scenarios { Reply, TestClient, kill, start }
 import ./scenes {
-  Team, add_user, cancel_load, haul, issue_block, listed_loads, move_load, scale, set_up,
-  settle_permit, void_range, with_server,
+  Team, add_user, cancel_advance, cancel_load, figures, haul, issue_block, listed_loads, move_load,
+  pay_advance, pay_slip, refusal, scale, set_rates, set_up, settle_permit, void_range, with_server,
 }
 
 // The ranges are small so that steps often meet. Cal's crew has tickets 1 to 3 on permit A and 4
@@ -12,15 +12,20 @@ import ./scenes {
 type TicketNumber = Int where 1 <= it <= 5
 type LoadNumber = Int where 1 <= it <= 4
 type Twenties = Int where 0 <= it <= 3
+type Dollars = Int where 0 <= it <= 3
+type Percent = Int where 0 <= it <= 100
+type CheckNumber = Int where 1 <= it <= 2
 
 type Crew = cal | dee
 type Mover = fay | sam
 type Why = mistyped | duplicate
 
 data Scaled { pine: Twenties, fir: Twenties }
+data Priced { pine: Dollars, other: Dollars?, percent: Percent }
 
 // A step with no ticket uses the one that its load is on, or else the load's own number. A
-// report with no crew comes from the one that has the ticket.
+// report with no crew comes from the one that has the ticket. A step about pay is for its ticket's
+// permit and crew.
 type Step =
   | report(LoadNumber, TicketNumber?, Crew?)
   | measure(LoadNumber, TicketNumber?, Scaled)
@@ -28,6 +33,9 @@ type Step =
   | move(LoadNumber, TicketNumber, Why, Mover)
   | cancel(LoadNumber)
   | void(TicketNumber)
+  | price(TicketNumber, Priced)
+  | advance(TicketNumber, CheckNumber, Dollars)
+  | stop(TicketNumber, CheckNumber)
   | settle(TicketNumber)
   | restart
 
@@ -41,12 +49,20 @@ data Truckload {
   is_canceled: Bool = false,
 }
 
+data Check { dollars: Int, is_stopped: Bool = false }
+data Account { prices: List<Priced> = [], checks: Map<Int, Check> = Map() }
+
+fn Account.advanced(self) -> Int {
+  @checks.values().sum(paid => if paid.is_stopped { 0 } else { paid.dollars })
+}
+
 // `measured` has the loads' ids, in the order of their first measurements.
 data Model {
   loads: Map<Int, Truckload> = Map(),
   measured: List<Int> = [],
   voided: Set<Int> = Set(),
   settled: Set<Text> = Set(),
+  accounts: Map<(Text, Crew), Account> = Map(),  // by permit and crew
 }
 
 fn permit_of(ticket: Int) -> Text {
@@ -75,6 +91,10 @@ fn Model.may_change(self, load: Truckload) -> Bool {
 
 fn Model.load(self, id: Int, ticket: Int?) -> Truckload {
   @loads.get(id) else Truckload { id, tickets: [ticket else id] }
+}
+
+fn Model.account(self, permit: Str, crew: Crew) -> Account {
+  @accounts.get((permit, crew)) else Account {}
 }
 
 fn send_entry(team: Team, id: Int, ticket: Int, scaled: Scaled, revision: Int) -> Reply {
@@ -155,6 +175,40 @@ fn Model.take_step(edit self, team: Team, crews: [TestClient], step: Step) {
         == if is_allowed { 204 } else { 409 }
       if is_allowed { @voided.add(ticket) }
     }
+    :price(ticket, priced) => {
+      (permit, crew) = (permit_of(ticket), crew_of(ticket))
+      var account = @account(permit, crew)
+      account.prices.push(priced)
+      terms = json
+        .object()
+        .object("rates", json.object().put("pine", priced.pine))
+        .put("other_rate", priced.other)
+        .put("overrun_percent", priced.percent)
+        .put("revision", account.prices.size)
+      status = if account.prices.size > 100 { 400 } else if @is_open(ticket) { 201 } else { 409 }
+      expect set_rates(team.forester, permit, crew.name, terms.finish()).status() == status
+      if status == 201 { @accounts[(permit, crew)] = account }
+    }
+    :advance(ticket, id, dollars) => {
+      (permit, crew) = (permit_of(ticket), crew_of(ticket))
+      var account = @account(permit, crew)
+      is_resend = account.checks.get(id)?.dollars == dollars
+      is_new = not account.checks.has(id) and @is_open(ticket)
+      status = if dollars == 0 { 400 } else if is_resend { 200 } else if is_new { 201 } else { 409 }
+      expect pay_advance(team.forester, permit, crew.name, "{id}", "{dollars}").status() == status
+      account.checks[id] = Check { dollars }
+      if status == 201 { @accounts[(permit, crew)] = account }
+    }
+    :stop(ticket, id) => {
+      (permit, crew) = (permit_of(ticket), crew_of(ticket))
+      var account = @account(permit, crew)
+      paid = account.checks.get(id) else return
+      is_allowed = paid.is_stopped or @is_open(ticket)
+      expect cancel_advance(team.forester, permit, crew.name, "{id}").status()
+        == if is_allowed { 200 } else { 409 }
+      account.checks[id] = Check { ..paid, is_stopped: true }
+      if is_allowed { @accounts[(permit, crew)] = account }
+    }
     :settle(ticket) => @settle(team, permit_of(ticket))
     :restart => {
       kill()
@@ -179,6 +233,14 @@ fn Model.settle(edit self, team: Team, permit: Str) {
 
   reply = settle_permit(team.forester, permit)
   if (unaccounted + duplicated + voided_but_used).is_empty() {
+    accounts = Crew.all.map(crew => @account(permit, crew))
+    uses_pay = accounts.any(account => not account.prices.is_empty() or account.advanced() > 0)
+    if uses_pay and not @unpriced(permit).is_empty() {
+      expect refusal(reply) == "409 rates_missing"
+      expect json.decode<Map<Text, List<Text>>>(reply.json_at("unpriced")) == @unpriced(permit)
+      return
+    }
+
     expect reply.status() == 200
     @settled.add(permit)
   } else {
@@ -242,6 +304,83 @@ fn Model.check_counts(self, team: Team, permit: Str) {
   }
 }
 
+data Earning { volume: Int, overrun: Int, cents: Int? }
+
+fn Model.earning(self, permit: Str, crew: Crew, species: Str) -> Earning {
+  var left = if species == "pine" { 100 } else { 50 }, volume = 0, overrun = 0
+  for id in @measured {
+    load = @load(id, none)
+    if load.is_canceled or permit_of(load.ticket()) != permit { continue }
+    latest = load.entries[load.entries.size - 1]
+    own = 20 * if species == "pine" { latest.pine } else { latest.fir }
+    fitted = min(own, left)
+    left -= fitted
+    if crew_of(load.ticket()) == crew {
+      volume += own
+      overrun += own - fitted
+    }
+  }
+
+  priced = @account(permit, crew).prices.last() else return Earning { volume, overrun, cents: none }
+  rate = if species == "pine" { some(priced.pine) } else { priced.other }
+  cents = rate.map(dollars => dollars * (100 * (volume - overrun) + priced.percent * overrun))
+  Earning { volume, overrun, cents }
+}
+
+fn Model.unpriced(self, permit: Str) -> Map<Text, List<Text>> {
+  var found = Map<Text, List<Text>>()
+  for crew in Crew.all {
+    for species in ["fir", "pine"] {
+      earning = @earning(permit, crew, species)
+      if earning.volume > 0 and earning.cents is none {
+        found.get_or_insert(crew.name, []).push(species)
+      }
+    }
+  }
+
+  found
+}
+
+fn in_dollars(cents: Int) -> Text { (F64(cents) / 100.0).to_fixed(2) }
+
+fn as_figures(earned: Int, advanced: Int) -> Text {
+  "{in_dollars(earned)} - {in_dollars(advanced)} = {in_dollars(earned - advanced)}"
+}
+
+fn Model.check_pay(self, team: Team, crews: [TestClient], permit: Str) {
+  statement = team.forester.get("/permits/{permit}/statement")
+  var all_earned = 0, all_advanced = 0
+  for crew in Crew.all {
+    if permit == "B" and crew == :dee { continue }
+    slip = pay_slip(crews[Int(crew)], permit, crew.name)
+    var earned = 0
+    for species in ["pine", "fir"] {
+      earning = @earning(permit, crew, species)
+      expect slip.json_at("lines").contains(species) == (earning.volume > 0)
+      if earning.volume == 0 { continue }
+      expect slip.json_at("lines.{species}.volume") == "{earning.volume}.000"
+      expect slip.json_at("lines.{species}.overrun") == "{earning.overrun}.000"
+      expect slip.json_at("lines.{species}.amount") == (earning.cents.map(in_dollars) else "null")
+      earned += earning.cents else 0
+    }
+
+    advanced = 100 * @account(permit, crew).advanced()
+    expect figures(slip) == as_figures(earned, advanced)
+    expect slip.json_at("final") == "{@settled.has(permit)}"
+    if @accounts.has((permit, crew)) or statement.json_at("crews").contains(crew.name) {
+      expect figures(statement, "pay.crews.{crew.name}.") == figures(slip)
+    } else {
+      expect not statement.json_at("pay.crews").contains(crew.name)
+    }
+
+    all_earned += earned
+    all_advanced += advanced
+  }
+
+  expect figures(statement, "pay.") == as_figures(all_earned, all_advanced)
+  expect json.decode<Map<Text, List<Text>>>(statement.json_at("pay.unpriced")) == @unpriced(permit)
+}
+
 fn Model.check_sight(self, crews: [TestClient]) {
   for id, load in @loads {
     for crew in Crew.all {
@@ -263,6 +402,7 @@ fn compare(steps: [Step]) {
       for permit in ["A", "B"] {
         model.check_account(team, permit)
         model.check_counts(team, permit)
+        model.check_pay(team, crews, permit)
       }
 
       model.check_sight(crews)
@@ -319,6 +459,34 @@ test "they agree on a scaler's moves and resends, whatever happens to the load n
     :move(1, 2, :mistyped, :sam),
     :move(1, 2, :mistyped, :fay),
     :resend(1),
+  ])
+}
+
+test "they agree on pay as an overrun passes between crews, before and after settlement"
+    with scenarios {
+  heavy = Scaled { pine: 3, fir: 2 }
+  pine_only = Priced { pine: 3, other: none, percent: 33 }
+  compare([
+    :advance(5, 1, 2),
+    :advance(1, 1, 3),
+    :measure(1, none, heavy),
+    :measure(2, none, heavy),
+    :measure(3, none, heavy),
+    :price(1, Priced { pine: 2, other: 1, percent: 7 }),
+    :price(5, pine_only),
+    :move(2, 5, :mistyped, :sam),
+    :cancel(1),
+    :void(1),
+    :void(2),
+    :settle(1),
+    :stop(5, 1),
+    :measure(2, none, Scaled { pine: 3, fir: 0 }),
+    :settle(1),
+    :restart,
+    :price(1, pine_only),
+    :advance(1, 2, 1),
+    :stop(1, 1),
+    :stop(5, 1),
   ])
 }
 
