@@ -141,6 +141,14 @@ pub fn load_for(caller: SignedIn<Text>, state: State, id: Str) -> Load {
 
 // Another crew's pay gets 404, as if that crew had no ticket on the permit.
 pub fn PayReader.check_sees_pay(self, state: State, permit: Str, crew: Str) {
+  claim succeeds
+    == (tickets.is_holder(state, permit, crew)
+      and if @caller.role == Role.crew.code {
+        @caller.id == crew
+      } else {
+        @caller.role == Role.forester.code
+      })
+
   is_own = @caller.role == Role.crew.code and @caller.id == crew
   if not (is_own or @caller.role == Role.forester.code) { fail error.not_found() }
   tickets.check_holder(state, permit, crew)

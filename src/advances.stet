@@ -5,7 +5,7 @@ import ./loads { Outcome }
 import ./permits
 import ./state { State }
 import ./tickets
-import ./users { Decision, Stamp }
+import ./users { Decision, Role, Stamp }
 import ./values { Id, Money, Name, ReadableReason }
 
 const max_advances = 1_000
@@ -45,6 +45,17 @@ pub fn record(
   id: Id,
   amount: Amount,
 ) -> (Outcome, Advance) {
+  claim succeeds
+    == (tx.role == Role.forester.code and can_record(old state, permit, crew, id, amount))
+  claim if (old state).advances.row((permit, crew, id)) is not none { identical(state, old state) }
+  claim if succeeds and (old state).advances.row((permit, crew, id)) is none {
+    state.advances.row((permit, crew, id)) is some(added)
+      and added.amount == amount
+      and added.canceled is none
+  }
+
+  claim changes_only(state, old state, permit, crew, id)
+
   paid = users.act_as(tx, :forester)
   tickets.check_holder(state, permit, crew)
   if state.advances.get((permit, crew, id)) is some(saved) {
@@ -79,6 +90,18 @@ pub fn cancel(
   id: Id,
   reason: ReadableReason,
 ) -> Advance {
+  spec earlier = (old state).advances.row((permit, crew, id))
+  claim succeeds
+    == (tx.role == Role.forester.code
+      and earlier is not none
+      and (earlier?.canceled is not none or permits.is_open(old state, permit)))
+  claim if succeeds {
+    state.advances.row((permit, crew, id))?.canceled?.reason
+      == (earlier?.canceled?.reason else reason)
+  }
+
+  claim changes_only(state, old state, permit, crew, id)
+
   decided = users.act_as(tx, :forester)
   var advance = error.found(state.advances.get((permit, crew, id)))
   if advance.canceled is not none { return advance }
@@ -86,4 +109,17 @@ pub fn cancel(
   advance.canceled = Decision { reason, decided }
   state.advances.put((permit, crew, id), advance)
   advance
+}
+
+// ## What the claims say
+
+spec fn can_record(state: State, permit: Str, crew: Str, id: Str, amount: Amount) -> Bool {
+  if not tickets.is_holder(state, permit, crew) { return false }
+  if state.advances.row((permit, crew, id)) is some(saved) { return saved.amount == amount }
+  permits.is_open(state, permit) and state.advances.count_under((permit, crew)) < 1_000
+}
+
+spec fn changes_only(after: State, before: State, permit: Str, crew: Str, id: Str) -> Bool {
+  identical(after, State { ..before, advances: after.advances })
+    and after.advances.differs_only_at(before.advances, (permit, crew, id))
 }

@@ -8,7 +8,7 @@ import ./permits
 import ./scaling { Revision }
 import ./state { State }
 import ./tickets
-import ./users { Stamp }
+import ./users { Role, Stamp }
 import ./values { Id, Money, Name, Species, max_species }
 
 // For a cubic meter.
@@ -27,6 +27,8 @@ pub data Rates { terms: Terms, set: Stamp }
 pub data RateHistory { revisions: List<Rates> = [] }
 
 pub fn latest(state: State, permit: Str, crew: Str) -> Terms? {
+  claim identical(result, terms_in_force(state, permit, crew))
+
   try state.rates.read((permit, crew), history => history.revisions.last()?.terms)
 }
 
@@ -38,6 +40,20 @@ pub fn set(
   revision: Revision,
   terms: Terms,
 ) -> (Outcome, Rates) {
+  spec earlier = revisions_of(old state, permit, crew)
+  spec is_resend = earlier.get(revision - 1)?.terms == terms
+  claim succeeds
+    == (tx.role == Role.forester.code
+      and tickets.is_holder(old state, permit, crew)
+      and (is_resend or (revision == earlier.size + 1 and permits.is_open(old state, permit))))
+  claim if is_resend { identical(state, old state) }
+  claim if succeeds and not is_resend {
+    identical(terms_in_force(state, permit, crew), some(terms))
+  }
+
+  claim identical(state, State { ..old state, rates: state.rates })
+  claim state.rates.differs_only_at((old state).rates, (permit, crew))
+
   stamp = users.act_as(tx, :forester)
   tickets.check_holder(state, permit, crew)
   var history = state.rates.get((permit, crew)) else RateHistory {}
@@ -55,4 +71,20 @@ pub fn set(
   history.revisions.push(rates)
   state.rates.put((permit, crew), history)
   (:saved, rates)
+}
+
+// ## What the claims say
+
+spec fn revisions_of(state: State, permit: Str, crew: Str) -> List<Rates> {
+  state.rates.row((permit, crew))?.revisions else []
+}
+
+pub spec fn terms_in_force(state: State, permit: Str, crew: Str) -> Terms? {
+  state.rates.row((permit, crew))?.revisions.last()?.terms
+}
+
+// For a cubic meter, in cents.
+pub spec fn price_under(terms: Terms?, species: Str) -> Int? {
+  given = try terms
+  if given.rates.has(species) { given.rates.get(species)?.units } else { given.other_rate?.units }
 }

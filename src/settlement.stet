@@ -2,6 +2,8 @@
 import error
 import json { Json }
 import server/saved_state { Tx }
+import ./overruns
+import ./permits
 import ./state { State }
 import ./tickets { is_measured, is_on_a_load, is_on_two_loads }
 import ./unpriced { Unpriced }
@@ -42,6 +44,8 @@ pub fn find_blockers(state: State, permit: Str) -> Blockers {
 
 // A permit that has neither rates nor an uncanceled advance is paid by hand.
 fn needs_prices(state: State, permit: Str) -> Bool {
+  claim result == uses_pay(state, permit)
+
   state.rates.count_under(permit) > 0 or state.advances.count_by(it => it.uncanceled, permit) > 0
 }
 
@@ -51,7 +55,20 @@ pub type Outcome = settled | refused(Blockers) | rates_missing(Unpriced)
 pub fn settle(edit state: State, tx: Tx, id: Str) -> Outcome {
   claim succeeds == (tx.role == Role.forester.code and (old state).permits.row(id) is not none)
   claim if succeeds and (old state).permits.row(id)?.settled is none {
-    (result == :settled) == is_accounted_for(old state, id)
+    (result is not :refused(_)) == is_accounted_for(old state, id)
+  }
+
+  claim if succeeds and result is :rates_missing(named) {
+    uses_pay(old state, id)
+      and named.size > 0
+      and if overruns.is_in_order(old state) { unpriced.names_all(named, old state, id) }
+  }
+
+  claim if succeeds
+      and result == :settled
+      and permits.is_open(old state, id)
+      and overruns.is_in_order(old state) {
+    is_priced(old state, id)
   }
 
   claim if succeeds {
@@ -87,6 +104,19 @@ pub spec fn is_accounted_for(state: State, permit: Str) -> Bool {
         not is_on_a_load(state, number)
       }
     }
+  }
+}
+
+// The permit has some crew's rates, or an advance that isn't canceled.
+spec fn uses_pay(state: State, permit: Str) -> Bool {
+  (any crew: Text { state.rates.row((permit, crew)) is not none }) or any crew: Text, id: Text {
+    state.advances.row((permit, crew, id)) is some(advance) and advance.canceled is none
+  }
+}
+
+pub spec fn is_priced(state: State, permit: Str) -> Bool {
+  if uses_pay(state, permit) {
+    every crew: Text, species: Text { not unpriced.is_unpriced(state, permit, crew, species) }
   }
 }
 

@@ -369,6 +369,7 @@ pub State is saved_state.Stored {
       proved require every id: Text {
         if after.is_settled(id) and not before.is_settled(id) {
           settlement.is_accounted_for(before, id)
+            and if overruns.is_in_order(before) { settlement.is_priced(before, id) }
         }
       }
     }

@@ -46,6 +46,8 @@ pub fn status(state: State, number: Int, ticket: Ticket) -> Status {
 
 // A crew has pay on a permit only if it has a ticket there, even a void one.
 pub fn check_holder(state: State, permit: Str, crew: Str) {
+  claim succeeds == is_holder(state, permit, crew)
+
   if state.tickets.count_by(it => it.holder, (permit, crew)) == 0 { fail error.not_found() }
 }
 
@@ -152,5 +154,11 @@ pub spec fn is_on_two_loads(state: State, number: Int) -> Bool {
 pub spec fn is_measured(state: State, number: Int) -> Bool {
   any id: Text {
     carries(state, id, number) and state.loads.row(id) is some(load) and load.measurements.size > 0
+  }
+}
+
+pub spec fn is_holder(state: State, permit: Str, crew: Str) -> Bool {
+  any number: Int {
+    state.tickets.row(number) is some(ticket) and ticket.permit == permit and ticket.crew == crew
   }
 }
