@@ -28,8 +28,19 @@ pub fn of_crew(state: State, permit: Str, crew: Str) -> List<(Text, Advance)> {
 
 // What comes off the crew's pay.
 pub fn total(state: State, permit: Str, crew: Str) -> Money {
+  claim result.units == advanced_cents(state, permit, crew)
+
   var sum: Money = 0
+  spec var unread = state.advances.contents()
   for row in state.advances.all().under((permit, crew)) {
+    invariant sum.units + cents_in(unread, permit, crew) == advanced_cents(state, permit, crew)
+    invariant every key: (Text, Text, Text) {
+      if key.0 == permit and key.1 == crew {
+        identical(unread.get(key), _rest.rows_left().get(key))
+      }
+    }
+
+    spec unread = unread.without(row.key())
     advance = row.value()
     if advance.canceled is none { sum += advance.amount }
   }
@@ -112,6 +123,18 @@ pub fn cancel(
 }
 
 // ## What the claims say
+
+// Each of the crew's advances on the permit counts once, unless it's canceled.
+pub spec fn advanced_cents(state: State, permit: Str, crew: Str) -> Int {
+  cents_in(state.advances.contents(), permit, crew)
+}
+
+spec fn cents_in(rows: SpecMap<(Text, Text, Text), Advance>, permit: Str, crew: Str) -> Int {
+  rows.entry_list().sum(row => {
+    counts = row.key.0 == permit and row.key.1 == crew and row.value.canceled is none
+    if counts { row.value.amount.units } else { 0 }
+  })
+}
 
 spec fn can_record(state: State, permit: Str, crew: Str, id: Str, amount: Amount) -> Bool {
   if not tickets.is_holder(state, permit, crew) { return false }

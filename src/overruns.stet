@@ -170,8 +170,16 @@ pub fn flagged_loads(state: State, permit: Str) -> Set<Text> {
 
 // Adds up the flags of the loads that are on each crew's tickets.
 pub fn by_crew(state: State, permit: Str) -> Map<Text, Overrun> {
+  // Between them, the crews never lose pay on more wood than the permit is over by.
+  claim every species: Text {
+    flagged_liters(result, species) <= excess_liters(state, permit, species)
+  }
+
   var crews = Map<Text, Overrun>(), excess = excess_of(state, permit)
   for row in state.loads.all_by(it => it.arrival).under(permit).reversed() {
+    invariant is_positive(excess)
+    invariant is_split(crews, excess, state, permit, true)
+
     if excess.is_empty() { return crews }
     (number, volumes) = row.read(stored => (stored.ticket, counted_volumes(stored)))
     ticket = state.tickets.get(number) else panic("a load is on an issued ticket")
@@ -183,7 +191,18 @@ pub fn by_crew(state: State, permit: Str) -> Map<Text, Overrun> {
 }
 
 fn add_share(edit sum: Overrun, excess: Overrun, volumes: Volumes) {
+  proved require is_positive(excess)
+  claim every species: Text {
+    liters(sum, species) == liters(old sum, species) + share_liters(excess, volumes, species)
+  }
+
   for species, volume in volumes {
+    invariant every other: Text {
+      liters(sum, other)
+        == liters(old sum, other)
+          + if _rest.has(other) { 0 } else { share_liters(excess, volumes, other) }
+    }
+
     if excess.get(species) is some(left) { sum.get_or_insert(species, 0) += min(volume, left) }
   }
 }
