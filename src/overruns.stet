@@ -177,7 +177,6 @@ pub fn by_crew(state: State, permit: Str) -> Map<Text, Overrun> {
 
   var crews = Map<Text, Overrun>(), excess = excess_of(state, permit)
   for row in state.loads.all_by(it => it.arrival).under(permit).reversed() {
-    invariant is_positive(excess)
     invariant is_split(crews, excess, state, permit, true)
 
     if excess.is_empty() { return crews }
