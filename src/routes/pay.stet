@@ -12,11 +12,15 @@ import ../state { database }
 import ../users { Decision, Stamp }
 import ../values { Id, Money, Name, ReadableReason }
 
+// Working out pay holds each crew's volume and overrun of each species, and a statement may name
+// them all again as unpriced. With 1,000 crews of 1,000 species, that's over the usual 256 MiB.
+pub fn room_for_pay() -> http.Options { http.Options { memory: 1 << 30 } }
+
 pub fn add_routes(edit router: http.Router<Text>) {
   router.write("PUT /permits/:id/crews/:crew/rates", set_rates)
   router.write("PUT /permits/:id/crews/:crew/advances/:advance", record_advance)
   router.write("POST /permits/:id/crews/:crew/advances/:advance/cancel", cancel_advance)
-  router.read("GET /permits/:id/crews/:crew/pay", show_slip)
+  router.with(room_for_pay(), group => group.read("GET /permits/:id/crews/:crew/pay", show_slip))
 }
 
 data RatesView {

@@ -14,16 +14,20 @@ import ../unpriced { Unpriced }
 import ../users { Stamp }
 import ../values { Id }
 import ./pages { Page, Wanted }
+import ./pay as pay_routes { room_for_pay }
 
 pub fn add_routes(edit router: http.Router<Text>) {
   router.read("GET /permits", list)
   router.write("POST /permits", open)
   router.read("GET /permits/:id", show)
-  router.read("GET /permits/:id/statement", show_statement)
+  router.with(room_for_pay(), group => group.read("GET /permits/:id/statement", show_statement))
 
   // Checking the largest permit's tickets and prices takes over half of the second that a change
   // usually gets, so a slower machine could never settle it.
-  router.with(http.Options { cpu: 5s }, group => group.write("POST /permits/:id/settle", settle))
+  router.with(
+    http.Options { ..room_for_pay(), cpu: 5s },
+    group => group.write("POST /permits/:id/settle", settle),
+  )
 }
 
 data PermitView { id: Text, species: Map<Text, Balance>, opened: Stamp, settled: Stamp? }
@@ -66,18 +70,19 @@ data Statement is Json {
   pay: Payroll,
 }
 
-fn show_statement(_: Forester, request: Request, id: Id) -> Statement {
+// The JSON is written inside the read, since a large statement's takes too long for a handler.
+fn show_statement(_: Forester, request: Request, id: Id) -> Response {
   database.read(request, state => {
     permit = view(state, id)
     wood = pay.wood_on(state, id)
     payroll = pay.payroll(state, id, wood)
-    Statement {
+    http.json_of(200, Statement {
       permit,
       crews: wood.delivered,
       unreported_loads: statement.unreported_loads(state, id).count(),
       canceled_loads: statement.canceled_loads(state, id).count(),
       pay: payroll,
-    }
+    })
   })
 }
 
