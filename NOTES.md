@@ -1,10 +1,13 @@
 # Notes
 
+## Open questions
+- Should a crew that has handed over its last ticket on a permit still take new rates and advances there? For now they get 404, as for any crew with no ticket. Its slip stays if it has rates or an advance, since rule 15 needs that.
+
 ## Rules that must always hold
 1. A load's volumes come off one permit, exactly once, however often its entry is resent or corrected, whoever moves it and however often that's resent.
 2. A permit isn't settled while one of its numbers is neither measured nor voided with a reason, or is on two loads. The refusal names every such ticket.
 3. Once a permit is settled, nothing on its account changes.
-4. A ticket number is issued once, to one crew on one permit.
+4. A ticket number is issued once, belongs to one crew at a time, and never leaves its permit.
 5. Everyone does only what their role allows, and a crew uses only its own tickets. The administrator manages users and their tokens, and can do and see nothing else.
 6. No load or measurement is ever lost or rewritten.
 7. Each act is recorded with who did it and when, and a move with the tickets that the load left and went to. A resend never undoes a later move.
@@ -19,6 +22,8 @@
 16. Once a permit is settled, nobody's pay on it changes, and if it has rates or an uncanceled advance, none of its wood is unpriced.
 17. No crew learns another's rates or advances, and no scaler learns any.
 18. No revision of a crew's rates and no advance is ever lost or rewritten. An advance can only be canceled, once.
+19. A ticket changes crew only by a forester's recorded handover, and 10 times at most.
+20. A handover shifts no delivered wood from one crew to another.
 
 ## Other rules
 - A load is known by an id that the crew and the mill can both read, such as the trucker's docket number. If they use two ids for one truck on one number, its ticket shows as a duplicate until a forester cancels one.
@@ -32,6 +37,9 @@
 - A void, a cancellation and a settlement are final. A permit's allowances, a user's role and a reported truck can't be edited.
 - A reason needs at least one visible letter, digit, punctuation mark or symbol. An invisible one that's already stored still stands.
 - A ticket that's on a load can't be voided. A range is voided whole or not at all, and a ticket that's already void keeps its first reason.
+- A ticket whose loads have all been canceled or moved away is unused, and can be handed over. A canceled load stays with the crew that had its ticket when it was canceled, and the ticket's later crews don't see it.
+- A crew's resend of its own report still gets 200 once that number has been handed over. Any other report that it sends on that number gets 422 `unknown_ticket`.
+- A handover whose `from` and `to` are the same gets 400 `same_crew`. A name that no user could have gets 400, as it does in a block. A crew whose token is revoked is still a crew.
 - A crew needn't report a load. A scaler may measure it anyway, and it counts the same.
 - A load on a number that was never issued is refused, since no permit is known for it. So is a new load on a settled permit.
 - A resent report or measurement gets the load as it is now, even once it's been corrected, moved, canceled or settled.
@@ -49,5 +57,6 @@
 - On a settled permit, rates that are neither a resend nor the next revision still get `wrong_revision`, and another amount under an advance's id still gets `id_taken`. `permit_settled` comes before `too_many_advances`.
 - Canceling an advance again gets 200 and keeps the first reason. One that was never recorded gets 404.
 - On the routes for pay, a wrong role's 403 comes first, then a bad body's 400, and then the 404 for a crew with no ticket on the permit.
+- A crew that has handed over its last ticket on a permit keeps its rates and advances there, and its slip if it has either. They can still be resent, an advance can be canceled, and another amount under its id gets `id_taken`.
 - Ids have 1 to 64 letters, digits, `-` and `_`. So do the names of users and species, in lower case.
 - The limits are 10,000 numbers in a request, 100,000 tickets on a permit, 100 loads on a ticket, 100 revisions of a load, and 50 species in a permit or an entry. A ticket number has up to 12 digits, a reason 500 characters and a truck 64. Of each species, a load may have 10,000 m³ and a permit a billion.
