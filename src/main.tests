@@ -22,6 +22,7 @@ const roles_by_route: List<(Text, Text, Text)> = [
   ("GET", "/permits/A/loads", "forester"),
   ("POST", "/permits/A/blocks", "forester"),
   ("POST", "/permits/A/voids", "forester"),
+  ("POST", "/permits/A/handovers", "forester"),
   ("POST", "/permits/A/settle", "forester"),
   ("PUT", "/permits/A/crews/cal/rates", "forester"),
   ("PUT", "/permits/A/crews/cal/advances/CH-1", "forester"),

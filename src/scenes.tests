@@ -73,6 +73,18 @@ pub fn void_range(
   forester.post("/permits/{permit}/voids", voiding.finish())
 }
 
+pub fn send_handover(
+  forester: TestClient,
+  permit: Str,
+  from: Str,
+  to: Str,
+  first: Int,
+  last: Int,
+) -> Reply {
+  handing = json.object().put("from", from).put("to", to).put("first", first).put("last", last)
+  forester.post("/permits/{permit}/handovers", handing.finish())
+}
+
 pub fn move_load(
   mover: TestClient,
   load: Str,

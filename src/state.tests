@@ -1,5 +1,6 @@
 // These tests break each rule in `State.rules` on purpose. The routes never do, so nothing else
 // would notice if a rule were weakened or removed.
+import ./handovers { Handover }
 import ./loads { Haul, Measurement, Move }
 import ./rates { Price, Rates, Terms }
 import ./tickets { Number }
@@ -75,7 +76,7 @@ test "only a forester issues or voids a number, and each only once" {
   expect broken_rule(before, "fay", forester, state => put_ticket(edit state, 1, "B", "cal"))
     == rule
   expect broken_rule(before, "fay", forester, state => put_ticket(edit state, 1, "A", "dee"))
-    == rule
+    == handover_rule
   expect broken_rule(before, "fay", forester, state => state.tickets.remove(1)) == rule
 }
 
@@ -98,6 +99,66 @@ test "a void is final" {
 
 fn hauled(truck: loads.Truck) -> Load {
   Load { ticket: 1, permit: "A", haul: Haul { truck, reported: stamp("cal") } }
+}
+
+const handover_rule =
+  "a ticket changes crew only by a recorded handover, while it's unused, and 10 times at most"
+
+type Pass = (values.Name, values.Name)
+
+// Gives ticket 2 this crew, and a handover for each pair of names.
+fn put_handed(edit state: State, holder: values.Name, passes: [Pass]) {
+  _ = state.tickets.update(2, ticket => {
+    ticket.crew = holder
+    ticket.handovers = passes.map(((from, to)) => Handover { from, to, decided: stamp() })
+  })
+}
+
+fn hand_to_dee(edit state: State) { put_handed(edit state, "dee", [("cal", "dee")]) }
+
+test "a handover is recorded as one step, from the ticket's old crew to its new one" {
+  var before = with_tickets()
+  hand_to_dee(edit before)
+  cases: List<(values.Name, List<Pass>, Bool)> = [
+    ("eve", [("cal", "dee"), ("dee", "eve")], true),
+    ("eve", [("cal", "dee")], false),
+    ("eve", [("cal", "dee"), ("cal", "eve")], false),
+    ("eve", [("cal", "dee"), ("dee", "cal")], false),
+    ("eve", [("ann", "dee"), ("dee", "eve")], false),
+    ("eve", [("cal", "dee"), ("dee", "eve"), ("dee", "eve")], false),
+    ("dee", [("cal", "dee"), ("dee", "dee")], false),
+    ("dee", [], false),
+  ]
+  for (holder, passes, is_allowed) in cases {
+    expect broken_rule(before, "fay", forester, state => put_handed(edit state, holder, passes))
+      == if is_allowed { "" } else { handover_rule }
+  }
+
+  handed = before.tickets.get(2) else panic("it was issued")
+  expect broken_rule(before, "fay", forester, state => state.tickets.put(3, handed))
+    == handover_rule
+}
+
+test "only a forester hands a ticket over, and only while it's unused" {
+  var before = with_tickets()
+  expect broken_rule(before, "dee", crew, state => hand_to_dee(edit state))
+    == "only a forester issues or voids a number, and each only once"
+  expect broken_rule(before, "fay", forester, state => {
+    put_void(edit state, 2, "torn")
+    hand_to_dee(edit state)
+  }) == handover_rule
+
+  before.loads.put("L1", Load { ..hauled("T-1"), ticket: 2 })
+  expect broken_rule(before, "fay", forester, state => hand_to_dee(edit state)) == handover_rule
+}
+
+test "a ticket gains no handover after its tenth" {
+  size = each(9, 10)
+  var before = with_tickets(), passes = List<Pass>.filled(size, ("dee", "cal"))
+  put_handed(edit before, "cal", passes)
+  passes.push(("cal", "dee"))
+  expect broken_rule(before, "fay", forester, state => put_handed(edit state, "dee", passes))
+    == if size < 10 { "" } else { handover_rule }
 }
 
 test "a load is on an issued ticket, and on that ticket's permit" {
@@ -378,6 +439,7 @@ type Act =
   | settle
   | issue
   | void
+  | hand_over
   | report
   | measure
   | correct
@@ -394,6 +456,7 @@ fn act(edit state: State, which: Act) {
     :settle => mark_settled(edit state, "B")
     :issue => put_ticket(edit state, 3, "A", "cal")
     :void => put_void(edit state, 2, "torn")
+    :hand_over => hand_to_dee(edit state)
     :report => state.loads.put("L2", hauled("T-2"))
     :measure => put_measured(edit state, [30])
     :correct => put_measured(edit state, [30, 31])
@@ -412,7 +475,7 @@ test "a new stamp has the caller's name and the time of the change" {
   which = each(Act.all)
   (row, name, role) = match which {
     :open | :settle => ("a permit", "fay", forester)
-    :issue | :void => ("a ticket", "fay", forester)
+    :issue | :void | :hand_over => ("a ticket", "fay", forester)
     :report => ("a load", "cal", crew)
     :measure | :correct => ("a load", "sam", scaler)
     :move | :cancel => ("a load", "fay", forester)

@@ -1,6 +1,7 @@
 // Numbered tickets. Numbers are unique across permits, so a number alone tells a mill the permit.
 import error
 import server/saved_state { Tx }
+import ./handovers { Handover }
 import ./permits
 import ./state { State }
 import ./users { Decision, Role, Stamp }
@@ -12,7 +13,13 @@ pub type Number = Int where 1 <= it <= 999_999_999_999
 const max_range_size = 10_000
 const max_tickets_per_permit = 100_000
 
-pub data Ticket { permit: Id, crew: Name, issued: Stamp, voided: Decision? = none }
+pub data Ticket {
+  permit: Id,
+  crew: Name,  // the one that has it now
+  issued: Stamp,
+  voided: Decision? = none,
+  handovers: List<Handover> = [],  // oldest first
+}
 
 pub type Status = unused | in_transit | measured | voided | voided_but_used | duplicated
 
@@ -51,7 +58,7 @@ pub fn check_holder(state: State, permit: Str, crew: Str) {
   if state.tickets.count_by(it => it.holder, (permit, crew)) == 0 { fail error.not_found() }
 }
 
-fn check_range(first: Number, last: Number) {
+pub fn check_range(first: Number, last: Number) {
   if not (first <= last < first + max_range_size) {
     fail error.bad_request("first to last must cover 1 to 10,000 numbers.", code: "bad_range")
   }
@@ -73,10 +80,7 @@ pub fn issue(edit state: State, tx: Tx, permit: Id, crew: Name, first: Number, l
   issued = users.act_as(tx, :forester)
   check_range(first, last)
   permits.check_open(state, permit)
-  if state.users.get(crew)?.role != :crew {
-    fail error.new(422, "No crew has that name.", code: "unknown_crew")
-  }
-
+  users.check_crew(state, crew)
   if state.tickets.count_by(it => it.permit, permit) + last - first + 1 > max_tickets_per_permit {
     fail error.conflict("A permit can have 100,000 tickets at most.", code: "too_many_tickets")
   }
@@ -130,7 +134,7 @@ pub fn void(
   }
 }
 
-fn not_on_permit(number: Int) -> error.Error {
+pub fn not_on_permit(number: Int) -> error.Error {
   error.new(422, "Ticket {number} wasn't issued on this permit.", code: "unknown_ticket")
 }
 

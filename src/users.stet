@@ -31,6 +31,12 @@ pub fn act_as(tx: Tx, role: Role) -> Stamp {
   Stamp { by: tx.user_id, at: tx.now }
 }
 
+pub fn check_crew(state: State, name: Str) {
+  if state.users.get(name)?.role != :crew {
+    fail error.new(422, "No crew has that name.", code: "unknown_crew")
+  }
+}
+
 fn check_admin(tx: Tx) {
   if tx.role != admin_code { fail error.forbidden(code: "wrong_role") }
 }

@@ -1,9 +1,10 @@
-// Issuing tickets, and looking them up.
+// Issuing tickets, handing them over, and looking them up.
 import error
 import json { Json }
 import server/http { Request, Response }
 import server/verbs { Verbs }
 import ../access { Crew, Forester, Worker }
+import ../handovers { Handover }
 import ../state { database, State }
 import ../tickets { Number, Status, Ticket }
 import ../users { Decision, Stamp }
@@ -13,6 +14,7 @@ import ./pages { Page, Wanted }
 pub fn add_routes(edit router: http.Router<Text>) {
   router.write("POST /permits/:id/blocks", issue)
   router.write("POST /permits/:id/voids", void)
+  router.write("POST /permits/:id/handovers", hand_over)
   router.read("GET /permits/:id/tickets", list_for_permit)
   router.read("GET /tickets", list_for_crew)
   router.read("GET /tickets/:number", show)
@@ -36,6 +38,15 @@ fn void(forester: Forester, request: Request, id: Id, voiding: Voiding) -> Respo
   })
 }
 
+data Handing is Json { from: Name, to: Name, first: Number, last: Number }
+
+fn hand_over(forester: Forester, request: Request, id: Id, sent: Handing) -> Response {
+  database.write(request, forester.caller, (state, tx) => {
+    handovers.hand_over(edit state, tx, id, sent.from, sent.to, sent.first, sent.last)
+    http.empty(204)
+  })
+}
+
 data TicketView {
   number: Int,
   permit: Text,
@@ -44,6 +55,7 @@ data TicketView {
   status: Status,
   voided: Decision?,
   loads: List<Text>,
+  handovers: List<Handover>,
 }
 
 TicketView is Json { writes_null = true }
@@ -57,6 +69,7 @@ fn view(state: State, number: Int, ticket: Ticket) -> TicketView {
     status: tickets.status(state, number, ticket),
     voided: ticket.voided,
     loads: tickets.load_ids(state, number),
+    handovers: ticket.handovers,
   }
 }
 

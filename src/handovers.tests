@@ -1,0 +1,85 @@
+import tasks
+import server/scenarios { Reply }
+import ./scenes {
+  Team, add_user, admin, haul, issue_block, refusal, scale, send_handover, set_up, settle_permit,
+  void_range, with_server,
+}
+
+with scenarios
+
+fn crew_on(team: Team, number: Int) -> Text {
+  team.forester.get("/tickets/{number}").text_at("crew")
+}
+
+fn to_dee(team: Team, first: Int, last: Int) -> Reply {
+  send_handover(team.forester, "A", "cal", "dee", first, last)
+}
+
+test "a crew that has been shut out can hand over, and each list shows the record" {
+  with_server(() => {
+    (team, dee) = (set_up(), add_user("dee", "crew"))
+    expect admin().delete("/users/cal/token").status() == 200
+    expect to_dee(team, 1, 2).status() == 204
+
+    shown = dee.get("/tickets/1")
+    expect shown.text_at("crew") == "dee" and shown.text_at("handovers.0.from") == "cal"
+    expect dee.get("/tickets").json_at("items.0") == shown.body
+    expect team.forester.get("/permits/A/tickets").json_at("items.0") == shown.body
+    expect crew_on(team, 3) == "cal"
+  })
+}
+
+test "a handover is refused for its body, then its permit, then its crews, then its numbers" {
+  with_server(() => {
+    fay = set_up().forester
+    _ = add_user("dee", "crew")
+    expect settle_permit(fay, "B").status() == 200
+    expect send_handover(fay, "missing", "sam", "dee", 0, 1).status() == 400
+    expect refusal(send_handover(fay, "missing", "sam", "dee", 1, 10_001)) == "400 bad_range"
+    expect refusal(send_handover(fay, "missing", "sam", "sam", 9, 9)) == "400 same_crew"
+    expect send_handover(fay, "missing", "sam", "dee", 9, 9).status() == 404
+    expect refusal(send_handover(fay, "B", "sam", "dee", 9, 9)) == "409 permit_settled"
+    expect refusal(send_handover(fay, "A", "sam", "dee", 9, 9)) == "422 unknown_crew"
+    expect refusal(send_handover(fay, "A", "cal", "nobody", 9, 9)) == "422 unknown_crew"
+    expect refusal(send_handover(fay, "A", "cal", "dee", 1, 10_000)) == "422 unknown_ticket"
+  })
+}
+
+test "a number with several faults gets the first that applies" {
+  with_server(() => {
+    team = set_up()
+    (fay, _) = (team.forester, add_user("dee", "crew"))
+    for _ in 0..5 {
+      expect to_dee(team, 2, 2).status() == 204
+      expect send_handover(fay, "A", "dee", "cal", 2, 2).status() == 204
+    }
+
+    worn = to_dee(team, 1, 4)
+    expect refusal(worn) == "409 too_many_handovers" and worn.contains("Ticket 2 ")
+    expect crew_on(team, 1) == "cal"
+
+    expect void_range(fay, "A", 2, 2).status() == 204
+    expect refusal(to_dee(team, 2, 2)) == "409 ticket_in_use"
+    expect refusal(send_handover(fay, "A", "dee", "cal", 2, 2)) == "409 wrong_crew"
+    expect refusal(send_handover(fay, "B", "dee", "cal", 2, 2)) == "422 unknown_ticket"
+  })
+}
+
+test "of a report and two handovers sent at once, only one gets the ticket" {
+  with_server(() => {
+    team = set_up()
+    _ = (add_user("dee", "crew"), add_user("eve", "crew"))
+    statuses = simulate(only: [], () => tasks.map_index(3, i => match i {
+      0 => haul(team.crew, "L1", 2).status()
+      1 => to_dee(team, 1, 2).status()
+      else => send_handover(team.forester, "A", "cal", "eve", 2, 3).status()
+    }))
+
+    crews = [1, 2, 3].map(number => crew_on(team, number)).join(" ")
+    match crew_on(team, 2) {
+      "cal" => expect statuses == [201, 409, 409] and crews == "cal cal cal"
+      "dee" => expect statuses == [422, 204, 409] and crews == "dee dee cal"
+      else => expect statuses == [422, 409, 204] and crews == "cal eve eve"
+    }
+  })
+}
