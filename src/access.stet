@@ -125,7 +125,7 @@ pub fn load_for(caller: SignedIn<Text>, state: State, id: Str) -> Load {
   claim succeeds
     == (state.loads.row(id) is some(stored)
       and if caller.role == Role.crew.code {
-        state.tickets.row(stored.ticket)?.crew == caller.id or stored.haul?.reported.by == caller.id
+        loads.owner(state, stored) == caller.id or stored.haul?.reported.by == caller.id
       } else {
         caller.role == Role.scaler.code or caller.role == Role.forester.code
       })

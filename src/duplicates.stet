@@ -108,6 +108,7 @@ pub fn cancel(edit state: State, tx: Tx, id: Id, reason: ReadableReason) {
   if load.canceled is not none { return }
   permits.check_open(state, load.permit)
   load.canceled = Decision { reason, decided }
+  load.last_crew = state.tickets.get(load.ticket)?.crew
   ledger.save_load(edit state, id, load)
 }
 

@@ -8,7 +8,7 @@ import ./permits
 import ./state { State }
 import ./tickets { Number }
 import ./users { Decision, Role, Stamp }
-import ./values { CubicMeters, Id, Reason, Species, max_species }
+import ./values { CubicMeters, Id, Name, Reason, Species, max_species }
 
 // A ticket should have one load. This only limits what a faulty client can store.
 const max_loads_per_ticket = 100
@@ -36,6 +36,7 @@ pub data Load {
   arrival: Int? = none,  // its place among all loads, by when they were first measured
   moves: List<Move> = [],
   canceled: Decision? = none,
+  last_crew: Name? = none,  // the one that had its ticket when it was canceled
 }
 
 // The volumes that count against the permit.
@@ -48,9 +49,21 @@ pub fn Load.has_carried(self, number: Number) -> Bool {
   @ticket == number or @moves.any(move => move.from == number)
 }
 
-// Its crews are the one that has its ticket and, after a move, the one that reported it.
+// A load belongs to the crew that has its ticket. A canceled one stays behind if that ticket is
+// handed over.
+fn crew_of(state: State, load: Load) -> Name? {
+  claim result == owner(state, load)
+
+  ticket = try state.tickets.get(load.ticket)
+  if load.canceled is none { return ticket.crew }
+
+  // Older rows have no `last_crew`, and were canceled before any ticket had changed hands.
+  load.last_crew else ticket.handovers.first()?.from else ticket.crew
+}
+
+// Its crews are the one that it belongs to and, after a move, the one that reported it.
 pub fn is_work_of(state: State, load: Load, crew: Str) -> Bool {
-  state.tickets.get(load.ticket)?.crew == crew or load.haul?.reported.by == crew
+  crew_of(state, load) == crew or load.haul?.reported.by == crew
 }
 
 pub fn check_changeable(state: State, load: Load) {
@@ -129,6 +142,13 @@ pub spec fn as_found(state: State, id: Str, number: Number) -> Load? {
   Load { ticket: number, permit: ticket.permit }
 }
 
+pub spec fn owner(state: State, load: Load) -> Name? {
+  ticket = try state.tickets.row(load.ticket)
+  if load.canceled is none { return ticket.crew }
+  if load.last_crew is some(crew) { return crew }
+  if ticket.handovers.size > 0 { ticket.handovers[0].from } else { ticket.crew }
+}
+
 pub spec fn can_change(state: State, load: Load) -> Bool {
   load.canceled is none and permits.is_open(state, load.permit)
 }
@@ -149,7 +169,7 @@ pub spec fn changes_only(after: State, before: State, id: Str) -> Bool {
 spec fn is_valid_report(state: State, crew: Str, id: Str, number: Number, truck: Str) -> Bool {
   if state.tickets.row(number)?.crew != crew { return false }
   load = as_found(state, id, number) else return false
-  has_ticket = state.tickets.row(load.ticket)?.crew == crew
-  haul = load.haul else return has_ticket and can_change(state, load)
-  haul.truck == truck and (has_ticket or haul.reported.by == crew)
+  is_owner = owner(state, load) == crew
+  haul = load.haul else return is_owner and can_change(state, load)
+  haul.truck == truck and (is_owner or haul.reported.by == crew)
 }

@@ -18,7 +18,10 @@ fn answer<T>(ask: fn() -> T fails error.Error) -> Answer<T> {
 
 // This doesn't call `is_work_of`, or a mistake there would change the rule along with the code.
 fn is_foreign(state: State, load: Load, crew: Str) -> Bool {
-  state.tickets.get(load.ticket)?.crew != crew and load.haul?.reported.by != crew
+  if load.haul?.reported.by == crew { return false }
+  ticket = state.tickets.get(load.ticket) else return true
+  if load.canceled is none { return ticket.crew != crew }
+  (load.last_crew else ticket.handovers.first()?.from else ticket.crew) != crew
 }
 
 // Adds or replaces a load, unless it is or was this crew's.

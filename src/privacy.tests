@@ -3,7 +3,7 @@ import server/scenarios { Reply, TestClient }
 import server/two_worlds
 import ./scenes {
   Team, add_user, cancel_advance, cancel_load, haul, issue_block, move_load, pay_advance, pay_slip,
-  set_rates, refusal, scale, set_up, settle_permit, void_range, with_server,
+  set_rates, refusal, scale, send_handover, set_up, settle_permit, void_range, with_server,
 }
 
 with scenarios
@@ -130,6 +130,61 @@ test "a load that's moved to another crew is seen whole by that crew and by its 
     expect dee.get("/loads/L1").body == whole and team.crew.get("/loads/L1").body == whole
     expect dee.get("/tickets/1").status() == 404 and team.crew.get("/tickets/10").status() == 404
   })
+}
+
+test "a canceled load stays with its crew when its ticket is handed over" {
+  with_server(() => {
+    team = set_up()
+    crews = [("cal", team.crew), ("dee", add_user("dee", "crew")), ("eve", add_user("eve", "crew"))]
+    for (from, to) in [("cal", "dee"), ("dee", "eve"), ("eve", "dee")] {
+      expect scale(team.scaler, from, 1, `{"pine":10}`).status() == 201
+      expect cancel_load(team.forester, from).status() == 200
+      expect send_handover(team.forester, "A", from, to, 1, 1).status() == 204
+      expect cancel_load(team.forester, from).status() == 200
+    }
+
+    for (name, crew) in crews {
+      for (id, _) in crews {
+        expect crew.get("/loads/{id}").status() == if id == name { 200 } else { 404 }
+      }
+    }
+  })
+}
+
+test "a crew that's handed a ticket can't tell what was once hauled on it" {
+  set_time_limit(120s)
+  two_worlds.run(
+    with_server,
+    worlds => {
+      team = set_up()
+      (fay, dee) = (team.forester, add_dee(team, "A"))
+      _ = worlds.secretly(owner: team.crew, outsiders: [dee], () => leave_ticket_1_unused(team))
+      expect send_handover(fay, "A", "cal", "dee", 1, 1).status() == 204
+      expect haul(dee, "D1", 1).status() == 201
+      try_advances(dee)
+      worlds.also_get(["/tickets/1", "/loads/C1", "/loads/C2"])
+    },
+    except: ["PUT /loads/:id", record_route, cancel_route],
+  )
+}
+
+test "a crew that's handed a ticket can't get its earlier loads by repeating their reports" {
+  with_server(() => {
+    (team, dee) = (set_up(), add_user("dee", "crew"))
+    expect leave_ticket_1_unused(team).status() == 200
+    expect send_handover(team.forester, "A", "cal", "dee", 1, 1).status() == 204
+    for id in ["C1", "C2"] { expect refusal(haul(dee, id, 1)) == "409 id_taken" }
+  })
+}
+
+fn leave_ticket_1_unused(team: Team) -> Reply {
+  for id in ["C1", "C2"] {
+    expect haul(team.crew, id, 1).status() == 201
+    expect scale(team.scaler, id, 1, `{"pine":10}`).status() == 201
+  }
+
+  expect move_load(team.forester, "C1", 1, 2).status() == 200
+  cancel_load(team.forester, "C2")
 }
 
 test "only a crew with a ticket on a permit can learn that it's been settled" {

@@ -223,6 +223,15 @@ pub State is saved_state.Stored {
     )
     proved require kept_decisions
 
+    kept_last_crews = tx.keeps_rule(
+      "a load that's canceled records the crew that has its ticket",
+      after.loads.all_changes(before.loads, (_, _, new_load) => {
+        load = new_load else return true
+        load.canceled is none or load.last_crew == after.tickets.get(load.ticket)?.crew
+      }),
+    )
+    proved require kept_last_crews
+
     kept_movers = tx.keeps_rule(
       "a forester moves a load, or a scaler does if it's unreported and only scalers have moved it",
       after.loads.all_changes(before.loads, (_, old_load, new_load) => {

@@ -231,6 +231,21 @@ test "a new load has been reported or measured" {
     == "a new load has been reported or measured"
 }
 
+fn as_canceled(load: Load, reason: values.Reason = "why") -> Load {
+  Load { ..load, canceled: Decision { reason, decided: stamp() }, last_crew: "cal" }
+}
+
+test "a load that's canceled records the crew that has its ticket" {
+  var before = with_tickets()
+  before.loads.put("L1", hauled("T-1"))
+  wrong_crews: List<values.Name?> = [none, "dee"]
+  for last_crew in wrong_crews {
+    later = Load { ..as_canceled(hauled("T-1")), last_crew }
+    expect broken_rule(before, "fay", forester, state => state.loads.put("L1", later))
+      == "a load that's canceled records the crew that has its ticket"
+  }
+}
+
 test "only a forester cancels a load, and a move or a cancellation stays on its record" {
   rule = "only a forester cancels a load, and a move or a cancellation stays on its record"
   load = hauled("T-1")
@@ -240,11 +255,11 @@ test "only a forester cancels a load, and a move or a cancellation stays on its 
     moves: [Move { from: 1, to: 2, reason: "why", decided: stamp() }],
   }
 
-  canceled = Load { ..load, canceled: Decision { reason: "why", decided: stamp() } }
+  canceled = as_canceled(load)
 
   var before = with_tickets()
   before.loads.put("L1", load)
-  for later in [canceled, Load { ..moved, canceled: canceled.canceled }] {
+  for later in [canceled, as_canceled(moved)] {
     expect broken_rule(before, "fay", forester, state => state.loads.put("L1", later)) == ""
     expect broken_rule(before, "sam", scaler, state => state.loads.put("L1", later)) == rule
   }
@@ -254,6 +269,16 @@ test "only a forester cancels a load, and a move or a cancellation stays on its 
   for earlier in [moved, canceled] {
     before.loads.put("L1", earlier)
     expect broken_rule(before, "fay", forester, state => state.loads.put("L1", load)) == rule
+  }
+}
+
+test "a load that was canceled with no record of its crew stays with its ticket's first crew" {
+  var state = with_tickets()
+  older = Load { ..as_canceled(Load { ticket: 2, permit: "A" }), last_crew: none }
+  expect loads.is_work_of(state, older, "cal")
+  put_handed(edit state, "eve", [("cal", "dee"), ("dee", "eve")])
+  for name in ["cal", "dee", "eve"] {
+    expect loads.is_work_of(state, older, name) == (name == "cal")
   }
 }
 
@@ -380,7 +405,7 @@ test "a new void, move or cancellation has a reason that can be read" {
   reason: values.Reason = "\u{200b}"
   load = hauled("T-1")
   moved = Load { ..load, ticket: 2, moves: [Move { from: 1, to: 2, reason, decided: stamp() }] }
-  canceled = Load { ..load, canceled: Decision { reason, decided: stamp() } }
+  canceled = as_canceled(load, reason)
 
   var before = with_tickets()
   before.loads.put("L1", load)
@@ -392,7 +417,7 @@ test "a new void, move or cancellation has a reason that can be read" {
 
   // A load whose reason is older than this rule can still be changed.
   before.loads.put("L1", moved)
-  later = Load { ..moved, canceled: Decision { reason: "why", decided: stamp() } }
+  later = as_canceled(moved)
   expect broken_rule(before, "fay", forester, state => state.loads.put("L1", later)) == ""
 }
 
@@ -464,10 +489,7 @@ fn act(edit state: State, which: Act) {
     :set_rates => put_rates(edit state, [18])
     :advance => put_advance(edit state, 5)
     :cancel_advance => put_advance(edit state, 5, "why")
-    :cancel => {
-      canceled = Decision { reason: "why", decided: stamp() }
-      state.loads.put("L1", Load { ..hauled("T-1"), canceled })
-    }
+    :cancel => state.loads.put("L1", as_canceled(hauled("T-1")))
   }
 }
 
@@ -491,6 +513,7 @@ test "a new stamp has the caller's name and the time of the change" {
   expect broken_rule(before, name, role, state => act(edit state, which)) == ""
   expect broken_rule(before, name, role, state => act(edit state, which), delay: 1s) == rule
 
-  put_ticket(edit before, 1, "A", "other")  // so that only the stamp is wrong in their report
+  // So that only the stamp is wrong in their report.
+  if which == :report { put_ticket(edit before, 1, "A", "other") }
   expect broken_rule(before, "other", role, state => act(edit state, which)) == rule
 }
