@@ -1,8 +1,8 @@
 import tasks
 import server/scenarios { Reply }
 import ./scenes {
-  Team, add_user, admin, haul, issue_block, refusal, scale, send_handover, set_up, settle_permit,
-  void_range, with_server,
+  Team, add_user, admin, cancel_load, haul, move_load, refusal, scale, send_handover, set_up,
+  settle_permit, void_range, with_server,
 }
 
 with scenarios
@@ -81,5 +81,22 @@ test "of a report and two handovers sent at once, only one gets the ticket" {
       "dee" => expect statuses == [422, 204, 409] and crews == "dee dee cal"
       else => expect statuses == [422, 409, 204] and crews == "cal eve eve"
     }
+  })
+}
+
+test "a crew can resend its report on a number that it has handed over, and send no other" {
+  with_server(() => {
+    team = set_up()
+    (fay, cal, _) = (team.forester, team.crew, add_user("dee", "crew"))
+    expect haul(cal, "L1", 1).status() == 201
+    expect scale(team.scaler, "unreported", 1, `{"pine":10}`).status() == 201
+    expect move_load(fay, "unreported", 1, 3).status() == 200
+    freed = if each(true, false) { cancel_load(fay, "L1") } else { move_load(fay, "L1", 1, 2) }
+    expect to_dee(team, 1, 1).status() == 204
+
+    resent = haul(cal, "L1", 1)
+    expect resent.status() == 200 and resent.body == freed.body
+    expect refusal(cal.put("/loads/L1", `{"ticket":1,"truck":"T-2"}`)) == "422 unknown_ticket"
+    for id in ["unreported", "new"] { expect refusal(haul(cal, id, 1)) == "422 unknown_ticket" }
   })
 }

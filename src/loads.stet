@@ -99,6 +99,11 @@ pub fn find_or_start(state: State, id: Id, number: Number) -> Load {
   Load { ticket: number, permit: ticket.permit }
 }
 
+fn has_reported(state: State, crew: Str, id: Str, number: Number, truck: Str) -> Bool {
+  load = state.loads.get(id) else return false
+  load.haul?.reported.by == crew and load.haul?.truck == truck and load.has_carried(number)
+}
+
 pub fn report(edit state: State, tx: Tx, id: Id, number: Number, truck: Truck) -> Outcome {
   claim succeeds
     == (tx.role == Role.crew.code and is_valid_report(old state, tx.user_id, id, number, truck))
@@ -111,9 +116,17 @@ pub fn report(edit state: State, tx: Tx, id: Id, number: Number, truck: Truck) -
   }
 
   claim changes_only(state, old state, id)
+  claim if (old state).tickets.row(number)?.crew != tx.user_id { identical(state, old state) }
 
   reported = users.act_as(tx, :crew)
-  if state.tickets.get(number)?.crew != tx.user_id { fail unknown_ticket() }
+  ticket = state.tickets.get(number) else fail unknown_ticket()
+  if ticket.crew != tx.user_id {
+    // The number may have been handed over since the report was first sent.
+    had_ticket = ticket.handovers.any(handover => handover.from == tx.user_id)
+    if had_ticket and has_reported(state, tx.user_id, id, number, truck) { return :resent }
+    fail unknown_ticket()
+  }
+
   var load = find_or_start(state, id, number)
   if not (load.has_carried(number) and is_work_of(state, load, tx.user_id)) { fail id_taken() }
   if load.haul is some(haul) {
@@ -167,8 +180,15 @@ pub spec fn changes_only(after: State, before: State, id: Str) -> Bool {
 }
 
 spec fn is_valid_report(state: State, crew: Str, id: Str, number: Number, truck: Str) -> Bool {
-  if state.tickets.row(number)?.crew != crew { return false }
+  ticket = state.tickets.row(number) else return false
   load = as_found(state, id, number) else return false
+  if ticket.crew != crew {
+    return load.haul is some(sent)
+      and sent.reported.by == crew
+      and sent.truck == truck
+      and any handover in ticket.handovers { handover.from == crew }
+  }
+
   is_owner = owner(state, load) == crew
   haul = load.haul else return is_owner and can_change(state, load)
   haul.truck == truck and (is_owner or haul.reported.by == crew)
