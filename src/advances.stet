@@ -68,7 +68,6 @@ pub fn record(
   claim changes_only(state, old state, permit, crew, id)
 
   paid = users.act_as(tx, :forester)
-  tickets.check_holder(state, permit, crew)
   if state.advances.get((permit, crew, id)) is some(saved) {
     if saved.amount != amount {
       fail error.conflict("An advance of another amount has that id.", code: "id_taken")
@@ -77,6 +76,7 @@ pub fn record(
     return (:resent, saved)
   }
 
+  tickets.check_holder(state, permit, crew)
   permits.check_open(state, permit)
   place = state.advances.count_under((permit, crew))
   if place >= max_advances {
@@ -137,8 +137,8 @@ spec fn cents_in(rows: SpecMap<(Text, Text, Text), Advance>, permit: Str, crew: 
 }
 
 spec fn can_record(state: State, permit: Str, crew: Str, id: Str, amount: Amount) -> Bool {
-  if not tickets.is_holder(state, permit, crew) { return false }
   if state.advances.row((permit, crew, id)) is some(saved) { return saved.amount == amount }
+  if not tickets.is_holder(state, permit, crew) { return false }
   permits.is_open(state, permit) and state.advances.count_under((permit, crew)) < 1_000
 }
 

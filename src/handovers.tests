@@ -1,8 +1,9 @@
 import tasks
 import server/scenarios { Reply }
 import ./scenes {
-  Team, add_user, admin, cancel_load, haul, move_load, refusal, scale, send_handover, set_up,
-  settle_permit, void_range, with_server,
+  Team, add_user, admin, cancel_advance, cancel_load, figures, haul, move_load, pay_advance,
+  pay_slip, set_rates, refusal, scale, send_handover, set_up, settle_permit, void_range,
+  with_server,
 }
 
 with scenarios
@@ -98,5 +99,43 @@ test "a crew can resend its report on a number that it has handed over, and send
     expect resent.status() == 200 and resent.body == freed.body
     expect refusal(cal.put("/loads/L1", `{"ticket":1,"truck":"T-2"}`)) == "422 unknown_ticket"
     for id in ["unreported", "new"] { expect refusal(haul(cal, id, 1)) == "422 unknown_ticket" }
+  })
+}
+
+test "a crew that hands over its last ticket keeps its advances, and its slip" {
+  with_server(() => {
+    team = set_up()
+    (fay, dee) = (team.forester, add_user("dee", "crew"))
+    for id in ["CH-1", "CH-2"] {
+      expect pay_advance(fay, "A", "cal", id, "70").status() == 201
+    }
+
+    expect to_dee(team, 1, 3).status() == 204
+
+    expect pay_advance(fay, "A", "cal", "CH-1", "70").status() == 200
+    expect refusal(pay_advance(fay, "A", "cal", "CH-1", "5")) == "409 id_taken"
+    expect pay_advance(fay, "A", "cal", "new", "5").status() == 404
+    expect cancel_advance(fay, "A", "cal", "CH-2").status() == 200
+
+    owed = "0.00 - 70.00 = -70.00"
+    expect figures(fay.get("/permits/A/statement"), "pay.crews.cal.") == owed
+    for reader in [fay, team.crew] { expect figures(pay_slip(reader, "A", "cal")) == owed }
+    expect figures(pay_slip(dee, "A", "dee")) == "0.00 - 0.00 = 0.00"
+    expect pay_slip(dee, "A", "cal").status() == 404
+  })
+}
+
+test "a crew with no ticket left and no advance has a slip only if it has rates" {
+  with_server(() => {
+    team = set_up()
+    (fay, dee, _) = (team.forester, add_user("dee", "crew"), add_user("eve", "crew"))
+    expect set_rates(fay, "A", "cal", `{"rates":{"pine":18}}`).status() == 201
+    expect to_dee(team, 1, 3).status() == 204
+    expect send_handover(fay, "A", "dee", "eve", 1, 3).status() == 204
+
+    expect set_rates(fay, "A", "cal", `{"rates":{"pine":18}}`).status() == 200
+    expect set_rates(fay, "A", "cal", `{"revision":2,"rates":{"pine":19}}`).status() == 404
+    expect pay_slip(team.crew, "A", "cal").int_at("revisions.size") == 1
+    expect pay_slip(dee, "A", "dee").status() == 404
   })
 }

@@ -212,7 +212,10 @@ spec fn has_lines(lines: Map<Text, Line>, terms: Terms?, wood: Wood, crew: Str) 
 }
 
 spec fn is_payee(state: State, permit: Str, wood: Wood, crew: Str) -> Bool {
-  wood.delivered.has(crew)
-    or state.rates.row((permit, crew)) is not none
+  wood.delivered.has(crew) or is_on_the_books(state, permit, crew)
+}
+
+pub spec fn is_on_the_books(state: State, permit: Str, crew: Str) -> Bool {
+  state.rates.row((permit, crew)) is not none
     or any id: Text { state.advances.row((permit, crew, id)) is not none }
 }

@@ -44,8 +44,10 @@ pub fn set(
   spec is_resend = earlier.get(revision - 1)?.terms == terms
   claim succeeds
     == (tx.role == Role.forester.code
-      and tickets.is_holder(old state, permit, crew)
-      and (is_resend or (revision == earlier.size + 1 and permits.is_open(old state, permit))))
+      and (is_resend
+        or (tickets.is_holder(old state, permit, crew)
+          and revision == earlier.size + 1
+          and permits.is_open(old state, permit))))
   claim if is_resend { identical(state, old state) }
   claim if succeeds and not is_resend {
     identical(terms_in_force(state, permit, crew), some(terms))
@@ -55,12 +57,12 @@ pub fn set(
   claim state.rates.differs_only_at((old state).rates, (permit, crew))
 
   stamp = users.act_as(tx, :forester)
-  tickets.check_holder(state, permit, crew)
   var history = state.rates.get((permit, crew)) else RateHistory {}
   if history.revisions.get(revision - 1) is some(saved) and saved.terms == terms {
     return (:resent, saved)
   }
 
+  tickets.check_holder(state, permit, crew)
   next = history.revisions.size + 1
   if revision != next {
     fail error.conflict("The next revision of these rates is {next}.", code: "wrong_revision")

@@ -51,7 +51,7 @@ pub fn status(state: State, number: Int, ticket: Ticket) -> Status {
   if revisions == 0 { :in_transit } else { :measured }
 }
 
-// A crew has pay on a permit only if it has a ticket there, even a void one.
+// A crew gets new rates and advances on a permit only if it has a ticket there, even a void one.
 pub fn check_holder(state: State, permit: Str, crew: Str) {
   claim succeeds == is_holder(state, permit, crew)
 
