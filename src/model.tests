@@ -4,12 +4,14 @@ import json
 import server/scenarios { Reply, TestClient, kill, start }
 import ./scenes {
   Team, add_user, cancel_advance, cancel_load, figures, haul, issue_block, listed_loads, move_load,
-  pay_advance, pay_slip, refusal, scale, set_rates, set_up, settle_permit, void_range, with_server,
+  pay_advance, pay_slip, refusal, scale, send_handover, set_rates, set_up, settle_permit,
+  void_range, with_server,
 }
 
-// The ranges are small so that steps often meet. Cal's crew has tickets 1 to 3 on permit A and 4
-// on B, and Dee's has 5 on A.
+// The ranges are small so that steps often meet. Cal's crew starts with tickets 1 to 3 on permit A
+// and 4 on B, and Dee's with 5 on A.
 type TicketNumber = Int where 1 <= it <= 5
+type RangeSize = Int where 1 <= it <= 3
 type LoadNumber = Int where 1 <= it <= 4
 type Twenties = Int where 0 <= it <= 3
 type Dollars = Int where 0 <= it <= 3
@@ -23,9 +25,9 @@ type Why = mistyped | duplicate
 data Scaled { pine: Twenties, fir: Twenties }
 data Priced { pine: Dollars, other: Dollars?, percent: Percent }
 
-// A step with no ticket uses the one that its load is on, or else the load's own number. A
-// report with no crew comes from the one that has the ticket. A step about pay is for its ticket's
-// permit and crew.
+// A step with no ticket uses the one that its load is on, or else the load's own number. A step
+// with no crew uses the one that has the ticket. A step about pay is for its ticket's permit, and a
+// handover is from its crew to the other.
 type Step =
   | report(LoadNumber, TicketNumber?, Crew?)
   | measure(LoadNumber, TicketNumber?, Scaled)
@@ -33,15 +35,17 @@ type Step =
   | move(LoadNumber, TicketNumber, Why, Mover)
   | cancel(LoadNumber)
   | void(TicketNumber)
-  | price(TicketNumber, Priced)
-  | advance(TicketNumber, CheckNumber, Dollars)
-  | stop(TicketNumber, CheckNumber)
+  | hand_over(TicketNumber, Crew?, RangeSize)
+  | price(TicketNumber, Crew?, Priced)
+  | advance(TicketNumber, Crew?, CheckNumber, Dollars)
+  | stop(TicketNumber, Crew?, CheckNumber)
   | settle(TicketNumber)
   | restart
 
 data Truckload {
   id: Int,
   tickets: List<Int>,  // every one that it's been on, with the present one last
+  crew: Crew,          // the one that had that ticket when the load was put on it
   moves: List<(Int, Int, Why)> = [],
   is_moved_by_fay: Bool = false,
   reporter: Crew? = none,
@@ -61,6 +65,7 @@ data Model {
   loads: Map<Int, Truckload> = Map(),
   measured: List<Int> = [],
   voided: Set<Int> = Set(),
+  earlier_crews: Map<Int, List<Crew>> = Map(),  // by ticket, oldest first
   settled: Set<Text> = Set(),
   accounts: Map<(Text, Crew), Account> = Map(),  // by permit and crew
 }
@@ -71,13 +76,22 @@ fn permit_of(ticket: Int) -> Text {
 
 fn Truckload.ticket(self) -> Int { @tickets[@tickets.size - 1] }
 
-fn crew_of(ticket: Int) -> Crew {
+fn Crew.other(self) -> Crew {
+  if self == :cal { :dee } else { :cal }
+}
+
+fn Model.givers(self, ticket: Int) -> List<Crew> { @earlier_crews.get(ticket) else [] }
+
+fn Model.crew_of(self, ticket: Int) -> Crew {
+  if @givers(ticket).last() is some(giver) { return giver.other() }
   if ticket == 5 { :dee } else { :cal }
 }
 
-fn Truckload.is_seen_by(self, crew: Crew) -> Bool {
-  crew_of(@ticket()) == crew or @reporter == crew
+fn Model.has_ticket_on(self, permit: Str, crew: Crew) -> Bool {
+  [1, 2, 3, 4, 5].any(ticket => permit_of(ticket) == permit and @crew_of(ticket) == crew)
 }
+
+fn Truckload.is_seen_by(self, crew: Crew) -> Bool { @crew == crew or @reporter == crew }
 
 fn Model.on(self, ticket: Int) -> List<Truckload> {
   @loads.values().filter(load => load.ticket() == ticket and not load.is_canceled)
@@ -90,11 +104,15 @@ fn Model.may_change(self, load: Truckload) -> Bool {
 }
 
 fn Model.load(self, id: Int, ticket: Int?) -> Truckload {
-  @loads.get(id) else Truckload { id, tickets: [ticket else id] }
+  @loads.get(id) else Truckload { id, tickets: [ticket else id], crew: @crew_of(ticket else id) }
 }
 
 fn Model.account(self, permit: Str, crew: Crew) -> Account {
   @accounts.get((permit, crew)) else Account {}
+}
+
+fn Model.status_of_new_pay(self, permit: Str, crew: Crew) -> Int {
+  if not @has_ticket_on(permit, crew) { 404 } else if @settled.has(permit) { 409 } else { 201 }
 }
 
 fn send_entry(team: Team, id: Int, ticket: Int, scaled: Scaled, revision: Int) -> Reply {
@@ -107,11 +125,12 @@ fn Model.take_step(edit self, team: Team, crews: [TestClient], step: Step) {
     :report(id, given, sender) => {
       var load = @load(id, given)
       ticket = given else load.ticket()
-      crew = sender else crew_of(ticket)
-      has_ticket = crew == crew_of(ticket)
+      crew = sender else @crew_of(ticket)
+      has_ticket = crew == @crew_of(ticket)
       is_theirs = has_ticket and load.tickets.has(ticket) and load.is_seen_by(crew)
       is_new = is_theirs and load.reporter is none and @may_change(load)
-      is_resend = is_theirs and load.reporter is not none
+      is_resend = (is_theirs and load.reporter is not none)
+        or (@givers(ticket).has(crew) and load.tickets.has(ticket) and load.reporter == crew)
       expect haul(crews[Int(crew)], "L{id}", ticket).status()
         == if is_new { 201 } else if is_resend { 200 } else if has_ticket { 409 } else { 422 }
       load.reporter = crew
@@ -160,6 +179,7 @@ fn Model.take_step(edit self, team: Team, crews: [TestClient], step: Step) {
         == if is_allowed { 200 } else if is_forbidden { 403 } else { 409 }
       if mover == :fay { load.is_moved_by_fay = true }
       load.tickets.push(spare)
+      load.crew = @crew_of(spare)
       load.moves.push(made)
       if is_allowed { @loads[id] = load }
     }
@@ -175,8 +195,11 @@ fn Model.take_step(edit self, team: Team, crews: [TestClient], step: Step) {
         == if is_allowed { 204 } else { 409 }
       if is_allowed { @voided.add(ticket) }
     }
-    :price(ticket, priced) => {
-      (permit, crew) = (permit_of(ticket), crew_of(ticket))
+    :hand_over(first, giver, size) => {
+      @hand_over(team, giver else @crew_of(first), first, first + size - 1)
+    }
+    :price(ticket, payee, priced) => {
+      (permit, crew) = (permit_of(ticket), payee else @crew_of(ticket))
       var account = @account(permit, crew)
       account.prices.push(priced)
       terms = json
@@ -185,22 +208,27 @@ fn Model.take_step(edit self, team: Team, crews: [TestClient], step: Step) {
         .put("other_rate", priced.other)
         .put("overrun_percent", priced.percent)
         .put("revision", account.prices.size)
-      status = if account.prices.size > 100 { 400 } else if @is_open(ticket) { 201 } else { 409 }
+      status = if account.prices.size > 100 { 400 } else { @status_of_new_pay(permit, crew) }
       expect set_rates(team.forester, permit, crew.name, terms.finish()).status() == status
       if status == 201 { @accounts[(permit, crew)] = account }
     }
-    :advance(ticket, id, dollars) => {
-      (permit, crew) = (permit_of(ticket), crew_of(ticket))
+    :advance(ticket, payee, id, dollars) => {
+      (permit, crew) = (permit_of(ticket), payee else @crew_of(ticket))
       var account = @account(permit, crew)
-      is_resend = account.checks.get(id)?.dollars == dollars
-      is_new = not account.checks.has(id) and @is_open(ticket)
-      status = if dollars == 0 { 400 } else if is_resend { 200 } else if is_new { 201 } else { 409 }
+      status = if dollars == 0 {
+        400
+      } else if account.checks.get(id) is some(paid) {
+        if paid.dollars == dollars { 200 } else { 409 }
+      } else {
+        @status_of_new_pay(permit, crew)
+      }
+
       expect pay_advance(team.forester, permit, crew.name, "{id}", "{dollars}").status() == status
       account.checks[id] = Check { dollars }
       if status == 201 { @accounts[(permit, crew)] = account }
     }
-    :stop(ticket, id) => {
-      (permit, crew) = (permit_of(ticket), crew_of(ticket))
+    :stop(ticket, payee, id) => {
+      (permit, crew) = (permit_of(ticket), payee else @crew_of(ticket))
       var account = @account(permit, crew)
       paid = account.checks.get(id) else return
       is_allowed = paid.is_stopped or @is_open(ticket)
@@ -215,6 +243,32 @@ fn Model.take_step(edit self, team: Team, crews: [TestClient], step: Step) {
       start([])
     }
   }
+}
+
+fn Model.obstacle(self, permit: Str, from: Crew, ticket: Int) -> Text? {
+  if ticket > 5 or permit_of(ticket) != permit { return "422 unknown_ticket" }
+  if @crew_of(ticket) != from { return "409 wrong_crew" }
+  if @voided.has(ticket) or not @on(ticket).is_empty() { return "409 ticket_in_use" }
+  if @givers(ticket).size == 10 { return "409 too_many_handovers" }
+  none
+}
+
+fn Model.hand_over(edit self, team: Team, from: Crew, first: Int, last: Int) {
+  permit = permit_of(first)
+  reply = send_handover(team.forester, permit, from.name, from.other().name, first, last)
+  if @settled.has(permit) {
+    expect refusal(reply) == "409 permit_settled"
+    return
+  }
+
+  for ticket in first..=last {
+    expected = @obstacle(permit, from, ticket) else continue
+    expect refusal(reply) == expected and reply.contains("Ticket {ticket} ")
+    return
+  }
+
+  expect reply.status() == 204
+  for ticket in first..=last { @earlier_crews.get_or_insert(ticket, []).push(from) }
 }
 
 fn Model.settle(edit self, team: Team, permit: Str) {
@@ -262,7 +316,7 @@ fn Model.check_account(self, team: Team, permit: Str) {
       volume = 20 * if species == "pine" { latest.pine } else { latest.fir }
       over = max(total + volume - allowed, 0) - max(total - allowed, 0)
       total += volume
-      credited.get_or_insert(crew_of(load.ticket()).name, []).push(volume)
+      credited.get_or_insert(load.crew.name, []).push(volume)
 
       shown = team.forester.get("/loads/L{id}")
       if over == 0 {
@@ -315,7 +369,7 @@ fn Model.earning(self, permit: Str, crew: Crew, species: Str) -> Earning {
     own = 20 * if species == "pine" { latest.pine } else { latest.fir }
     fitted = min(own, left)
     left -= fitted
-    if crew_of(load.ticket()) == crew {
+    if load.crew == crew {
       volume += own
       overrun += own - fitted
     }
@@ -351,8 +405,12 @@ fn Model.check_pay(self, team: Team, crews: [TestClient], permit: Str) {
   statement = team.forester.get("/permits/{permit}/statement")
   var all_earned = 0, all_advanced = 0
   for crew in Crew.all {
-    if permit == "B" and crew == :dee { continue }
     slip = pay_slip(crews[Int(crew)], permit, crew.name)
+    if not (@has_ticket_on(permit, crew) or @accounts.has((permit, crew))) {
+      expect slip.status() == 404 and not statement.json_at("pay.crews").contains(crew.name)
+      continue
+    }
+
     var earned = 0
     for species in ["pine", "fir"] {
       earning = @earning(permit, crew, species)
@@ -390,6 +448,23 @@ fn Model.check_sight(self, crews: [TestClient]) {
   }
 }
 
+fn Model.check_books(self, crews: [TestClient]) {
+  for crew in Crew.all {
+    book = crews[Int(crew)].get("/tickets")
+    held = [1, 2, 3, 4, 5].filter(ticket => @crew_of(ticket) == crew)
+    expect book.int_at("items.size") == held.size
+    for at, ticket in held {
+      expect book.int_at("items.{at}.number") == ticket
+      expect book.text_at("items.{at}.permit") == permit_of(ticket)
+      expect book.int_at("items.{at}.handovers.size") == @givers(ticket).size
+      for turn, giver in @givers(ticket) {
+        expect book.text_at("items.{at}.handovers.{turn}.from") == giver.name
+        expect book.text_at("items.{at}.handovers.{turn}.to") == giver.other().name
+      }
+    }
+  }
+}
+
 fn compare(steps: [Step]) {
   with_server(() => {
     team = set_up()
@@ -406,6 +481,7 @@ fn compare(steps: [Step]) {
       }
 
       model.check_sight(crews)
+      model.check_books(crews)
     }
 
     for permit in ["A", "B"] { model.settle(team, permit) }
@@ -467,27 +543,61 @@ test "they agree on pay as an overrun passes between crews, before and after set
   heavy = Scaled { pine: 3, fir: 2 }
   pine_only = Priced { pine: 3, other: none, percent: 33 }
   compare([
-    :advance(5, 1, 2),
-    :advance(1, 1, 3),
+    :advance(5, none, 1, 2),
+    :advance(1, none, 1, 3),
     :measure(1, none, heavy),
     :measure(2, none, heavy),
     :measure(3, none, heavy),
-    :price(1, Priced { pine: 2, other: 1, percent: 7 }),
-    :price(5, pine_only),
+    :price(1, none, Priced { pine: 2, other: 1, percent: 7 }),
+    :price(5, none, pine_only),
     :move(2, 5, :mistyped, :sam),
     :cancel(1),
     :void(1),
     :void(2),
     :settle(1),
-    :stop(5, 1),
+    :stop(5, none, 1),
     :measure(2, none, Scaled { pine: 3, fir: 0 }),
     :settle(1),
     :restart,
-    :price(1, pine_only),
-    :advance(1, 2, 1),
-    :stop(1, 1),
-    :stop(5, 1),
+    :price(1, none, pine_only),
+    :advance(1, none, 2, 1),
+    :stop(1, none, 1),
+    :stop(5, none, 1),
   ])
+}
+
+test "they agree as tickets that loads have left are handed over, with their crew's last"
+    with scenarios {
+  heavy = Scaled { pine: 3, fir: 2 }
+  priced = Priced { pine: 2, other: 1, percent: 50 }
+  compare([
+    :advance(4, none, 1, 3),
+    :report(1, none, none),
+    :measure(1, none, heavy),
+    :measure(4, none, heavy),
+    :hand_over(1, none, 3),
+    :move(1, 3, :mistyped, :fay),
+    :cancel(4),
+    :hand_over(1, none, 2),
+    :hand_over(4, none, 1),
+    :report(1, 1, :cal),
+    :report(1, 1, :dee),
+    :report(4, none, :dee),
+    :measure(2, none, heavy),
+    :move(1, 1, :mistyped, :fay),
+    :price(4, :cal, priced),
+    :price(4, :dee, priced),
+    :advance(4, :cal, 1, 3),
+    :advance(4, :cal, 2, 3),
+    :void(4),
+    :settle(4),
+    :restart,
+    :hand_over(4, none, 1),
+  ])
+}
+
+test "they agree that a ticket changes hands 10 times at most" with scenarios {
+  compare(List.filled(11, Step.hand_over(2, none, 2)))
 }
 
 test "they agree that a load has 100 revisions at most" with scenarios {
