@@ -4,7 +4,7 @@ import server/request_search
 import server/scenarios { anonymous }
 import ./scenes {
   add_user, admin, cancel_advance, cancel_load, haul, issue_block, move_load, pay_advance, scale,
-  set_rates, set_up, settle_permit, void_range, with_server,
+  send_handover, set_rates, set_up, settle_permit, void_range, with_server,
 }
 
 with scenarios
@@ -68,7 +68,7 @@ fn set_up_crew(name: Str) -> Customer {
   }
 
   expect settle_permit(forester, "{name}-settled").status() == 200
-  expect issue_block(forester, name, name, first, first + 4).status() == 201
+  expect issue_block(forester, name, name, first, first + 5).status() == 201
   expect void_range(forester, name, first + 3, first + 3).status() == 204
   for load in ["{name}-1", "{name}-2", "{name}-3"] {
     expect haul(crew, load, first).status() == 201
@@ -81,6 +81,10 @@ fn set_up_crew(name: Str) -> Customer {
   expect cancel_load(forester, "{name}-3").status() == 200
   expect scale(scaler, "{name}-4", first, `{"pine":30}`).status() == 201
   expect move_load(scaler, "{name}-4", first, first + 4).status() == 200
+  relief = "{name}-relief"
+  _ = add_user(relief, "crew")
+  expect send_handover(forester, name, name, relief, first + 5, first + 5).status() == 204
+  expect send_handover(forester, name, relief, name, first + 5, first + 5).status() == 204
   for rates in [
     `{"revision":1,"rates":{"pine":18.5}}`,
     `{"revision":2,"rates":{"pine":19,"fir":21},"other_rate":10,"overrun_percent":50}`,
