@@ -36,8 +36,10 @@ pub fn call(api: web.Client, method: Str, path: Url, body: Str, status: Int) -> 
   json.parse(if response.body.is_empty() { "null".bytes } else { response.body })
 }
 
-pub fn add_user(role: Str) -> web.Client {
-  user = json.object().put("name", role).put("role", role).finish()
+pub fn add_user(role: Str) -> web.Client { add_named_user(role, role) }
+
+pub fn add_named_user(name: Str, role: Str) -> web.Client {
+  user = json.object().put("name", name).put("role", role).finish()
   client(call(client(admin_token), "POST", "/users", user, 201).at("token").text())
 }
 

@@ -13,11 +13,16 @@ import ./pages { Page, Wanted }
 
 pub fn add_routes(edit router: http.Router<Text>) {
   router.write("POST /permits/:id/blocks", issue)
-  router.write("POST /permits/:id/voids", void)
-  router.write("POST /permits/:id/handovers", hand_over)
   router.read("GET /permits/:id/tickets", list_for_permit)
   router.read("GET /tickets", list_for_crew)
   router.read("GET /tickets/:number", show)
+
+  // Saving 10,000 tickets with 10 handovers each takes half of the second that a change usually
+  // gets, so a slower machine would refuse the largest range.
+  router.with(http.Options { cpu: 5s }, group => {
+    group.write("POST /permits/:id/voids", void)
+    group.write("POST /permits/:id/handovers", hand_over)
+  })
 }
 
 data Block is Json { crew: Name, first: Number, last: Number }
