@@ -2,10 +2,11 @@
 import error
 import json { Json }
 import server/saved_state { Tx }
+import ./loads
 import ./permits
 import ./state { State }
 import ./tickets { Number, Ticket }
-import ./users { Stamp }
+import ./users { Role, Stamp }
 import ./values { Id, Name }
 
 const max_handovers = 10
@@ -22,6 +23,31 @@ pub fn hand_over(
   first: Number,
   last: Number,
 ) {
+  claim succeeds
+    == (tx.role == Role.forester.code
+      and first <= last < first + 10_000
+      and permits.is_open(old state, permit)
+      and are_two_crews(old state, from, to)
+      and every number in first..last + 1 { can_hand_over(old state, permit, from, number) })
+  claim if succeeds {
+    every number: Int {
+      if first <= number <= last {
+        is_handed(state.tickets.row(number), (old state).tickets.row(number), from, to)
+      } else {
+        state.tickets.row(number) == (old state).tickets.row(number)
+      }
+    }
+  }
+
+  claim identical(state, State { ..old state, tickets: state.tickets })
+
+  // No crew gains or loses a load, even a canceled one.
+  claim every id: Text {
+    if state.loads.row(id) is some(load) {
+      loads.owner(state, load) == loads.owner(old state, load)
+    }
+  }
+
   handover = Handover { from, to, decided: users.act_as(tx, :forester) }
   tickets.check_range(first, last)
   if from == to {
@@ -55,4 +81,31 @@ fn ticket_to_hand_over(state: State, permit: Str, from: Str, number: Int) -> Tic
   }
 
   ticket
+}
+
+// ## What the claims say
+
+spec fn are_two_crews(state: State, from: Str, to: Str) -> Bool {
+  from != to and state.users.row(from)?.role == Role.crew and state.users.row(to)?.role == Role.crew
+}
+
+spec fn can_hand_over(state: State, permit: Str, from: Str, number: Int) -> Bool {
+  state.tickets.row(number) is some(ticket)
+    and ticket.permit == permit
+    and ticket.crew == from
+    and ticket.voided is none
+    and not tickets.is_on_a_load(state, number)
+    and ticket.handovers.size < 10
+}
+
+// The ticket has its new crew and one more handover, and is otherwise as it was.
+spec fn is_handed(after: Ticket?, before: Ticket?, from: Str, to: Str) -> Bool {
+  ticket = after else return false
+  was = before else return false
+  added = ticket.handovers.last() else return false
+  ticket.crew == to
+    and added.from == from
+    and added.to == to
+    and ticket.handovers == was.handovers + [added]
+    and was == Ticket { ..ticket, crew: was.crew, handovers: was.handovers }
 }
