@@ -37,7 +37,7 @@
 - A void, a cancellation and a settlement are final. A permit's allowances, a user's role and a reported truck can't be edited.
 - A reason needs at least one visible letter, digit, punctuation mark or symbol. An invisible one that's already stored still stands.
 - A ticket that's on a load can't be voided. A range is voided whole or not at all, and a ticket that's already void keeps its first reason.
-- A ticket whose loads have all been canceled or moved away is unused, and can be handed over. A canceled load stays with the crew that had its ticket when it was canceled, and the ticket's later crews don't see it.
+- A ticket whose loads have all been canceled or moved away is unused, and can be handed over.
 - A crew's resend of its own report still gets 200 once that number has been handed over. Any other report that it sends on that number gets 422 `unknown_ticket`.
 - A handover whose `from` and `to` are the same gets 400 `same_crew`. A name that no user could have gets 400, as it does in a block. A crew whose token is revoked is still a crew.
 - A crew needn't report a load. A scaler may measure it anyway, and it counts the same.
@@ -57,6 +57,6 @@
 - On a settled permit, rates that are neither a resend nor the next revision still get `wrong_revision`, and another amount under an advance's id still gets `id_taken`. `permit_settled` comes before `too_many_advances`.
 - Canceling an advance again gets 200 and keeps the first reason. One that was never recorded gets 404.
 - On the routes for pay, a wrong role's 403 comes first, then a bad body's 400, and then the 404 for a crew with no ticket on the permit.
-- A crew that has handed over its last ticket on a permit keeps its rates and advances there, and its slip if it has either. They can still be resent, an advance can be canceled, and another amount under its id gets `id_taken`.
+- Once a crew has handed over its last ticket on a permit, its rates and advances there can still be resent, an advance can be canceled, and another amount under its id gets `id_taken`.
 - Ids have 1 to 64 letters, digits, `-` and `_`. So do the names of users and species, in lower case.
 - The limits are 10,000 numbers in a request, 100,000 tickets on a permit, 100 loads on a ticket, 100 revisions of a load, and 50 species in a permit or an entry. A ticket number has up to 12 digits, a reason 500 characters and a truck 64. Of each species, a load may have 10,000 m³ and a permit a billion.

@@ -40,6 +40,7 @@ This takes a permit from start to finish:
 | | `GET /permits`, `/permits/:id` | What's allowed, used and remaining of each species |
 | | `POST /permits/:id/blocks` | `crew`, `first`, `last` |
 | | `POST /permits/:id/voids` | `first`, `last`, `reason` |
+| | `POST /permits/:id/handovers` | `from`, `to`, `first`, `last` |
 | | `GET /permits/:id/tickets`, `/permits/:id/loads` | Loads take `?only_overruns=true`, `only_unreported=true` and `only_canceled=true`, and have to pass all that are given |
 | | `POST /loads/:id/cancel` | `reason` |
 | | `PUT /permits/:id/crews/:crew/rates` | `rates`, and optionally `other_rate`, `overrun_percent` (100) and `revision` (1) |
@@ -60,10 +61,11 @@ Volumes are cubic meters by species, to three places. Money has two. A list is `
 - **Resends and corrections.** The client chooses a load's id, such as its docket number. A new entry gets 201, and one that's already saved gets 200 and changes nothing. A correction has the next `revision`, and replaces all of the load's volumes. Any other entry gets 409.
 - **Mistyped numbers.** A scaler's entry with a number that its load has never been on gets 409 `wrong_ticket`, which names the load's ticket. If it's the same truck, the load has to be moved. A scaler may move one that no crew has reported and no forester has moved. Their new move of any other gets 403 `wrong_role`, and they have to ask a forester. The service can't tell that two ids on two numbers are one truck, so one that's entered again under a new id is deducted and credited twice, and the permit can settle that way.
 - **Duplicates.** A second load on a number is recorded and deducted, and the ticket becomes `duplicated`. If both trucks are real, a forester moves one to an unused ticket. If one truck was entered twice, they cancel one record, which gives its volumes back. A move with the same `from`, `to` and `reason` as an earlier one counts as a resend, so to make it again, give another reason. A load takes 100 moves at most.
+- **Handovers.** A forester hands a range of up to 10,000 unused tickets `from` one crew `to` another, whole or not at all. They're then the new crew's to see and use, and it's paid for the wood that's hauled on them. A ticket's `crew` is the one that has it now, and its `handovers` has each `from`, `to` and `decided`, oldest first. The refusals come in this order: 400 for a bad range or the same crew twice, 404 or 409 `permit_settled` for the permit, and 422 `unknown_crew`. Then the lowest number that can't be handed over is named, with the first that applies of 422 `unknown_ticket`, 409 `wrong_crew`, 409 `ticket_in_use` if it's void or on a load, and 409 `too_many_handovers` if it has had 10. Sending a handover again is a new request, unless it repeats its `idempotency-key` header.
 - **Overruns.** A load that doesn't fit is deducted in full. Its `overrun` has the part that didn't fit, and the permit's `remaining` goes below zero.
 - **Settlement.** A refusal is a 409 whose `tickets` has three lists of numbers: `unaccounted`, `duplicated` and `voided_but_used`. After that, a permit with any rates or any uncanceled advance gets 409 `rates_missing` while it has unpriced wood, and `unpriced` names each crew's species.
 - **Statements.** `unreported_loads` counts the permit's loads that are measured, not canceled, and reported by no crew. `canceled_loads` counts its canceled loads, measured or not. Neither blocks settlement or changes a crew's figures, so list those loads by their filters before you pay.
-- **Rates.** `rates` prices a cubic meter of 1 to 50 species, from 0 to 100,000, and `other_rate` prices the rest. Overrun wood earns `overrun_percent` of its price. Revisions work as a load's do, up to 100, and the latest alone prices all of the crew's wood on the permit. Each route for pay gives 404 unless that crew has a ticket on that permit.
+- **Rates.** `rates` prices a cubic meter of 1 to 50 species, from 0 to 100,000, and `other_rate` prices the rest. Overrun wood earns `overrun_percent` of its price. Revisions work as a load's do, up to 100, and the latest alone prices all of the crew's wood on the permit. Each route for pay gives 404 unless that crew has a ticket on that permit. One that has handed over its last ticket there keeps the rates and advances that it had, and its slip if it has either, but gets no new ones.
 - **Advances.** An advance is money already paid, from 0.01 to a billion. The client chooses its id, such as a check's number. A resend gets 200 and changes nothing, even once it's canceled, and another amount gets 409 `id_taken`. A crew can have 1,000 on a permit, counting canceled ones.
 - **Pay.** A slip's `lines` has each species' `volume`, `overrun`, `rate` and `amount`. The amount is rate × (volume − overrun + overrun × percent / 100), rounded once, to the cent, halves up. An unpriced species has a null rate and amount. `due` is `earned` less `advanced`, and may be negative. Pay follows corrections, moves and cancellations until the permit is settled, and is then `final`. A statement's `pay` has those three figures for each of its `crews`, their totals, and `unpriced`.
 
@@ -71,10 +73,11 @@ A slip or a statement works out the wood of all of a permit's crews, in 1 GiB at
 
 ## What a crew can learn of other crews
 
-A crew sees its own tickets, the loads that are on them, the loads that it reported, and its own pay slips. Any other ticket, load or slip gets the same 404 as one that doesn't exist. That privacy stops in these places:
+A crew sees its own tickets, the loads that are on them, the loads that it reported, and its own pay slips. A canceled load stays with the crew that had its ticket then, even if that ticket is handed over. Any other ticket, load or slip gets the same 404 as one that doesn't exist. That privacy stops in these places:
 - **Load ids.** All crews share them, since the mill finds a load by its id. A report under another crew's id gets 409 `id_taken`, which shows that the load exists, and nothing more about it. So don't put anything private in an id.
 - **Overruns.** The flag on a crew's own load depends on every load that was measured before it on that permit. It shows whether the allowance has run out, and if the load partly fits, exactly how much was left and how that changes when earlier loads are corrected, moved or canceled. It doesn't show whose they were. A slip's `overrun` adds up those same flags.
 - **Moved loads.** A load that's moved to another crew's ticket is seen whole by that crew and by the one that reported it. That includes its truck, reporter, ticket numbers, permit, measurements and flags.
+- **Handovers.** A ticket shows the crew that has it all of its handovers, so that crew learns which others have had it, and when.
 - **Settlement.** A new report on a crew's own ticket gets 409 `permit_settled` once the permit is settled, and its slip becomes `final`. That shows that every crew's tickets on it were accounted for. If the crew has rates or an uncanceled advance, it also shows that all of the permit's wood has some price, but not what.
 - **Reasons.** A crew reads whatever a forester or a scaler wrote about its tickets and loads.
 - **Timing.** Nothing checks what can be learned from how long a reply takes.
@@ -88,8 +91,10 @@ These hold for every route:
 - A permit is settled only if each of its numbers is either measured and on one load, or voided and on none. After that, its tickets, loads and totals never change.
 - A permit with any rates or any uncanceled advance is settled only if each crew's latest rates price all of its counted wood. No rates or advances change on a settled permit.
 - Only a forester sets rates, and records or cancels an advance. No revision or advance is removed or rewritten, and a cancellation is final.
-- A number is issued once, and keeps its crew and permit. No load is removed, and no measurement is rewritten.
-- Only the administrator changes users. Only a forester sets up, issues, voids, cancels and settles. Only a scaler measures, and only the crew that has a load's ticket reports it. A load is created in no other way.
+- A number is issued once, has one crew at a time, and keeps its permit. No load is removed, and no measurement is rewritten.
+- A ticket changes crew only by a recorded handover, which names the crew that it left and the one that it went to. That happens 10 times at most, and never while it's void or on a load that isn't canceled. No handover is removed or rewritten.
+- A load that's canceled records the crew that has its ticket.
+- Only the administrator changes users. Only a forester sets up, issues, hands over, voids, cancels and settles. Only a scaler measures, and only the crew that has a load's ticket reports it. A load is created in no other way.
 - Only a forester or a scaler moves a load. A scaler never moves one that a crew has reported, or whose moves name anyone but scalers.
 - Each new `by` and `at` on a permit, ticket, load, revision of rates or advance is the signed-in caller and the time of the change.
 - A load changes ticket only by a recorded move, which names the ticket that it left and the one that it went to.
@@ -101,17 +106,18 @@ These hold for every route:
 
 These are proved of the functions behind the routes. They stop short of the handlers, which pass in the request and write the reply:
 - **Measuring.** A scaler's entry is accepted exactly when it repeats a revision, or is the next one for a load that's neither canceled nor settled, on an account that has room for its species. It has to give a number that the load has been on, or for a new load, an issued one with fewer than 100 loads. It's stored with the volumes that were sent, a new load is on the ticket that was sent, and no other load changes. Sending a revision that the load already has changes nothing. An entry gets `wrong_ticket` exactly when its id is that of a load that has never been on its number. The message is only tested.
-- **Reporting.** A crew's valid report is accepted, and is stored with its truck. A new load is on the ticket that was sent, and no other load changes.
+- **Reporting.** A crew's valid report is accepted, and is stored with its truck. A new load is on the ticket that was sent, and no other load changes. On another crew's number, all that's accepted is a crew's resend of its own report, if it has handed that number over, and that changes nothing.
 - **Issuing and voiding.** An accepted request gives each number in its range the permit and crew, or the reason, that was sent. Other tickets, and those that were already void, are left alone. A number that's on a load isn't voided.
+- **Handing over.** A forester's handover is accepted exactly when it has 1 to 10,000 numbers, the permit is open, the names are two different crews', and each number is on that permit, is `from`'s, is unused and has had fewer than 10 handovers. Each of those tickets then has the new crew and one more handover, and nothing else changes. No load passes from one crew to another, even a canceled one. Which refusal a request gets is only tested, as are the number that it names and that it saves none of the range.
 - **Moving and canceling.** A forester's new move is accepted exactly when the load is on `from`, isn't canceled and has fewer than 100 moves, `to` is unused, both permits are open, and the new one has room for its species. So is a scaler's, if the load is unreported and only scalers have moved it. Their new move of any other load gets 403. An accepted move is on the load's record, and sending one that's there changes nothing and never gets a scaler a 403. Which answer such a resend gets is only tested, as is which 409 a move gets. A load on an open permit can always be canceled. Neither changes another load.
 - **Settling.** A forester's request to settle an open permit is refused for its tickets exactly when some number isn't accounted for, and the refusal lists exactly those numbers. Otherwise it succeeds, unless the permit has unpriced wood and either rates or an uncanceled advance. That refusal names exactly each crew's unpriced species. That they're sorted is only tested.
-- **Rates and advances.** A forester's rates for a crew with a ticket on the permit are accepted exactly when they repeat a revision, which changes nothing, or are the next one on an open permit, which puts them in force. An advance for such a crew is accepted exactly when its id has that amount already, which changes nothing, or is new on an open permit where the crew has fewer than 1,000. It's stored with the amount that was sent, and can always be canceled while the permit is open. None of these changes anything else. Which 409 a refusal gets is only tested.
+- **Rates and advances.** A forester's rates are accepted exactly when they repeat a revision, which changes nothing, or are the next one on an open permit where the crew has a ticket, which puts them in force. An advance is accepted exactly when its id has that amount already, which changes nothing, or is new on an open permit where the crew has a ticket and fewer than 1,000 advances. It's stored with the amount that was sent, and can always be canceled while the permit is open. None of these changes anything else. Which 409 a refusal gets is only tested.
 - **Pay.** Given each crew's volumes and overruns, a slip has a line for just the crew's species, at its latest rates. A priced line whose overrun is from zero to its volume has the amount that the formula above gives, which is from zero to the full price. `earned` is the sum of the amounts, `advanced` counts each of the crew's uncanceled advances on the permit once, and `due` is the difference. The statement has the same three figures, for exactly the crews with a counted load, rates or any advance. The crews' overruns of a species add up to no more than the permit's excess. That a crew's overrun is the sum of its own loads' flags, and so within its volume, is only tested. So are the statement's totals and its `unpriced`, and a slip's lists of revisions and advances.
-- **Looking up a slip.** A forester is let through to that of any crew with a ticket on the permit, a crew to just its own, and nobody else to any. That no other reply gives away a crew's rates or advances is only tested.
+- **Looking up a slip.** A forester is let through to that of any crew with a ticket, rates or an advance on the permit, a crew to just its own, and nobody else to any. That no other reply gives away a crew's rates or advances is only tested.
 - **Statements.** Each measured load that isn't canceled is credited once, at its latest volumes, to the crew whose ticket it's on. The crews' volumes add up to what the permit has used, and name no species that it hasn't. The permit's balances have every species that it lists or has used, and what remains is what's allowed less what's used.
 - **Unreported and canceled loads.** The loads that are found for each of a statement's counts, and for its filter, are exactly the permit's loads of that kind. Counting them, paging them and combining filters are only tested.
 - **Overruns.** When all of a permit's loads are asked for together, a species' flags add up to the permit's excess. When only some are, they add up to no more than that. No flag is larger than its load's volume. Which loads get the flags is only tested, as is that a load has the same ones alone, on any page and under `only_overruns`.
-- **Looking up a load.** A forester or a scaler finds any load, and a crew just those that are on its tickets or that it reported. The administrator finds none.
+- **Looking up a load.** A forester or a scaler finds any load, and a crew just those that it reported, that are on its tickets and not canceled, or that were canceled while it had their ticket. The administrator finds none.
 - **Privacy.** Adding or changing another crew's load makes no difference to the load, the ticket or the refusal that a crew gets when it looks one up. Nor does it to the answer to a report, except to show that the id is in use. This leaves out overrun flags, the order of a ticket's loads, `GET /tickets` and changes to other crews' tickets, which are only tested.
 
 ## What's checked at run time
@@ -122,4 +128,4 @@ Sizes, ranges and reasons are checked as each request is read. The proof about o
 
 ## What's only tested
 
-Signing in, which roles may call each route that reads, the handlers and the JSON of replies, and that valid users, permits, blocks and voids are accepted. The tests also compare the server with a plain model that has two crews, compare a crew's replies with and without another crew's work, do the same for a crew and a scaler with another's rates and advances, race requests against each other, and inject crashes and disk faults while loads are measured and moved and advances are recorded. A script runs the built server on a permit with 100,000 tickets, 100 revisions of rates and 1,000 advances, and one in slow/, which is run by hand, on 400,000 loads.
+Signing in, which roles may call each route that reads, the handlers and the JSON of replies, and that valid users, permits, blocks and voids are accepted. The tests also compare the server with a plain model that has two crews, compare a crew's replies with and without another crew's work, do the same for a crew and a scaler with another's rates and advances, race requests against each other, and inject crashes and disk faults while loads are measured and moved and advances are recorded. One script runs the built server on a permit with 100,000 tickets, 100 revisions of rates and 1,000 advances, and another hands 10,000 tickets over 10 times. One in slow/, which is run by hand, takes it through 400,000 loads.
