@@ -86,6 +86,8 @@ A crew sees its own tickets, the loads that are on them, the loads that it repor
 
 The proofs take the store's library on trust. They say nothing of a request that panics or runs out of time or memory.
 
+Below, a load means the record under one id. So a truck that's entered under two ids counts as two loads, and a truck that nobody has reported or measured yet leaves its ticket unused. Overrun flags aren't part of that record: correcting, moving or canceling one load can change another's flags, and so another crew's pay.
+
 These hold for every route:
 - What a permit has used of each species is the sum of its loads' latest measurements, leaving out canceled loads.
 - A permit is settled only if each of its numbers is either measured and on one load, or voided and on none. After that, its tickets, loads and totals never change.
@@ -93,32 +95,35 @@ These hold for every route:
 - Only a forester sets rates, and records or cancels an advance. No revision or advance is removed or rewritten, and a cancellation is final.
 - A number is issued once, has one crew at a time, and keeps its permit. No load is removed, and no measurement is rewritten.
 - A ticket changes crew only by a recorded handover, which names the crew that it left and the one that it went to. That happens 10 times at most, and never while it's void or on a load that isn't canceled. No handover is removed or rewritten.
-- A load that's canceled records the crew that has its ticket.
+- A canceled load records which crew had its ticket then, and never changes again.
 - Only the administrator changes users. Only a forester sets up, issues, hands over, voids, cancels and settles. Only a scaler measures, and only the crew that has a load's ticket reports it. A load is created in no other way.
-- Only a forester or a scaler moves a load. A scaler never moves one that a crew has reported, or whose moves name anyone but scalers.
+- Only a forester or a scaler moves a load. A scaler never moves one that a crew has reported, or that a forester has moved.
 - Each new `by` and `at` on a permit, ticket, load, revision of rates or advance is the signed-in caller and the time of the change.
 - A load changes ticket only by a recorded move, which names the ticket that it left and the one that it went to.
 - A load gains no move or measurement after its hundredth.
-- A load goes last in the order for overruns when it's first measured. It keeps that place, and shares it with no other.
-- Once a permit's account has 1,000 species, it gains only those that the permit lists. A total that comes back to zero isn't kept.
+- A load goes last in the order for overruns when it's first measured. It keeps that place, even if it's moved to another permit, and shares it with no other.
+- Once a permit has used 1,000 species, it takes no new one that it doesn't list. A species whose total comes back to zero no longer counts toward that.
 - Each new void, move and cancellation has a reason that passes the test for a visible character. Which characters pass is only tested.
 - No write holds up the others while it works out overrun flags or a statement. Settling does hold them up while it checks tickets and looks for unpriced wood.
 
 These are proved of the functions behind the routes. They stop short of the handlers, which pass in the request and write the reply:
 - **Measuring.** A scaler's entry is accepted exactly when it repeats a revision, or is the next one for a load that's neither canceled nor settled, on an account that has room for its species. It has to give a number that the load has been on, or for a new load, an issued one with fewer than 100 loads. It's stored with the volumes that were sent, a new load is on the ticket that was sent, and no other load changes. Sending a revision that the load already has changes nothing. An entry gets `wrong_ticket` exactly when its id is that of a load that has never been on its number. The message is only tested.
-- **Reporting.** A crew's valid report is accepted, and is stored with its truck. A new load is on the ticket that was sent, and no other load changes. On another crew's number, all that's accepted is a crew's resend of its own report, if it has handed that number over, and that changes nothing.
+- **Reporting.** On a crew's own number, a new load is accepted exactly when the permit is open and that number has fewer than 100 loads. A load that's only been measured can be reported exactly when it's that crew's, has been on that number, and is neither canceled nor settled. The truck that was sent is stored, and can't be replaced. A new load is on the ticket that was sent, and no other load changes. On another crew's number, all that's accepted is a crew's resend of its own report, if it has handed that number over, and that changes nothing.
 - **Issuing and voiding.** An accepted request gives each number in its range the permit and crew, or the reason, that was sent. Other tickets, and those that were already void, are left alone. A number that's on a load isn't voided.
 - **Handing over.** A forester's handover is accepted exactly when it has 1 to 10,000 numbers, the permit is open, the names are two different crews', and each number is on that permit, is `from`'s, is unused and has had fewer than 10 handovers. Each of those tickets then has the new crew and one more handover, and nothing else changes. No load passes from one crew to another, even a canceled one. Which refusal a request gets is only tested, as are the number that it names and that it saves none of the range.
-- **Moving and canceling.** A forester's new move is accepted exactly when the load is on `from`, isn't canceled and has fewer than 100 moves, `to` is unused, both permits are open, and the new one has room for its species. So is a scaler's, if the load is unreported and only scalers have moved it. Their new move of any other load gets 403. An accepted move is on the load's record, and sending one that's there changes nothing and never gets a scaler a 403. Which answer such a resend gets is only tested, as is which 409 a move gets. A load on an open permit can always be canceled. Neither changes another load.
+- **Moving and canceling.** A forester's new move is accepted exactly when the load is on `from`, isn't canceled and has fewer than 100 moves, `to` is unused, both permits are open, and the new one has room for its species. So is a scaler's, if the load is unreported and only scalers have moved it. A scaler's new move of any other load gets 403. An accepted move is on the load's record, and sending one that's there changes nothing and never gets a scaler a 403. Which answer such a resend gets is only tested, as is which 409 a move gets. A forester can always cancel a load on an open permit. Neither a move nor a cancellation changes another load.
 - **Settling.** A forester's request to settle an open permit is refused for its tickets exactly when some number isn't accounted for, and the refusal lists exactly those numbers. Otherwise it succeeds, unless the permit has unpriced wood and either rates or an uncanceled advance. That refusal names exactly each crew's unpriced species. That they're sorted is only tested.
 - **Rates and advances.** A forester's rates are accepted exactly when they repeat a revision, which changes nothing, or are the next one on an open permit where the crew has a ticket, which puts them in force. An advance is accepted exactly when its id has that amount already, which changes nothing, or is new on an open permit where the crew has a ticket and fewer than 1,000 advances. It's stored with the amount that was sent, and can always be canceled while the permit is open. None of these changes anything else. Which 409 a refusal gets is only tested.
-- **Pay.** Given each crew's volumes and overruns, a slip has a line for just the crew's species, at its latest rates. A priced line whose overrun is from zero to its volume has the amount that the formula above gives, which is from zero to the full price. `earned` is the sum of the amounts, `advanced` counts each of the crew's uncanceled advances on the permit once, and `due` is the difference. The statement has the same three figures, for exactly the crews with a counted load, rates or any advance. The crews' overruns of a species add up to no more than the permit's excess. That a crew's overrun is the sum of its own loads' flags, and so within its volume, is only tested. So are the statement's totals and its `unpriced`, and a slip's lists of revisions and advances.
-- **Looking up a slip.** A forester is let through to that of any crew with a ticket, rates or an advance on the permit, a crew to just its own, and nobody else to any. That no other reply gives away a crew's rates or advances is only tested.
+- **Pay.** The arithmetic is proved, starting from each crew's volumes and overruns. A slip has a line for just the crew's species, at its latest rates. A priced line has the amount that the formula above gives, from zero to the full price, as long as its overrun is within its volume. `earned` is the sum of the amounts, `advanced` counts each of the crew's uncanceled advances on the permit once, and `due` is the difference. From the same wood, the statement gets the same three figures, for each crew with a counted load, rates or any advance. The crews' overruns of a species add up to no more than the permit's excess. The rest is only tested:
+  - that a slip and the statement both start from the volumes that are proved under Statements
+  - that a crew's overrun is the sum of its own loads' flags, and so within its volume
+  - the statement's totals and its `unpriced`, and a slip's lists of revisions and advances
+- **Looking up a slip.** A crew has a slip if it has a ticket, rates or an advance on the permit. A forester may read any slip, a crew just its own, and nobody else any. That no other reply gives away a crew's rates or advances is only tested.
 - **Statements.** Each measured load that isn't canceled is credited once, at its latest volumes, to the crew whose ticket it's on. The crews' volumes add up to what the permit has used, and name no species that it hasn't. The permit's balances have every species that it lists or has used, and what remains is what's allowed less what's used.
 - **Unreported and canceled loads.** The loads that are found for each of a statement's counts, and for its filter, are exactly the permit's loads of that kind. Counting them, paging them and combining filters are only tested.
-- **Overruns.** When all of a permit's loads are asked for together, a species' flags add up to the permit's excess. When only some are, they add up to no more than that. No flag is larger than its load's volume. Which loads get the flags is only tested, as is that a load has the same ones alone, on any page and under `only_overruns`.
+- **Overruns.** On a page that holds all of a permit's loads, which can be 1,000 at most, a species' flags add up to the permit's excess. On any other page they add up to no more than that, and that the pages together reach it is only tested. No flag is larger than its load's volume. Which loads get the flags is only tested, as is that a load has the same ones alone, on any page and under `only_overruns`.
 - **Looking up a load.** A forester or a scaler finds any load, and a crew just those that it reported, that are on its tickets and not canceled, or that were canceled while it had their ticket. The administrator finds none.
-- **Privacy.** Adding or changing another crew's load makes no difference to the load, the ticket or the refusal that a crew gets when it looks one up. Nor does it to the answer to a report, except to show that the id is in use. This leaves out overrun flags, the order of a ticket's loads, `GET /tickets` and changes to other crews' tickets, which are only tested.
+- **Privacy.** Adding or changing another crew's load makes no difference to the load, the ticket or the refusal that a crew gets when it looks one up. A report gets the same answer too, except that it shows whether the id is in use. This leaves out overrun flags, pay slips, the order of a ticket's loads, `GET /tickets` and changes to other crews' tickets, which are only tested.
 
 ## What's checked at run time
 
