@@ -37,6 +37,7 @@ type Step =
   | void(TicketNumber)
   | hand_over(TicketNumber, Crew?, RangeSize)
   | price(TicketNumber, Crew?, Priced)
+  | resend_prices(TicketNumber, Crew?)
   | advance(TicketNumber, Crew?, CheckNumber, Dollars)
   | stop(TicketNumber, Crew?, CheckNumber)
   | settle(TicketNumber)
@@ -118,6 +119,16 @@ fn Model.status_of_new_pay(self, permit: Str, crew: Crew) -> Int {
 fn send_entry(team: Team, id: Int, ticket: Int, scaled: Scaled, revision: Int) -> Reply {
   volumes = json.object().put("pine", 20 * scaled.pine).put("fir", 20 * scaled.fir).finish()
   scale(team.scaler, "L{id}", ticket, volumes, revision)
+}
+
+fn send_prices(team: Team, permit: Str, crew: Crew, priced: Priced, revision: Int) -> Reply {
+  terms = json
+    .object()
+    .object("rates", json.object().put("pine", priced.pine))
+    .put("other_rate", priced.other)
+    .put("overrun_percent", priced.percent)
+    .put("revision", revision)
+  set_rates(team.forester, permit, crew.name, terms.finish())
 }
 
 fn Model.take_step(edit self, team: Team, crews: [TestClient], step: Step) {
@@ -202,15 +213,17 @@ fn Model.take_step(edit self, team: Team, crews: [TestClient], step: Step) {
       (permit, crew) = (permit_of(ticket), payee else @crew_of(ticket))
       var account = @account(permit, crew)
       account.prices.push(priced)
-      terms = json
-        .object()
-        .object("rates", json.object().put("pine", priced.pine))
-        .put("other_rate", priced.other)
-        .put("overrun_percent", priced.percent)
-        .put("revision", account.prices.size)
       status = if account.prices.size > 100 { 400 } else { @status_of_new_pay(permit, crew) }
-      expect set_rates(team.forester, permit, crew.name, terms.finish()).status() == status
+      expect send_prices(team, permit, crew, priced, account.prices.size).status() == status
       if status == 201 { @accounts[(permit, crew)] = account }
+    }
+    :resend_prices(ticket, payee) => {
+      (permit, crew) = (permit_of(ticket), payee else @crew_of(ticket))
+      prices = @account(permit, crew).prices
+      for at, priced in prices {
+        reply = send_prices(team, permit, crew, priced, at + 1)
+        expect reply.status() == if at == prices.size - 1 { 200 } else { 409 }
+      }
     }
     :advance(ticket, payee, id, dollars) => {
       (permit, crew) = (permit_of(ticket), payee else @crew_of(ticket))
@@ -549,7 +562,9 @@ test "they agree on pay as an overrun passes between crews, before and after set
     :measure(2, none, heavy),
     :measure(3, none, heavy),
     :price(1, none, Priced { pine: 2, other: 1, percent: 7 }),
+    :price(5, none, Priced { ..pine_only, pine: 1 }),
     :price(5, none, pine_only),
+    :resend_prices(5, none),
     :move(2, 5, :mistyped, :sam),
     :cancel(1),
     :void(1),
@@ -560,6 +575,7 @@ test "they agree on pay as an overrun passes between crews, before and after set
     :settle(1),
     :restart,
     :price(1, none, pine_only),
+    :resend_prices(5, none),
     :advance(1, none, 2, 1),
     :stop(1, none, 1),
     :stop(5, none, 1),

@@ -53,6 +53,9 @@ pub fn set(
     identical(terms_in_force(state, permit, crew), some(terms))
   }
 
+  // A forester who is told that rates were accepted can rely on the crew being paid at them.
+  claim if succeeds { terms_in_force(state, permit, crew) == terms and result.1.terms == terms }
+
   claim identical(state, State { ..old state, rates: state.rates })
   claim state.rates.differs_only_at((old state).rates, (permit, crew))
 
