@@ -24,6 +24,7 @@
 18. No revision of a crew's rates and no advance is ever lost or rewritten. An advance can only be canceled, once.
 19. A ticket changes crew only by a forester's recorded handover, and 10 times at most.
 20. A handover shifts no delivered wood from one crew to another.
+21. Rates that get 200 or 201 are the ones in force, unless the request repeats an `idempotency-key`.
 
 ## Other rules
 - A load is known by an id that the crew and the mill can both read, such as the trucker's docket number. If they use two ids for one truck on one number, its ticket shows as a duplicate until a forester cancels one.
@@ -53,8 +54,8 @@
 - Loads use up an allowance in the order that they were first measured. Correcting, moving or canceling one can change the flags of later ones.
 - Money is read by its value, as a volume is, so 18.500 is taken as 18.50, and 18.505 gets 400.
 - Rates may price a species that the permit doesn't list. A revision replaces all of the last one, so a field that it leaves out goes back to its default.
-- Rates count as a resend if their values, with the defaults filled in, are that revision's. It doesn't matter which forester sends them, or in what order the species come. The same goes for an advance and its amount.
-- On a settled permit, rates that are neither a resend nor the next revision still get `wrong_revision`, and another amount under an advance's id still gets `id_taken`. `permit_settled` comes before `too_many_advances`.
+- Rates count as a resend if they give the latest revision, and their values, with the defaults filled in, are that revision's. It doesn't matter which forester sends them, or in what order the species come. The same goes for an advance and its amount.
+- On a settled permit, rates that are neither a resend of the latest revision nor the next one still get `wrong_revision`, and another amount under an advance's id still gets `id_taken`. `permit_settled` comes before `too_many_advances`.
 - Canceling an advance again gets 200 and keeps the first reason. One that was never recorded gets 404.
 - On the routes for pay, a wrong role's 403 comes first, then a bad body's 400, and then the 404 for a crew with no ticket on the permit.
 - Once a crew has handed over its last ticket on a permit, its rates and advances there can still be resent, an advance can be canceled, and another amount under its id gets `id_taken`.

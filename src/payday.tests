@@ -130,7 +130,7 @@ fn price_dees_wood(team: Team, dee: TestClient) {
   reduced = pay_slip(dee, "A", "dee")
   expect reduced.json_at("lines.pine.amount") == "1017.88"
   expect reduced.json_at("lines.oak.amount") == "0.00"
-  expect set_rates(fay, "A", "dee", first).status() == 200
+  expect refusal(set_rates(fay, "A", "dee", first)) == "409 wrong_revision"
   expect pay_slip(dee, "A", "dee").body == reduced.body
 
   expect scale(team.scaler, "L1", 101, `{"pine":30,"fir":10}`, revision: 2).status() == 201

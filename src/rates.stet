@@ -1,11 +1,11 @@
 // What a crew's wood earns on a permit. Rates name their revision, as a scaler's entries do, so a
-// late resend of old ones can't undo a change.
+// late resend of old ones can't undo a change. It's refused, since they're no longer in force.
 import error
 import json { Json }
 import server/saved_state { Tx }
 import ./loads { Outcome }
 import ./permits
-import ./scaling { Revision }
+import ./scaling { Revision, max_revisions }
 import ./state { State }
 import ./tickets
 import ./users { Role, Stamp }
@@ -41,7 +41,7 @@ pub fn set(
   terms: Terms,
 ) -> (Outcome, Rates) {
   spec earlier = revisions_of(old state, permit, crew)
-  spec is_resend = earlier.get(revision - 1)?.terms == terms
+  spec is_resend = revision == earlier.size and earlier.last()?.terms == terms
   claim succeeds
     == (tx.role == Role.forester.code
       and (is_resend
@@ -53,22 +53,34 @@ pub fn set(
     identical(terms_in_force(state, permit, crew), some(terms))
   }
 
+  claim if tx.role == Role.forester.code
+      and tickets.is_holder(old state, permit, crew)
+      and revision < earlier.size {
+    fails error.Error { status: 409, code: "wrong_revision", .. }
+  }
+
   // A forester who is told that rates were accepted can rely on the crew being paid at them.
-  claim if succeeds { terms_in_force(state, permit, crew) == terms and result.1.terms == terms }
+  claim if succeeds {
+    terms_in_force(state, permit, crew) == terms and result.1.terms == terms
+  }
 
   claim identical(state, State { ..old state, rates: state.rates })
   claim state.rates.differs_only_at((old state).rates, (permit, crew))
 
   stamp = users.act_as(tx, :forester)
   var history = state.rates.get((permit, crew)) else RateHistory {}
-  if history.revisions.get(revision - 1) is some(saved) and saved.terms == terms {
+  count = history.revisions.size
+  if revision == count and history.revisions.last() is some(saved) and saved.terms == terms {
     return (:resent, saved)
   }
 
   tickets.check_holder(state, permit, crew)
-  next = history.revisions.size + 1
-  if revision != next {
-    fail error.conflict("The next revision of these rates is {next}.", code: "wrong_revision")
+  if count >= max_revisions {
+    fail error.conflict("All 100 revisions of these rates are used.", code: "wrong_revision")
+  }
+
+  if revision != count + 1 {
+    fail error.conflict("The next revision of these rates is {count + 1}.", code: "wrong_revision")
   }
 
   permits.check_open(state, permit)

@@ -4,7 +4,7 @@ import ./scenes { add_user, refusal, set_rates, set_up, settle_permit, void_rang
 
 with scenarios
 
-test "rates take their next revision or a resend of a saved one, and nothing else" {
+test "rates take their next revision or a resend of the latest, and nothing else" {
   with_server(() => {
     fay = set_up().forester
     second = `{"revision":2,"rates":{"oak":0},"other_rate":100000,"overrun_percent":0}`
@@ -15,7 +15,6 @@ test "rates take their next revision or a resend of a saved one, and nothing els
     expect first.body.starts_with(
       `{"revision":1,"rates":{"pine":18.50,"fir":21.00},"other_rate":null,"overrun_percent":100,"set":{"by":"fay",`
     )
-    expect set_rates(fay, "A", "cal", second).status() == 201
     wait(1h)
 
     same =
@@ -27,11 +26,53 @@ test "rates take their next revision or a resend of a saved one, and nothing els
       `{"rates":{"pine":18.5}}`,
       `{"rates":{"pine":18.5,"fir":21},"other_rate":0}`,
       `{"rates":{"pine":18.5,"fir":21},"overrun_percent":99}`,
+    ] {
+      expect refusal(set_rates(fay, "A", "cal", other)) == "409 wrong_revision"
+    }
+
+    expect set_rates(fay, "A", "cal", second).status() == 201
+    for other in [
+      same,
       `{"rates":{"pine":18.5,"fir":21},"revision":2}`,
       `{"rates":{"pine":18.5,"fir":21},"revision":4}`,
     ] {
       expect refusal(set_rates(fay, "A", "cal", other)) == "409 wrong_revision"
     }
+  })
+}
+
+fn pine_at_20(revision: Int) -> Text { `{"rates":{"pine":20},"revision":` + "{revision}}" }
+
+test "a refusal names the next revision, until all 100 are used" {
+  with_server(() => {
+    fay = set_up().forester
+    for revision in 1..=99 {
+      expect set_rates(fay, "A", "cal", pine_at_20(revision)).status() == 201
+    }
+
+    expect set_rates(fay, "A", "cal", pine_at_20(1)).text_at("message")
+      == "The next revision of these rates is 100."
+    for status in [201, 200] {
+      expect set_rates(fay, "A", "cal", pine_at_20(100)).status() == status
+    }
+
+    for other in [pine_at_20(1), pine_at_20(99), `{"rates":{"pine":21},"revision":100}`] {
+      reply = set_rates(fay, "A", "cal", other)
+      expect refusal(reply) == "409 wrong_revision"
+      expect reply.text_at("message") == "All 100 revisions of these rates are used."
+    }
+  })
+}
+
+test "a repeat under an idempotency key gets its first reply, even after a later revision" {
+  with_server(() => {
+    fay = set_up().forester
+    keyed = fay.with_header("idempotency-key", "k1")
+    first = set_rates(keyed, "A", "cal", pine_at_20(1))
+    expect set_rates(fay, "A", "cal", `{"rates":{"pine":21},"revision":2}`).status() == 201
+
+    again = set_rates(keyed, "A", "cal", pine_at_20(1))
+    expect again.status() == 201 and again.body == first.body
   })
 }
 

@@ -10,7 +10,9 @@ import ./tickets { Number }
 import ./users { Role }
 import ./values { Id }
 
-pub type Revision = Int where 1 <= it <= 100
+pub const max_revisions = 100
+
+pub type Revision = Int where 1 <= it <= max_revisions
 
 pub data Entry is Json { ticket: Number, revision: Revision = 1, volumes: Volumes }
 
