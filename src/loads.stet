@@ -115,6 +115,14 @@ pub fn report(edit state: State, tx: Tx, id: Id, number: Number, truck: Truck) -
       and (result == :saved) == (found.haul is none)
   }
 
+  // A refusal that blamed the id would have the crew report its own truck under a new one.
+  claim (fails error.Error { status: 409, code: "wrong_ticket", .. })
+    == (tx.role == Role.crew.code
+      and (old state).tickets.row(number)?.crew == tx.user_id
+      and (old state).loads.row(id) is some(stored)
+      and (owner(old state, stored) == tx.user_id or stored.haul?.reported.by == tx.user_id)
+      and as_found(old state, id, number) is none)
+
   claim changes_only(state, old state, id)
   claim if (old state).tickets.row(number)?.crew != tx.user_id { identical(state, old state) }
 

@@ -142,8 +142,15 @@ fn Model.take_step(edit self, team: Team, crews: [TestClient], step: Step) {
       is_new = is_theirs and load.reporter is none and @may_change(load)
       is_resend = (is_theirs and load.reporter is not none)
         or (@givers(ticket).has(crew) and load.tickets.has(ticket) and load.reporter == crew)
-      expect haul(crews[Int(crew)], "L{id}", ticket).status()
+      reply = haul(crews[Int(crew)], "L{id}", ticket)
+      expect reply.status()
         == if is_new { 201 } else if is_resend { 200 } else if has_ticket { 409 } else { 422 }
+      if has_ticket and not load.is_seen_by(crew) {
+        expect refusal(reply) == "409 id_taken" and not reply.body.contains("{load.ticket()}")
+      } else if has_ticket and not load.tickets.has(ticket) {
+        expect refusal(reply) == "409 wrong_ticket" and reply.contains("ticket {load.ticket()}.")
+      }
+
       load.reporter = crew
       if is_new { @loads[id] = load }
     }
@@ -610,6 +617,14 @@ test "they agree as tickets that loads have left are handed over, with their cre
     :restart,
     :hand_over(4, none, 1),
   ])
+}
+
+test "they agree on a report by either crew on any number, wherever its load has been"
+    with scenarios {
+  first = each(Step.report(1, none, none), Step.measure(1, none, Scaled { pine: 1, fir: 0 }))
+  next = each(Step.move(1, 2, :mistyped, :fay), Step.move(1, 5, :mistyped, :fay), Step.cancel(1))
+  tickets: List<TicketNumber> = [5, 4, 3, 2, 1]
+  compare([first, next] + tickets.map(ticket => Step.report(1, ticket, none)))
 }
 
 test "they agree that a ticket changes hands 10 times at most" with scenarios {
