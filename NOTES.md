@@ -25,6 +25,7 @@
 19. A ticket changes crew only by a forester's recorded handover, and 10 times at most.
 20. A handover shifts no delivered wood from one crew to another.
 21. Rates that get 200 or 201 are the ones in force, unless the request repeats an `idempotency-key`.
+22. Of a load that a crew can't look up, a refusal shows only that its id is in use.
 
 ## Other rules
 - A load is known by an id that the crew and the mill can both read, such as the trucker's docket number. If they use two ids for one truck on one number, its ticket shows as a duplicate until a forester cancels one.
@@ -41,6 +42,7 @@
 - A ticket whose loads have all been canceled or moved away is unused, and can be handed over.
 - A crew's resend of its own report still gets 200 once that number has been handed over. Any other report that it sends on that number gets 422 `unknown_ticket`.
 - A handover whose `from` and `to` are the same gets 400 `same_crew`. A name that no user could have gets 400, as it does in a block. A crew whose token is revoked is still a crew.
+- A report's `wrong_ticket` comes before `permit_settled` and `load_canceled`, and doesn't depend on its truck.
 - A crew needn't report a load. A scaler may measure it anyway, and it counts the same.
 - A load on a number that was never issued is refused, since no permit is known for it. So is a new load on a settled permit.
 - A resent report or measurement gets the load as it is now, even once it's been corrected, moved, canceled or settled.

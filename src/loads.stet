@@ -82,8 +82,12 @@ pub fn unknown_ticket() -> error.Error {
   error.new(422, "That ticket number isn't known.", code: "unknown_ticket")
 }
 
+// This may be about a load that the crew can't look up, so it says the same of every load.
 fn id_taken() -> error.Error {
-  error.conflict("A different load has that id.", code: "id_taken")
+  error.conflict(
+    "That id is in use. Ask a forester before giving this truck another.",
+    code: "id_taken",
+  )
 }
 
 // Returns the load that has this id, whatever number it's on, or else a new one on `number`. That
@@ -136,7 +140,14 @@ pub fn report(edit state: State, tx: Tx, id: Id, number: Number, truck: Truck) -
   }
 
   var load = find_or_start(state, id, number)
-  if not (load.has_carried(number) and is_work_of(state, load, tx.user_id)) { fail id_taken() }
+  if not is_work_of(state, load, tx.user_id) { fail id_taken() }
+  if not load.has_carried(number) {
+    fail error.conflict(
+      "That load is on ticket {load.ticket}. If this is the same truck, it needs a move, not a new id.",
+      code: "wrong_ticket",
+    )
+  }
+
   if load.haul is some(haul) {
     if haul.truck != truck { fail id_taken() }
     return :resent

@@ -77,7 +77,8 @@ test "a report shows that another crew's load id is in use, and nothing about th
     for id in ["C1", "C2", "C3", "settled", "mistyped"] {
       reply = haul(dee, id, 10)
       expect reply.status() == 409
-      expect reply.body == `{"error":"id_taken","message":"A different load has that id."}`
+      expect reply.body
+        == `{"error":"id_taken","message":"That id is in use. Ask a forester before giving this truck another."}`
     }
   })
 }

@@ -36,7 +36,8 @@ fn mistype_a_number(team: Team, dee: TestClient) {
 
   taken = haul(dee, "D-77", 201)
   expect refusal(taken) == "409 id_taken"
-  expect taken.text_at("message") == "A different load has that id."
+  expect taken.text_at("message")
+    == "That id is in use. Ask a forester before giving this truck another."
   expect used(team, "A", "pine") == "30.000"
 }
 

@@ -25,7 +25,7 @@ test "a load's id can't be used for another load" {
   with_server(() => {
     cal = set_up().crew
     expect haul(cal, "L1", 1).status() == 201
-    expect refusal(haul(cal, "L1", 2)) == "409 id_taken"
+    expect refusal(haul(cal, "L1", 2)) == "409 wrong_ticket"
     expect refusal(cal.put("/loads/L1", `{"ticket":1,"truck":"another"}`)) == "409 id_taken"
   })
 }
