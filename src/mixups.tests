@@ -1,7 +1,8 @@
 // Follows mistakes that could pay a crew the wrong amount. Each step starts where the last ended.
-import server/scenarios { Reply, TestClient }
+import server/scenarios { Reply, TestClient, kill, start }
 import ./scenes {
-  add_user, haul, issue_block, pay_slip, refusal, scale, set_rates, with_server, move_load,
+  add_user, cancel_advance, haul, issue_block, move_load, pay_advance, pay_slip, refusal, scale,
+  send_handover, set_rates, settle_permit, void_range, with_server,
 }
 
 data People { fay: TestClient, fox: TestClient, sam: TestClient, cal: TestClient, dee: TestClient }
@@ -12,6 +13,8 @@ test "a mistake in rates, numbers or advances is refused or can be mended" with 
     mend_mistyped_rates(people)
     mend_a_mistyped_number(people)
     report_other_loads_ids(people)
+    pay_a_crew_that_has_left(people)
+    pass_a_ticket_through_a_crew(people)
   })
 }
 
@@ -89,4 +92,43 @@ fn report_other_loads_ids(people: People) {
   expect scale(sam, "L4", 104, `{"pine":5}`).status() == 201
   expect move_load(fay, "L4", 104, 106).status() == 200
   expect haul(cal, "L4", 104).body == taken.body
+}
+
+fn pay_a_crew_that_has_left(people: People) {
+  People { fay, cal, .. } = people
+  expect pay_advance(fay, "B", "cal", "CH-1", "2000").status() == 201
+  expect send_handover(fay, "B", "cal", "dee", 201, 202).status() == 204
+  expect cancel_advance(fay, "B", "cal", "CH-1").status() == 200
+  expect pay_advance(fay, "B", "cal", "CH-2", "200").status() == 201
+  expect set_rates(fay, "B", "cal", `{"rates":{"pine":20}}`).status() == 201
+  expect pay_slip(cal, "B", "cal").json_at("due") == "-200.00"
+  expect fay.get("/permits/B/statement").json_at("pay.crews.cal.due") == "-200.00"
+
+  expect void_range(fay, "B", 201, 202).status() == 204
+  expect settle_permit(fay, "B").status() == 200
+  expect refusal(pay_advance(fay, "B", "cal", "CH-9", "1")) == "409 permit_settled"
+
+  kill()
+  start([])
+  slip = pay_slip(cal, "B", "cal")
+  expect slip.json_at("final") == "true" and slip.json_at("due") == "-200.00"
+}
+
+fn pass_a_ticket_through_a_crew(people: People) {
+  People { fay, cal, dee, .. } = people
+  eve = add_user("eve", "crew")
+  expect send_handover(fay, "C", "cal", "dee", 301, 301).status() == 204
+  expect send_handover(fay, "C", "dee", "eve", 301, 301).status() == 204
+  for slip in [pay_slip(cal, "C", "cal"), pay_slip(dee, "C", "dee")] {
+    expect slip.status() == 200 and slip.json_at("due") == "0.00"
+  }
+
+  expect fay.get("/permits/C/statement").json_at("pay.crews") == `{}`
+  expect pay_advance(fay, "C", "dee", "CH-3", "300").status() == 201
+  expect fay.get("/permits/C/statement").json_at("pay.crews")
+    == `{"dee":{"earned":0.00,"advanced":300.00,"due":-300.00}}`
+
+  for reader in [fay, eve] { expect pay_slip(reader, "D", "eve").status() == 404 }
+  expect set_rates(fay, "D", "eve", `{"rates":{"pine":20}}`).status() == 404
+  expect pay_advance(fay, "D", "eve", "CH-4", "1").status() == 404
 }
