@@ -143,7 +143,7 @@ pub fn load_for(caller: SignedIn<Text>, state: State, id: Str) -> Load {
 // Another crew's pay gets 404, as if that crew had no ticket on the permit.
 pub fn PayReader.check_sees_pay(self, state: State, permit: Str, crew: Str) {
   claim succeeds
-    == ((tickets.is_holder(state, permit, crew) or pay.is_on_the_books(state, permit, crew))
+    == ((tickets.has_held(state, permit, crew) or pay.is_on_the_books(state, permit, crew))
       and if @caller.role == Role.crew.code {
         @caller.id == crew
       } else {

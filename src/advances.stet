@@ -138,7 +138,7 @@ spec fn cents_in(rows: SpecMap<(Text, Text, Text), Advance>, permit: Str, crew: 
 
 spec fn can_record(state: State, permit: Str, crew: Str, id: Str, amount: Amount) -> Bool {
   if state.advances.row((permit, crew, id)) is some(saved) { return saved.amount == amount }
-  if not tickets.is_holder(state, permit, crew) { return false }
+  if not tickets.has_held(state, permit, crew) { return false }
   permits.is_open(state, permit) and state.advances.count_under((permit, crew)) < 1_000
 }
 

@@ -48,6 +48,13 @@ pub fn hand_over(
     }
   }
 
+  // Nor does a crew lose its account on a permit, though it may be left with no ticket there.
+  claim if succeeds {
+    every id: Text, crew: Text {
+      if tickets.has_held(old state, id, crew) { tickets.has_held(state, id, crew) }
+    }
+  }
+
   handover = Handover { from, to, decided: users.act_as(tx, :forester) }
   tickets.check_range(first, last)
   if from == to {

@@ -88,8 +88,10 @@ fn Model.crew_of(self, ticket: Int) -> Crew {
   if ticket == 5 { :dee } else { :cal }
 }
 
-fn Model.has_ticket_on(self, permit: Str, crew: Crew) -> Bool {
-  [1, 2, 3, 4, 5].any(ticket => permit_of(ticket) == permit and @crew_of(ticket) == crew)
+fn Model.has_had_ticket_on(self, permit: Str, crew: Crew) -> Bool {
+  [1, 2, 3, 4, 5].any(ticket => {
+    permit_of(ticket) == permit and (@crew_of(ticket) == crew or @givers(ticket).has(crew))
+  })
 }
 
 fn Truckload.is_seen_by(self, crew: Crew) -> Bool { @crew == crew or @reporter == crew }
@@ -113,7 +115,7 @@ fn Model.account(self, permit: Str, crew: Crew) -> Account {
 }
 
 fn Model.status_of_new_pay(self, permit: Str, crew: Crew) -> Int {
-  if not @has_ticket_on(permit, crew) { 404 } else if @settled.has(permit) { 409 } else { 201 }
+  if not @has_had_ticket_on(permit, crew) { 404 } else if @settled.has(permit) { 409 } else { 201 }
 }
 
 fn send_entry(team: Team, id: Int, ticket: Int, scaled: Scaled, revision: Int) -> Reply {
@@ -426,7 +428,7 @@ fn Model.check_pay(self, team: Team, crews: [TestClient], permit: Str) {
   var all_earned = 0, all_advanced = 0
   for crew in Crew.all {
     slip = pay_slip(crews[Int(crew)], permit, crew.name)
-    if not (@has_ticket_on(permit, crew) or @accounts.has((permit, crew))) {
+    if not @has_had_ticket_on(permit, crew) {
       expect slip.status() == 404 and not statement.json_at("pay.crews").contains(crew.name)
       continue
     }

@@ -45,7 +45,7 @@ pub fn set(
   claim succeeds
     == (tx.role == Role.forester.code
       and (is_resend
-        or (tickets.is_holder(old state, permit, crew)
+        or (tickets.has_held(old state, permit, crew)
           and revision == earlier.size + 1
           and permits.is_open(old state, permit))))
   claim if is_resend { identical(state, old state) }
@@ -54,7 +54,7 @@ pub fn set(
   }
 
   claim if tx.role == Role.forester.code
-      and tickets.is_holder(old state, permit, crew)
+      and tickets.has_held(old state, permit, crew)
       and revision < earlier.size {
     fails error.Error { status: 409, code: "wrong_revision", .. }
   }

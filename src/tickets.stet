@@ -53,7 +53,7 @@ pub fn status(state: State, number: Int, ticket: Ticket) -> Status {
 
 // A crew gets new rates and advances on a permit only if it has a ticket there, even a void one.
 pub fn check_holder(state: State, permit: Str, crew: Str) {
-  claim succeeds == is_holder(state, permit, crew)
+  claim succeeds == has_held(state, permit, crew)
 
   if state.tickets.count_by(it => it.holder, (permit, crew)) == 0 { fail error.not_found() }
 }
@@ -161,8 +161,12 @@ pub spec fn is_measured(state: State, number: Int) -> Bool {
   }
 }
 
-pub spec fn is_holder(state: State, permit: Str, crew: Str) -> Bool {
+pub spec fn has_held(state: State, permit: Str, crew: Str) -> Bool {
   any number: Int {
-    state.tickets.row(number) is some(ticket) and ticket.permit == permit and ticket.crew == crew
+    state.tickets.row(number) is some(ticket) and ticket.permit == permit and has_had(ticket, crew)
   }
+}
+
+pub spec fn has_had(ticket: Ticket, crew: Str) -> Bool {
+  ticket.crew == crew or any handover in ticket.handovers { handover.from == crew }
 }
