@@ -1,8 +1,5 @@
 # Notes
 
-## Open questions
-- Should a crew that has handed over its last ticket on a permit still take new rates and advances there? For now they get 404, as for any crew with no ticket. Its slip stays if it has rates or an advance, since rule 15 needs that.
-
 ## Rules that must always hold
 1. A load's volumes come off one permit, exactly once, however often its entry is resent or corrected, whoever moves it and however often that's resent.
 2. A permit isn't settled while one of its numbers is neither measured nor voided with a reason, or is on two loads. The refusal names every such ticket.
@@ -59,7 +56,7 @@
 - Rates count as a resend if they give the latest revision, and their values, with the defaults filled in, are that revision's. It doesn't matter which forester sends them, or in what order the species come. The same goes for an advance and its amount.
 - On a settled permit, rates that are neither a resend of the latest revision nor the next one still get `wrong_revision`, and another amount under an advance's id still gets `id_taken`. `permit_settled` comes before `too_many_advances`.
 - Canceling an advance again gets 200 and keeps the first reason. One that was never recorded gets 404.
-- On the routes for pay, a wrong role's 403 comes first, then a bad body's 400, and then the 404 for a crew with no ticket on the permit.
-- Once a crew has handed over its last ticket on a permit, its rates and advances there can still be resent, an advance can be canceled, and another amount under its id gets `id_taken`.
+- On the routes for pay, a wrong role's 403 comes first, then a bad body's 400, and then the 404 for a crew that has never had a ticket on the permit.
+- A statement's `pay` lists a crew only if it has a counted load, rates or an advance, though any crew that has had a ticket has a slip.
 - Ids have 1 to 64 letters, digits, `-` and `_`. So do the names of users and species, in lower case.
 - The limits are 10,000 numbers in a request, 100,000 tickets on a permit, 100 loads on a ticket, 100 revisions of a load, and 50 species in a permit or an entry. A ticket number has up to 12 digits, a reason 500 characters and a truck 64. Of each species, a load may have 10,000 m³ and a permit a billion.

@@ -65,7 +65,7 @@ Volumes are cubic meters by species, to three places. Money has two. A list is `
 - **Overruns.** A load that doesn't fit is deducted in full. Its `overrun` has the part that didn't fit, and the permit's `remaining` goes below zero.
 - **Settlement.** A refusal is a 409 whose `tickets` has three lists of numbers: `unaccounted`, `duplicated` and `voided_but_used`. After that, a permit with any rates or any uncanceled advance gets 409 `rates_missing` while it has unpriced wood, and `unpriced` names each crew's species.
 - **Statements.** `unreported_loads` counts the permit's loads that are measured, not canceled, and reported by no crew. `canceled_loads` counts its canceled loads, measured or not. Neither blocks settlement or changes a crew's figures, so list those loads by their filters before you pay.
-- **Rates.** `rates` prices a cubic meter of 1 to 50 species, from 0 to 100,000, and `other_rate` prices the rest. Overrun wood earns `overrun_percent` of its price. The latest revision alone prices all of the crew's wood on the permit. The next one gets 201, up to 100, and a resend of the latest gets 200. Any other gets 409 `wrong_revision`, even a resend of an earlier one, and the message names the next revision or says that all 100 are used. Each route for pay gives 404 unless that crew has a ticket on that permit. One that has handed over its last ticket there keeps the rates and advances that it had, and its slip if it has either, but gets no new ones.
+- **Rates.** `rates` prices a cubic meter of 1 to 50 species, from 0 to 100,000, and `other_rate` prices the rest. Overrun wood earns `overrun_percent` of its price. The latest revision alone prices all of the crew's wood on the permit. The next one gets 201, up to 100, and a resend of the latest gets 200. Any other gets 409 `wrong_revision`, even a resend of an earlier one, and the message names the next revision or says that all 100 are used. Each route for pay gives 404 unless that crew has ever had a ticket on that permit. One that has handed over its last ticket there keeps its slip, and still takes rates and advances.
 - **Advances.** An advance is money already paid, from 0.01 to a billion. The client chooses its id, such as a check's number. A resend gets 200 and changes nothing, even once it's canceled, and another amount gets 409 `id_taken`. A crew can have 1,000 on a permit, counting canceled ones.
 - **Pay.** A slip's `lines` has each species' `volume`, `overrun`, `rate` and `amount`. The amount is rate × (volume − overrun + overrun × percent / 100), rounded once, to the cent, halves up. An unpriced species has a null rate and amount. `due` is `earned` less `advanced`, and may be negative. Pay follows corrections, moves and cancellations until the permit is settled, and is then `final`. A statement's `pay` has those three figures for each of its `crews`, their totals, and `unpriced`.
 
@@ -78,7 +78,7 @@ A crew sees its own tickets, the loads that are on them, the loads that it repor
 - **Overruns.** The flag on a crew's own load depends on every load that was measured before it on that permit. It shows whether the allowance has run out, and if the load partly fits, exactly how much was left and how that changes when earlier loads are corrected, moved or canceled. It doesn't show whose they were. A slip's `overrun` adds up those same flags.
 - **Moved loads.** A load that's moved to another crew's ticket is seen whole by that crew and by the one that reported it. That includes its truck, reporter, ticket numbers, permit, measurements and flags.
 - **Handovers.** A ticket shows the crew that has it all of its handovers, so that crew learns which others have had it, and when.
-- **Settlement.** A new report on a crew's own ticket gets 409 `permit_settled` once the permit is settled, and its slip becomes `final`. That shows that every crew's tickets on it were accounted for. If the crew has rates or an uncanceled advance, it also shows that all of the permit's wood has some price, but not what.
+- **Settlement.** A new report on a crew's own ticket gets 409 `permit_settled` once the permit is settled, and its slip becomes `final`, even if it has handed over all of its tickets there. That shows that every crew's tickets on it were accounted for. If the crew has rates or an uncanceled advance, it also shows that all of the permit's wood has some price, but not what.
 - **Reasons.** A crew reads whatever a forester or a scaler wrote about its tickets and loads.
 - **Timing.** Nothing checks what can be learned from how long a reply takes.
 
@@ -110,15 +110,15 @@ These are proved of the functions behind the routes. They stop short of the hand
 - **Measuring.** A scaler's entry is accepted exactly when it repeats a revision, or is the next one for a load that's neither canceled nor settled, on an account that has room for its species. It has to give a number that the load has been on, or for a new load, an issued one with fewer than 100 loads. It's stored with the volumes that were sent, a new load is on the ticket that was sent, and no other load changes. Sending a revision that the load already has changes nothing. An entry gets `wrong_ticket` exactly when its id is that of a load that has never been on its number. The message is only tested.
 - **Reporting.** On a crew's own number, a new load is accepted exactly when the permit is open and that number has fewer than 100 loads. A load that's only been measured can be reported exactly when it's that crew's, has been on that number, and is neither canceled nor settled. The truck that was sent is stored, and can't be replaced. A new load is on the ticket that was sent, and no other load changes. A report gets `wrong_ticket` exactly when it's on the crew's own number, and its id is that of a load that the crew may look up and that has never been on that number. The messages are only tested. On another crew's number, all that's accepted is a crew's resend of its own report, if it has handed that number over, and that changes nothing.
 - **Issuing and voiding.** An accepted request gives each number in its range the permit and crew, or the reason, that was sent. Other tickets, and those that were already void, are left alone. A number that's on a load isn't voided.
-- **Handing over.** A forester's handover is accepted exactly when it has 1 to 10,000 numbers, the permit is open, the names are two different crews', and each number is on that permit, is `from`'s, is unused and has had fewer than 10 handovers. Each of those tickets then has the new crew and one more handover, and nothing else changes. No load passes from one crew to another, even a canceled one. Which refusal a request gets is only tested, as are the number that it names and that it saves none of the range.
+- **Handing over.** A forester's handover is accepted exactly when it has 1 to 10,000 numbers, the permit is open, the names are two different crews', and each number is on that permit, is `from`'s, is unused and has had fewer than 10 handovers. Each of those tickets then has the new crew and one more handover, and nothing else changes. No load passes from one crew to another, even a canceled one, and no crew loses its slip. Which refusal a request gets is only tested, as are the number that it names and that it saves none of the range.
 - **Moving and canceling.** A forester's new move is accepted exactly when the load is on `from`, isn't canceled and has fewer than 100 moves, `to` is unused, both permits are open, and the new one has room for its species. So is a scaler's, if the load is unreported and only scalers have moved it. A scaler's new move of any other load gets 403. An accepted move is on the load's record, and sending one that's there changes nothing and never gets a scaler a 403. Which answer such a resend gets is only tested, as is which 409 a move gets. A forester can always cancel a load on an open permit. Neither a move nor a cancellation changes another load.
 - **Settling.** A forester's request to settle an open permit is refused for its tickets exactly when some number isn't accounted for, and the refusal lists exactly those numbers. Otherwise it succeeds, unless the permit has unpriced wood and either rates or an uncanceled advance. That refusal names exactly each crew's unpriced species. That they're sorted is only tested.
-- **Rates and advances.** A forester's rates are accepted exactly when they repeat the latest revision, which changes nothing, or are the next one on an open permit where the crew has a ticket. Either way, they're then the ones in force. An earlier revision gets `wrong_revision`. An advance is accepted exactly when its id has that amount already, which changes nothing, or is new on an open permit where the crew has a ticket and fewer than 1,000 advances. It's stored with the amount that was sent, and can always be canceled while the permit is open. None of these changes anything else. Which 409 any other refusal gets is only tested, as are the messages.
+- **Rates and advances.** A forester's rates are accepted exactly when they repeat the latest revision, which changes nothing, or are the next one on an open permit where the crew has ever had a ticket. Either way, they're then the ones in force. An earlier revision gets `wrong_revision`. An advance is accepted exactly when its id has that amount already, which changes nothing, or is new on an open permit where the crew has ever had a ticket, and has fewer than 1,000 advances. It's stored with the amount that was sent, and can always be canceled while the permit is open. None of these changes anything else. Which 409 any other refusal gets is only tested, as are the messages.
 - **Pay.** The arithmetic is proved, starting from each crew's volumes and overruns. A slip has a line for just the crew's species, at its latest rates. A priced line has the amount that the formula above gives, from zero to the full price, as long as its overrun is within its volume. `earned` is the sum of the amounts, `advanced` counts each of the crew's uncanceled advances on the permit once, and `due` is the difference. From the same wood, the statement gets the same three figures, for each crew with a counted load, rates or any advance. The crews' overruns of a species add up to no more than the permit's excess. The rest is only tested:
   - that a slip and the statement both start from the volumes that are proved under Statements
   - that a crew's overrun is the sum of its own loads' flags, and so within its volume
   - the statement's totals and its `unpriced`, and a slip's lists of revisions and advances
-- **Looking up a slip.** A crew has a slip if it has a ticket, rates or an advance on the permit. A forester may read any slip, a crew just its own, and nobody else any. That no other reply gives away a crew's rates or advances is only tested.
+- **Looking up a slip.** A crew has a slip exactly when it has a ticket on the permit, or has handed one over there. A forester may read any slip, a crew just its own, and nobody else any. That no other reply gives away a crew's rates or advances is only tested.
 - **Statements.** Each measured load that isn't canceled is credited once, at its latest volumes, to the crew whose ticket it's on. The crews' volumes add up to what the permit has used, and name no species that it hasn't. The permit's balances have every species that it lists or has used, and what remains is what's allowed less what's used.
 - **Unreported and canceled loads.** The loads that are found for each of a statement's counts, and for its filter, are exactly the permit's loads of that kind. Counting them, paging them and combining filters are only tested.
 - **Overruns.** On a page that holds all of a permit's loads, which can be 1,000 at most, a species' flags add up to the permit's excess. On any other page they add up to no more than that, and that the pages together reach it is only tested. No flag is larger than its load's volume. Which loads get the flags is only tested, as is that a load has the same ones alone, on any page and under `only_overruns`.

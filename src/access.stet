@@ -6,7 +6,6 @@ import server/auth
 import server/http { SignedIn }
 import server/verbs { NoDatabase }
 import ./loads { Load }
-import ./pay
 import ./state { database, State }
 import ./tickets { Ticket }
 import ./users { Role, admin_code }
@@ -140,10 +139,10 @@ pub fn load_for(caller: SignedIn<Text>, state: State, id: Str) -> Load {
   load
 }
 
-// Another crew's pay gets 404, as if that crew had no ticket on the permit.
+// Another crew's pay gets 404, as if that crew had never had a ticket on the permit.
 pub fn PayReader.check_sees_pay(self, state: State, permit: Str, crew: Str) {
   claim succeeds
-    == ((tickets.has_held(state, permit, crew) or pay.is_on_the_books(state, permit, crew))
+    == (tickets.has_held(state, permit, crew)
       and if @caller.role == Role.crew.code {
         @caller.id == crew
       } else {
@@ -152,8 +151,5 @@ pub fn PayReader.check_sees_pay(self, state: State, permit: Str, crew: Str) {
 
   is_own = @caller.role == Role.crew.code and @caller.id == crew
   if not (is_own or @caller.role == Role.forester.code) { fail error.not_found() }
-
-  // A crew that has handed over all of its tickets may still be on the statement.
-  if state.rates.has((permit, crew)) or state.advances.count_under((permit, crew)) > 0 { return }
-  tickets.check_holder(state, permit, crew)
+  tickets.check_has_held(state, permit, crew)
 }

@@ -76,7 +76,7 @@ pub fn record(
     return (:resent, saved)
   }
 
-  tickets.check_holder(state, permit, crew)
+  tickets.check_has_held(state, permit, crew)
   permits.check_open(state, permit)
   place = state.advances.count_under((permit, crew))
   if place >= max_advances {

@@ -114,10 +114,10 @@ test "a crew that hands over its last ticket keeps its advances, and its slip" {
 
     expect pay_advance(fay, "A", "cal", "CH-1", "70").status() == 200
     expect refusal(pay_advance(fay, "A", "cal", "CH-1", "5")) == "409 id_taken"
-    expect pay_advance(fay, "A", "cal", "new", "5").status() == 404
+    expect pay_advance(fay, "A", "cal", "new", "5").status() == 201
     expect cancel_advance(fay, "A", "cal", "CH-2").status() == 200
 
-    owed = "0.00 - 70.00 = -70.00"
+    owed = "0.00 - 75.00 = -75.00"
     expect figures(fay.get("/permits/A/statement"), "pay.crews.cal.") == owed
     for reader in [fay, team.crew] { expect figures(pay_slip(reader, "A", "cal")) == owed }
     expect figures(pay_slip(dee, "A", "dee")) == "0.00 - 0.00 = 0.00"
@@ -125,7 +125,7 @@ test "a crew that hands over its last ticket keeps its advances, and its slip" {
   })
 }
 
-test "a crew with no ticket left and no advance has a slip only if it has rates" {
+test "a crew with no ticket left takes new rates, and has a slip even with none" {
   with_server(() => {
     team = set_up()
     (fay, dee, _) = (team.forester, add_user("dee", "crew"), add_user("eve", "crew"))
@@ -134,8 +134,9 @@ test "a crew with no ticket left and no advance has a slip only if it has rates"
     expect send_handover(fay, "A", "dee", "eve", 1, 3).status() == 204
 
     expect set_rates(fay, "A", "cal", `{"rates":{"pine":18}}`).status() == 200
-    expect set_rates(fay, "A", "cal", `{"revision":2,"rates":{"pine":19}}`).status() == 404
-    expect pay_slip(team.crew, "A", "cal").int_at("revisions.size") == 1
-    expect pay_slip(dee, "A", "dee").status() == 404
+    expect set_rates(fay, "A", "cal", `{"revision":2,"rates":{"pine":19}}`).status() == 201
+    expect pay_slip(team.crew, "A", "cal").int_at("revisions.size") == 2
+    expect figures(pay_slip(dee, "A", "dee")) == "0.00 - 0.00 = 0.00"
+    expect pay_slip(dee, "B", "dee").status() == 404
   })
 }

@@ -215,7 +215,7 @@ spec fn is_payee(state: State, permit: Str, wood: Wood, crew: Str) -> Bool {
   wood.delivered.has(crew) or is_on_the_books(state, permit, crew)
 }
 
-pub spec fn is_on_the_books(state: State, permit: Str, crew: Str) -> Bool {
+spec fn is_on_the_books(state: State, permit: Str, crew: Str) -> Bool {
   state.rates.row((permit, crew)) is not none
     or any id: Text { state.advances.row((permit, crew, id)) is not none }
 }

@@ -188,7 +188,7 @@ fn leave_ticket_1_unused(team: Team) -> Reply {
   cancel_load(team.forester, "C2")
 }
 
-test "only a crew with a ticket on a permit can learn that it's been settled" {
+test "only a crew that has had a ticket on a permit can learn that it's been settled" {
   with_server(() => {
     team = set_up()
     dee = add_dee(team, "B")

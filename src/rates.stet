@@ -74,7 +74,7 @@ pub fn set(
     return (:resent, saved)
   }
 
-  tickets.check_holder(state, permit, crew)
+  tickets.check_has_held(state, permit, crew)
   if count >= max_revisions {
     fail error.conflict("All 100 revisions of these rates are used.", code: "wrong_revision")
   }

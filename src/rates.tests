@@ -107,7 +107,7 @@ test "rates that are out of range or finer than a cent are refused" {
   })
 }
 
-test "rates are only for a crew that has a ticket on the permit" {
+test "rates are only for a crew that has had a ticket on the permit" {
   with_server(() => {
     fay = set_up().forester
     for (permit, crew) in [("B", "cal"), ("missing", "cal"), ("A", "sam"), ("A", "ca")] {

@@ -44,13 +44,37 @@ UserIndexes is store.Indexes<Text, User> {
 pub data TicketIndexes {
   permit: store.Index<Text>,
   crew: store.Index<Text>,
-  holder: store.Index<(Text, Text)>,  // by permit and crew
+  holder: store.Index<(Text, Text)>,  // by permit, and each crew that has had it
 }
 
 TicketIndexes is store.Indexes<Int, Ticket> {
   fn add_keys(edit self, _number: Int, ticket: Ticket) {
+    claim every id: Text {
+      @permit.has(id) == ((old @permit).has(id) or id == ticket.permit)
+    }
+
+    claim every name: Text {
+      @crew.has(name) == ((old @crew).has(name) or name == ticket.crew)
+    }
+
+    claim every id: Text, name: Text {
+      @holder.has((id, name))
+        == ((old @holder).has((id, name))
+          or (id == ticket.permit and tickets.has_had(ticket, name)))
+    }
+
     @permit.add(ticket.permit)
     @crew.add(ticket.crew)
+    for at, handover in ticket.handovers {
+      invariant every id: Text, name: Text {
+        @holder.has((id, name))
+          == ((old @holder).has((id, name))
+            or (id == ticket.permit and any done in ticket.handovers[..at] { done.from == name }))
+      }
+
+      @holder.add((ticket.permit, handover.from))
+    }
+
     @holder.add((ticket.permit, ticket.crew))
   }
 }

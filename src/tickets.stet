@@ -51,8 +51,9 @@ pub fn status(state: State, number: Int, ticket: Ticket) -> Status {
   if revisions == 0 { :in_transit } else { :measured }
 }
 
-// A crew gets new rates and advances on a permit only if it has a ticket there, even a void one.
-pub fn check_holder(state: State, permit: Str, crew: Str) {
+// A crew has a slip, rates and advances on a permit only if it has ever had a ticket there, even
+// one that's void or that it has handed over.
+pub fn check_has_held(state: State, permit: Str, crew: Str) {
   claim succeeds == has_held(state, permit, crew)
 
   if state.tickets.count_by(it => it.holder, (permit, crew)) == 0 { fail error.not_found() }
