@@ -13,8 +13,10 @@ test "a mistake in rates, numbers or advances is refused or can be mended" with 
     mend_mistyped_rates(people)
     mend_a_mistyped_number(people)
     report_other_loads_ids(people)
+    correct_a_load_that_changed_crew(people)
     pay_a_crew_that_has_left(people)
     pass_a_ticket_through_a_crew(people)
+    enter_loads_on_their_old_numbers(people)
   })
 }
 
@@ -94,6 +96,11 @@ fn report_other_loads_ids(people: People) {
   expect haul(cal, "L4", 104).body == taken.body
 }
 
+fn correct_a_load_that_changed_crew(people: People) {
+  expect_refusal(scale(people.sam, "L4", 104, `{"pine":6}`, revision: 2), "409 wrong_ticket", 106)
+  expect scale(people.sam, "L4", 106, `{"pine":6}`, revision: 2).status() == 201
+}
+
 fn pay_a_crew_that_has_left(people: People) {
   People { fay, cal, .. } = people
   expect pay_advance(fay, "B", "cal", "CH-1", "2000").status() == 201
@@ -131,4 +138,22 @@ fn pass_a_ticket_through_a_crew(people: People) {
   for reader in [fay, eve] { expect pay_slip(reader, "D", "eve").status() == 404 }
   expect set_rates(fay, "D", "eve", `{"rates":{"pine":20}}`).status() == 404
   expect pay_advance(fay, "D", "eve", "CH-4", "1").status() == 404
+}
+
+fn enter_loads_on_their_old_numbers(people: People) {
+  People { fay, sam, cal, .. } = people
+  expect haul(cal, "L7", 401).status() == 201 and move_load(fay, "L7", 401, 402).status() == 200
+  expect scale(sam, "L7", 401, `{"pine":40}`).status() == 201
+  expect send_handover(fay, "D", "cal", "dee", 401, 401).status() == 204
+  expect scale(sam, "L7", 401, `{"pine":40}`).status() == 200
+  expect_refusal(scale(sam, "L7", 401, `{"pine":30}`, revision: 2), "409 wrong_ticket", 402)
+  expect scale(sam, "L7", 402, `{"pine":30}`, revision: 2).status() == 201
+
+  expect haul(cal, "L8", 403).status() == 201 and move_load(fay, "L8", 403, 404).status() == 200
+  expect send_handover(fay, "D", "cal", "dee", 403, 403).status() == 204
+  refused = scale(sam, "L8", 403, `{"pine":40}`)
+  expect_refusal(refused, "409 wrong_ticket", 404)
+  expect refused.text_at("message").contains("If this is the same truck, give that number.")
+  expect fay.get("/loads/L8").json_at("measurements") == "[]"
+  expect fay.get("/permits/D").json_at("species.pine.used") == "30.000"
 }
