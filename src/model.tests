@@ -159,7 +159,7 @@ fn Model.take_step(edit self, team: Team, crews: [TestClient], step: Step) {
     :measure(id, given, scaled) => {
       var load = @load(id, given)
       ticket = given else load.ticket()
-      is_allowed = load.tickets.has(ticket) and @may_change(load)
+      is_allowed = load.tickets.has(ticket) and @may_change(load) and @crew_of(ticket) == load.crew
       load.entries.push(scaled)
       status = send_entry(team, id, ticket, scaled, load.entries.size).status()
       if load.entries.size > 100 {
@@ -627,6 +627,21 @@ test "they agree on a report by either crew on any number, wherever its load has
   next = each(Step.move(1, 2, :mistyped, :fay), Step.move(1, 5, :mistyped, :fay), Step.cancel(1))
   tickets: List<TicketNumber> = [5, 4, 3, 2, 1]
   compare([first, next] + tickets.map(ticket => Step.report(1, ticket, none)))
+}
+
+test "they agree on an entry that gives an old number, whichever crew has it by then"
+    with scenarios {
+  spare: TicketNumber = each(2, 4, 5)
+  light = Scaled { pine: 1, fir: 0 }
+  compare([
+    :report(1, none, none),
+    :move(1, spare, :mistyped, :fay),
+    :measure(1, 1, light),
+    :hand_over(1, none, 1),
+    :measure(1, 1, light),
+    :measure(1, none, light),
+    :resend(1),
+  ])
 }
 
 test "they agree that a ticket changes hands 10 times at most" with scenarios {

@@ -42,6 +42,12 @@ pub fn measure(edit state: State, tx: Tx, id: Id, entry: Entry) -> Outcome {
 
   claim succeeds == (tx.role == Role.scaler.code and is_valid(old state, id, entry))
 
+  // No crew is paid for wood that came in under another crew's number.
+  claim if succeeds and result == :saved {
+    state.loads.row(id) is some(saved)
+      and loads.owner(state, saved) == state.tickets.row(entry.ticket)?.crew
+  }
+
   // A refusal that blamed the id would have the scaler enter the same truck under a new one.
   claim (fails error.Error { status: 409, code: "wrong_ticket", .. })
     == (tx.role == Role.scaler.code
