@@ -23,6 +23,7 @@
 20. A handover shifts no delivered wood from one crew to another.
 21. Rates that get 200 or 201 are the ones in force, unless the request repeats an `idempotency-key`.
 22. Of a load that a crew can't look up, a refusal shows only that its id is in use.
+23. A measurement, when saved, is credited to the crew that has the number it gives.
 
 ## Other rules
 - A load is known by an id that the crew and the mill can both read, such as the trucker's docket number. If they use two ids for one truck on one number, its ticket shows as a duplicate until a forester cancels one.
@@ -47,7 +48,7 @@
 - A resent move gets 200 if it's the load's latest, and 409 otherwise. That's so for a scaler or a forester, whoever made it.
 - A scaler may move a load that another scaler entered or moved. If a new move needs a forester, the 403 comes before any 409 or 422.
 - Sending a permit or a block again gets 409, unless the request repeats its `idempotency-key` header.
-- A load may move to another crew's ticket or another open permit. Its volumes and its credit on the statement go with it. Entries may still give its old number, and the crew that reported it still sees it.
+- A load may move to another crew's ticket or another open permit. Its volumes and its credit on the statement go with it. The crew that reported it still sees it.
 - A crew's volumes on a statement leave out any species that it has delivered none of, even one that was entered as 0.
 - A species that a permit doesn't list has an allowance of 0, so all of it is an overrun.
 - Loads use up an allowance in the order that they were first measured. Correcting, moving or canceling one can change the flags of later ones.

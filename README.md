@@ -60,6 +60,7 @@ Volumes are cubic meters by species, to three places. Money has two. A list is `
 
 - **Resends and corrections.** The client chooses a load's id, such as its docket number. A new entry gets 201, and one that's already saved gets 200 and changes nothing. A correction has the next `revision`, and replaces all of the load's volumes. Any other entry gets 409.
 - **Mistyped numbers.** A scaler's entry with a number that its load has never been on gets 409 `wrong_ticket`, which names the load's ticket. So does a crew's report on its own number, if the crew may look that load up. If it's the same truck, the load has to be moved. A report of any other load's id, or with another truck, gets 409 `id_taken`, and the crew should ask a forester before giving the truck another id. A scaler may move a load that no crew has reported and no forester has moved. Their new move of any other gets 403 `wrong_role`, and they have to ask a forester. The service can't tell that two ids on two numbers are one truck, so one that's entered again under a new id is deducted and credited twice, and the permit can settle that way.
+- **Old numbers.** An entry may give a number that its load has been moved off, while that number's crew is the crew of the load's ticket. Otherwise it can't show whose truck it is. So one that would have been saved gets 409 `wrong_ticket`, which names the ticket to give if it's the same truck. A resend still gets 200.
 - **Duplicates.** A second load on a number is recorded and deducted, and the ticket becomes `duplicated`. If both trucks are real, a forester moves one to an unused ticket. If one truck was entered twice, they cancel one record, which gives its volumes back. A move with the same `from`, `to` and `reason` as an earlier one counts as a resend, so to make it again, give another reason. A load takes 100 moves at most.
 - **Handovers.** A forester hands a range of up to 10,000 unused tickets `from` one crew `to` another, whole or not at all. They're then the new crew's to see and use, and it's paid for the wood that's hauled on them. A ticket's `crew` is the one that has it now, and its `handovers` has each `from`, `to` and `decided`, oldest first. The refusals come in this order: 400 for a bad range or the same crew twice, 404 or 409 `permit_settled` for the permit, and 422 `unknown_crew`. Then the lowest number that can't be handed over is named, with the first that applies of 422 `unknown_ticket`, 409 `wrong_crew`, 409 `ticket_in_use` if it's void or on a load, and 409 `too_many_handovers` if it has had 10. Sending a handover again is a new request, unless it repeats its `idempotency-key` header.
 - **Overruns.** A load that doesn't fit is deducted in full. Its `overrun` has the part that didn't fit, and the permit's `remaining` goes below zero.
@@ -107,7 +108,7 @@ These hold for every route:
 - No write holds up the others while it works out overrun flags or a statement. Settling does hold them up while it checks tickets and looks for unpriced wood.
 
 These are proved of the functions behind the routes. They stop short of the handlers, which pass in the request and write the reply:
-- **Measuring.** A scaler's entry is accepted exactly when it repeats a revision, or is the next one for a load that's neither canceled nor settled, on an account that has room for its species. It has to give a number that the load has been on, or for a new load, an issued one with fewer than 100 loads. It's stored with the volumes that were sent, a new load is on the ticket that was sent, and no other load changes. Sending a revision that the load already has changes nothing. An entry gets `wrong_ticket` exactly when its id is that of a load that has never been on its number. The message is only tested.
+- **Measuring.** A scaler's entry is accepted exactly when it repeats a revision, or is the next one for a load that's neither canceled nor settled, on an account that has room for its species. It has to give a number that the load has been on, or for a new load, an issued one with fewer than 100 loads. Unless it's a repeat, that number's crew has to be the load's, so a measurement is credited to the crew that has the number it gives when it's saved. It's stored with the volumes that were sent, a new load is on the ticket that was sent, and no other load changes. Sending a revision that the load already has changes nothing. An entry gets `wrong_ticket` exactly when its id is that of a load that has never been on its number, or when only that number's crew keeps it from being saved. The messages are only tested.
 - **Reporting.** On a crew's own number, a new load is accepted exactly when the permit is open and that number has fewer than 100 loads. A load that's only been measured can be reported exactly when it's that crew's, has been on that number, and is neither canceled nor settled. The truck that was sent is stored, and can't be replaced. A new load is on the ticket that was sent, and no other load changes. A report gets `wrong_ticket` exactly when it's on the crew's own number, and its id is that of a load that the crew may look up and that has never been on that number. The messages are only tested. On another crew's number, all that's accepted is a crew's resend of its own report, if it has handed that number over, and that changes nothing.
 - **Issuing and voiding.** An accepted request gives each number in its range the permit and crew, or the reason, that was sent. Other tickets, and those that were already void, are left alone. A number that's on a load isn't voided.
 - **Handing over.** A forester's handover is accepted exactly when it has 1 to 10,000 numbers, the permit is open, the names are two different crews', and each number is on that permit, is `from`'s, is unused and has had fewer than 10 handovers. Each of those tickets then has the new crew and one more handover, and nothing else changes. No load passes from one crew to another, even a canceled one, and no crew loses its slip. Which refusal a request gets is only tested, as are the number that it names and that it saves none of the range.

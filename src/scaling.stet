@@ -50,9 +50,7 @@ pub fn measure(edit state: State, tx: Tx, id: Id, entry: Entry) -> Outcome {
 
   // A refusal that blamed the id would have the scaler enter the same truck under a new one.
   claim (fails error.Error { status: 409, code: "wrong_ticket", .. })
-    == (tx.role == Role.scaler.code
-      and (old state).loads.row(id) is not none
-      and loads.as_found(old state, id, entry.ticket) is none)
+    == (tx.role == Role.scaler.code and has_wrong_ticket(old state, id, entry))
 
   // A new load is on the ticket that was sent. One that was here only gains the measurement.
   claim if succeeds and state.loads.row(id) is some(saved) {
@@ -86,6 +84,7 @@ pub fn measure(edit state: State, tx: Tx, id: Id, entry: Entry) -> Outcome {
     :next => {
       loads.check_changeable(state, load)
       ledger.check_room(state, load.permit, entry.volumes)
+      check_same_crew(state, load, entry.ticket)
       if load.measurements.is_empty() {
         state.last_arrival += 1
         load.arrival = state.last_arrival
@@ -98,16 +97,39 @@ pub fn measure(edit state: State, tx: Tx, id: Id, entry: Entry) -> Outcome {
   }
 }
 
+// An entry on an old number that's another crew's may be that crew's own truck, with the same id.
+fn check_same_crew(state: State, load: Load, number: Number) {
+  if state.tickets.get(number)?.crew != state.tickets.get(load.ticket)?.crew {
+    fail error.conflict(
+      "That load is on ticket {load.ticket}. If this is the same truck, give that number. A new id is only for another truck.",
+      code: "wrong_ticket",
+    )
+  }
+}
+
 // ## What the claims say
 
-// An entry repeats one of its load's revisions, or is the next for a load that can still change,
-// on an account that has room for its species.
+// An entry repeats one of its load's revisions, or is the next and gives a number of its crew's.
 spec fn is_valid(state: State, id: Str, entry: Entry) -> Bool {
   load = loads.as_found(state, id, entry.ticket) else return false
   if load.measurements.get(entry.revision - 1) is some(earlier) {
     return earlier.volumes == entry.volumes
   }
 
+  can_be_next(state, load, entry) and has_crews_number(state, load, entry)
+}
+
+spec fn has_wrong_ticket(state: State, id: Str, entry: Entry) -> Bool {
+  load = loads.as_found(state, id, entry.ticket) else return state.loads.row(id) is not none
+  can_be_next(state, load, entry) and not has_crews_number(state, load, entry)
+}
+
+spec fn has_crews_number(state: State, load: Load, entry: Entry) -> Bool {
+  state.tickets.row(entry.ticket)?.crew == loads.owner(state, load)
+}
+
+// It's the next revision of a load that can still change, on an account with room for its species.
+spec fn can_be_next(state: State, load: Load, entry: Entry) -> Bool {
   entry.revision == load.measurements.size + 1
     and loads.can_change(state, load)
     and ledger.has_room(state, load.permit, entry.volumes)

@@ -1,7 +1,8 @@
 import tasks
 import server/scenarios
 import ./scenes {
-  add_user, cancel_load, haul, move_load, refusal, scale, set_up, ticket_status, used, with_server,
+  add_user, cancel_load, haul, move_load, refusal, scale, send_handover, set_up, ticket_status,
+  used, with_server,
 }
 
 with scenarios
@@ -67,6 +68,33 @@ test "an entry with a number that its load has never been on is told where the l
     }
 
     expect team.forester.get("/loads/L1").body == before and used(team, "A", "pine") == "0.000"
+  })
+}
+
+test "an entry on another crew's number gets any other refusal first" {
+  with_server(() => {
+    (team, _) = (set_up(), add_user("dee", "crew"))
+    expect scale(team.scaler, "L1", 1, `{"pine":30}`).status() == 201
+    expect move_load(team.forester, "L1", 1, 2).status() == 200
+    expect send_handover(team.forester, "A", "cal", "dee", 1, 1).status() == 204
+
+    expect refusal(scale(team.scaler, "L1", 1, `{"pine":31}`)) == "409 wrong_revision"
+    expect cancel_load(team.forester, "L1").status() == 200
+    expect refusal(scale(team.scaler, "L1", 1, `{"pine":31}`, revision: 2)) == "409 load_canceled"
+  })
+}
+
+test "an entry on an old number that races its handover is either saved or refused" {
+  with_server(() => {
+    (team, _) = (set_up(), add_user("dee", "crew"))
+    expect haul(team.crew, "L1", 1).status() == 201
+    expect move_load(team.forester, "L1", 1, 2).status() == 200
+    statuses = simulate(only: [], () => tasks.map_index(2, i => match i {
+      0 => scale(team.scaler, "L1", 1, `{"pine":30}`).status()
+      else => send_handover(team.forester, "A", "cal", "dee", 1, 1).status()
+    }))
+
+    expect statuses == if used(team, "A", "pine") == "0.000" { [409, 204] } else { [201, 204] }
   })
 }
 
