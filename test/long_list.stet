@@ -44,14 +44,18 @@ fn Mill.fill(self, permit: Str, allowed: Volumes, first: Int) {
   }
 }
 
-fn Mill.list(self, permit: Str, only_overruns: Bool) -> List<Listed> {
-  var loads = List<Listed>(), cursor = ""
-  started = Clock.monotonic()
+// If there's a `busy_from`, a load from that ticket on is corrected before each page, to the
+// volumes that it had.
+fn Mill.list(self, permit: Str, only_overruns: Bool, busy_from: Int? = none) -> List<Listed> {
+  var loads = List<Listed>(), cursor = "", spent = 0s
   loop {
+    if busy_from is some(first) { @scale(first + loads.size, 2, of_each(7)) }
+    started = Clock.monotonic()
     path: Url = "/permits/{permit}/loads?only_overruns={only_overruns}&from={cursor}"
     page = call(@forester, "GET", path, "", 200).root().decode<Page>()
     loads.append(page.items)
-    if Clock.monotonic() - started >= time_limit {
+    spent += Clock.monotonic() - started
+    if spent >= time_limit {
       panic("only {loads.size} of {permit}'s loads were listed in time")
     }
 
@@ -90,11 +94,36 @@ fn flag_half_of_the_loads(mill: Mill) {
   })
 }
 
+// Each species runs out at a place of its own, from the first load to none, and entries go on.
+fn flag_loads_from_every_place(mill: Mill) {
+  first = 200_001
+  fitting = Map.of_pairs([("pine", 0), ("fir", 1), ("oak", 4), ("ash", 9), ("elm", 10)])  // blocks
+  allowed: Volumes = Map.of(all_species, species => {
+    (copy species, Volume(7 * block_size * (fitting.get(species) else 0) + 3))
+  })
+
+  mill.fill("G", allowed, first)
+  for (only_overruns, busy_from) in [(false, first), (true, first + 1)] {
+    check_flags(mill.list("G", only_overruns, busy_from), load_count, ticket => {
+      var flags = Volumes()
+      for species, blocks in fitting {
+        place = ticket - first - blocks * block_size
+        if place >= 0 {
+          flags[species] = if place == 0 { 4 } else { 7 }
+        }
+      }
+
+      flags
+    })
+  }
+}
+
 fn main() {
   server = start()
   mill = Mill { forester: add_user("forester"), scaler: add_user("scaler") }
   _ = add_user("crew")
   flag_the_first_load(mill)
   flag_half_of_the_loads(mill)
+  flag_loads_from_every_place(mill)
   if exec.stop(server, :term, 10s) is not :exited(0) { panic("the server didn't stop cleanly") }
 }
