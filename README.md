@@ -56,7 +56,7 @@ This takes a permit from start to finish:
 | Forester, crew or scaler | `GET /tickets/:number`, `/loads/:id` | A crew sees only its own |
 | Anyone | `GET /healthz` | |
 
-Volumes are cubic meters by species, to three places. Money has two. A list is `{"items":[…],"next":…}`, and takes `?limit=` and `?from=`, which is the last page's `next`. An error is `{"error":"code","message":"…"}`.
+Volumes are cubic meters by species, to three places. Money has two. A list is `{"items":[…],"next":…}`, and takes `?limit=` and `?from=`, which is the last page's `next`. A garbled `from` gives the first page, and no error. An error is `{"error":"code","message":"…"}`.
 
 - **Resends and corrections.** The client chooses a load's id, such as its docket number. A new entry gets 201, and one that's already saved gets 200 and changes nothing. A correction has the next `revision`, and replaces all of the load's volumes. Any other entry gets 409.
 - **Mistyped numbers.** A scaler's entry with a number that its load has never been on gets 409 `wrong_ticket`, which names the load's ticket. So does a crew's report on its own number, if the crew may look that load up. If it's the same truck, the load has to be moved. A report of any other load's id, or with another truck, gets 409 `id_taken`, and the crew should ask a forester before giving the truck another id. A scaler may move a load that no crew has reported and no forester has moved. Their new move of any other gets 403 `wrong_role`, and they have to ask a forester. The service can't tell that two ids on two numbers are one truck, so one that's entered again under a new id is deducted and credited twice, and the permit can settle that way.
@@ -69,6 +69,8 @@ Volumes are cubic meters by species, to three places. Money has two. A list is `
 - **Rates.** `rates` prices a cubic meter of 1 to 50 species, from 0 to 100,000, and `other_rate` prices the rest. Overrun wood earns `overrun_percent` of its price. The latest revision alone prices all of the crew's wood on the permit. The next one gets 201, up to 100, and a resend of the latest gets 200. Any other gets 409 `wrong_revision`, even a resend of an earlier one, and the message names the next revision or says that all 100 are used. Each route for pay gives 404 unless that crew has ever had a ticket on that permit. One that has handed over its last ticket there keeps its slip, and still takes rates and advances.
 - **Advances.** An advance is money already paid, from 0.01 to a billion. The client chooses its id, such as a check's number. A resend gets 200 and changes nothing, even once it's canceled, and another amount gets 409 `id_taken`. A crew can have 1,000 on a permit, counting canceled ones.
 - **Pay.** A slip's `lines` has each species' `volume`, `overrun`, `rate` and `amount`. The amount is rate × (volume − overrun + overrun × percent / 100), rounded once, to the cent, halves up. An unpriced species has a null rate and amount. `due` is `earned` less `advanced`, and may be negative. Pay follows corrections, moves and cancellations until the permit is settled, and is then `final`. A statement's `pay` has those three figures for each of its `crews`, their totals, and `unpriced`.
+
+To flag a page of loads quickly, the server keeps subtotals in memory, and works them out at each start. They take little room, unless dozens of permits take loads in turn, when they can add a quarter to the memory that the loads need.
 
 A slip or a statement works out the wood of all of a permit's crews, in 1 GiB at most. That's enough for 2,000 crews with 1,000 species each. With 5,000 such crews it gets 507, though the permit still settles.
 
@@ -90,7 +92,7 @@ The proofs take the store's library on trust. They say nothing of a request that
 Below, a load means the record under one id. So a truck that's entered under two ids counts as two loads, and a truck that nobody has reported or measured yet leaves its ticket unused. Overrun flags aren't part of that record: correcting, moving or canceling one load can change another's flags, and so another crew's pay.
 
 These hold for every route:
-- What a permit has used of each species is the sum of its loads' latest measurements, leaving out canceled loads.
+- What a permit has used of each species is the sum of its loads' latest measurements, leaving out canceled loads. The subtotals that flags are found from stay the sums of their loads, too.
 - A permit is settled only if each of its numbers is either measured and on one load, or voided and on none. After that, its tickets, loads and totals never change.
 - A permit with any rates or any uncanceled advance is settled only if each crew's latest rates price all of its counted wood. No rates or advances change on a settled permit.
 - Only a forester sets rates, and records or cancels an advance. No revision or advance is removed or rewritten, and a cancellation is final.
@@ -122,16 +124,16 @@ These are proved of the functions behind the routes. They stop short of the hand
 - **Looking up a slip.** A crew has a slip exactly when it has a ticket on the permit, or has handed one over there. A forester may read any slip, a crew just its own, and nobody else any. That no other reply gives away a crew's rates or advances is only tested.
 - **Statements.** Each measured load that isn't canceled is credited once, at its latest volumes, to the crew whose ticket it's on. The crews' volumes add up to what the permit has used, and name no species that it hasn't. The permit's balances have every species that it lists or has used, and what remains is what's allowed less what's used.
 - **Unreported and canceled loads.** The loads that are found for each of a statement's counts, and for its filter, are exactly the permit's loads of that kind. Counting them, paging them and combining filters are only tested.
-- **Overruns.** On a page that holds all of a permit's loads, which can be 1,000 at most, a species' flags add up to the permit's excess. On any other page they add up to no more than that, and that the pages together reach it is only tested. No flag is larger than its load's volume. Which loads get the flags is only tested, as is that a load has the same ones alone, on any page and under `only_overruns`.
+- **Overruns.** A load is flagged with exactly the part that doesn't fit in what the loads measured before it left of the allowance, whether it's read alone or on a page. So no flag is larger than its load's volume, and a species' flags add up to the permit's excess. This rests on the rules above about totals, subtotals and the order. Rebuilding the subtotals is proved to make them right, but that it's done at each start is only tested. So are which loads `only_overruns` lists, and how long a list takes.
 - **Looking up a load.** A forester or a scaler finds any load, and a crew just those that it reported, that are on its tickets and not canceled, or that were canceled while it had their ticket. The administrator finds none.
 - **Privacy.** Adding or changing another crew's load makes no difference to the load, the ticket or the refusal that a crew gets when it looks one up. A report gets the same answer too, except that it shows whether the id is in use. This leaves out overrun flags, pay slips, the order of a ticket's loads, `GET /tickets` and changes to other crews' tickets, which are only tested.
 
 ## What's checked at run time
 
-The rules for every route are also checked at each change, which is refused if it breaks one. The exceptions are the one about holding up others, and the three that are about every row: that the totals add up, that a permit is accounted for and priced when it settles, and that no two loads share a place in the order. Rows that were saved before a rule was written aren't checked against it.
+The rules for every route are also checked at each change, which is refused if it breaks one. The exceptions are the one about holding up others, and those that are about every row: that the totals and subtotals add up, that a permit is accounted for and priced when it settles, and that no two loads share a place in the order. Rows that were saved before a rule was written aren't checked against it.
 
-Sizes, ranges and reasons are checked as each request is read. The proof about overruns rests on a check, made on every call, that the store's index doesn't give a flagged load twice.
+Sizes, ranges and reasons are checked as each request is read.
 
 ## What's only tested
 
-Signing in, which roles may call each route that reads, the handlers and the JSON of replies, and that valid users, permits, blocks and voids are accepted. The tests also compare the server with a plain model that has two crews, compare a crew's replies with and without another crew's work, do the same for a crew and a scaler with another's rates and advances, race requests against each other, and inject crashes and disk faults while loads are measured and moved and advances are recorded. One script runs the built server on a permit with 100,000 tickets, 100 revisions of rates and 1,000 advances, and another hands 10,000 tickets over 10 times. One in slow/, which is run by hand, takes it through 400,000 loads.
+Signing in, which roles may call each route that reads, the handlers and the JSON of replies, and that valid users, permits, blocks and voids are accepted. The tests also compare the server with a plain model that has two crews, compare a crew's replies with and without another crew's work, do the same for a crew and a scaler with another's rates and advances, race requests against each other, and inject crashes and disk faults while loads are measured and moved and advances are recorded. One script runs the built server on a permit with 100,000 tickets, 100 revisions of rates and 1,000 advances, another hands 10,000 tickets over 10 times, and a third times the lists of three overrun permits of 100,000 loads. One in slow/, which is run by hand, takes it through 400,000 loads.

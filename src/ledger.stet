@@ -5,6 +5,7 @@ import json { Json }
 import ./loads { Load, Volumes }
 import ./permits { Permit }
 import ./state { State, Totals }
+import ./subtotals
 import ./values { CubicMeters }
 
 // Entries may name any species, and a reply about a permit or a load reads all of its totals.
@@ -74,11 +75,17 @@ pub fn check_room(state: State, permit: Str, volumes: Volumes) {
 
 // Saves a load, after giving back whatever its earlier version took.
 pub fn save_load(edit state: State, id: Str, take load: Load) {
+  proof subtotals.all_add_up(state)
   if state.loads.get(id) is some(earlier) and earlier.volumes() is some(volumes) {
     add_volumes(edit state.used, earlier.permit, volumes, -1)
+    subtotals.add(edit state.subtotals, state.permits, earlier, -1)
   }
 
-  if load.volumes() is some(volumes) { add_volumes(edit state.used, load.permit, volumes, 1) }
+  if load.volumes() is some(volumes) {
+    add_volumes(edit state.used, load.permit, volumes, 1)
+    subtotals.add(edit state.subtotals, state.permits, load, 1)
+  }
+
   state.loads.put(id, load)
 }
 

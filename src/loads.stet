@@ -185,12 +185,13 @@ pub spec fn can_change(state: State, load: Load) -> Bool {
   load.canceled is none and permits.is_open(state, load.permit)
 }
 
-// Leaves out the totals and `last_arrival`, which `State.rules` ties to the loads.
+// Leaves out the totals, subtotals and `last_arrival`, which `State.rules` ties to the loads.
 pub spec fn changes_only(after: State, before: State, id: Str) -> Bool {
   identical(after, State {
     ..before,
     loads: after.loads,
     used: after.used,
+    subtotals: after.subtotals,
     last_arrival: after.last_arrival,
   })
     and every other: Text {

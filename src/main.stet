@@ -7,6 +7,7 @@ import settings
 import system
 import server/config
 import server/http
+import server/rules
 import server/saved_state
 import ./access
 import ./overruns
@@ -18,13 +19,13 @@ import ./routes/tickets
 import ./routes/users
 import ./state { database }
 import ./statement
+import ./subtotals
 
 const min_admin_token_bytes = 16
 
-// These may read all of a permit's loads. A change would hold up every other writer meanwhile, and
+// These may read many of a permit's loads. A change would hold up every other writer meanwhile, and
 // is refused if it takes too long.
-claim before overruns.of_loads(_, _, _, _) inside saved_state.Database.read { true }
-claim before overruns.flagged_loads(_, _) inside saved_state.Database.read { true }
+claim before overruns.cutoffs(_, _, _) inside saved_state.Database.read { true }
 claim before overruns.by_crew(_, _) inside saved_state.Database.read { true }
 claim before statement.by_crew(_, _) inside saved_state.Database.read { true }
 
@@ -51,6 +52,11 @@ pub fn main() {
   // Check the settings first, since opening the data may upgrade it, and that can't be undone.
   http_config.validate(host)
   with saved_state.Store = database.open() {
+    database.change(rules.no_caller(), (state, tx) => {
+      tx.allow_when_full()
+      subtotals.rebuild(edit state)
+    })
+
     cores.each(config.core_count(port), _ => {
       http.serve(
         host,

@@ -5,8 +5,9 @@ part proofs/overruns
 
 import ./ledger { owed_liters }
 import ./loads { Load, Volumes }
-import ./proofs/sums { total }
+import ./proofs/sums
 import ./state { State }
+import ./subtotals { batch_of, batch_size }
 import ./values { CubicMeters }
 
 // By species. It's empty for a load that fits.
@@ -31,29 +32,8 @@ fn excess_of(state: State, id: Str) -> Overrun {
   excess
 }
 
-// The part of the excess that a load accounts for, once the later loads' parts have come off.
-fn share_of(excess: Overrun, volumes: Volumes) -> Overrun {
-  proved require is_positive(excess)
-  claim every species: Text {
-    liters(result, species) == share_liters(excess, volumes, species)
-  }
-
-  var share = Overrun()
-  for species, volume in volumes {
-    invariant every other: Text {
-      liters(share, other)
-        == if _rest.has(other) { 0 } else { share_liters(excess, volumes, other) }
-    }
-
-    if volume > 0 and excess.get(species) is some(left) { share[species] = min(volume, left) }
-  }
-
-  share
-}
-
-// Takes that part off, and returns whether there was any. Most of the loads in a walk aren't shown,
-// so this doesn't build their shares.
-fn remove_share(edit excess: Overrun, volumes: Volumes) -> Bool {
+// Takes off the part of the excess that a load accounts for.
+fn remove_share(edit excess: Overrun, volumes: Volumes) {
   proved require is_positive(excess)
   claim is_positive(excess)
   claim every species: Text {
@@ -61,7 +41,6 @@ fn remove_share(edit excess: Overrun, volumes: Volumes) -> Bool {
       == liters(old excess, species) - share_liters(old excess, volumes, species)
   }
 
-  var has_share = false
   for species, volume in volumes {
     invariant is_positive(excess)
     invariant every other: Text {
@@ -71,12 +50,9 @@ fn remove_share(edit excess: Overrun, volumes: Volumes) -> Bool {
     }
 
     edit left = excess.get(species) else continue
-    if volume > 0 { has_share = true }
     left -= volume
     if left <= 0 { _ = excess.swap_remove(species) }
   }
-
-  has_share
 }
 
 fn counted_volumes(load: Load) -> Volumes {
@@ -85,87 +61,181 @@ fn counted_volumes(load: Load) -> Volumes {
   load.volumes() else panic("only a load that counts is in the index of arrivals")
 }
 
-pub fn of_load(state: State, id: Str, load: Load) -> Overrun {
-  arrival = load.arrival else return Overrun()
-  of_loads(state, load.permit, Set.of([copy id]), arrival).get(id) else Overrun()
-}
+// Where a species' allowance ran out. The load that arrived there is over by `part`, and each later
+// one by all that it has.
+pub data Cutoff { arrival: Int, part: CubicMeters }
 
-// Returns the overruns of some of a permit's loads, by id. Those that fit are left out, and so are
-// those that arrived before `since`.
-pub fn of_loads(state: State, permit: Str, ids: Set<Text>, since: Int = 0) -> Map<Text, Overrun> {
-  claim are_within_loads(result, state, permit)
-  claim every species: Text {
-    flagged_liters(result, species) <= excess_liters(state, permit, species)
-  }
+const before_every_load = Cutoff { arrival: 0, part: 0 }
 
-  claim if ledger.is_balanced(state)
-      and is_in_order(state)
-      and asks_for_all(state, permit, ids, since) {
-    every species: Text {
-      flagged_liters(result, species) == excess_liters(state, permit, species)
-    }
-  }
+// For each species that a permit is over on.
+pub type Cutoffs = Map<Text, Cutoff>
 
-  var overruns = Map<Text, Overrun>(), excess = excess_of(state, permit)
-  spec is_whole =
-    ledger.is_balanced(state) and is_in_order(state) and asks_for_all(state, permit, ids, since)
-  spec var unread = state.loads.contents()
-  proof all_loads_cover(excess, state, permit)
+// These only hold for the loads that arrived at `since` or later, which for a new load saves
+// reading any others.
+pub fn cutoffs(state: State, permit: Str, since: Int = 0) -> Cutoffs {
+  claim if is_sound(state) { are_cutoffs(result, state, permit, since) }
 
-  // The excess belongs to the last loads, so going backward usually reads few or none.
-  for row in state.loads.all_by(it => it.arrival).under(permit).from((permit, since)).reversed() {
-    invariant is_positive(excess)
-    invariant are_within_loads(overruns, state, permit)
-    invariant is_split(overruns, excess, state, permit, is_whole)
-    invariant if is_whole { covers(unread, excess, permit) }
-    invariant every id: Text {
-      unread.get(id) is none or identical(unread.get(id), state.loads.row(id))
+  var found = Cutoffs()
+  listed = subtotals.listed_species(state.permits, permit)
+  excesses = excess_of(state, permit)
+  for species, excess in excesses {
+    invariant every other: Text {
+      found.has(other) == (excesses.has(other) and not _rest.has(other))
     }
 
-    invariant every id: Text {
-      if state.loads.row(id) is some(load) and is_walked(load, permit, since) and unread.has(id) {
-        _rest.rows_left().get(id) is not none
+    invariant every other: Text {
+      if is_sound(state) and found.get(other) is some(cutoff) {
+        is_cutoff(cutoff, state, permit, other, since)
       }
     }
 
-    if excess.is_empty() { return overruns }
-    id = row.key()
-    spec load = row.value()
-    volumes = row.read(counted_volumes)
-    prove identical(state.loads.row(id), some(load)) and load.permit == permit
-    prove every species: Text {
-      (volumes.get(species)?.units else 0) == owed_liters(load, permit, species)
+    proof starts_at_nothing(state, permit, species, 0)
+    proof only_grows(state, permit, species, 0, max(1, since))
+    found[species] = if listed.find_where(name => name == species) is some(at) {
+      find_cutoff(state, permit, species, at, excess, since)
+    } else {
+      before_every_load
     }
-
-    if ids.has(id) {
-      if overruns.has(id) { panic("a load is in this index once") }
-      share = share_of(excess, volumes)
-      if not share.is_empty() { overruns[id] = share }
-    }
-
-    spec earlier = excess
-    _ = remove_share(edit excess, volumes)
-    proof still_covers(unread, id, load, earlier, excess, permit)
-    spec unread = unread.without(id)
   }
 
-  prove if is_whole {
-    every species: Text { liters(excess, species) == 0 }
-  } by {
-    none_is_left(unread, excess, state, permit)
-  }
-
-  overruns
+  found
 }
 
-pub fn flagged_loads(state: State, permit: Str) -> Set<Text> {
-  var ids = Set<Text>(), excess = excess_of(state, permit)
-  for row in state.loads.all_by(it => it.arrival).under(permit).reversed() {
-    if excess.is_empty() { break }
-    if remove_share(edit excess, row.read(counted_volumes)) { ids.add(row.key()) }
+// The excess belongs to the last loads, so this counts back from them, a batch at a time.
+// `at` is the species' position in a subtotal.
+fn find_cutoff(
+  state: State,
+  permit: Str,
+  species: Str,
+  at: Int,
+  excess: CubicMeters,
+  since: Int,
+) -> Cutoff {
+  proved require subtotals.species_at(state.permits, permit, at) is some(name) and name == species
+  proved require 0 < excess.units == excess_liters(state, permit, species)
+  claim if is_sound(state) { is_cutoff(result, state, permit, species, since) }
+
+  var left = excess
+  (first, last) = (batch_of(since), batch_of(state.last_arrival))
+  spec var end = last + 1
+  proof ends_at_used(state, permit, species, end * batch_size)
+  rows = state.subtotals.all().under(permit).from((permit, first)).through((permit, last))
+  for row in rows.reversed() {
+    invariant left > 0
+    invariant if is_sound(state) {
+      left.units == excess_before(state, permit, species, end * batch_size)
+    }
+
+    invariant every key: (Text, Int) {
+      if _rest.rows_left().has(key) { key.0 == permit and first <= key.1 < end }
+    }
+
+    invariant every other: Int {
+      if first <= other < end and state.subtotals.row((permit, other)) is not none {
+        _rest.rows_left().has((permit, other))
+      }
+    }
+
+    batch = row.key().1
+    taken = row.read(subtotal => subtotal[at])
+    prove taken.units == subtotals.liters(state.subtotals, permit, batch, at)
+    prove has_no_batches(state, permit, batch + 1, end)
+    proof passes_no_batches(state, permit, species, batch + 1, end)
+    proof passes_a_batch(state, permit, species, at, batch)
+    spec end = batch
+    if taken >= left {
+      cutoff = find_in_batch(state, permit, species, left, batch)
+      proof only_grows(state, permit, species, cutoff.arrival + 1, since)
+      return cutoff
+    }
+
+    left -= taken
   }
 
-  ids
+  prove has_no_batches(state, permit, min(first, end), end)
+  proof passes_no_batches(state, permit, species, min(first, end), end)
+  proof only_grows(state, permit, species, min(first, end) * batch_size, max(1, since))
+  proof starts_at_nothing(state, permit, species, 0)
+  before_every_load
+}
+
+fn find_in_batch(
+  state: State,
+  permit: Str,
+  species: Str,
+  excess: CubicMeters,
+  batch: Int,
+) -> Cutoff {
+  spec is_rest = is_in_order(state)
+    and 0 < excess.units == excess_before(state, permit, species, (batch + 1) * batch_size)
+  claim if is_rest {
+    excess_before(state, permit, species, result.arrival) <= 0
+      and 0 < result.part.units == excess_before(state, permit, species, result.arrival + 1)
+  }
+
+  var left = excess
+  for arrival in reverse batch * batch_size..(batch + 1) * batch_size {
+    invariant if is_rest {
+      0 < left.units == excess_before(state, permit, species, arrival)
+    }
+
+    taken = taken_at(state, permit, species, arrival)
+    if taken >= left { return Cutoff { arrival, part: left } }
+    left -= taken
+  }
+
+  panic("a subtotal is the sum of its batch's loads")
+}
+
+// The volume of the permit's load that has this place, if there is one.
+fn taken_at(state: State, permit: Str, species: Str, arrival: Int) -> CubicMeters {
+  claim if is_in_order(state) {
+    taken_before(state, permit, species, arrival + 1)
+      == taken_before(state, permit, species, arrival) + result.units
+  }
+
+  for row in state.loads.all_with_key(it => it.arrival, (permit, arrival)) {
+    proof passes_a_load(state, permit, species, row.key())
+    return row.read(load => load.measurements.last()?.volumes.get(species) else 0)
+  }
+
+  proof passes_a_gap(state, permit, species, arrival, arrival + 1)
+  0
+}
+
+pub fn flags(found: Cutoffs, load: Load) -> Overrun {
+  claim every species: Text {
+    liters(result, species) == liters_under(found, load, species)
+  }
+
+  var overrun = Overrun()
+  (arrival, latest) =
+    (load.arrival else return overrun, load.measurements.last() else return overrun)
+  if load.canceled is not none { return overrun }
+  for species, volume in latest.volumes {
+    invariant every other: Text {
+      liters(overrun, other) == if _rest.has(other) { 0 } else { liters_under(found, load, other) }
+    }
+
+    if volume > 0 and found.get(species) is some(cutoff) and arrival >= cutoff.arrival {
+      overrun[species] = if arrival == cutoff.arrival { cutoff.part } else { volume }
+    }
+  }
+
+  overrun
+}
+
+pub fn of_load(state: State, id: Str, load: Load) -> Overrun {
+  claim if is_sound(state) and identical(state.loads.row(id), some(load)) {
+    every species: Text {
+      liters(result, species) == overrun_liters(state, load, species)
+    }
+  }
+
+  arrival = load.arrival else return Overrun()
+  found = cutoffs(state, load.permit, since: arrival)
+  proof cutoffs_give_overruns(found, state, id, load, arrival)
+  flags(found, load)
 }
 
 // Adds up the flags of the loads that are on each crew's tickets.
@@ -177,13 +247,13 @@ pub fn by_crew(state: State, permit: Str) -> Map<Text, Overrun> {
 
   var crews = Map<Text, Overrun>(), excess = excess_of(state, permit)
   for row in state.loads.all_by(it => it.arrival).under(permit).reversed() {
-    invariant is_split(crews, excess, state, permit, true)
+    invariant is_split(crews, excess, state, permit)
 
     if excess.is_empty() { return crews }
     (number, volumes) = row.read(stored => (stored.ticket, counted_volumes(stored)))
     ticket = state.tickets.get(number) else panic("a load is on an issued ticket")
     add_share(edit crews.get_or_insert(ticket.crew, Overrun()), excess, volumes)
-    _ = remove_share(edit excess, volumes)
+    remove_share(edit excess, volumes)
   }
 
   crews
@@ -221,27 +291,96 @@ spec fn share_liters(excess: Overrun, volumes: Volumes, species: Str) -> Int {
 }
 
 spec fn excess_liters(state: State, permit: Str, species: Str) -> Int {
-  allowed = state.permits.row(permit)?.allowed.get(species)?.units else 0
-  max(ledger.used_liters(state, permit, species) - allowed, 0)
+  max(ledger.used_liters(state, permit, species) - allowed_liters(state, permit, species), 0)
+}
+
+spec fn allowed_liters(state: State, permit: Str, species: Str) -> Int {
+  state.permits.row(permit)?.allowed.get(species)?.units else 0
+}
+
+spec fn liters_before(load: Load, permit: Str, species: Str, place: Int) -> Int {
+  if load.arrival is some(arrival) and arrival < place {
+    owed_liters(load, permit, species)
+  } else {
+    0
+  }
+}
+
+// What the loads that arrived before this place have taken off the permit.
+spec fn taken_before(state: State, permit: Str, species: Str, place: Int) -> Int {
+  state.loads.sum(load => liters_before(load, permit, species, place))
+}
+
+spec fn excess_before(state: State, permit: Str, species: Str, place: Int) -> Int {
+  taken_before(state, permit, species, place) - allowed_liters(state, permit, species)
+}
+
+// The part of a load that doesn't fit in what the earlier ones left of the allowance.
+spec fn overrun_liters(state: State, load: Load, species: Str) -> Int {
+  arrival = load.arrival else return 0
+  room = max(-excess_before(state, load.permit, species, arrival), 0)
+  max(owed_liters(load, load.permit, species) - room, 0)
+}
+
+// `flag` gives each of the permit's loads its overrun of this species, and any other load 0.
+spec fn gives_overruns(
+  flag: pure fn(Load) -> Int,
+  state: State,
+  permit: Str,
+  species: Str,
+) -> Bool {
+  every id: Text {
+    if state.loads.row(id) is some(load) {
+      flag(load) == if load.permit == permit { overrun_liters(state, load, species) } else { 0 }
+    }
+  }
+}
+
+// Every change keeps these true.
+spec fn is_sound(state: State) -> Bool {
+  ledger.is_balanced(state) and is_in_order(state) and subtotals.are_right(state)
+}
+
+// A page's cutoffs flag a load with just what doesn't fit, as `of_load` does. Nothing calls this.
+pub fn flags_are_overruns(state: State, id: Text) -> ProofOnly<Bool> {
+  claim if is_sound(state) { result }
+
+  load = state.loads.get(id) else return proof_only(true)
+  found = cutoffs(state, load.permit)
+  listed = flags(found, load)
+  proof cutoffs_give_overruns(found, state, id, load, 0)
+  proof_only(
+    every species: Text {
+      liters(listed, species) == overrun_liters(state, load, species)
+    }
+  )
+}
+
+// No load is blamed for more than it took off the permit.
+pub proof fn overruns_are_within_loads(state: State, load: Load, species: Str) {
+  claim 0 <= overrun_liters(state, load, species) <= owed_liters(load, load.permit, species)
+}
+
+// Between them, a permit's loads are blamed for exactly the amount that it's over by.
+pub proof fn overruns_add_up(state: State, permit: Str, species: Str, flag: pure fn(Load) -> Int) {
+  require is_sound(state), gives_overruns(flag, state, permit, species)
+  claim state.loads.sum(flag) == excess_liters(state, permit, species)
+
+  end = state.last_arrival + 1
+  add_up_before(state, permit, species, flag, end)
+  ends_at_used(state, permit, species, end)
+  sums.same_amounts_same_sum(state, load => flag_before(flag, load, end), flag)
 }
 
 spec fn flagged_liters(overruns: Map<Text, Overrun>, species: Str) -> Int {
   overruns.entry_list().sum(entry => liters(entry.value, species))
 }
 
-// No load is blamed for more than it took off the permit.
-spec fn are_within_loads(overruns: Map<Text, Overrun>, state: State, permit: Str) -> Bool {
-  every id: Text, species: Text {
-    if overruns.get(id) is some(overrun) {
-      state.loads.row(id) is some(load)
-        and 0 <= liters(overrun, species) <= owed_liters(load, permit, species)
-    }
-  }
-}
-
-spec fn asks_for_all(state: State, permit: Str, ids: Set<Text>, since: Int) -> Bool {
-  since == 0 and every id: Text {
-    if state.loads.row(id)?.permit == permit { ids.has(id) }
+// The flags so far and the excess that's left make up the permit's.
+spec fn is_split(overruns: Map<Text, Overrun>, excess: Overrun, state: State, permit: Str) -> Bool {
+  every species: Text {
+    flagged_liters(overruns, species) + liters(excess, species)
+      == excess_liters(state, permit, species)
   }
 }
 

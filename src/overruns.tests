@@ -1,5 +1,8 @@
-import server/scenarios
+import server/scenarios { kill, set_disk_fault, start }
+import ./loads { Measurement }
+import ./permits { Permit }
 import ./scenes { cancel_load, haul, scale, set_up, used, with_server }
+import ./users { Decision, Stamp }
 
 with scenarios
 
@@ -92,4 +95,101 @@ test "a load's flags are the same alone, on any page, and in the list of overrun
     expect fay.get("/permits/A/loads?only_overruns=true").json_at("items")
       == "[{flagged.join(",")}]"
   })
+}
+
+test "flags are the same after a restart, even on a full disk" {
+  with_server(() => {
+    team = set_up()
+    for number in 1..=3 {
+      expect scale(team.scaler, "L{number}", number, `{"pine":60}`).status() == 201
+    }
+
+    before = team.forester.get("/permits/A/loads")
+    expect before.json_at("items.1.overrun") == `{"pine":20.000}`
+    kill()
+    if each(false, true) { set_disk_fault(:full) }
+    start([])
+    expect team.forester.get("/permits/A/loads").body == before.body
+  })
+}
+
+test "whatever fails, the flags follow a correction just if it was saved" {
+  with_server(() => {
+    team = set_up()
+    for number in 1..=3 {
+      expect scale(team.scaler, "L{number}", number, `{"pine":60}`).status() == 201
+    }
+
+    _ = simulate(() => scale(team.scaler, "L1", 1, `{"pine":10}`, revision: 2))
+    page = team.forester.get("/permits/A/loads")
+    expect [0, 1, 2].map(at => page.json_at("items.{at}.overrun")).join(" ")
+      == if page.int_at("items.0.revision") == 2 {
+        `{} {} {"pine":30.000}`
+      } else {
+        `{} {"pine":20.000} {"pine":60.000}`
+      }
+  })
+}
+
+// These are at both ends of batches, some of which are far apart.
+const places: List<Int> = [1, 2, 63, 64, 65, 127, 128, 191, 640, 670, 703, 704]
+
+type Place = Int where 0 <= it < 12
+type Few = Int where 0 <= it <= 4
+
+// A load that's saved at a place replaces the one that was there.
+data Saving { place: Place, pine: Few, fir: Few, oak: Few, fate: Fate }
+type Fate = kept | moved | canceled
+
+fn Saving.load(self, stamp: Stamp) -> Load {
+  volumes: Volumes = Map.of_pairs([
+    ("pine", CubicMeters(@pine)),
+    ("fir", CubicMeters(@fir)),
+    ("oak", CubicMeters(@oak)),
+  ])
+
+  Load {
+    ticket: 1,
+    permit: if @fate == :moved { "B" } else { "A" },
+    measurements: [Measurement { volumes, measured: stamp }],
+    arrival: places[@place],
+    canceled: if @fate == :canceled { Decision { reason: "why", decided: stamp } } else { none },
+  }
+}
+
+test "loads are flagged as they use up an allowance, whichever batches they're in" (
+  pine: Few,
+  fir: Few,
+  savings: List<Saving>,
+  is_restarted: Bool,
+) {
+  stamp = Stamp { by: "sam", at: Moment.epoch() }
+  allowed: permits.Allowances =
+    Map.of_pairs([("pine", CubicMeters(3 * pine)), ("fir", CubicMeters(fir))])
+  var state = State { last_arrival: places[places.size - 1] }
+  for id in ["A", "B"] { state.permits.put(id, Permit { allowed, opened: stamp }) }
+  for saving in savings {
+    ledger.save_load(edit state, "L{saving.place}", saving.load(stamp))
+  }
+
+  if is_restarted {
+    state.subtotals.clear()
+    subtotals.rebuild(edit state)
+  }
+
+  var left = Map<(Text, Text), CubicMeters>()
+  for place in 0..places.size {
+    load = state.loads.get("L{place}") else continue
+    var expected = Overrun()
+    if load.volumes() is some(volumes) {
+      for species, volume in volumes {
+        edit room = left.get_or_insert((load.permit, species), allowed.get(species) else 0)
+        if volume > room { expected[species] = volume - room }
+        room -= min(volume, room)
+      }
+    }
+
+    expect of_load(state, "L{place}", load) == expected
+    expect flags(cutoffs(state, load.permit), load) == expected
+  }
 }

@@ -160,18 +160,20 @@ test "a walk over a permit's loads doesn't copy their histories" {
   for i in 0..50 { volumes["{i}".pad_start(64, 'x')] = 1 }
   measurements = List.filled(100, Measurement { volumes, measured: stamp })
 
-  var state = State {}
-  state.permits.put("A", Permit { allowed: Map.of_pairs([("pine", 1)]), opened: stamp })
+  // One species runs out partway through the load, so finding its cutoff has to read it.
+  var state = State { last_arrival: 1 }
+  allowed: permits.Allowances = Map.of_pairs([("0".pad_start(64, 'x'), 0.5)])
+  state.permits.put("A", Permit { allowed, opened: stamp })
   state.tickets.put(1, Ticket { permit: "A", crew: "cal", issued: stamp })
-  ledger.save_load(edit state, "L1", Load { ticket: 1, permit: "A", measurements, arrival: 1 })
+  load = Load { ticket: 1, permit: "A", measurements, arrival: 1 }
+  ledger.save_load(edit state, "L1", load)
 
   // The load's names alone take 320 KB.
   limits = tasks.Limits { memory: 64 << 10 }
   expect tasks.isolated(limits: limits, () => find_blockers(state, "A")).is_empty()
   expect tasks.isolated(limits: limits, () => statement.by_crew(state, "A")).has("cal")
-  expect tasks.isolated(limits: limits, () => overruns.flagged_loads(state, "A")).has("L1")
+  expect tasks.isolated(limits: limits, () => overruns.of_load(state, "L1", load)).size == 50
   expect tasks.isolated(limits: limits, () => overruns.by_crew(state, "A")).has("cal")
   expect tasks.isolated(limits: limits, () => unpriced.find(state, "A")).has("cal")
-  ids = Set<Text>.of(["L1"])
-  expect tasks.isolated(limits: limits, () => overruns.of_loads(state, "A", ids)).has("L1")
+  expect tasks.isolated(limits: limits, () => overruns.cutoffs(state, "A")).size == 50
 }

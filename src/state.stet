@@ -9,6 +9,7 @@ import ./overruns
 import ./permits { Permit }
 import ./rates { RateHistory }
 import ./settlement
+import ./subtotals { Subtotals }
 import ./tickets { Ticket }
 import ./users { Role, Stamp, User, admin_code }
 import ./values { CubicMeters, Reason }
@@ -20,6 +21,7 @@ pub type State {
   pub permits: store.Table<Text, Permit> = store.Table(),                           // by id
   pub loads: store.Table<Text, Load, store.InMemory, LoadIndexes> = store.Table(),  // by id
   pub used: Totals = store.Table(),
+  pub subtotals: Subtotals = store.Table(),
   pub last_arrival: Int = 0,
   // by number
   pub tickets: store.Table<Int, Ticket, store.InMemory, TicketIndexes> = store.Table(),
@@ -125,6 +127,7 @@ pub State is saved_state.Stored {
       tickets: _,
       loads: _,
       used: _,
+      subtotals: _,
       last_arrival: _,
       rates: _,
       advances: _,
@@ -421,6 +424,7 @@ pub State is saved_state.Stored {
     if not tx.skips_proof {
       proved require if ledger.is_balanced(before) { ledger.is_balanced(after) }
       proved require if overruns.is_in_order(before) { overruns.is_in_order(after) }
+      proved require if subtotals.are_right(before) { subtotals.are_right(after) }
       proved require every id: Text {
         if after.is_settled(id) and not before.is_settled(id) {
           settlement.is_accounted_for(before, id)

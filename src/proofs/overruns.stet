@@ -1,88 +1,208 @@
-// The steps of the proof of `of_loads`.
+// The steps of the proofs about cutoffs and flags.
 part of overruns
 
-spec fn is_walked(load: Load, permit: Str, since: Int) -> Bool {
-  load.permit == permit
-    and load.canceled is none
-    and load.arrival is some(arrival)
-    and arrival >= since
+proof fn only_grows(state: State, permit: Str, species: Str, low: Int, high: Int) {
+  claim if low <= high {
+    taken_before(state, permit, species, low) <= taken_before(state, permit, species, high)
+  }
+
+  sums.sum_is_total(state, load => liters_before(load, permit, species, low))
+  sums.sum_is_total(state, load => liters_before(load, permit, species, high))
 }
 
-// The flags so far and the excess that's left make up the permit's, or less if loads were skipped.
-spec fn is_split(
-  overruns: Map<Text, Overrun>,
-  excess: Overrun,
-  state: State,
-  permit: Str,
-  is_whole: Bool,
-) -> Bool {
+proof fn starts_at_nothing(state: State, permit: Str, species: Str, place: Int) {
+  claim if is_in_order(state) and place <= 1 { taken_before(state, permit, species, place) == 0 }
+
+  sums.sum_is_total(state, load => liters_before(load, permit, species, place))
+}
+
+proof fn ends_at_used(state: State, permit: Str, species: Str, place: Int) {
+  claim if ledger.is_balanced(state) and is_in_order(state) and place > state.last_arrival {
+    taken_before(state, permit, species, place) == ledger.used_liters(state, permit, species)
+  }
+
+  if is_in_order(state) and place > state.last_arrival {
+    sums.same_amounts_same_sum(
+      state,
+      load => liters_before(load, permit, species, place),
+      load => owed_liters(load, permit, species),
+    )
+  }
+}
+
+// No load that counts on the permit arrived from `low` up to `high`.
+proof fn passes_a_gap(state: State, permit: Str, species: Str, low: Int, high: Int) {
+  claim if low <= high and is_gap(state, permit, low, high) {
+    taken_before(state, permit, species, low) == taken_before(state, permit, species, high)
+  }
+
+  if low <= high and is_gap(state, permit, low, high) {
+    sums.same_amounts_same_sum(
+      state,
+      load => liters_before(load, permit, species, low),
+      load => liters_before(load, permit, species, high),
+    )
+  }
+}
+
+spec fn is_gap(state: State, permit: Str, low: Int, high: Int) -> Bool {
+  every id: Text {
+    if state.loads.row(id) is some(load) and load.permit == permit and load.volumes() is not none {
+      not (load.arrival is some(arrival) and low <= arrival < high)
+    }
+  }
+}
+
+proof fn passes_a_load(state: State, permit: Str, species: Str, id: Text) {
+  claim if is_in_order(state)
+      and state.loads.row(id) is some(load)
+      and load.arrival is some(arrival) {
+    taken_before(state, permit, species, arrival + 1)
+      == taken_before(state, permit, species, arrival) + owed_liters(load, permit, species)
+  }
+
+  if is_in_order(state) and state.loads.row(id)?.arrival is some(arrival) {
+    sums.differ_at_one(
+      state,
+      id,
+      load => liters_before(load, permit, species, arrival),
+      load => liters_before(load, permit, species, arrival + 1),
+    )
+  }
+}
+
+spec fn has_no_batches(state: State, permit: Str, low: Int, high: Int) -> Bool {
+  low <= high and every batch: Int {
+    if low <= batch < high { state.subtotals.row((permit, batch)) is none }
+  }
+}
+
+proof fn passes_no_batches(state: State, permit: Str, species: Str, low: Int, high: Int) {
+  claim if subtotals.are_right(state) and has_no_batches(state, permit, low, high) {
+    taken_before(state, permit, species, low * batch_size)
+      == taken_before(state, permit, species, high * batch_size)
+  }
+
+  passes_a_gap(state, permit, species, low * batch_size, high * batch_size)
+}
+
+proof fn passes_a_batch(state: State, permit: Str, species: Str, at: Int, batch: Int) {
+  require subtotals.species_at(state.permits, permit, at) is some(name) and name == species
+  claim if subtotals.are_right(state) and state.subtotals.row((permit, batch)) is not none {
+    taken_before(state, permit, species, (batch + 1) * batch_size)
+      == taken_before(state, permit, species, batch * batch_size)
+        + subtotals.liters(state.subtotals, permit, batch, at)
+  }
+
+  sums.sum_is_total(state, load => liters_before(load, permit, species, batch * batch_size))
+  sums.sum_is_total(state, load => liters_before(load, permit, species, (batch + 1) * batch_size))
+  sums.sum_is_total(state, load => subtotals.share(load, permit, batch, species))
+  prove taken_before(state, permit, species, (batch + 1) * batch_size)
+    == taken_before(state, permit, species, batch * batch_size)
+      + subtotals.batch_liters(state, permit, batch, species)
+}
+
+// The cutoff splits the loads from `since` on into those that fit and those that don't.
+spec fn is_cutoff(cutoff: Cutoff, state: State, permit: Str, species: Str, since: Int) -> Bool {
+  allowed = allowed_liters(state, permit, species)
+  taken_before(state, permit, species, cutoff.arrival) <= allowed
+    and allowed <= taken_before(state, permit, species, max(cutoff.arrival + 1, since))
+    and (cutoff.arrival == 0
+      or (cutoff.part.units > 0
+        and cutoff.part.units
+          == taken_before(state, permit, species, cutoff.arrival + 1) - allowed))
+}
+
+spec fn are_cutoffs(found: Cutoffs, state: State, permit: Str, since: Int) -> Bool {
   every species: Text {
-    flagged_liters(overruns, species) + liters(excess, species)
-        <= excess_liters(state, permit, species)
-      and (not is_whole
-        or flagged_liters(overruns, species) + liters(excess, species)
-          == excess_liters(state, permit, species))
+    if found.get(species) is some(cutoff) {
+      is_cutoff(cutoff, state, permit, species, since)
+    } else {
+      excess_liters(state, permit, species) == 0
+    }
   }
 }
 
-// The loads that haven't been read are large enough to account for the excess that's left.
-spec fn covers(unread: SpecMap<Text, Load>, excess: Overrun, permit: Str) -> Bool {
-  every species: Text {
-    liters(excess, species)
-      <= max(total(unread, (_, load) => owed_liters(load, permit, species)), 0)
-  }
+spec fn liters_under(found: Cutoffs, load: Load, species: Str) -> Int {
+  cutoff = found.get(species) else return 0
+  arrival = load.arrival else return 0
+  own = owed_liters(load, load.permit, species)
+  if own == 0 or arrival < cutoff.arrival { return 0 }
+  if arrival == cutoff.arrival { cutoff.part.units } else { own }
 }
 
-proof fn all_loads_cover(excess: Overrun, state: State, permit: Str) {
-  require every species: Text {
-    liters(excess, species) == excess_liters(state, permit, species)
-  }
-
-  claim if ledger.is_balanced(state) { covers(state.loads.contents(), excess, permit) }
-
-  prove every species: Text {
-    state.loads.sum(load => owed_liters(load, permit, species))
-      == total(state.loads.contents(), (_, load) => owed_liters(load, permit, species))
-  } by {
-    sums.sum_is_total(state, load => owed_liters(load, permit, species))
-  }
-}
-
-proof fn still_covers(
-  unread: SpecMap<Text, Load>,
-  id: Text,
-  load: Load,
-  before: Overrun,
-  after: Overrun,
-  permit: Str,
-) {
-  require unread.get(id) is none or identical(unread.get(id), some(load))
-  require every species: Text {
-    liters(after, species) == max(liters(before, species) - owed_liters(load, permit, species), 0)
-  }
-
-  claim if covers(unread, before, permit) { covers(unread.without(id), after, permit) }
-
-  prove every species: Text {
-    total(unread.without(id), (_, other) => owed_liters(other, permit, species))
-      >= total(unread, (_, other) => owed_liters(other, permit, species))
-        - owed_liters(load, permit, species)
-  } by {
-    sums.total_without(unread, id, (_, other) => owed_liters(other, permit, species))
-  }
-}
-
-proof fn none_is_left(unread: SpecMap<Text, Load>, excess: Overrun, state: State, permit: Str) {
-  require is_in_order(state), is_positive(excess), covers(unread, excess, permit)
-  require every id: Text {
-    if unread.get(id) is some(load) {
-      identical(state.loads.row(id), some(load)) and not is_walked(load, permit, 0)
+proof fn cutoffs_give_overruns(found: Cutoffs, state: State, id: Text, load: Load, since: Int) {
+  claim if is_sound(state)
+      and identical(state.loads.row(id), some(load))
+      and are_cutoffs(found, state, load.permit, since)
+      and since <= (load.arrival else since) {
+    every species: Text {
+      liters_under(found, load, species) == overrun_liters(state, load, species)
     }
   }
 
-  claim every species: Text { liters(excess, species) == 0 }
+  if is_sound(state)
+      and identical(state.loads.row(id), some(load))
+      and are_cutoffs(found, state, load.permit, since)
+      and load.arrival is some(arrival)
+      and since <= arrival {
+    prove every species: Text {
+      liters_under(found, load, species) == overrun_liters(state, load, species)
+    } by {
+      passes_a_load(state, load.permit, species, id)
+      ends_at_used(state, load.permit, species, state.last_arrival + 1)
+      only_grows(state, load.permit, species, arrival + 1, state.last_arrival + 1)
+      only_grows(state, load.permit, species, arrival + 1, found.get(species)?.arrival else 0)
+      only_grows(
+        state,
+        load.permit,
+        species,
+        max((found.get(species)?.arrival else 0) + 1, since),
+        arrival,
+      )
+    }
+  }
+}
 
-  prove every species: Text {
-    total(unread, (_, load) => owed_liters(load, permit, species)) == 0
+spec fn flag_before(flag: pure fn(Load) -> Int, load: Load, place: Int) -> Int {
+  if load.arrival is some(arrival) and arrival < place { flag(load) } else { 0 }
+}
+
+proof fn add_up_before(
+  state: State,
+  permit: Str,
+  species: Str,
+  flag: pure fn(Load) -> Int,
+  end: Int,
+) {
+  require is_in_order(state), gives_overruns(flag, state, permit, species), end >= 1
+  claim state.loads.sum(load => flag_before(flag, load, end))
+    == max(excess_before(state, permit, species, end), 0)
+  decreases end
+
+  if end == 1 {
+    starts_at_nothing(state, permit, species, 1)
+    sums.same_amounts_same_sum(state, load => flag_before(flag, load, end), _ => 0)
+    sums.sum_is_total(state, _ => 0)
+  } else {
+    place = end - 1
+    add_up_before(state, permit, species, flag, place)
+    rows = state.loads.contents()
+    id = rows.keys().first_where(key => rows.get(key)?.arrival == place) else ""
+    prove every key: Text {
+      if state.loads.row(key)?.arrival == place { key == id }
+    }
+
+    sums.differ_at_one(
+      state,
+      id,
+      load => flag_before(flag, load, place),
+      load => flag_before(flag, load, end),
+    )
+    if state.loads.row(id)?.arrival == place {
+      passes_a_load(state, permit, species, id)
+    } else {
+      passes_a_gap(state, permit, species, place, end)
+    }
   }
 }

@@ -77,7 +77,7 @@ data Filter is http.Query {
 fn list(_: Forester, request: Request, id: Id, wanted: Wanted, filter: Filter) -> Page<LoadView> {
   database.read(request, state => {
     _ = error.found(state.permits.get(id))
-    flagged = if filter.only_overruns { some(overruns.flagged_loads(state, id)) } else { none }
+    cutoffs = overruns.cutoffs(state, id)
     rows = if filter.only_unreported {
       statement.unreported_loads(state, id)
     } else if filter.only_canceled {
@@ -88,12 +88,16 @@ fn list(_: Forester, request: Request, id: Id, wanted: Wanted, filter: Filter) -
 
     var page = pages.of(rows.page(wanted.from, wanted.limit, (load_id, load) => {
       if filter.only_canceled and load.canceled is none { return none }
-      if flagged is some(ids) and not ids.has(load_id) { return none }
+      if filter.only_overruns and overruns.flags(cutoffs, load).is_empty() { return none }
       view(load_id, load, Overrun())
     }))
 
-    found = overruns.of_loads(state, id, Set.of(page.items.map(item => item.id)))
-    for edit item in page.items { item.overrun = found.get(item.id) else Overrun() }
+    // Flags don't count toward the bytes that a page may hold.
+    for edit item in page.items {
+      item.overrun = state.loads.read(item.id, load => overruns.flags(cutoffs, load))
+        else panic("a page has only stored loads")
+    }
+
     page
   })
 }
