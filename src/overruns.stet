@@ -175,6 +175,7 @@ fn find_in_batch(
 
   var left = excess
   for arrival in reverse batch * batch_size..(batch + 1) * batch_size {
+    // What's left is the amount by which the loads that haven't been read are over.
     invariant if is_rest {
       0 < left.units == excess_before(state, permit, species, arrival)
     }

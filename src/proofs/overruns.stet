@@ -7,7 +7,6 @@ proof fn only_grows(state: State, permit: Str, species: Str, low: Int, high: Int
   }
 
   sums.sum_is_total(state, load => liters_before(load, permit, species, low))
-  sums.sum_is_total(state, load => liters_before(load, permit, species, high))
 }
 
 proof fn starts_at_nothing(state: State, permit: Str, species: Str, place: Int) {
