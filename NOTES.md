@@ -52,7 +52,7 @@
 - A crew's volumes on a statement leave out any species that it has delivered none of, even one that was entered as 0.
 - A species that a permit doesn't list has an allowance of 0, so all of it is an overrun.
 - Loads use up an allowance in the order that they were first measured. Correcting, moving or canceling one can change the flags of later ones.
-- Paging through a permit's 100,000 loads takes under 10 seconds, however they're flagged.
+- Paging through 100,000 loads of five species takes under 10 seconds, however they're flagged.
 - Money is read by its value, as a volume is, so 18.500 is taken as 18.50, and 18.505 gets 400.
 - Rates may price a species that the permit doesn't list. A revision replaces all of the last one, so a field that it leaves out goes back to its default.
 - Rates count as a resend if they give the latest revision, and their values, with the defaults filled in, are that revision's. It doesn't matter which forester sends them, or in what order the species come. The same goes for an advance and its amount.

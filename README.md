@@ -70,7 +70,7 @@ Volumes are cubic meters by species, to three places. Money has two. A list is `
 - **Advances.** An advance is money already paid, from 0.01 to a billion. The client chooses its id, such as a check's number. A resend gets 200 and changes nothing, even once it's canceled, and another amount gets 409 `id_taken`. A crew can have 1,000 on a permit, counting canceled ones.
 - **Pay.** A slip's `lines` has each species' `volume`, `overrun`, `rate` and `amount`. The amount is rate × (volume − overrun + overrun × percent / 100), rounded once, to the cent, halves up. An unpriced species has a null rate and amount. `due` is `earned` less `advanced`, and may be negative. Pay follows corrections, moves and cancellations until the permit is settled, and is then `final`. A statement's `pay` has those three figures for each of its `crews`, their totals, and `unpriced`.
 
-To flag a page of loads quickly, the server keeps subtotals in memory, and works them out at each start. They take little room, unless dozens of permits take loads in turn, when they can add a quarter to the memory that the loads need.
+To flag a page of loads quickly, the server keeps subtotals in memory, and works them out at each start. They take little room, unless dozens of permits take loads in turn, when they can add a quarter to the memory that the loads need. The server doesn't start if it has no room for them.
 
 A slip or a statement works out the wood of all of a permit's crews, in 1 GiB at most. That's enough for 2,000 crews with 1,000 species each. With 5,000 such crews it gets 507, though the permit still settles.
 

@@ -70,8 +70,8 @@ const before_every_load = Cutoff { arrival: 0, part: 0 }
 // For each species that a permit is over on.
 pub type Cutoffs = Map<Text, Cutoff>
 
-// These only hold for the loads that arrived at `since` or later, which for a new load saves
-// reading any others.
+// These only hold for the loads that arrived at `since` or later, so a new load's flags need only
+// the last batch.
 pub fn cutoffs(state: State, permit: Str, since: Int = 0) -> Cutoffs {
   claim if is_sound(state) { are_cutoffs(result, state, permit, since) }
 

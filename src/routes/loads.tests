@@ -21,6 +21,16 @@ test "a resent report is one load, and a second load makes its ticket a duplicat
   })
 }
 
+test "a garbled cursor gives the first page" {
+  with_server(() => {
+    team = set_up()
+    for number in 1..=2 { expect haul(team.crew, "L{number}", number).status() == 201 }
+    first = team.forester.get("/permits/A/loads?limit=1")
+    garbled = team.forester.get("/permits/A/loads?limit=1&from=garbled")
+    expect garbled.status() == 200 and garbled.body == first.body
+  })
+}
+
 test "a load's id can't be used for another load" {
   with_server(() => {
     cal = set_up().crew
