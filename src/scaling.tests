@@ -54,6 +54,32 @@ test "an entry that's neither a resend nor the next revision is refused" {
   })
 }
 
+test "a refusal names a load's next revision, until all 100 are used" {
+  with_server(() => {
+    team = set_up()
+    (sam, forty, other) = (team.scaler, `{"pine":40}`, `{"pine":41}`)
+    for revision in 1..=99 { expect scale(sam, "L1", 1, forty, revision).status() == 201 }
+    refused = scale(sam, "L1", 1, other, revision: 99)
+    expect refusal(refused) == "409 wrong_revision"
+    expect refused.text_at("message")
+      == "The next revision of this load is 100. If this is another truck, give it another id."
+
+    for status in [201, 200] {
+      expect scale(sam, "L1", 1, forty, revision: 100).status() == status
+    }
+
+    for revision in [100, 1] {
+      reply = scale(sam, "L1", 1, other, revision)
+      expect refusal(reply) == "409 wrong_revision"
+      expect reply.text_at("message")
+        == "All 100 revisions of this load are used. If this is another truck, give it another id."
+    }
+
+    expect scale(sam, "L1", 1, other, revision: 101).status() == 400
+    expect used(team, "A", "pine") == "40.000"
+  })
+}
+
 test "an entry with a number that its load has never been on is told where the load is now" {
   with_server(() => {
     team = set_up()
