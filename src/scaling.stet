@@ -77,6 +77,10 @@ pub fn measure(edit state: State, tx: Tx, id: Id, entry: Entry) -> Outcome {
 
   match judge(load, entry) {
     :resend => :resent
+    :conflict if load.measurements.size >= max_revisions => fail error.conflict(
+      "All 100 revisions of this load are used. If this is another truck, give it another id.",
+      code: "wrong_revision",
+    )
     :conflict => fail error.conflict(
       "The next revision of this load is {load.measurements.size + 1}. If this is another truck, give it another id.",
       code: "wrong_revision",
