@@ -6,12 +6,17 @@ import web
 
 const admin_token = "the-administrators-token"
 
-// Starts the server, and waits until it says that it's ready.
-pub fn start() -> exec.Child {
-  program = settings.program("PROGRAM") else panic("PROGRAM isn't set")
+pub fn start() -> exec.Child { start_with([]) }
+
+pub fn start_with(variables: [exec.Variable]) -> exec.Child {
+  start_program(settings.program("PROGRAM") else panic("PROGRAM isn't set"), variables)
+}
+
+// Starts a server, and waits until it says that it's ready.
+pub fn start_program(program: exec.Command, variables: [exec.Variable]) -> exec.Child {
   options = exec.Start {
     output: :pipe,
-    env: [exec.Variable { name: "ADMIN_TOKEN", value: admin_token }],
+    env: [exec.Variable { name: "ADMIN_TOKEN", value: admin_token }] + variables,
     overrides: exec.any_environment(),
   }
 
@@ -20,18 +25,33 @@ pub fn start() -> exec.Child {
   server
 }
 
+pub fn kill(server: exec.Child) {
+  if exec.stop(server, :kill, 10s) is not :killed(_) { panic("the server wasn't killed") }
+}
+
+pub fn stop(server: exec.Child) {
+  if exec.stop(server, :term, 10s) is not :exited(0) { panic("the server didn't stop cleanly") }
+}
+
+pub fn admin() -> web.Client { client(admin_token) }
+
 fn client(token: Str) -> web.Client {
   url = settings.url("URL") else panic("URL isn't set")
   web.Client { site: web.site(url), auth: web.bearer_from_secret(copy token, url), timeout: 60s }
 }
 
-pub fn call(api: web.Client, method: Str, path: Url, body: Str, status: Int) -> json.Doc {
+pub fn send(api: web.Client, method: Str, path: Url, body: Str) -> web.Response {
   request = web.Request {
     method,
     body: if body.is_empty() { :empty } else { :bytes("application/json", body) },
   }
 
   :response(response) = api.send(path, request) else panic("{method} got no response")
+  response
+}
+
+pub fn call(api: web.Client, method: Str, path: Url, body: Str, status: Int) -> json.Doc {
+  response = send(api, method, path, body)
   if response.status != status { panic("{method} got {response.status} and not {status}") }
   json.parse(if response.body.is_empty() { "null".bytes } else { response.body })
 }
@@ -40,7 +60,7 @@ pub fn add_user(role: Str) -> web.Client { add_named_user(role, role) }
 
 pub fn add_named_user(name: Str, role: Str) -> web.Client {
   user = json.object().put("name", name).put("role", role).finish()
-  client(call(client(admin_token), "POST", "/users", user, 201).at("token").text())
+  client(call(admin(), "POST", "/users", user, 201).at("token").text())
 }
 
 // The most species that a permit or a load may have, with the longest names.

@@ -1,9 +1,8 @@
 // Pages through the loads of the largest permits once they're overrun, and times that.
-import exec
 import json { Json }
 import tasks
 import web
-import ./built_server { add_user, call, start }
+import ./built_server { add_user, call, kill, start, stop }
 
 const load_count = 100_000
 const block_size = 10_000
@@ -86,12 +85,18 @@ fn flag_the_first_load(mill: Mill) {
 
 fn flag_half_of_the_loads(mill: Mill) {
   mill.fill("F", of_each(350_000), first: 100_001)
-  check_flags(mill.list("F", true), 50_000, _ => of_each(7))
+  check_last_half(mill)
   check_flags(mill.list("F", false), load_count, ticket => if ticket > 150_000 {
     of_each(7)
   } else {
     Map()
   })
+}
+
+fn check_last_half(mill: Mill) {
+  flagged = mill.list("F", true)
+  check_flags(flagged, 50_000, _ => of_each(7))
+  if flagged.any(load => load.ticket <= 150_000) { panic("an early load is flagged") }
 }
 
 // Each species runs out at a place of its own, from the first load to none, and entries go on.
@@ -125,5 +130,9 @@ fn main() {
   flag_the_first_load(mill)
   flag_half_of_the_loads(mill)
   flag_loads_from_every_place(mill)
-  if exec.stop(server, :term, 10s) is not :exited(0) { panic("the server didn't stop cleanly") }
+  kill(server)
+
+  restarted = start()
+  check_last_half(mill)
+  stop(restarted)
 }
