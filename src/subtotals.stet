@@ -132,6 +132,11 @@ pub spec fn are_right(state: State) -> Bool {
     }
 }
 
+// A start finds no subtotals, and may have no room for any. Flags have to be right all the same.
+pub proof fn none_are_needed(state: State) {
+  claim are_right(State { ..state, subtotals: store.Table() })
+}
+
 // A batch that has no row has no loads, so it's right too.
 pub proof fn all_add_up(state: State) {
   claim if are_right(state) {
