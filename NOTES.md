@@ -24,6 +24,8 @@
 21. Rates that get 200 or 201 are the ones in force, unless the request repeats an `idempotency-key`.
 22. Of a load that a crew can't look up, a refusal shows only that its id is in use.
 23. A measurement, when saved, is credited to the crew that has the number it gives.
+24. A server starts again on its own data, with the memory limit that it had when it saved it.
+25. A restart changes no total, flag or pay.
 
 ## Other rules
 - A load is known by an id that the crew and the mill can both read, such as the trucker's docket number. If they use two ids for one truck on one number, its ticket shows as a duplicate until a forester cancels one.

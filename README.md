@@ -29,6 +29,16 @@ This takes a permit from start to finish:
     api $fay POST /permits/CP-1/settle
     api $fay GET /permits/CP-1/statement
 
+## Memory
+
+The server keeps all of its data in memory, as well as on disk. Set its limit with `STET_MEMORY`, as in `STET_MEMORY=2G tmp/main`, and give it at least 64M. Otherwise the limit is the container's, or all of the machine's memory. 128M holds about 145,000 loads of one species.
+
+- **When it's reached.** The log warns once half of the limit is used. At three quarters the server is full, and a write that adds data gets 507 and saves nothing. Reads go on, and a token can still be revoked. A request that needs a lot of memory, such as a long page or a large block, may get 503 or 507 then, or a little sooner. To make room, start it again with a higher limit.
+- **Restarts.** It starts again on its own data with the limit that it had, after a kill or a clean stop, and even when it's full.
+- **Older data.** Data from an earlier version may need up to a third more than the limit that it was saved under, so 171M for 128M. If it was full then, it may still be, and half as much again leaves room for new entries.
+
+To flag a page of loads quickly, the server keeps a small subtotal for every 64 of a permit's loads, and works them out at each start. If it has no room for them, it logs that and starts anyway. Flags are then the same, but a large permit's take longer to find.
+
 ## Routes
 
 | Who | Request | Body, or what it shows |
@@ -69,8 +79,6 @@ Volumes are cubic meters by species, to three places. Money has two. A list is `
 - **Rates.** `rates` prices a cubic meter of 1 to 50 species, from 0 to 100,000, and `other_rate` prices the rest. Overrun wood earns `overrun_percent` of its price. The latest revision alone prices all of the crew's wood on the permit. The next one gets 201, up to 100, and a resend of the latest gets 200. Any other gets 409 `wrong_revision`, even a resend of an earlier one, and the message names the next revision or says that all 100 are used. Each route for pay gives 404 unless that crew has ever had a ticket on that permit. One that has handed over its last ticket there keeps its slip, and still takes rates and advances.
 - **Advances.** An advance is money already paid, from 0.01 to a billion. The client chooses its id, such as a check's number. A resend gets 200 and changes nothing, even once it's canceled, and another amount gets 409 `id_taken`. A crew can have 1,000 on a permit, counting canceled ones.
 - **Pay.** A slip's `lines` has each species' `volume`, `overrun`, `rate` and `amount`. The amount is rate × (volume − overrun + overrun × percent / 100), rounded once, to the cent, halves up. An unpriced species has a null rate and amount. `due` is `earned` less `advanced`, and may be negative. Pay follows corrections, moves and cancellations until the permit is settled, and is then `final`. A statement's `pay` has those three figures for each of its `crews`, their totals, and `unpriced`.
-
-To flag a page of loads quickly, the server keeps subtotals in memory, and works them out at each start. They take little room, unless dozens of permits take loads in turn, when they can add a quarter to the memory that the loads need. The server doesn't start if it has no room for them.
 
 A slip or a statement works out the wood of all of a permit's crews, in 1 GiB at most. That's enough for 2,000 crews with 1,000 species each. With 5,000 such crews it gets 507, though the permit still settles.
 
@@ -124,7 +132,7 @@ These are proved of the functions behind the routes. They stop short of the hand
 - **Looking up a slip.** A crew has a slip exactly when it has a ticket on the permit, or has handed one over there. A forester may read any slip, a crew just its own, and nobody else any. That no other reply gives away a crew's rates or advances is only tested.
 - **Statements.** Each measured load that isn't canceled is credited once, at its latest volumes, to the crew whose ticket it's on. The crews' volumes add up to what the permit has used, and name no species that it hasn't. The permit's balances have every species that it lists or has used, and what remains is what's allowed less what's used.
 - **Unreported and canceled loads.** The loads that are found for each of a statement's counts, and for its filter, are exactly the permit's loads of that kind. Counting them, paging them and combining filters are only tested.
-- **Overruns.** A load is flagged with exactly the part that doesn't fit in what the loads measured before it left of the allowance, whether it's read alone or on a page. So no flag is larger than its load's volume, and a species' flags add up to the permit's excess. This rests on the rules above about totals, subtotals and the order. Rebuilding the subtotals is proved to make them right, but that it's done at each start is only tested. So are which loads `only_overruns` lists, and how long a list takes.
+- **Overruns.** A load is flagged with exactly the part that doesn't fit in what the loads measured before it left of the allowance, whether it's read alone or on a page. So no flag is larger than its load's volume, and a species' flags add up to the permit's excess. This rests on the rules above about totals, subtotals and the order. It holds however few subtotals there are, so a restart that keeps the loads and totals changes no flag. That there are enough of them, and not too many, is only tested. So are which loads `only_overruns` lists, and how long a list takes.
 - **Looking up a load.** A forester or a scaler finds any load, and a crew just those that it reported, that are on its tickets and not canceled, or that were canceled while it had their ticket. The administrator finds none.
 - **Privacy.** Adding or changing another crew's load makes no difference to the load, the ticket or the refusal that a crew gets when it looks one up. A report gets the same answer too, except that it shows whether the id is in use. This leaves out overrun flags, pay slips, the order of a ticket's loads, `GET /tickets` and changes to other crews' tickets, which are only tested.
 
@@ -136,4 +144,4 @@ Sizes, ranges and reasons are checked as each request is read.
 
 ## What's only tested
 
-Signing in, which roles may call each route that reads, the handlers and the JSON of replies, and that valid users, permits, blocks and voids are accepted. The tests also compare the server with a plain model that has two crews, compare a crew's replies with and without another crew's work, do the same for a crew and a scaler with another's rates and advances, race requests against each other, and inject crashes and disk faults while loads are measured and moved and advances are recorded. One script runs the built server on a permit with 100,000 tickets, 100 revisions of rates and 1,000 advances, another hands 10,000 tickets over 10 times, and a third times the lists of three overrun permits of 100,000 loads. One in slow/, which is run by hand, takes it through 400,000 loads.
+Signing in, starting within a memory limit, which roles may call each route that reads, the handlers and the JSON of replies, and that valid users, permits, blocks and voids are accepted. The tests also compare the server with a plain model that has two crews, compare a crew's replies with and without another crew's work, do the same for a crew and a scaler with another's rates and advances, race requests against each other, and inject crashes and disk faults while loads are measured and moved and advances are recorded. One script runs the built server on a permit with 100,000 tickets, 100 revisions of rates and 1,000 advances, another hands 10,000 tickets over 10 times, and a third times the lists of three overrun permits of 100,000 loads, and one again after a restart. Two more fill its memory, start it again with the same limit, and compare totals, flags and pay. One in slow/, which is run by hand, takes it through 400,000 loads.

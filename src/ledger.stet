@@ -75,7 +75,6 @@ pub fn check_room(state: State, permit: Str, volumes: Volumes) {
 
 // Saves a load, after giving back whatever its earlier version took.
 pub fn save_load(edit state: State, id: Str, take load: Load) {
-  proof subtotals.all_add_up(state)
   if state.loads.get(id) is some(earlier) and earlier.volumes() is some(volumes) {
     add_volumes(edit state.used, earlier.permit, volumes, -1)
     subtotals.add(edit state.subtotals, state.permits, earlier, -1)
@@ -86,7 +85,9 @@ pub fn save_load(edit state: State, id: Str, take load: Load) {
     subtotals.add(edit state.subtotals, state.permits, load, 1)
   }
 
+  (permit, arrival) = (copy load.permit, load.arrival)
   state.loads.put(id, load)
+  if arrival is some(place) { subtotals.split(edit state, permit, place) }
 }
 
 fn add_volumes(edit totals: Totals, permit: Str, volumes: Volumes, sign: Int) {

@@ -38,6 +38,19 @@ fn add_routes(edit router: http.Router<Text>) {
   router.health("/healthz", () => true)
 }
 
+// Subtotals aren't saved. Each gets a change of its own, since a full server only takes small ones.
+fn rebuild_subtotals() {
+  opened = database.state()
+  for row in opened.permits.all() {
+    while subtotals.is_crowded(database.state(), row.key(), opened.last_arrival) {
+      database.change(rules.no_caller(), (state, tx) => {
+        tx.allow_when_full()
+        subtotals.split(edit state, row.key(), opened.last_arrival)
+      })
+    }
+  }
+}
+
 pub fn main() {
   system.private_file_modes()  // so that this machine's other users can't read what it saves
   host = settings.host("HOST") else "127.0.0.1"
@@ -52,10 +65,9 @@ pub fn main() {
   // Check the settings first, since opening the data may upgrade it, and that can't be undone.
   http_config.validate(host)
   with saved_state.Store = database.open() {
-    database.change(rules.no_caller(), (state, tx) => {
-      tx.allow_when_full()
-      subtotals.rebuild(edit state)
-    })
+    rebuild_subtotals() catch e {
+      Log.line("long lists of loads may be slow, since their subtotals weren't all made: {e}")
+    }
 
     cores.each(config.core_count(port), _ => {
       http.serve(

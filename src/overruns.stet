@@ -7,7 +7,7 @@ import ./ledger { owed_liters }
 import ./loads { Load, Volumes }
 import ./proofs/sums
 import ./state { State }
-import ./subtotals { batch_of, batch_size }
+import ./subtotals
 import ./values { CubicMeters }
 
 // By species. It's empty for a load that fits.
@@ -70,8 +70,8 @@ const before_every_load = Cutoff { arrival: 0, part: 0 }
 // For each species that a permit is over on.
 pub type Cutoffs = Map<Text, Cutoff>
 
-// These only hold for the loads that arrived at `since` or later, so a new load's flags need only
-// the last batch.
+// These only hold for the loads that arrived at `since` or later, so a new load's flags need no
+// other load.
 pub fn cutoffs(state: State, permit: Str, since: Int = 0) -> Cutoffs {
   claim if is_sound(state) { are_cutoffs(result, state, permit, since) }
 
@@ -115,93 +115,102 @@ fn find_cutoff(
   proved require 0 < excess.units == excess_liters(state, permit, species)
   claim if is_sound(state) { is_cutoff(result, state, permit, species, since) }
 
-  var left = excess
-  (first, last) = (batch_of(since), batch_of(state.last_arrival))
-  spec var end = last + 1
-  proof ends_at_used(state, permit, species, end * batch_size)
-  rows = state.subtotals.all().under(permit).from((permit, first)).through((permit, last))
+  var left = excess, end = state.last_arrival + 1
+  spec var passed = end + 1
+  proof ends_at_used(state, permit, species, end)
+  rows = state.subtotals.all().under(permit).after((permit, since)).through((permit, end))
   for row in rows.reversed() {
     invariant left > 0
-    invariant if is_sound(state) {
-      left.units == excess_before(state, permit, species, end * batch_size)
-    }
-
+    invariant if is_sound(state) { left.units == excess_before(state, permit, species, end) }
     invariant every key: (Text, Int) {
-      if _rest.rows_left().has(key) { key.0 == permit and first <= key.1 < end }
+      if _rest.rows_left().has(key) { key.0 == permit and key.1 < passed }
     }
 
     invariant every other: Int {
-      if first <= other < end and state.subtotals.row((permit, other)) is not none {
-        _rest.rows_left().has((permit, other))
+      if is_sound(state) and other < passed and state.subtotals.row((permit, other)) is not none {
+        other <= end
       }
     }
 
-    batch = row.key().1
-    taken = row.read(subtotal => subtotal[at])
-    prove taken.units == subtotals.liters(state.subtotals, permit, batch, at)
-    prove has_no_batches(state, permit, batch + 1, end)
-    proof passes_no_batches(state, permit, species, batch + 1, end)
-    proof passes_a_batch(state, permit, species, at, batch)
-    spec end = batch
+    batch_end = row.key().1
+    spec passed = batch_end
+    spec stored = row.value()
+    (start, batched) = row.read(subtotal => (subtotal.start, subtotal.volumes[at]))
+    prove identical(state.subtotals.row((permit, batch_end)), some(stored))
+    prove start == stored.start
+    prove batched.units == subtotals.liters(state.subtotals, permit, batch_end, at)
+    prove if is_sound(state) {
+      start < batch_end <= end
+        and batched.units == subtotals.liters_between(state, permit, species, start, batch_end)
+    }
+
+    proof passes_a_run(state, permit, species, start, batch_end)
+    taken = batched + taken_between(state, permit, species, batch_end, end)
     if taken >= left {
-      cutoff = find_in_batch(state, permit, species, left, batch)
+      cutoff = find_between(state, permit, species, left, start, end)
       proof only_grows(state, permit, species, cutoff.arrival + 1, since)
       return cutoff
     }
 
     left -= taken
+    end = start
   }
 
-  prove has_no_batches(state, permit, min(first, end), end)
-  proof passes_no_batches(state, permit, species, min(first, end), end)
-  proof only_grows(state, permit, species, min(first, end) * batch_size, max(1, since))
+  proof only_grows(state, permit, species, min(since, end), max(1, since))
   proof starts_at_nothing(state, permit, species, 0)
-  before_every_load
+  if taken_between(state, permit, species, since, end) < left { return before_every_load }
+  cutoff = find_between(state, permit, species, left, since, end)
+  proof only_grows(state, permit, species, cutoff.arrival + 1, since)
+  cutoff
 }
 
-fn find_in_batch(
+// The loads before `end` are over by `excess`, and those before `start` fit. This halves the
+// places between them until one is left.
+fn find_between(
   state: State,
   permit: Str,
   species: Str,
   excess: CubicMeters,
-  batch: Int,
+  start: Int,
+  end: Int,
 ) -> Cutoff {
-  spec is_rest = is_in_order(state)
-    and 0 < excess.units == excess_before(state, permit, species, (batch + 1) * batch_size)
-  claim if is_rest {
+  spec is_between = start < end
+    and excess_before(state, permit, species, start) <= 0
+    and 0 < excess.units == excess_before(state, permit, species, end)
+  claim if is_between {
     excess_before(state, permit, species, result.arrival) <= 0
       and 0 < result.part.units == excess_before(state, permit, species, result.arrival + 1)
   }
 
-  var left = excess
-  for arrival in reverse batch * batch_size..(batch + 1) * batch_size {
-    // What's left is the amount by which the loads that haven't been read are over.
-    invariant if is_rest {
-      0 < left.units == excess_before(state, permit, species, arrival)
+  var left = excess, low = start, high = end
+  while high - low > 1 {
+    invariant if is_between {
+      low < high
+        and excess_before(state, permit, species, low) <= 0
+        and 0 < left.units == excess_before(state, permit, species, high)
     }
 
-    taken = taken_at(state, permit, species, arrival)
-    if taken >= left { return Cutoff { arrival, part: left } }
-    left -= taken
+    middle = low + (high - low) / 2
+    taken = taken_between(state, permit, species, middle, high)
+    if taken >= left {
+      low = middle
+    } else {
+      left -= taken
+      high = middle
+    }
   }
 
-  panic("a subtotal is the sum of its batch's loads")
+  Cutoff { arrival: low, part: left }
 }
 
-// The volume of the permit's load that has this place, if there is one.
-fn taken_at(state: State, permit: Str, species: Str, arrival: Int) -> CubicMeters {
-  claim if is_in_order(state) {
-    taken_before(state, permit, species, arrival + 1)
-      == taken_before(state, permit, species, arrival) + result.units
-  }
+fn taken_between(state: State, permit: Str, species: Str, start: Int, end: Int) -> CubicMeters {
+  claim result.units
+    == taken_before(state, permit, species, max(start, end))
+      - taken_before(state, permit, species, start)
 
-  for row in state.loads.all_with_key(it => it.arrival, (permit, arrival)) {
-    proof passes_a_load(state, permit, species, row.key())
-    return row.read(load => load.measurements.last()?.volumes.get(species) else 0)
-  }
-
-  proof passes_a_gap(state, permit, species, arrival, arrival + 1)
-  0
+  if start >= end { return 0 }
+  proof passes_a_run(state, permit, species, start, end)
+  subtotals.add_up(state, permit, [species], start, end)[0]
 }
 
 pub fn flags(found: Cutoffs, load: Load) -> Overrun {

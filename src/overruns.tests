@@ -104,12 +104,18 @@ test "flags are the same after a restart, even on a full disk" {
       expect scale(team.scaler, "L{number}", number, `{"pine":60}`).status() == 201
     }
 
-    before = team.forester.get("/permits/A/loads")
+    // These are enough for two subtotals, and the fir runs out among them.
+    for number in 100..230 {
+      expect scale(team.scaler, "M{number}", number % 3 + 1, `{"fir":0.7}`).status() == 201
+    }
+
+    before = team.forester.get("/permits/A/loads?limit=200")
+    expect before.json_at("items.74.overrun") == `{"fir":0.400}`
     expect before.json_at("items.1.overrun") == `{"pine":20.000}`
     kill()
     if each(false, true) { set_disk_fault(:full) }
     start([])
-    expect team.forester.get("/permits/A/loads").body == before.body
+    expect team.forester.get("/permits/A/loads?limit=200").body == before.body
   })
 }
 
@@ -131,14 +137,16 @@ test "whatever fails, the flags follow a correction just if it was saved" {
   })
 }
 
-// These are at both ends of batches, some of which are far apart.
+// Some of these are next to each other, and some are far apart.
 const places: List<Int> = [1, 2, 63, 64, 65, 127, 128, 191, 640, 670, 703, 704]
 
 type Place = Int where 0 <= it < 12
 type Few = Int where 0 <= it <= 4
 
-// A load that's saved at a place replaces the one that was there.
-data Saving { place: Place, pine: Few, fir: Few, oak: Few, fate: Fate }
+// A load that's saved at a place replaces the one that was there. Its run is then split, if it has
+// two batches of that size.
+data Saving { place: Place, pine: Few, fir: Few, oak: Few, fate: Fate, batch_size: BatchSize }
+type BatchSize = Int where 1 <= it <= 3
 type Fate = kept | moved | canceled
 
 fn Saving.load(self, stamp: Stamp) -> Load {
@@ -162,6 +170,7 @@ test "loads are flagged as they use up an allowance, whichever batches they're i
   fir: Few,
   savings: List<Saving>,
   is_restarted: Bool,
+  rebuilt: Few,
 ) {
   stamp = Stamp { by: "sam", at: Moment.epoch() }
   allowed: permits.Allowances =
@@ -169,12 +178,17 @@ test "loads are flagged as they use up an allowance, whichever batches they're i
   var state = State { last_arrival: places[places.size - 1] }
   for id in ["A", "B"] { state.permits.put(id, Permit { allowed, opened: stamp }) }
   for saving in savings {
-    ledger.save_load(edit state, "L{saving.place}", saving.load(stamp))
+    load = saving.load(stamp)
+    ledger.save_load(edit state, "L{saving.place}", load)
+    subtotals.split(edit state, load.permit, places[saving.place], saving.batch_size)
   }
 
+  // A start may run out of room after any number of subtotals.
   if is_restarted {
     state.subtotals.clear()
-    subtotals.rebuild(edit state)
+    for _ in 0..rebuilt {
+      subtotals.split(edit state, "A", state.last_arrival, size: 2)
+    }
   }
 
   var left = Map<(Text, Text), CubicMeters>()

@@ -1,6 +1,6 @@
-// What each batch of a permit's loads has taken, where a batch is a run of places in the order of
+// What each batch of a permit's loads has taken, where a batch is a run of them in the order of
 // arrival. With these, finding where an allowance ran out takes one batch's loads and not all of
-// them. They aren't saved, so `rebuild` has to run at each start.
+// them. They only save time, since a search reads any load that's in no batch, such as the latest.
 import server/store
 import ./ledger { owed_liters }
 import ./loads { Load }
@@ -9,18 +9,16 @@ import ./proofs/sums { total }
 import ./state { State }
 import ./values { CubicMeters, Species }
 
-// On the largest permit, a search then spends about as long on subtotals as on one batch's loads.
-pub const batch_size = 64
+// On the largest permit, a search then spends about as long on subtotals as on loads.
+const batch_size = 64
 
-// A volume for each species that the permit lists, in its order. When many permits take turns,
-// each load may have a batch to itself, so this leaves out the names.
-pub type Subtotal = List<CubicMeters>
+// Of the loads that arrived from `start` up to the batch's end. It has a volume for each species
+// that the permit lists, in its order.
+pub data Subtotal { start: Int, volumes: List<CubicMeters> }
 
-pub type Subtotals = store.Table<(Text, Int), Subtotal, store.Unsaved>  // by permit and batch
+pub type Subtotals = store.Table<(Text, Int), Subtotal, store.Unsaved>  // by permit and batch's end
 
 pub type Permits = store.Table<Text, Permit>
-
-pub fn batch_of(arrival: Int) -> Int { arrival.floor_div(batch_size) }
 
 pub fn listed_species(terms: Permits, id: Str) -> List<Species> {
   claim terms.row(id)?.allowed.keys() == result
@@ -28,58 +26,163 @@ pub fn listed_species(terms: Permits, id: Str) -> List<Species> {
   terms.read(id, permit => permit.allowed.keys()) else panic("a permit is never removed")
 }
 
-// Adds a load to its batch, or with a `sign` of -1 takes it out.
-pub fn add(edit subtotals: Subtotals, terms: Permits, load: Load, sign: Int) {
-  require sign == 1 or sign == -1
-  claim if fit(old subtotals, terms) { fit(subtotals, terms) }
-  claim has_batch(subtotals, load) and every permit: Text, batch: Int {
-    if (old subtotals).row((permit, batch)) is not none {
-      subtotals.row((permit, batch)) is not none
+// The end of the permit's first batch that ends after this place.
+fn next_end(subtotals: Subtotals, permit: Str, place: Int) -> Int? {
+  claim if result is some(end) { place < end and subtotals.row((permit, end)) is not none }
+  claim every other: Int {
+    if place < other and subtotals.row((permit, other)) is not none {
+      result is some(end) and end <= other
     }
   }
 
-  claim every permit: Text, batch: Int, at: Int {
-    if species_at(terms, permit, at) is some(species) {
-      liters(subtotals, permit, batch, at)
-        == liters(old subtotals, permit, batch, at) + sign * share(load, permit, batch, species)
+  for row in subtotals.all().under(permit).after((permit, place)) { return row.key().1 }
+  none
+}
+
+// The end of the permit's last batch, or 0.
+fn last_end(subtotals: Subtotals, permit: Str) -> Int {
+  claim every other: Int {
+    if subtotals.row((permit, other)) is not none { other <= result }
+  }
+
+  for row in subtotals.all().under(permit).reversed() { return row.key().1 }
+  0
+}
+
+// Adds a load to its batch if it has one, or with a `sign` of -1 takes it out.
+pub fn add(edit subtotals: Subtotals, terms: Permits, load: Load, sign: Int) {
+  require sign == 1 or sign == -1
+  claim if fit(old subtotals, terms) { fit(subtotals, terms) }
+  claim every permit: Text, end: Int {
+    subtotals.row((permit, end))?.start == (old subtotals).row((permit, end))?.start
+  }
+
+  claim every permit: Text, end: Int, at: Int {
+    if fit(old subtotals, terms)
+        and subtotals.row((permit, end))?.start is some(start)
+        and species_at(terms, permit, at) is some(species) {
+      liters(subtotals, permit, end, at)
+        == liters(old subtotals, permit, end, at) + sign * share(load, permit, species, start, end)
     }
   }
 
   (arrival, volumes) = (load.arrival else return, load.volumes() else return)
-  key = (load.permit, batch_of(arrival))
+  key = (load.permit, next_end(subtotals, load.permit, arrival) else return)
+  earlier = subtotals.get(key) else panic("a batch has a subtotal")
+  if arrival < earlier.start { return }
   listed = listed_species(terms, load.permit)
-  earlier = subtotals.get(key) else []
-  subtotals.put(key, List.filled_by(listed.size, at => {
-    (earlier.get(at) else 0) + (volumes.get(listed[at]) else 0) * sign
-  }))
+  subtotals.put(key, Subtotal {
+    start: earlier.start,
+    volumes: List.filled_by(listed.size, at => {
+      earlier.volumes[at] + (volumes.get(listed[at]) else 0) * sign
+    }),
+  })
 }
 
-pub fn rebuild(edit state: State) {
-  claim are_right(state)
-  claim identical(state, State { ..old state, subtotals: state.subtotals })
+// Adds up each of these species, over the permit's loads that arrived from `start` up to `end`.
+pub fn add_up(
+  state: State,
+  permit: Str,
+  listed: [Text],
+  start: Int,
+  end: Int,
+) -> List<CubicMeters> {
+  claim result.size == listed.size
+  claim every at in 0..listed.size {
+    result[at].units == liters_between(state, permit, listed[at], start, end)
+  }
 
-  state.subtotals.clear()
+  var taken = List.filled(listed.size, CubicMeters(0)), next = start
   spec var unread = state.loads.contents()
-  for row in state.loads.all() {
-    invariant fit(state.subtotals, state.permits)
-    invariant every id: Text { identical(unread.get(id), _rest.rows_left().get(id)) }
+  for row in state.loads.all_by(it => it.arrival).from((permit, start)).before((permit, end)) {
+    invariant taken.size == listed.size and start <= next
     invariant every id: Text {
-      if state.loads.row(id) is some(load) and not unread.has(id) {
-        has_batch(state.subtotals, load)
+      if unread.has(id) {
+        identical(unread.get(id), state.loads.row(id))
+      } else if state.loads.row(id) is some(load) {
+        load.arrival is some(arrival) and arrival < next
       }
     }
 
-    invariant every permit: Text, batch: Int, at: Int {
-      if species_at(state.permits, permit, at) is some(species) {
-        liters(state.subtotals, permit, batch, at)
-            + total(unread, (_, load) => share(load, permit, batch, species))
-          == total(state.loads.contents(), (_, load) => share(load, permit, batch, species))
+    invariant every id: Text {
+      if unread.get(id) is some(load) and is_between(load, permit, start, end) {
+        _rest.rows_left().get(id) is not none
       }
+    }
+
+    invariant every at in 0..listed.size {
+      taken[at].units + total(unread, (_, load) => share(load, permit, listed[at], start, end))
+        == total(state.loads.contents(), (_, load) => share(load, permit, listed[at], start, end))
     }
 
     spec unread = unread.without(row.key())
-    row.read(load => add(edit state.subtotals, state.permits, load, 1))
+    row.read(load => {
+      // A proof doesn't know the order of a walk by an index, or that it gives a load only once.
+      arrival = load.arrival else panic("the index has only measured loads")
+      if load.permit != permit or load.canceled is not none or not (next <= arrival < end) {
+        panic("the index has a permit's loads in the order of arrival")
+      }
+
+      next = arrival + 1
+      add_volumes(edit taken, listed, load)
+    })
   }
+
+  taken
+}
+
+fn add_volumes(edit taken: List<CubicMeters>, listed: [Text], load: Load) {
+  require taken.size == listed.size
+  claim taken.size == listed.size
+  claim every at in 0..listed.size {
+    taken[at].units
+      == (old taken)[at].units + (load.measurements.last()?.volumes.get(listed[at])?.units else 0)
+  }
+
+  latest = load.measurements.last() else return
+  for at, species in listed { taken[at] += latest.volumes.get(species) else 0 }
+}
+
+// The start and end of the batch that has this place, or else of the loads after the last batch.
+fn run_at(state: State, permit: Str, place: Int) -> (Int, Int) {
+  end = next_end(state.subtotals, permit, place)
+    else return (last_end(state.subtotals, permit), state.last_arrival + 1)
+  start = state.subtotals.read((permit, end), subtotal => subtotal.start)
+    else panic("a batch has a subtotal")
+  (start, end)
+}
+
+// Whether the run at this place has loads enough for a new batch. Counting them doesn't read them.
+pub fn is_crowded(state: State, permit: Str, place: Int, size: Size = batch_size) -> Bool {
+  (start, end) = run_at(state, permit, place)
+  count = state.loads.all_by(it => it.arrival).from((permit, start)).before((permit, end)).count()
+
+  // A batch grows only when older loads are moved in, and then both of its parts should be full.
+  if state.subtotals.has((permit, end)) { count >= 2 * size } else { count > size }
+}
+
+// If the run at this place is crowded, its first loads become a batch of their own. So a permit has
+// at most one subtotal for each `size` loads that it has taken, however they're spread out.
+pub fn split(edit state: State, permit: Str, place: Int, size: Size = batch_size) {
+  claim if are_right(old state) { are_right(state) }
+  claim identical(state, State { ..old state, subtotals: state.subtotals })
+
+  if not is_crowded(state, permit, place, size) { return }
+  (start, end) = run_at(state, permit, place)
+  var middle = start
+  for row in state.loads.all_by(it => it.arrival).from((permit, start)).limit(size) {
+    middle = row.walk_key().1 + 1
+  }
+
+  if not (start < middle < end) { panic("a crowded run has more loads than a batch") }
+  listed = listed_species(state.permits, permit)
+  if state.subtotals.has((permit, end)) {
+    rest = Subtotal { start: middle, volumes: add_up(state, permit, listed, middle, end) }
+    state.subtotals.put((permit, end), rest)
+  }
+
+  first = Subtotal { start, volumes: add_up(state, permit, listed, start, middle) }
+  state.subtotals.put((permit, middle), first)
 }
 
 // ## What the claims say
@@ -88,71 +191,56 @@ pub spec fn species_at(terms: Permits, permit: Str, at: Int) -> Species? {
   terms.row(permit)?.allowed.keys().get(at)
 }
 
-pub spec fn liters(subtotals: Subtotals, permit: Str, batch: Int, at: Int) -> Int {
-  subtotals.row((permit, batch))?.get(at)?.units else 0
+pub spec fn liters(subtotals: Subtotals, permit: Str, end: Int, at: Int) -> Int {
+  subtotals.row((permit, end))?.volumes.get(at)?.units else 0
 }
 
-pub spec fn share(load: Load, permit: Str, batch: Int, species: Str) -> Int {
-  if load.arrival is some(arrival) and batch * 64 <= arrival < batch * 64 + 64 {
+spec fn is_between(load: Load, permit: Str, start: Int, end: Int) -> Bool {
+  load.permit == permit
+    and load.canceled is none
+    and load.arrival is some(arrival)
+    and start <= arrival < end
+}
+
+pub spec fn share(load: Load, permit: Str, species: Str, start: Int, end: Int) -> Int {
+  if load.arrival is some(arrival) and start <= arrival < end {
     owed_liters(load, permit, species)
   } else {
     0
   }
 }
 
-pub spec fn batch_liters(state: State, permit: Str, batch: Int, species: Str) -> Int {
-  state.loads.sum(load => share(load, permit, batch, species))
+pub spec fn liters_between(state: State, permit: Str, species: Str, start: Int, end: Int) -> Int {
+  state.loads.sum(load => share(load, permit, species, start, end))
 }
 
-spec fn has_batch(subtotals: Subtotals, load: Load) -> Bool {
-  if load.arrival is some(arrival) and load.volumes() is not none {
-    subtotals.row((load.permit, batch_of(arrival))) is not none
-  }
-}
-
+// Each subtotal has its permit's species, and no two of a permit's batches overlap.
 spec fn fit(subtotals: Subtotals, terms: Permits) -> Bool {
-  every permit: Text, batch: Int {
-    if subtotals.row((permit, batch)) is some(subtotal) {
-      terms.row(permit)?.allowed.keys().size == subtotal.size
+  (every permit: Text, end: Int {
+    if subtotals.row((permit, end)) is some(subtotal) {
+      subtotal.start < end and terms.row(permit)?.allowed.keys().size == subtotal.volumes.size
     }
-  }
-}
-
-// Each load that counts is in a batch, and each subtotal is the sum of its batch's loads.
-pub spec fn are_right(state: State) -> Bool {
-  fit(state.subtotals, state.permits)
-    and (every id: Text {
-      if state.loads.row(id) is some(load) { has_batch(state.subtotals, load) }
-    })
-    and every permit: Text, batch: Int, at: Int {
-      if state.subtotals.row((permit, batch)) is not none
-          and species_at(state.permits, permit, at) is some(species) {
-        liters(state.subtotals, permit, batch, at) == batch_liters(state, permit, batch, species)
+  })
+    and every permit: Text, end: Int, later: Int {
+      if end < later
+          and subtotals.row((permit, end)) is not none
+          and subtotals.row((permit, later)) is some(subtotal) {
+        end <= subtotal.start
       }
     }
+}
+
+// Each subtotal is the sum of its batch's loads.
+pub spec fn are_right(state: State) -> Bool {
+  fit(state.subtotals, state.permits) and every permit: Text, end: Int, at: Int {
+    if state.subtotals.row((permit, end))?.start is some(start)
+        and species_at(state.permits, permit, at) is some(species) {
+      liters(state.subtotals, permit, end, at) == liters_between(state, permit, species, start, end)
+    }
+  }
 }
 
 // A start finds no subtotals, and may have no room for any. Flags have to be right all the same.
 pub proof fn none_are_needed(state: State) {
   claim are_right(State { ..state, subtotals: store.Table() })
-}
-
-// A batch that has no row has no loads, so it's right too.
-pub proof fn all_add_up(state: State) {
-  claim if are_right(state) {
-    every permit: Text, batch: Int, at: Int {
-      if species_at(state.permits, permit, at) is some(species) {
-        liters(state.subtotals, permit, batch, at) == batch_liters(state, permit, batch, species)
-      }
-    }
-  }
-
-  prove every permit: Text, batch: Int, species: Text {
-    if are_right(state) and state.subtotals.row((permit, batch)) is none {
-      batch_liters(state, permit, batch, species) == 0
-    }
-  } by {
-    sums.same_amounts_same_sum(state, load => share(load, permit, batch, species), _ => 0)
-    sums.sum_is_total(state, _ => 0)
-  }
 }

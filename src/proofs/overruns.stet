@@ -70,35 +70,16 @@ proof fn passes_a_load(state: State, permit: Str, species: Str, id: Text) {
   }
 }
 
-spec fn has_no_batches(state: State, permit: Str, low: Int, high: Int) -> Bool {
-  low <= high and every batch: Int {
-    if low <= batch < high { state.subtotals.row((permit, batch)) is none }
-  }
-}
-
-proof fn passes_no_batches(state: State, permit: Str, species: Str, low: Int, high: Int) {
-  claim if subtotals.are_right(state) and has_no_batches(state, permit, low, high) {
-    taken_before(state, permit, species, low * batch_size)
-      == taken_before(state, permit, species, high * batch_size)
+proof fn passes_a_run(state: State, permit: Str, species: Str, start: Int, end: Int) {
+  claim if start <= end {
+    taken_before(state, permit, species, end)
+      == taken_before(state, permit, species, start)
+        + subtotals.liters_between(state, permit, species, start, end)
   }
 
-  passes_a_gap(state, permit, species, low * batch_size, high * batch_size)
-}
-
-proof fn passes_a_batch(state: State, permit: Str, species: Str, at: Int, batch: Int) {
-  require subtotals.species_at(state.permits, permit, at) is some(name) and name == species
-  claim if subtotals.are_right(state) and state.subtotals.row((permit, batch)) is not none {
-    taken_before(state, permit, species, (batch + 1) * batch_size)
-      == taken_before(state, permit, species, batch * batch_size)
-        + subtotals.liters(state.subtotals, permit, batch, at)
-  }
-
-  sums.sum_is_total(state, load => liters_before(load, permit, species, batch * batch_size))
-  sums.sum_is_total(state, load => liters_before(load, permit, species, (batch + 1) * batch_size))
-  sums.sum_is_total(state, load => subtotals.share(load, permit, batch, species))
-  prove taken_before(state, permit, species, (batch + 1) * batch_size)
-    == taken_before(state, permit, species, batch * batch_size)
-      + subtotals.batch_liters(state, permit, batch, species)
+  sums.sum_is_total(state, load => liters_before(load, permit, species, start))
+  sums.sum_is_total(state, load => liters_before(load, permit, species, end))
+  sums.sum_is_total(state, load => subtotals.share(load, permit, species, start, end))
 }
 
 // The cutoff splits the loads from `since` on into those that fit and those that don't.
