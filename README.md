@@ -144,4 +144,4 @@ Sizes, ranges and reasons are checked as each request is read.
 
 ## What's only tested
 
-Signing in, starting within a memory limit, which roles may call each route that reads, the handlers and the JSON of replies, and that valid users, permits, blocks and voids are accepted. The tests also compare the server with a plain model that has two crews, compare a crew's replies with and without another crew's work, do the same for a crew and a scaler with another's rates and advances, race requests against each other, and inject crashes and disk faults while loads are measured and moved and advances are recorded. One script runs the built server on a permit with 100,000 tickets, 100 revisions of rates and 1,000 advances, another hands 10,000 tickets over 10 times, and a third times the lists of three overrun permits of 100,000 loads, and one again after a restart. Two more fill its memory, start it again with the same limit, and compare totals, flags and pay. One in slow/, which is run by hand, takes it through 400,000 loads.
+Signing in, starting within a memory limit, which roles may call each route that reads, the handlers and the JSON of replies, and that valid users, permits, blocks and voids are accepted. The tests also compare the server with a plain model that has two crews, compare a crew's replies with and without another crew's work, do the same for a crew and a scaler with another's rates and advances, race requests against each other, and inject crashes and disk faults while loads are measured and moved and advances are recorded. One script runs the built server on a permit with 100,000 tickets, 100 revisions of rates and 1,000 advances, another hands 10,000 tickets over 10 times, and a third times the lists of three overrun permits of 100,000 loads, and one again after a restart. Two more fill its memory, start it again with the same limit, and compare totals, flags and pay. Of those in slow/, which are run by hand, one takes it through 400,000 loads, and the other opens data that an earlier version has filled.
