@@ -38,6 +38,12 @@ fn restart_busy_and_then_full() {
 
   server = start_with(limits)
   _ = call(mill.crew, "GET", "/tickets", "", 401)
+  before = mill.list(only_overruns: false)
+  stop(server)
+
+  // This has room for the data, and is too full to take a subtotal.
+  server = start_with(limited_to("112M", "fifty-species"))
+  if mill.list(only_overruns: false) != before { panic("the flags need subtotals") }
   stop(server)
 }
 
