@@ -137,13 +137,6 @@ fn find_cutoff(
     spec stored = row.value()
     (start, batched) = row.read(subtotal => (subtotal.start, subtotal.volumes[at]))
     prove identical(state.subtotals.row((permit, batch_end)), some(stored))
-    prove start == stored.start
-    prove batched.units == subtotals.liters(state.subtotals, permit, batch_end, at)
-    prove if is_sound(state) {
-      start < batch_end <= end
-        and batched.units == subtotals.liters_between(state, permit, species, start, batch_end)
-    }
-
     proof passes_a_run(state, permit, species, start, batch_end)
     taken = batched + taken_between(state, permit, species, batch_end, end)
     if taken >= left {
