@@ -68,7 +68,7 @@ To flag a page of loads quickly, the server keeps a small subtotal for every 64 
 
 Volumes are cubic meters by species, to three places. Money has two. A list is `{"items":[…],"next":…}`, and takes `?limit=` and `?from=`, which is the last page's `next`. A garbled `from` gives the first page, and no error. An error is `{"error":"code","message":"…"}`.
 
-- **Resends and corrections.** The client chooses a load's id, such as its docket number. A new entry gets 201, and one that's already saved gets 200 and changes nothing. A correction has the next `revision`, and replaces all of the load's volumes. Any other entry gets 409 `wrong_revision`, and the message names the next revision or says that all 100 are used.
+- **Resends and corrections.** The client chooses a load's id, such as its docket number. A new entry gets 201, and one that's already saved gets 200 and changes nothing. A correction has the next `revision`, and replaces all of the load's volumes. Other volumes under any other revision get 409 `wrong_revision`, and the message names the next revision or says that all 100 are used.
 - **Mistyped numbers.** A scaler's entry with a number that its load has never been on gets 409 `wrong_ticket`, which names the load's ticket. So does a crew's report on its own number, if the crew may look that load up. If it's the same truck, the load has to be moved. A report of any other load's id, or with another truck, gets 409 `id_taken`, and the crew should ask a forester before giving the truck another id. A scaler may move a load that no crew has reported and no forester has moved. Their new move of any other gets 403 `wrong_role`, and they have to ask a forester. The service can't tell that two ids on two numbers are one truck, so one that's entered again under a new id is deducted and credited twice, and the permit can settle that way.
 - **Old numbers.** An entry may give a number that its load has been moved off, while that number's crew is the crew of the load's ticket. Otherwise it can't show whose truck it is. So one that would have been saved gets 409 `wrong_ticket`, which names the ticket to give if it's the same truck. A resend still gets 200.
 - **Duplicates.** A second load on a number is recorded and deducted, and the ticket becomes `duplicated`. If both trucks are real, a forester moves one to an unused ticket. If one truck was entered twice, they cancel one record, which gives its volumes back. A move with the same `from`, `to` and `reason` as an earlier one counts as a resend, so to make it again, give another reason. A load takes 100 moves at most.
