@@ -1,9 +1,9 @@
 import tasks
 import server/scenarios { Reply }
 import ./scenes {
-  Team, add_user, admin, cancel_advance, cancel_load, figures, haul, move_load, pay_advance,
-  pay_slip, set_rates, refusal, scale, send_handover, set_up, settle_permit, void_range,
-  with_server,
+  Team, add_dee, add_user, admin, issue_block, ticket_status, cancel_advance, cancel_load, figures,
+  haul, move_load, pay_advance, pay_slip, set_rates, refusal, scale, send_handover, set_up,
+  settle_permit, void_range, with_server,
 }
 
 with scenarios
@@ -63,6 +63,22 @@ test "a number with several faults gets the first that applies" {
     expect refusal(to_dee(team, 2, 2)) == "409 ticket_in_use"
     expect refusal(send_handover(fay, "A", "dee", "cal", 2, 2)) == "409 wrong_crew"
     expect refusal(send_handover(fay, "B", "dee", "cal", 2, 2)) == "422 unknown_ticket"
+  })
+}
+
+test "a handover or a void that runs onto another permit names that number, and saves nothing" {
+  with_server(() => {
+    team = set_up()
+    (fay, _) = (team.forester, add_dee(team, "A", 201, 202))
+    expect issue_block(fay, "B", "dee", 203, 205).status() == 201
+    for reply in [void_range(fay, "A", 201, 203), send_handover(fay, "A", "dee", "cal", 201, 203)] {
+      expect refusal(reply) == "422 unknown_ticket"
+      expect reply.text_at("message") == "Ticket 203 wasn't issued on this permit."
+    }
+
+    for number in 201..=203 {
+      expect ticket_status(team, number) == "unused" and crew_on(team, number) == "dee"
+    }
   })
 }
 

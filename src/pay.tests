@@ -1,8 +1,9 @@
 import tasks
-import server/scenarios
+import server/scenarios { kill, start }
 import ./scenes {
-  add_user, cancel_advance, cancel_load, figures, haul, issue_block, move_load, pay_advance,
-  pay_slip, scale, set_rates, set_up, with_server,
+  Team, add_user, cancel_advance, cancel_load, figures, flagged_range, haul, issue_block,
+  listed_flags, move_load, pay_advance, pay_slip, scale, set_rates, set_up, set_up_overrun,
+  with_server,
 }
 
 with scenarios
@@ -79,6 +80,46 @@ test "pay follows a load that's moved or canceled, and the overruns of those aft
     expect cancel_load(fay, "L2").status() == 200
     expect pay_slip(team.crew, "A", "cal").json_at("earned") == "70.00"
     expect pay_slip(dee, "A", "dee").json_at("lines") == `{}`
+  })
+}
+
+// A crew's overrun of pine on permit A, and what it's due there.
+fn overrun_and_due(team: Team, crew: Str) -> Text {
+  slip = pay_slip(team.forester, "A", crew)
+  expect figures(team.forester.get("/permits/A/statement"), "pay.crews.{crew}.") == figures(slip)
+  "{slip.json_at("lines.pine.overrun")} {slip.json_at("due")}"
+}
+
+test "a crew's overrun is the sum of its loads' flags, wherever the allowance runs out" {
+  with_server(() => {
+    (team, _) = set_up_overrun()
+    (fay, whole) = (team.forester, `{"pine":1.000}`)
+    expect listed_flags(fay, "A", "only_overruns=true")
+      == (flagged_range(65, 65, `{"pine":0.500}`) + flagged_range(66, 200, whole)).sorted()
+    expect overrun_and_due(team, "cal") == "35.500 1645.00"
+    expect overrun_and_due(team, "dee") == "100.000 1000.00"
+
+    expect scale(team.scaler, "L1", 1, `{"pine":1.5}`, revision: 2).status() == 201
+    expect listed_flags(fay, "A", "only_overruns=true") == flagged_range(65, 200, whole)
+    expect overrun_and_due(team, "cal") == "36.000 1650.00"
+
+    for number in 2..=65 { expect cancel_load(fay, "L{number}").status() == 200 }
+    if each(false, true) {
+      kill()
+      start([])
+    }
+
+    expect listed_flags(fay, "A", "only_overruns=true") == flagged_range(129, 200, whole)
+    expect overrun_and_due(team, "cal") == "0.000 730.00"
+    expect overrun_and_due(team, "dee") == "72.000 1280.00"
+
+    // L66 keeps its place in the order, which is before M1's.
+    expect scale(team.scaler, "M1", 204, `{"pine":1}`).json_at("overrun") == `{}`
+    expect move_load(fay, "L66", 66, 205).json_at("overrun") == `{}`
+    expect fay.get("/loads/M1").json_at("overrun") == whole
+    expect listed_flags(fay, "A", "only_overruns=true") == flagged_range(130, 200, whole)
+    expect overrun_and_due(team, "cal") == "0.000 710.00"
+    expect overrun_and_due(team, "dee") == "71.000 1290.00"
   })
 }
 

@@ -2,18 +2,12 @@
 import server/scenarios { Reply, TestClient }
 import server/two_worlds
 import ./scenes {
-  Team, add_user, cancel_advance, cancel_load, haul, issue_block, move_load, pay_advance, pay_slip,
-  set_rates, refusal, scale, send_handover, set_up, settle_permit, void_range, with_server,
+  Team, add_dee, add_user, cancel_advance, cancel_load, haul, issue_block, move_load, pay_advance,
+  pay_slip, set_rates, refusal, scale, send_handover, set_up, settle_permit, void_range,
+  with_server,
 }
 
 with scenarios
-
-// Dee's crew has tickets 10 and 11 on this permit.
-fn add_dee(team: Team, permit: Str) -> TestClient {
-  dee = add_user("dee", "crew")
-  expect issue_block(team.forester, permit, "dee", 10, 11).status() == 201
-  dee
-}
 
 // Everything that can happen to Cal's tickets and loads, on permit A.
 fn work_for_cal(team: Team, volumes: Str) -> Reply {
@@ -45,7 +39,7 @@ test "a crew can't tell that another has worked, unless they share a permit that
     with_server,
     worlds => {
       team = set_up()
-      dee = add_dee(team, permit)
+      dee = add_dee(team, permit, 10, 11)
       _ = worlds.secretly(owner: team.crew, outsiders: [dee], () => work_for_cal(team, volumes))
 
       expect haul(dee, "D1", 10).status() == 201
@@ -66,7 +60,7 @@ test "a crew can't tell that another has worked, unless they share a permit that
 test "a report shows that another crew's load id is in use, and nothing about that load" {
   with_server(() => {
     team = set_up()
-    dee = add_dee(team, "A")
+    dee = add_dee(team, "A", 10, 11)
     expect work_for_cal(team, `{"pine":10}`).status() == 201
     expect issue_block(team.forester, "B", "cal", 20, 20).status() == 201
     expect scale(team.scaler, "settled", 20, `{"pine":10}`).status() == 201
@@ -86,7 +80,7 @@ test "a report shows that another crew's load id is in use, and nothing about th
 test "a crew's own overrun shows how much came off the permit before its load" {
   with_server(() => {
     team = set_up()
-    dee = add_dee(team, "A")
+    dee = add_dee(team, "A", 10, 11)
     expect scale(team.scaler, "C1", 1, `{"pine":90}`).status() == 201
     expect scale(team.scaler, "D1", 10, `{"pine":30}`).status() == 201
     expect dee.get("/loads/D1").json_at("overrun.pine") == "20.000"
@@ -101,7 +95,7 @@ test "an overrun doesn't show whose loads made up that total, or how many" {
     with_server,
     worlds => {
       team = set_up()
-      dee = add_dee(team, "A")
+      dee = add_dee(team, "A", 10, 11)
       _ = add_user("eve", "crew")
       expect issue_block(team.forester, "A", "eve", 20, 20).status() == 201
       _ = worlds.secretly_either(
@@ -124,7 +118,7 @@ test "an overrun doesn't show whose loads made up that total, or how many" {
 test "a load that's moved to another crew is seen whole by that crew and by its reporter" {
   with_server(() => {
     team = set_up()
-    dee = add_dee(team, "B")
+    dee = add_dee(team, "B", 10, 11)
     expect haul(team.crew, "L1", 1).status() == 201
     expect move_load(team.forester, "L1", 1, 10).status() == 200
     whole = scale(team.scaler, "L1", 10, `{"pine":130}`).body
@@ -158,7 +152,7 @@ test "a crew that's handed a ticket can't tell what was once hauled on it" {
     with_server,
     worlds => {
       team = set_up()
-      (fay, dee) = (team.forester, add_dee(team, "A"))
+      (fay, dee) = (team.forester, add_dee(team, "A", 10, 11))
       _ = worlds.secretly(owner: team.crew, outsiders: [dee], () => leave_ticket_1_unused(team))
       expect send_handover(fay, "A", "cal", "dee", 1, 1).status() == 204
       expect haul(dee, "D1", 1).status() == 201
@@ -191,7 +185,7 @@ fn leave_ticket_1_unused(team: Team) -> Reply {
 test "only a crew that has had a ticket on a permit can learn that it's been settled" {
   with_server(() => {
     team = set_up()
-    dee = add_dee(team, "B")
+    dee = add_dee(team, "B", 10, 11)
     expect void_range(team.forester, "B", 10, 11).status() == 204
     expect settle_permit(team.forester, "B").status() == 200
     expect refusal(haul(dee, "L1", 10)) == "409 permit_settled"
@@ -205,7 +199,7 @@ test "neither another crew nor a scaler can tell that a crew has rates or advanc
     with_server,
     worlds => {
       team = set_up()
-      (fay, dee) = (team.forester, add_dee(team, "A"))
+      (fay, dee) = (team.forester, add_dee(team, "A", 10, 11))
       expect scale(team.scaler, "C1", 1, `{"pine":90}`).status() == 201
       _ = worlds.secretly(owner: team.crew, outsiders: [dee, team.scaler], () => {
         expect set_rates(fay, "A", "cal", `{"rates":{"pine":18},"other_rate":9}`).status() == 201
@@ -233,7 +227,7 @@ test "neither another crew nor a scaler can tell that a crew has rates or advanc
 test "another crew's slip gets the same 404 as one that doesn't exist" {
   with_server(() => {
     team = set_up()
-    dee = add_dee(team, "A")
+    dee = add_dee(team, "A", 10, 11)
     missing = pay_slip(team.forester, "B", "cal")
     expect missing.status() == 404
     for (permit, crew) in [("A", "cal"), ("A", "nobody"), ("B", "dee"), ("missing", "dee")] {

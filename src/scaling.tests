@@ -50,6 +50,10 @@ test "an entry that's neither a resend nor the next revision is refused" {
       expect scale(sam, "L2", 2, volumes).status() == 400
     }
 
+    for revision in [0, 101] {
+      expect scale(sam, "L1", 1, `{"pine":31}`, revision).status() == 400
+    }
+
     expect used(team, "A", "pine") == "30.000"
   })
 }

@@ -28,21 +28,53 @@ pub fn issue_block(forester: TestClient, permit: Str, crew: Str, first: Int, las
 
 pub data Team { forester: TestClient, crew: TestClient, scaler: TestClient }
 
-// Permits A and B each allow 100 of pine and 50 of fir. Cal's crew has tickets 1 to 3 on A.
-pub fn set_up() -> Team {
+fn add_team(a_allows: Str, b_allows: Str) -> Team {
   team = Team {
     forester: add_user("fay", "forester"),
     crew: add_user("cal", "crew"),
     scaler: add_user("sam", "scaler"),
   }
 
-  for id in ["A", "B"] {
-    permit = `{"id":"` + id + `","allowed":{"pine":100,"fir":50}}`
+  for (id, allowed) in [("A", a_allows), ("B", b_allows)] {
+    permit = "\{\"id\":\"{id}\",\"allowed\":{allowed}}"
     expect team.forester.post("/permits", permit).status() == 201
   }
 
+  team
+}
+
+// Permits A and B each allow 100 of pine and 50 of fir. Cal's crew has tickets 1 to 3 on A.
+pub fn set_up() -> Team {
+  allowed = `{"pine":100,"fir":50}`
+  team = add_team(allowed, allowed)
   expect issue_block(team.forester, "A", "cal", 1, 3).status() == 201
   team
+}
+
+// Adds Dee's crew, with these tickets.
+pub fn add_dee(team: Team, permit: Str, first: Int, last: Int) -> TestClient {
+  dee = add_user("dee", "crew")
+  expect issue_block(team.forester, permit, "dee", first, last).status() == 201
+  dee
+}
+
+// Permit A allows 64.5 of pine, which runs out just after its first subtotal. Cal's crew has its
+// tickets 1 to 100 and Dee's 101 to 202, and L1 to L200 each have 1 of pine, on that number. Both
+// crews earn 20, and half of that for an overrun. B allows 1, and Dee's crew has 203 to 205 on it.
+pub fn set_up_overrun() -> (Team, TestClient) {
+  team = add_team(`{"pine":64.5}`, `{"pine":1}`)
+  (fay, dee) = (team.forester, add_dee(team, "A", 101, 202))
+  expect issue_block(fay, "A", "cal", 1, 100).status() == 201
+  expect issue_block(fay, "B", "dee", 203, 205).status() == 201
+  for crew in ["cal", "dee"] {
+    expect set_rates(fay, "A", crew, `{"rates":{"pine":20},"overrun_percent":50}`).status() == 201
+  }
+
+  for number in 1..=200 {
+    expect scale(team.scaler, "L{number}", number, `{"pine":1}`).status() == 201
+  }
+
+  (team, dee)
 }
 
 pub fn haul(crew: TestClient, load: Str, ticket: Int) -> Reply {
@@ -104,14 +136,27 @@ pub fn settle_permit(forester: TestClient, permit: Str) -> Reply {
   forester.post("/permits/{permit}/settle", "")
 }
 
+// The id of each of a permit's loads that a query lists, with its flags as JSON.
+pub fn listed_flags(forester: TestClient, permit: Str, query: Str) -> List<(Text, Text)> {
+  var found = List<(Text, Text)>(), cursor = ""
+  loop {
+    page = forester.get("/permits/{permit}/loads?from={cursor}&" + query)
+    for at in 0..page.int_at("items.size") {
+      found.push((page.text_at("items.{at}.id"), page.json_at("items.{at}.overrun")))
+    }
+
+    cursor = json.parse(page.body).at("next").opt_text() else return found
+  }
+}
+
 // The ids of a permit's loads that pass a query's filters, read two to a page.
 pub fn listed_loads(forester: TestClient, permit: Str, filters: Str) -> List<Text> {
-  var ids = List<Text>(), cursor = ""
-  loop {
-    page = json.parse(forester.get("/permits/{permit}/loads?limit=2&from={cursor}&" + filters).body)
-    for item in page.at("items").items() { ids.push(item.at("id").text()) }
-    cursor = page.at("next").opt_text() else return ids
-  }
+  listed_flags(forester, permit, "limit=2&" + filters).map(((id, _)) => copy id)
+}
+
+// What `listed_flags` gives for the loads from L`first` to L`last`, if they all have these flags.
+pub fn flagged_range(first: Int, last: Int, flags: Str) -> List<(Text, Text)> {
+  List.filled_by(last - first + 1, at => ("L{first + at}", copy flags)).sorted()
 }
 
 pub fn set_rates(forester: TestClient, permit: Str, crew: Str, body: Str) -> Reply {

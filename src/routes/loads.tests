@@ -1,6 +1,7 @@
 import server/scenarios
 import ../scenes {
-  add_user, haul, issue_block, move_load, refusal, scale, set_up, ticket_status, with_server,
+  add_user, cancel_load, flagged_range, haul, issue_block, listed_flags, move_load, refusal, scale,
+  set_up, set_up_overrun, ticket_status, with_server,
 }
 
 with scenarios
@@ -28,6 +29,49 @@ test "a garbled cursor gives the first page" {
     first = team.forester.get("/permits/A/loads?limit=1")
     garbled = team.forester.get("/permits/A/loads?limit=1&from=garbled")
     expect garbled.status() == 200 and garbled.body == first.body
+  })
+}
+
+test "a load has to pass every filter that's given, and is listed with its flags" {
+  with_server(() => {
+    (team, dee) = set_up_overrun()
+    fay = team.forester
+    expect scale(team.scaler, "L1", 1, `{"pine":1.5}`, revision: 2).status() == 201
+    for number in 2..=65 { expect cancel_load(fay, "L{number}").status() == 200 }
+    expect haul(team.crew, "L100", 100).status() == 201 and haul(dee, "L200", 200).status() == 201
+
+    expect listed_flags(fay, "A", "limit=7&only_overruns=true&only_unreported=true")
+      == flagged_range(129, 199, `{"pine":1.000}`)
+    expect listed_flags(fay, "A", "limit=7&only_canceled=true") == flagged_range(2, 65, `{}`)
+    for other in ["only_overruns", "only_unreported"] {
+      query = "limit=7&only_canceled=true&{other}=true"
+      expect fay.get("/permits/A/loads?" + query).body == `{"items":[],"next":null}`
+      expect fay.get("/permits/missing/loads?" + query).status() == 404
+    }
+
+    report = fay.get("/permits/A/statement")
+    expect report.int_at("unreported_loads") == 134 and report.int_at("canceled_loads") == 64
+  })
+}
+
+test "a page of large loads ends early, at the same load whether or not they're flagged" {
+  with_server(() => {
+    team = set_up()
+    var sizes = List<Int>()
+    expect issue_block(team.forester, "B", "cal", 4, 6).status() == 201
+
+    // Neither permit lists these species, so B's loads are flagged for all 50.
+    for (permit, first, volume) in [("A", 1, 0), ("B", 4, 1)] {
+      volumes = Map.of(List.filled_by(50, i => i), i => ("{i}".pad_start(64, 'x'), volume))
+      for i in 0..200 {
+        expect scale(team.scaler, "{permit}{i}", first + i % 3, json.encode(volumes)).status()
+          == 201
+      }
+
+      sizes.push(team.forester.get("/permits/{permit}/loads?limit=1000").int_at("items.size"))
+    }
+
+    expect sizes[0] < 200 and sizes[1] == sizes[0]
   })
 }
 
