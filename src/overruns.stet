@@ -1,13 +1,13 @@
 // Flags the loads that overrun a permit. Loads use up each allowance in the order that they were
 // first measured, and whatever doesn't fit is a load's overrun. Flags aren't stored, so correcting
 // one load also corrects the flags of those after it.
-part proofs/overruns
+part cutoffs, proofs/overruns
 
 import ./ledger { owed_liters }
 import ./loads { Load, Volumes }
 import ./proofs/sums
 import ./state { State }
-import ./subtotals
+import ./subtotals { Subtotal }
 import ./values { CubicMeters }
 
 // By species. It's empty for a load that fits.
@@ -59,151 +59,6 @@ fn counted_volumes(load: Load) -> Volumes {
   claim identical(some(result), load.volumes())
 
   load.volumes() else panic("only a load that counts is in the index of arrivals")
-}
-
-// Where a species' allowance ran out. The load that arrived there is over by `part`, and each later
-// one by all that it has.
-pub data Cutoff { arrival: Int, part: CubicMeters }
-
-const before_every_load = Cutoff { arrival: 0, part: 0 }
-
-// For each species that a permit is over on.
-pub type Cutoffs = Map<Text, Cutoff>
-
-// These only hold for the loads that arrived at `since` or later, so a new load's flags need no
-// other load.
-pub fn cutoffs(state: State, permit: Str, since: Int = 0) -> Cutoffs {
-  claim if is_sound(state) { are_cutoffs(result, state, permit, since) }
-
-  var found = Cutoffs()
-  listed = subtotals.listed_species(state.permits, permit)
-  excesses = excess_of(state, permit)
-  for species, excess in excesses {
-    invariant every other: Text {
-      found.has(other) == (excesses.has(other) and not _rest.has(other))
-    }
-
-    invariant every other: Text {
-      if is_sound(state) and found.get(other) is some(cutoff) {
-        is_cutoff(cutoff, state, permit, other, since)
-      }
-    }
-
-    proof starts_at_nothing(state, permit, species, 0)
-    proof only_grows(state, permit, species, 0, max(1, since))
-    found[species] = if listed.find_where(name => name == species) is some(at) {
-      find_cutoff(state, permit, species, at, excess, since)
-    } else {
-      before_every_load
-    }
-  }
-
-  found
-}
-
-// The excess belongs to the last loads, so this counts back from them, a batch at a time.
-// `at` is the species' position in a subtotal.
-fn find_cutoff(
-  state: State,
-  permit: Str,
-  species: Str,
-  at: Int,
-  excess: CubicMeters,
-  since: Int,
-) -> Cutoff {
-  proved require subtotals.species_at(state.permits, permit, at) is some(name) and name == species
-  proved require 0 < excess.units == excess_liters(state, permit, species)
-  claim if is_sound(state) { is_cutoff(result, state, permit, species, since) }
-
-  var left = excess, end = state.last_arrival + 1
-  spec var passed = end + 1
-  proof ends_at_used(state, permit, species, end)
-  rows = state.subtotals.all().under(permit).after((permit, since)).through((permit, end))
-  for row in rows.reversed() {
-    invariant left > 0
-    invariant if is_sound(state) { left.units == excess_before(state, permit, species, end) }
-    invariant every key: (Text, Int) {
-      if _rest.rows_left().has(key) { key.0 == permit and key.1 < passed }
-    }
-
-    invariant every other: Int {
-      if is_sound(state) and other < passed and state.subtotals.row((permit, other)) is not none {
-        other <= end
-      }
-    }
-
-    batch_end = row.key().1
-    spec passed = batch_end
-    spec stored = row.value()
-    (start, batched) = row.read(subtotal => (subtotal.start, subtotal.volumes[at]))
-    prove identical(state.subtotals.row((permit, batch_end)), some(stored))
-    proof passes_a_run(state, permit, species, start, batch_end)
-    taken = batched + taken_between(state, permit, species, batch_end, end)
-    if taken >= left {
-      cutoff = find_between(state, permit, species, left, start, end)
-      proof only_grows(state, permit, species, cutoff.arrival + 1, since)
-      return cutoff
-    }
-
-    left -= taken
-    end = start
-  }
-
-  proof only_grows(state, permit, species, min(since, end), max(1, since))
-  proof starts_at_nothing(state, permit, species, 0)
-  if taken_between(state, permit, species, since, end) < left { return before_every_load }
-  cutoff = find_between(state, permit, species, left, since, end)
-  proof only_grows(state, permit, species, cutoff.arrival + 1, since)
-  cutoff
-}
-
-// The loads before `end` are over by `excess`, and those before `start` fit. This halves the
-// places between them until one is left.
-fn find_between(
-  state: State,
-  permit: Str,
-  species: Str,
-  excess: CubicMeters,
-  start: Int,
-  end: Int,
-) -> Cutoff {
-  spec is_between = start < end
-    and excess_before(state, permit, species, start) <= 0
-    and 0 < excess.units == excess_before(state, permit, species, end)
-  claim if is_between {
-    excess_before(state, permit, species, result.arrival) <= 0
-      and 0 < result.part.units == excess_before(state, permit, species, result.arrival + 1)
-  }
-
-  var left = excess, low = start, high = end
-  while high - low > 1 {
-    invariant if is_between {
-      low < high
-        and excess_before(state, permit, species, low) <= 0
-        and 0 < left.units == excess_before(state, permit, species, high)
-    }
-
-    middle = low + (high - low) / 2
-    taken = taken_between(state, permit, species, middle, high)
-    if taken >= left {
-      low = middle
-    } else {
-      left -= taken
-      high = middle
-    }
-  }
-
-  Cutoff { arrival: low, part: left }
-}
-
-fn taken_between(state: State, permit: Str, species: Str, start: Int, end: Int) -> CubicMeters {
-  claim result.units
-    == taken_before(state, permit, species, max(start, end))
-      - taken_before(state, permit, species, start)
-
-  if start >= end { return 0 }
-  proof passes_a_run(state, permit, species, start, end)
-  subtotals.add_up(state, permit, [species], start, end)[0]
 }
 
 pub fn flags(found: Cutoffs, load: Load) -> Overrun {

@@ -117,18 +117,23 @@ pub fn add_up(
 
     spec unread = unread.without(row.key())
     row.read(load => {
-      // A proof doesn't know the order of a walk by an index, or that it gives a load only once.
-      arrival = load.arrival else panic("the index has only measured loads")
-      if load.permit != permit or load.canceled is not none or not (next <= arrival < end) {
-        panic("the index has a permit's loads in the order of arrival")
-      }
-
-      next = arrival + 1
+      next = checked_arrival(load, permit, next, end) + 1
       add_volumes(edit taken, listed, load)
     })
   }
 
   taken
+}
+
+// For a walk by the index of arrivals. A proof doesn't know its order, or that it gives a load only
+// once.
+pub fn checked_arrival(load: Load, permit: Str, start: Int, end: Int) -> Int {
+  arrival = load.arrival else panic("the index has only measured loads")
+  if load.permit != permit or load.canceled is not none or not (start <= arrival < end) {
+    panic("the index has a permit's loads in the order of arrival")
+  }
+
+  arrival
 }
 
 fn add_volumes(edit taken: List<CubicMeters>, listed: [Text], load: Load) {
@@ -195,7 +200,7 @@ pub spec fn liters(subtotals: Subtotals, permit: Str, end: Int, at: Int) -> Int 
   subtotals.row((permit, end))?.volumes.get(at)?.units else 0
 }
 
-spec fn is_between(load: Load, permit: Str, start: Int, end: Int) -> Bool {
+pub spec fn is_between(load: Load, permit: Str, start: Int, end: Int) -> Bool {
   load.permit == permit
     and load.canceled is none
     and load.arrival is some(arrival)

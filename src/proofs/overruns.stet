@@ -186,3 +186,150 @@ proof fn add_up_before(
     }
   }
 }
+
+// ## The search for cutoffs
+
+spec fn is_listed(state: State, permit: Str, species: Str) -> Bool {
+  state.permits.row(permit)?.allowed.has(species) == true
+}
+
+spec fn have_same_species(after: Searches, before: Searches) -> Bool {
+  every species: Text { after.has(species) == before.has(species) }
+}
+
+// The allowance ran out at the load that arrived here, which is over by this much.
+spec fn ran_out_at(state: State, permit: Str, species: Str, arrival: Int, part: Int) -> Bool {
+  excess_before(state, permit, species, arrival) <= 0
+    and 0 < part == excess_before(state, permit, species, arrival + 1)
+}
+
+// Each search has either stopped at the right load, or passed all of those from `place` on.
+spec fn are_at(searches: Searches, state: State, permit: Str, place: Int) -> Bool {
+  every species: Text {
+    if searches.get(species) is some(one) {
+      subtotals.species_at(state.permits, permit, one.at) is some(name)
+        and name == species
+        and if one.arrival is some(arrival) {
+          ran_out_at(state, permit, species, arrival, one.excess.units)
+        } else {
+          0 < one.excess.units == excess_before(state, permit, species, place)
+        }
+    }
+  }
+}
+
+// Each search has either stopped at the right load, or its allowance ran out before `since`.
+spec fn have_reached(searches: Searches, state: State, permit: Str, since: Int) -> Bool {
+  every species: Text {
+    if searches.get(species) is some(one) {
+      if one.arrival is some(arrival) {
+        ran_out_at(state, permit, species, arrival, one.excess.units)
+      } else {
+        excess_before(state, permit, species, max(1, since)) > 0
+      }
+    }
+  }
+}
+
+proof fn reach_later_places(searches: Searches, state: State, permit: Str, end: Int, since: Int) {
+  claim if are_at(searches, state, permit, end) and end <= since {
+    have_reached(searches, state, permit, since)
+  }
+
+  prove every species: Text {
+    if end <= since {
+      taken_before(state, permit, species, end)
+        <= taken_before(state, permit, species, max(1, since))
+    }
+  } by {
+    only_grows(state, permit, species, end, max(1, since))
+  }
+}
+
+spec fn batched_liters(subtotal: Subtotal, at: Int) -> Int {
+  subtotal.volumes.get(at)?.units else 0
+}
+
+spec fn runs_out(one: Search, subtotal: Subtotal) -> Bool {
+  one.arrival is none and batched_liters(subtotal, one.at) >= one.excess.units
+}
+
+spec fn is_past_batch(one: Search, was: Search, subtotal: Subtotal, ended: Search?) -> Bool {
+  if ended is not none { return ended == one }
+  if was.arrival is not none { return one == was }
+  one.at == was.at
+    and one.arrival is none
+    and one.excess.units == was.excess.units - batched_liters(subtotal, was.at)
+}
+
+proof fn passes_a_batch(state: State, permit: Str, start: Int, end: Int) {
+  claim every species: Text {
+    if start <= end {
+      taken_before(state, permit, species, end)
+        == taken_before(state, permit, species, start)
+          + subtotals.liters_between(state, permit, species, start, end)
+    }
+  } by {
+    passes_a_run(state, permit, species, start, end)
+  }
+}
+
+spec fn is_past_load(one: Search, was: Search, load: Load, species: Str) -> Bool {
+  if was.arrival is not none { return one == was }
+  volume = load.measurements.last()?.volumes.get(species)?.units else 0
+  if volume >= was.excess.units { return one == Search { ..was, arrival: load.arrival } }
+  one.at == was.at and one.arrival is none and one.excess.units == was.excess.units - volume
+}
+
+spec fn are_stored(rows: SpecMap<Text, Load>, state: State) -> Bool {
+  every id: Text {
+    if rows.get(id) is some(load) { identical(state.loads.row(id), some(load)) }
+  }
+}
+
+spec fn has_all_between(
+  rows: SpecMap<Text, Load>,
+  state: State,
+  permit: Str,
+  start: Int,
+  end: Int,
+) -> Bool {
+  every id: Text {
+    if state.loads.row(id) is some(load) and subtotals.is_between(load, permit, start, end) {
+      rows.get(id) is not none
+    }
+  }
+}
+
+// If a walk has skipped a load, this is false, and the walk panics once it gets to it.
+spec fn are_before(rows: SpecMap<Text, Load>, place: Int) -> Bool {
+  every id: Text {
+    if rows.get(id)?.arrival is some(arrival) { arrival < place }
+  }
+}
+
+proof fn passes_next_load(state: State, permit: Str, id: Text, load: Load, place: Int) {
+  require identical(state.loads.row(id), some(load))
+
+  spec arrival = load.arrival else place
+  claim every species: Text {
+    if is_in_order(state) and arrival < place and is_gap(state, permit, arrival + 1, place) {
+      taken_before(state, permit, species, place)
+        == taken_before(state, permit, species, arrival + 1)
+        == taken_before(state, permit, species, arrival) + owed_liters(load, permit, species)
+    }
+  } by {
+    passes_a_gap(state, permit, species, arrival + 1, place)
+    passes_a_load(state, permit, species, id)
+  }
+}
+
+proof fn passes_last_load(state: State, permit: Str, start: Int, place: Int) {
+  claim every species: Text {
+    if start <= place and is_gap(state, permit, start, place) {
+      taken_before(state, permit, species, start) == taken_before(state, permit, species, place)
+    }
+  } by {
+    passes_a_gap(state, permit, species, start, place)
+  }
+}
