@@ -4,10 +4,11 @@
 part cutoffs, proofs/overruns
 
 import ./ledger { owed_liters }
-import ./loads { Load, Volumes }
+import ./loads { Load }
 import ./proofs/sums
 import ./state { State }
 import ./subtotals { Subtotal }
+import ./tickets
 import ./values { CubicMeters }
 
 // By species. It's empty for a load that fits.
@@ -32,55 +33,40 @@ fn excess_of(state: State, id: Str) -> Overrun {
   excess
 }
 
-// Takes off the part of the excess that a load accounts for.
-fn remove_share(edit excess: Overrun, volumes: Volumes) {
-  proved require is_positive(excess)
-  claim is_positive(excess)
-  claim every species: Text {
-    liters(excess, species)
-      == liters(old excess, species) - share_liters(old excess, volumes, species)
-  }
-
-  for species, volume in volumes {
-    invariant is_positive(excess)
-    invariant every other: Text {
-      liters(excess, other)
-        == liters(old excess, other)
-          - if _rest.has(other) { 0 } else { share_liters(old excess, volumes, other) }
-    }
-
-    edit left = excess.get(species) else continue
-    left -= volume
-    if left <= 0 { _ = excess.swap_remove(species) }
-  }
-}
-
-fn counted_volumes(load: Load) -> Volumes {
-  claim identical(some(result), load.volumes())
-
-  load.volumes() else panic("only a load that counts is in the index of arrivals")
-}
-
 pub fn flags(found: Cutoffs, load: Load) -> Overrun {
   claim every species: Text {
     liters(result, species) == liters_under(found, load, species)
   }
 
   var overrun = Overrun()
-  (arrival, latest) =
-    (load.arrival else return overrun, load.measurements.last() else return overrun)
-  if load.canceled is not none { return overrun }
+  _ = add_flags(edit overrun, found, load)
+  overrun
+}
+
+// Returns how much it added, of all species together.
+fn add_flags(edit sum: Overrun, found: Cutoffs, load: Load) -> CubicMeters {
+  claim every species: Text {
+    liters(sum, species) == liters(old sum, species) + liters_under(found, load, species)
+  }
+
+  (arrival, latest) = (load.arrival else return 0, load.measurements.last() else return 0)
+  if load.canceled is not none { return 0 }
+  var added: CubicMeters = 0
   for species, volume in latest.volumes {
     invariant every other: Text {
-      liters(overrun, other) == if _rest.has(other) { 0 } else { liters_under(found, load, other) }
+      liters(sum, other)
+        == liters(old sum, other)
+          + if _rest.has(other) { 0 } else { liters_under(found, load, other) }
     }
 
     if volume > 0 and found.get(species) is some(cutoff) and arrival >= cutoff.arrival {
-      overrun[species] = if arrival == cutoff.arrival { cutoff.part } else { volume }
+      part = if arrival == cutoff.arrival { cutoff.part } else { volume }
+      sum.get_or_insert(species, 0) += part
+      added += part
     }
   }
 
-  overrun
+  added
 }
 
 pub fn of_load(state: State, id: Str, load: Load) -> Overrun {
@@ -96,42 +82,48 @@ pub fn of_load(state: State, id: Str, load: Load) -> Overrun {
   flags(found, load)
 }
 
-// Adds up the flags of the loads that are on each crew's tickets.
+// Adds up the flags of the loads that are on each crew's tickets. The flagged loads are the latest
+// ones, so this starts there, and stops once it has found all of the permit's excess.
 pub fn by_crew(state: State, permit: Str) -> Map<Text, Overrun> {
   // Between them, the crews never lose pay on more wood than the permit is over by.
-  claim every species: Text {
-    flagged_liters(result, species) <= excess_liters(state, permit, species)
+  claim if is_sound(state) {
+    every species: Text {
+      flagged_liters(result, species) <= excess_liters(state, permit, species)
+    }
   }
 
-  var crews = Map<Text, Overrun>(), excess = excess_of(state, permit)
+  found = cutoffs(state, permit)
+  var crews = Map<Text, Overrun>(), end = state.last_arrival + 1
+  var unfound = excess_of(state, permit).values().sum()
+  proof starts_with_no_flags(crews, state, permit)
   for row in state.loads.all_by(it => it.arrival).under(permit).reversed() {
-    invariant is_split(crews, excess, state, permit)
+    invariant if is_sound(state) { has_flags_from(crews, state, permit, end) }
+    invariant are_stored(_rest.rows_left(), state)
 
-    if excess.is_empty() { return crews }
-    (number, volumes) = row.read(stored => (stored.ticket, counted_volumes(stored)))
-    ticket = state.tickets.get(number) else panic("a load is on an issued ticket")
-    add_share(edit crews.get_or_insert(ticket.crew, Overrun()), excess, volumes)
-    remove_share(edit excess, volumes)
+    if unfound == 0 { break }
+    row.read(load => {
+      arrival = subtotals.checked_arrival(load, permit, 0, end)
+      proof flag_is_new_excess(found, state, row.key(), load, end)
+      end = arrival
+      unfound -= add_to_crew(edit crews, tickets.crew_on(state, load.ticket), found, load)
+    })
   }
 
   crews
 }
 
-fn add_share(edit sum: Overrun, excess: Overrun, volumes: Volumes) {
-  proved require is_positive(excess)
+fn add_to_crew(
+  edit crews: Map<Text, Overrun>,
+  crew: Str,
+  found: Cutoffs,
+  load: Load,
+) -> CubicMeters {
   claim every species: Text {
-    liters(sum, species) == liters(old sum, species) + share_liters(excess, volumes, species)
+    flagged_liters(crews, species)
+      == flagged_liters(old crews, species) + liters_under(found, load, species)
   }
 
-  for species, volume in volumes {
-    invariant every other: Text {
-      liters(sum, other)
-        == liters(old sum, other)
-          + if _rest.has(other) { 0 } else { share_liters(excess, volumes, other) }
-    }
-
-    if excess.get(species) is some(left) { sum.get_or_insert(species, 0) += min(volume, left) }
-  }
+  add_flags(edit crews.get_or_insert(crew, Overrun()), found, load)
 }
 
 // ## What the claims say
@@ -142,10 +134,6 @@ spec fn is_positive(overrun: Overrun) -> Bool {
   every species: Text {
     if overrun.get(species) is some(volume) { volume.units > 0 }
   }
-}
-
-spec fn share_liters(excess: Overrun, volumes: Volumes, species: Str) -> Int {
-  min(liters(excess, species), volumes.get(species)?.units else 0)
 }
 
 spec fn excess_liters(state: State, permit: Str, species: Str) -> Int {
@@ -232,14 +220,6 @@ pub proof fn overruns_add_up(state: State, permit: Str, species: Str, flag: pure
 
 spec fn flagged_liters(overruns: Map<Text, Overrun>, species: Str) -> Int {
   overruns.entry_list().sum(entry => liters(entry.value, species))
-}
-
-// The flags so far and the excess that's left make up the permit's.
-spec fn is_split(overruns: Map<Text, Overrun>, excess: Overrun, state: State, permit: Str) -> Bool {
-  every species: Text {
-    flagged_liters(overruns, species) + liters(excess, species)
-      == excess_liters(state, permit, species)
-  }
 }
 
 // Each load that's been measured has a place of its own in the order, and no other load has one.

@@ -1,7 +1,8 @@
 import server/scenarios { kill, set_disk_fault, start }
-import ./loads { Measurement }
+import ./loads { Measurement, Volumes }
 import ./permits { Permit }
 import ./scenes { cancel_load, haul, scale, set_up, used, with_server }
+import ./tickets { Ticket }
 import ./users { Decision, Stamp }
 
 with scenarios
@@ -157,7 +158,7 @@ fn Saving.load(self, stamp: Stamp) -> Load {
   ])
 
   Load {
-    ticket: 1,
+    ticket: 1 + @place % 2,
     permit: if @fate == :moved { "B" } else { "A" },
     measurements: [Measurement { volumes, measured: stamp }],
     arrival: places[@place],
@@ -177,6 +178,11 @@ test "loads are flagged as they use up an allowance, whichever batches they're i
     Map.of_pairs([("pine", CubicMeters(3 * pine)), ("fir", CubicMeters(fir))])
   var state = State { last_arrival: places[places.size - 1] }
   for id in ["A", "B"] { state.permits.put(id, Permit { allowed, opened: stamp }) }
+  crews: List<values.Name> = ["cal", "dee"]
+  for at, crew in crews {
+    state.tickets.put(at + 1, Ticket { permit: "A", crew, issued: stamp })
+  }
+
   for saving in savings {
     load = saving.load(stamp)
     ledger.save_load(edit state, "L{saving.place}", load)
@@ -191,7 +197,7 @@ test "loads are flagged as they use up an allowance, whichever batches they're i
     }
   }
 
-  var left = Map<(Text, Text), CubicMeters>()
+  var left = Map<(Text, Text), CubicMeters>(), sums = Map<Text, Overrun>()
   for place in 0..places.size {
     load = state.loads.get("L{place}") else continue
     var expected = Overrun()
@@ -205,5 +211,14 @@ test "loads are flagged as they use up an allowance, whichever batches they're i
 
     expect of_load(state, "L{place}", load) == expected
     expect flags(cutoffs(state, load.permit), load) == expected
+    if load.permit != "A" { continue }
+    for species, part in expected {
+      sums.get_or_insert(crews[place % 2], Overrun()).get_or_insert(species, 0) += part
+    }
+  }
+
+  charged = by_crew(state, "A")
+  for crew in crews {
+    expect (charged.get(crew) else Overrun()) == (sums.get(crew) else Overrun())
   }
 }

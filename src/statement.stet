@@ -8,6 +8,7 @@ import ./ledger { owed_liters }
 import ./loads { Load, Volumes }
 import ./state { State }
 import ./proofs/sums { total }
+import ./tickets
 import ./values { CubicMeters }
 
 pub data Delivered is Json { loads: Int = 0, volumes: Map<Text, CubicMeters> = Map() }
@@ -56,25 +57,42 @@ pub fn by_crew(state: State, permit: Str) -> Map<Text, Delivered> {
     invariant has_all_but(crews, left, state, permit)
     invariant if ledger.is_balanced(state) { names_only_used_species(crews, state, permit) }
 
-    spec load = row.value()
     id = row.key()
     spec left = left.without(id)
-    (number, counted) = row.read(stored => (stored.ticket, stored.volumes()))
-    prove identical(state.loads.row(id), some(load)) and load.permit == permit
-    prove number == load.ticket and identical(counted, load.volumes())
-    volumes = counted else continue
-    prove every species: Text {
-      (volumes.get(species)?.units else 0) == owed_liters(load, permit, species)
-    }
+    row.read(load => {
+      prove identical(state.loads.row(id), some(load)) and load.permit == permit
+      latest = load.measurements.last() else return
+      if load.canceled is not none { return }
+      prove every species: Text {
+        (latest.volumes.get(species)?.units else 0) == owed_liters(load, permit, species)
+      }
 
-    ticket = state.tickets.get(number) else panic("a load is on an issued ticket")
-    proof is_within_used(state, permit, id, load)
-    crews.get_or_insert(ticket.crew, Delivered {}).credit(volumes)
+      crew = tickets.crew_on(state, load.ticket)
+      proof is_within_used(state, permit, id, load)
+      credit_crew(edit crews, crew, latest.volumes)
+    })
   }
 
   prove every id: Text { not left.has(id) }
   proof ends_even(crews, left, state, permit)
   crews
+}
+
+fn credit_crew(edit crews: Map<Text, Delivered>, crew: Str, volumes: Volumes) {
+  claim every other: Text {
+    other == crew or identical(crews.get(other), (old crews).get(other))
+  }
+
+  claim crews.get(crew)?.loads == ((old crews).get(crew)?.loads else 0) + 1
+  claim every species: Text {
+    added = volumes.get(species)?.units else 0
+    shown_liters(crews, crew, species) == shown_liters(old crews, crew, species) + added
+      and all_liters(crews, species) == all_liters(old crews, species) + added
+      and (crews.get(crew)?.volumes.has(species) == true)
+        == ((old crews).get(crew)?.volumes.has(species) == true or added > 0)
+  }
+
+  crews.get_or_insert(crew, Delivered {}).credit(volumes)
 }
 
 pub type LoadWalk = store.Iter<Text, Load, store.InMemory, store.ByIndex<Text>>

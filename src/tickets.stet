@@ -28,6 +28,13 @@ pub fn load_ids(state: State, number: Int) -> List<Text> {
   state.loads.all_with_key(it => it.ticket, number).keys()
 }
 
+// The crew that has a load's ticket.
+pub fn crew_on(state: State, number: Int) -> Name {
+  claim state.tickets.row(number)?.crew == result
+
+  state.tickets.read(number, ticket => ticket.crew) else panic("a load is on an issued ticket")
+}
+
 pub fn status(state: State, number: Int, ticket: Ticket) -> Status {
   claim (result == :duplicated) == is_on_two_loads(state, number)
   claim if result != :duplicated {

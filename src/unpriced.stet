@@ -4,6 +4,7 @@ import ./loads { Load }
 import ./overruns
 import ./rates { Terms, price_under, terms_in_force }
 import ./state { State }
+import ./tickets
 
 // Each crew's species, sorted. Crews with none are left out.
 pub type Unpriced = Map<Text, List<Text>>
@@ -53,8 +54,7 @@ fn counted_loads(state: State, permit: Str) -> Map<Text, List<Text>> {
       }
     }
 
-    crew = state.tickets.read(row.read(load => load.ticket), ticket => ticket.crew)
-      else panic("a load is on an issued ticket")
+    crew = tickets.crew_on(state, row.read(load => load.ticket))
     ids_by_crew.get_or_insert(crew, []).push(row.key())
   }
 

@@ -333,3 +333,53 @@ proof fn passes_last_load(state: State, permit: Str, start: Int, place: Int) {
     passes_a_gap(state, permit, species, start, place)
   }
 }
+
+// ## Adding up each crew's flags
+
+// The crews' flags are within the part of the excess that came with the loads from `place` on.
+spec fn has_flags_from(crews: Map<Text, Overrun>, state: State, permit: Str, place: Int) -> Bool {
+  every species: Text {
+    flagged_liters(crews, species) + max(excess_before(state, permit, species, place), 0)
+      <= excess_liters(state, permit, species)
+  }
+}
+
+proof fn starts_with_no_flags(crews: Map<Text, Overrun>, state: State, permit: Str) {
+  require crews.size == 0
+  claim if is_sound(state) { has_flags_from(crews, state, permit, state.last_arrival + 1) }
+
+  end = state.last_arrival + 1
+  prove every species: Text {
+    if is_sound(state) {
+      taken_before(state, permit, species, end) == ledger.used_liters(state, permit, species)
+    }
+  } by {
+    ends_at_used(state, permit, species, end)
+  }
+}
+
+// A load's flag is no more than the excess has grown by, from its place up to a later one.
+proof fn flag_is_new_excess(found: Cutoffs, state: State, id: Text, load: Load, end: Int) {
+  require identical(state.loads.row(id), some(load)), load.arrival is some(place) and place < end
+  claim if is_sound(state) and are_cutoffs(found, state, load.permit, 0) {
+    every species: Text {
+      0
+        <= liters_under(found, load, species)
+        <= max(excess_before(state, load.permit, species, end), 0)
+          - max(excess_before(state, load.permit, species, load.arrival else 0), 0)
+    }
+  }
+
+  arrival = load.arrival else 0
+  cutoffs_give_overruns(found, state, id, load, 0)
+  prove every species: Text {
+    if is_sound(state) {
+      overrun_liters(state, load, species)
+        <= max(excess_before(state, load.permit, species, end), 0)
+          - max(excess_before(state, load.permit, species, arrival), 0)
+    }
+  } by {
+    passes_a_load(state, load.permit, species, id)
+    only_grows(state, load.permit, species, arrival + 1, end)
+  }
+}
