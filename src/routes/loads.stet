@@ -77,27 +77,25 @@ data Filter is http.Query {
 fn list(_: Forester, request: Request, id: Id, wanted: Wanted, filter: Filter) -> Page<LoadView> {
   database.read(request, state => {
     _ = error.found(state.permits.get(id))
-    cutoffs = overruns.cutoffs(state, id)
-    rows = if filter.only_unreported {
-      statement.unreported_loads(state, id)
-    } else if filter.only_canceled {
-      statement.canceled_loads(state, id)
-    } else {
-      state.loads.all_with_key(it => it.permit, id)
+    rows = match (filter.only_unreported, filter.only_canceled) {
+      (false, false) => state.loads.all_with_key(it => it.permit, id)
+      (true, false) => statement.unreported_loads(state, id)
+      (false, true) => statement.canceled_loads(state, id)
+      (true, true) => return Page { items: [], next: none }  // A canceled load isn't unreported.
     }
 
+    // A page ends early once its items are large. Flags don't count toward that, so they're kept
+    // aside until it has ended.
+    cutoffs = overruns.cutoffs(state, id)
+    var flags = List<Overrun>()
     var page = pages.of(rows.page(wanted.from, wanted.limit, (load_id, load) => {
-      if filter.only_canceled and load.canceled is none { return none }
-      if filter.only_overruns and overruns.flags(cutoffs, load).is_empty() { return none }
+      overrun = overruns.flags(cutoffs, load)
+      if filter.only_overruns and overrun.is_empty() { return none }
+      flags.push(overrun)
       view(load_id, load, Overrun())
     }))
 
-    // Flags don't count toward the bytes that a page may hold.
-    for edit item in page.items {
-      item.overrun = state.loads.read(item.id, load => overruns.flags(cutoffs, load))
-        else panic("a page has only stored loads")
-    }
-
+    for at, edit item in page.items { swap(edit item.overrun, edit flags[at]) }
     page
   })
 }
