@@ -1,4 +1,4 @@
-// Steps for the scripts here and in slow/, which run the built server.
+// Starts, calls and stops the built server, for the scripts here and in slow/.
 import exec
 import json
 import settings
@@ -25,12 +25,21 @@ pub fn start_program(program: exec.Command, variables: [exec.Variable]) -> exec.
   server
 }
 
+pub fn limited_to(memory: Str, folder: Str) -> List<exec.Variable> {
+  [
+    exec.Variable { name: "STET_MEMORY", value: memory },
+    exec.Variable { name: "DATA", value: folder },
+  ]
+}
+
 pub fn kill(server: exec.Child) {
   if exec.stop(server, :kill, 10s) is not :killed(_) { panic("the server wasn't killed") }
 }
 
-pub fn stop(server: exec.Child) {
-  if exec.stop(server, :term, 10s) is not :exited(0) { panic("the server didn't stop cleanly") }
+pub fn stop(server: exec.Child, time_limit: Duration = 10s) {
+  if exec.stop(server, :term, time_limit) is not :exited(0) {
+    panic("the server didn't stop cleanly")
+  }
 }
 
 pub fn admin() -> web.Client { client(admin_token) }
@@ -56,17 +65,7 @@ pub fn call(api: web.Client, method: Str, path: Url, body: Str, status: Int) -> 
   json.parse(if response.body.is_empty() { "null".bytes } else { response.body })
 }
 
-pub fn add_user(role: Str) -> web.Client { add_named_user(role, role) }
-
-pub fn add_named_user(name: Str, role: Str) -> web.Client {
+pub fn add_user(name: Str, role: Str) -> web.Client {
   user = json.object().put("name", name).put("role", role).finish()
   client(call(admin(), "POST", "/users", user, 201).at("token").text())
-}
-
-// The most species that a permit or a load may have, with the longest names.
-pub fn every_species(volume: Int) -> Map<Text, Int> {
-  var volumes = Map<Text, Int>()
-  for i in 1..50 { volumes["{i}".pad_start(64, 'x')] = volume }
-  volumes["pine"] = volume
-  volumes
 }

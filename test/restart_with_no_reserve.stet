@@ -1,7 +1,9 @@
-// Fills the built server as far as any request can, and starts it again with the same limit.
+// Restarts the built server with the memory limit that it had, once it has used up even the reserve
+// that a full server keeps for revoking tokens. No figure may change.
 import web
-import ./built_server { admin, call, kill, send, start_with, stop }
-import ./busy_mill { Mill, limited_to, open_mill }
+import ./built_server { admin, call, kill, limited_to, send, start_with, stop }
+import ./mill { Mill, open_mill }
+import ./traffic { open_permits }
 
 // A full server still saves a revocation's idempotency key, until its reserve is gone too.
 fn use_up_the_reserve(round: Int) {
@@ -17,20 +19,17 @@ fn use_up_the_reserve(round: Int) {
 
 fn figures(mill: Mill) -> List<List<u8>> {
   paths: List<Url> = ["/permits/P0/statement", "/permits/P0/crews/cal/pay", "/permits/P0/loads"]
-  paths.map(path => {
-    reply = send(mill.forester, "GET", path, "")
-    if reply.status != 200 { panic("a read got {reply.status}") }
-    reply.body
-  })
+  paths.map(path => mill.read(path))
 }
 
 fn restart_full(permits: Int) {
   limits = limited_to("64M", "{permits}-permits")
   var server = start_with(limits)
-  var mill = open_mill(permits, species: 50)
+  mill = open_mill()
+  var traffic = open_permits(mill, permits, species: 50)
   rates = `{"rates":{"s0":20},"overrun_percent":50}`
   _ = call(mill.forester, "PUT", "/permits/P0/crews/cal/rates", rates, 201)
-  mill.fill()
+  traffic.fill()
   before = figures(mill)
 
   // A start frees a little memory, so each round saves some more.
