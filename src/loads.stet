@@ -8,7 +8,7 @@ import ./permits
 import ./state { State }
 import ./tickets { Number }
 import ./users { Decision, Role, Stamp }
-import ./values { CubicMeters, Id, Name, Reason, Species, max_species }
+import ./values { CubicMeters, Id, Name, ReadableReason, Reason, Species, max_species }
 
 // A ticket should have one load. This only limits what a faulty client can store.
 const max_loads_per_ticket = 100
@@ -159,6 +159,25 @@ pub fn report(edit state: State, tx: Tx, id: Id, number: Number, truck: Truck) -
   :saved
 }
 
+// The record stays, but its volumes go back on the permit and it no longer uses its ticket.
+pub fn cancel(edit state: State, tx: Tx, id: Id, reason: ReadableReason) {
+  claim succeeds == (tx.role == Role.forester.code and can_cancel(old state, id))
+  claim if succeeds {
+    state.loads.row(id)?.canceled?.reason
+      == ((old state).loads.row(id)?.canceled?.reason else reason)
+  }
+
+  claim changes_only(state, old state, id)
+
+  decided = users.act_as(tx, :forester)
+  var load = error.found(state.loads.get(id))
+  if load.canceled is not none { return }
+  permits.check_open(state, load.permit)
+  load.canceled = Decision { reason, decided }
+  load.last_crew = state.tickets.get(load.ticket)?.crew
+  ledger.save_load(edit state, id, load)
+}
+
 // ## What the claims say
 
 // The load that an entry is about. A stored one has to be on that number, or to have been moved off
@@ -212,4 +231,9 @@ spec fn is_valid_report(state: State, crew: Str, id: Str, number: Number, truck:
   is_owner = owner(state, load) == crew
   haul = load.haul else return is_owner and can_change(state, load)
   haul.truck == truck and (is_owner or haul.reported.by == crew)
+}
+
+spec fn can_cancel(state: State, id: Str) -> Bool {
+  state.loads.row(id) is some(load)
+    and (load.canceled is not none or permits.is_open(state, load.permit))
 }

@@ -4,8 +4,8 @@ import json { Json }
 import server/http { Request, Response, SignedIn }
 import server/verbs { Verbs }
 import ../access { Crew, Forester, Mover, Scaler, Worker }
-import ../duplicates
 import ../loads { Haul, Load, Measurement, Move, Outcome, Truck }
+import ../moves
 import ../overruns { Overrun }
 import ../scaling { Entry }
 import ../state { database }
@@ -126,7 +126,7 @@ data Moving is Json { from: Number, to: Number, reason: ReadableReason }
 
 fn move(mover: Mover, request: Request, id: Id, moving: Moving) -> Response {
   written = database.write(request, mover.caller, (state, tx) => {
-    duplicates.move(edit state, tx, id, moving.from, moving.to, moving.reason)
+    moves.move(edit state, tx, id, moving.from, moving.to, moving.reason)
     http.empty(200)
   })
 
@@ -137,7 +137,7 @@ data Canceling is Json { reason: ReadableReason }
 
 fn cancel(forester: Forester, request: Request, id: Id, canceling: Canceling) -> Response {
   written = database.write(request, forester.caller, (state, tx) => {
-    duplicates.cancel(edit state, tx, id, canceling.reason)
+    loads.cancel(edit state, tx, id, canceling.reason)
     http.empty(200)
   })
 

@@ -1,7 +1,7 @@
 import server/scenarios
 import ../scenes {
   add_user, cancel_load, flagged_range, haul, issue_block, listed_flags, move_load, refusal, scale,
-  set_up, set_up_overrun, ticket_status, with_server,
+  set_up, set_up_overrun, ticket_status, used, with_server,
 }
 
 with scenarios
@@ -106,6 +106,24 @@ test "a ticket can be on 100 loads at most" {
     for i in 0..100 { expect haul(cal, "L{i}", 1).status() == 201 }
     expect refusal(haul(cal, "L100", 1)) == "409 too_many_loads"
     expect haul(cal, "L99", 1).status() == 200
+  })
+}
+
+test "a load that was entered under two ids is canceled once, and a resend doesn't revive it" {
+  with_server(() => {
+    team = set_up()
+    for id in ["L1", "L2"] {
+      expect scale(team.scaler, id, 1, `{"pine":60}`).status() == 201
+    }
+
+    for _ in 0..2 { expect cancel_load(team.forester, "L1").status() == 200 }
+
+    expect scale(team.scaler, "L1", 1, `{"pine":60}`).text_at("canceled.decided.by") == "fay"
+    expect refusal(scale(team.scaler, "L1", 1, `{"pine":6}`, revision: 2)) == "409 load_canceled"
+    expect refusal(haul(team.crew, "L1", 1)) == "409 load_canceled"
+    expect refusal(move_load(team.forester, "L1", 1, 2)) == "409 load_canceled"
+    expect ticket_status(team, 1) == "measured" and used(team, "A", "pine") == "60.000"
+    expect team.forester.get("/loads/L2").json_at("overrun") == `{}`
   })
 }
 

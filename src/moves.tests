@@ -30,24 +30,6 @@ test "two real loads on one number both count, and one is moved to a spare" {
   })
 }
 
-test "a load that was entered under two ids is canceled once, and a resend doesn't revive it" {
-  with_server(() => {
-    team = set_up()
-    for id in ["L1", "L2"] {
-      expect scale(team.scaler, id, 1, `{"pine":60}`).status() == 201
-    }
-
-    for _ in 0..2 { expect cancel_load(team.forester, "L1").status() == 200 }
-
-    expect scale(team.scaler, "L1", 1, `{"pine":60}`).text_at("canceled.decided.by") == "fay"
-    expect refusal(scale(team.scaler, "L1", 1, `{"pine":6}`, revision: 2)) == "409 load_canceled"
-    expect refusal(haul(team.crew, "L1", 1)) == "409 load_canceled"
-    expect refusal(move_load(team.forester, "L1", 1, 2)) == "409 load_canceled"
-    expect ticket_status(team, 1) == "measured" and used(team, "A", "pine") == "60.000"
-    expect team.forester.get("/loads/L2").json_at("overrun") == `{}`
-  })
-}
-
 test "a load moves only from its own ticket, and only to an unused one" {
   with_server(() => {
     team = set_up()

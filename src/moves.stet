@@ -1,6 +1,5 @@
-// How a forester resolves a number that's on two loads. If both trucks are real, one is moved to
-// a spare ticket. If one truck was entered under two ids, one record is canceled. The same steps
-// mend a load that's on a mistyped or voided number, and a scaler may make some of those moves.
+// Moving a load to a spare ticket, because its number was mistyped, is void or is on another truck
+// too. A forester may make any move, and a scaler some of them.
 import error
 import server/saved_state { Tx }
 import ./ledger
@@ -8,7 +7,7 @@ import ./loads { Load, Move }
 import ./permits
 import ./state { State }
 import ./tickets { Number }
-import ./users { Decision, Role }
+import ./users { Role }
 import ./values { Id, ReadableReason }
 
 // Each write to a load saves all of its moves again.
@@ -93,25 +92,6 @@ fn repeats(asked: Move, earlier: Move) -> Bool {
   asked == Move { ..earlier, decided: asked.decided }
 }
 
-// The record stays, but its volumes go back on the permit and it no longer uses its ticket.
-pub fn cancel(edit state: State, tx: Tx, id: Id, reason: ReadableReason) {
-  claim succeeds == (tx.role == Role.forester.code and can_cancel(old state, id))
-  claim if succeeds {
-    state.loads.row(id)?.canceled?.reason
-      == ((old state).loads.row(id)?.canceled?.reason else reason)
-  }
-
-  claim loads.changes_only(state, old state, id)
-
-  decided = users.act_as(tx, :forester)
-  var load = error.found(state.loads.get(id))
-  if load.canceled is not none { return }
-  permits.check_open(state, load.permit)
-  load.canceled = Decision { reason, decided }
-  load.last_crew = state.tickets.get(load.ticket)?.crew
-  ledger.save_load(edit state, id, load)
-}
-
 // ## What the claims say
 
 spec fn is_on_record(state: State, id: Str, source: Int, spare: Int, reason: Str) -> Bool {
@@ -139,9 +119,4 @@ spec fn can_move(state: State, id: Str, source: Number, spare: Number) -> Bool {
     and if load.measurements.last() is some(latest) {
       ledger.has_room(state, ticket.permit, latest.volumes)
     }
-}
-
-spec fn can_cancel(state: State, id: Str) -> Bool {
-  state.loads.row(id) is some(load)
-    and (load.canceled is not none or permits.is_open(state, load.permit))
 }
