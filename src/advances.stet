@@ -1,8 +1,8 @@
 // Money that a crew has been paid on a permit before its settlement.
 import error
 import server/saved_state { Tx }
-import ./loads { Outcome }
 import ./permits
+import ./resends { Outcome }
 import ./state { State }
 import ./tickets
 import ./users { Decision, Role, Stamp }

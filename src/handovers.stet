@@ -73,8 +73,7 @@ pub fn hand_over(
 }
 
 fn ticket_to_hand_over(state: State, permit: Str, from: Str, number: Int) -> Ticket {
-  ticket = state.tickets.get(number) else fail tickets.not_on_permit(number)
-  if ticket.permit != permit { fail tickets.not_on_permit(number) }
+  ticket = tickets.on_permit(state, permit, number)
   if ticket.crew != from {
     fail error.conflict("Ticket {number} is another crew's.", code: "wrong_crew")
   }

@@ -5,6 +5,7 @@ import json { Json }
 import server/saved_state { Tx }
 import ./ledger
 import ./permits
+import ./resends { Outcome }
 import ./state { State }
 import ./tickets { Number }
 import ./users { Decision, Role, Stamp }
@@ -71,11 +72,6 @@ pub fn check_changeable(state: State, load: Load) {
   if load.canceled is not none {
     fail error.conflict("That load has been canceled.", code: "load_canceled")
   }
-}
-
-pub table Outcome | status: u16 {
-  saved           | 201
-  resent          | 200
 }
 
 pub fn unknown_ticket() -> error.Error {

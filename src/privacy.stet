@@ -4,7 +4,8 @@ import error
 import server/saved_state { Tx }
 import ./access { Worker }
 import ./ledger
-import ./loads { Load, Outcome, Truck }
+import ./loads { Load, Truck }
+import ./resends { Outcome }
 import ./state { State }
 import ./tickets { Number }
 import ./users { Role }

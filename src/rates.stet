@@ -3,9 +3,8 @@
 import error
 import json { Json }
 import server/saved_state { Tx }
-import ./loads { Outcome }
 import ./permits
-import ./scaling { Revision, max_revisions }
+import ./resends { Outcome, Revision, max_revisions }
 import ./state { State }
 import ./tickets
 import ./users { Role, Stamp }

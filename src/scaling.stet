@@ -4,15 +4,12 @@ import error
 import json { Json }
 import server/saved_state { Tx }
 import ./ledger
-import ./loads { Load, Measurement, Outcome, Volumes }
+import ./loads { Load, Measurement, Volumes }
+import ./resends { Outcome, Revision, max_revisions }
 import ./state { State }
 import ./tickets { Number }
 import ./users { Role }
 import ./values { Id }
-
-pub const max_revisions = 100
-
-pub type Revision = Int where 1 <= it <= max_revisions
 
 pub data Entry is Json { ticket: Number, revision: Revision = 1, volumes: Volumes }
 

@@ -66,6 +66,11 @@ pub fn check_has_held(state: State, permit: Str, crew: Str) {
   if state.tickets.count_by(it => it.holder, (permit, crew)) == 0 { fail error.not_found() }
 }
 
+pub fn on_permit(state: State, permit: Str, number: Int) -> Ticket {
+  if state.tickets.get(number) is some(ticket) and ticket.permit == permit { return ticket }
+  fail error.new(422, "Ticket {number} wasn't issued on this permit.", code: "unknown_ticket")
+}
+
 pub fn check_range(first: Number, last: Number) {
   if not (first <= last < first + max_range_size) {
     fail error.bad_request("first to last must cover 1 to 10,000 numbers.", code: "bad_range")
@@ -129,8 +134,7 @@ pub fn void(
   check_range(first, last)
   _ = error.found(state.permits.get(permit))
   for number in first..last + 1 {
-    var ticket = state.tickets.get(number) else fail not_on_permit(number)
-    if ticket.permit != permit { fail not_on_permit(number) }
+    var ticket = on_permit(state, permit, number)
     if ticket.voided is not none { continue }
     permits.check_open(state, permit)
     if state.loads.count_by(it => it.ticket, number) > 0 {
@@ -140,10 +144,6 @@ pub fn void(
     ticket.voided = decision
     state.tickets.put(number, ticket)
   }
-}
-
-pub fn not_on_permit(number: Int) -> error.Error {
-  error.new(422, "Ticket {number} wasn't issued on this permit.", code: "unknown_ticket")
 }
 
 // ## What the claims say

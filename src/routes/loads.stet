@@ -4,15 +4,17 @@ import json { Json }
 import server/http { Request, Response, SignedIn }
 import server/verbs { Verbs }
 import ../access { Crew, Forester, Mover, Scaler, Worker }
-import ../loads { Haul, Load, Measurement, Move, Outcome, Truck }
+import ../loads { Haul, Load, Measurement, Move, Truck }
 import ../moves
 import ../overruns { Overrun }
+import ../resends { Outcome }
 import ../scaling { Entry }
 import ../state { database }
 import ../statement
 import ../tickets { Number }
 import ../users { Decision }
 import ../values { Id, ReadableReason }
+import ./bodies { Canceling }
 import ./pages { Page, Wanted }
 
 pub fn add_routes(edit router: http.Router<Text>) {
@@ -132,8 +134,6 @@ fn move(mover: Mover, request: Request, id: Id, moving: Moving) -> Response {
 
   with_load(written, mover.caller, request, id)
 }
-
-data Canceling is Json { reason: ReadableReason }
 
 fn cancel(forester: Forester, request: Request, id: Id, canceling: Canceling) -> Response {
   written = database.write(request, forester.caller, (state, tx) => {

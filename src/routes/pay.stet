@@ -7,14 +7,12 @@ import ../access { Forester, PayReader }
 import ../advances { Advance, Amount }
 import ../pay { Figures, Line }
 import ../rates { Percent, Price, Prices, Rates, Terms }
-import ../scaling { Revision }
+import ../resends { Revision }
 import ../state { database }
 import ../users { Decision, Stamp }
-import ../values { Id, Money, Name, ReadableReason }
-
-// Working out pay holds each crew's volume and overrun of each species, and a statement may name
-// them all again as unpriced. With 1,000 crews of 1,000 species, that's over the usual 256 MiB.
-pub fn room_for_pay() -> http.Options { http.Options { memory: 1 << 30 } }
+import ../values { Id, Money, Name }
+import ./bodies { Canceling }
+import ./limits { room_for_pay }
 
 pub fn add_routes(edit router: http.Router<Text>) {
   router.write("PUT /permits/:id/crews/:crew/rates", set_rates)
@@ -85,8 +83,6 @@ fn record_advance(
     http.json_of(outcome.status, advance_view(advance, saved))
   })
 }
-
-data Canceling is Json { reason: ReadableReason }
 
 fn cancel_advance(
   forester: Forester,

@@ -13,8 +13,8 @@ import ../statement { Delivered }
 import ../unpriced { Unpriced }
 import ../users { Stamp }
 import ../values { Id }
+import ./limits { room_for_pay }
 import ./pages { Page, Wanted }
-import ./pay as pay_routes { room_for_pay }
 
 pub fn add_routes(edit router: http.Router<Text>) {
   router.read("GET /permits", list)
