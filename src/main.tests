@@ -3,8 +3,8 @@ import server/access_test { Customer }
 import server/request_search
 import server/scenarios { anonymous }
 import ./scenes {
-  add_user, admin, cancel_advance, cancel_load, haul, issue_block, move_load, pay_advance, scale,
-  send_handover, set_rates, set_up, settle_permit, void_range, with_server,
+  add_user, admin, cancel_advance, cancel_load, haul, issue_block, move_load, pay_advance, refusal,
+  scale, send_handover, set_rates, set_up, settle_permit, void_range, with_server,
 }
 
 with scenarios
@@ -49,8 +49,12 @@ test "each route is open to just its roles" {
     for (method, path, roles) in roles_by_route {
       expect anonymous().call(method, path, "").status() == 401
       for (role, client) in clients {
-        status = client.call(method, path, "").status()
-        expect status != 401 and (status == 403) == not roles.contains(role)
+        reply = client.call(method, path, "")
+        if roles.contains(role) {
+          expect reply.status() is not (401 | 403)
+        } else {
+          expect refusal(reply) == "403 wrong_role"
+        }
       }
     }
   })

@@ -1,8 +1,8 @@
 import tasks
 import server/scenarios
 import ./scenes {
-  add_user, admin, cancel_load, haul, issue_block, move_load, refusal, scale, set_up, ticket_status,
-  used, void_range, with_server,
+  add_dee, add_user, admin, cancel_load, haul, issue_block, move_load, refusal, scale, set_up,
+  settle_permit, ticket_status, unreported_and_canceled, used, void_range, with_server,
 }
 
 with scenarios
@@ -97,6 +97,45 @@ test "a crew can still see and resend its report once the load is on another cre
   })
 }
 
+test "a scaler may move a load off a mistyped number, until a crew reports it" {
+  with_server(() => {
+    team = set_up()
+    sam = team.scaler
+    expect scale(sam, "L1", 3, `{"pine":30}`).status() == 201
+    moved = move_load(sam, "L1", 3, 1)
+    expect moved.status() == 200 and moved.text_at("moves.0.decided.by") == "sam"
+    expect ticket_status(team, 3) == "unused" and ticket_status(team, 1) == "measured"
+
+    entered_again = scale(sam, "L1", 3, `{"pine":30}`)
+    expect entered_again.status() == 200 and entered_again.int_at("ticket") == 1
+    expect used(team, "A", "pine") == "30.000"
+
+    expect haul(team.crew, "L1", 1).status() == 201
+    resent = move_load(sam, "L1", 3, 1)
+    expect resent.status() == 200 and resent.int_at("moves.size") == 1
+    refused = move_load(sam, "L1", 1, 2)
+    expect refusal(refused) == "403 wrong_role" and refused.contains("Ask a forester")
+  })
+}
+
+test "a scaler can't move a load again once a forester has moved it back" {
+  with_server(() => {
+    team = set_up()
+    (sam, _) = (team.scaler, add_dee(team, "B", 10, 10))
+    expect scale(sam, "L1", 1, `{"pine":30}`).status() == 201
+    expect scale(sam, "L2", 2, `{"pine":105}`).status() == 201
+    expect refusal(move_load(sam, "L2", 2, 1)) == "409 ticket_in_use"
+    moved = move_load(sam, "L2", 2, 10)
+    expect moved.status() == 200 and moved.json_at("overrun") == `{"pine":5.000}`
+    expect used(team, "A", "pine") == "30.000" and used(team, "B", "pine") == "105.000"
+
+    expect move_load(team.forester, "L2", 10, 2).status() == 200
+    expect refusal(move_load(sam, "L2", 2, 10)) == "409 already_moved"
+    expect refusal(move_load(sam, "L2", 2, 3)) == "403 wrong_role"
+    expect used(team, "A", "pine") == "135.000" and used(team, "B", "pine") == "0.000"
+  })
+}
+
 test "a scaler may move a load that another scaler entered and moved" {
   with_server(() => {
     team = set_up()
@@ -140,6 +179,29 @@ test "whatever fails, a move that a scaler and a forester both send is made once
     }
 
     expect used(team, "A", "pine") == "0.000" and used(team, "B", "pine") == "30.000"
+  })
+}
+
+test "nobody moves a load after its hundredth move, but it can be corrected and settled" {
+  with_server(() => {
+    team = set_up()
+    (fay, sam) = (team.forester, team.scaler)
+    expect scale(sam, "L1", 1, `{"pine":1}`).status() == 201
+    for i in 0..100 {
+      expect move_load(sam, "L1", 1 + i % 2, 2 - i % 2, "move {i}").status() == 200
+    }
+
+    for mover in [sam, fay] {
+      expect refusal(move_load(mover, "L1", 1, 2)) == "409 too_many_moves"
+    }
+
+    expect move_load(sam, "L1", 2, 1, "move 99").status() == 200
+    expect scale(sam, "L1", 1, `{"pine":2}`, revision: 2).status() == 201
+    expect void_range(fay, "A", 2, 3).status() == 204 and settle_permit(fay, "A").status() == 200
+
+    expect fay.get("/permits/A/statement").json_at("crews")
+      == `{"cal":{"loads":1,"volumes":{"pine":2.000}}}`
+    expect unreported_and_canceled(team, "A") == (1, 0)
   })
 }
 

@@ -84,6 +84,21 @@ test "a refusal names a load's next revision, until all 100 are used" {
   })
 }
 
+test "a scaler who mistyped a number is told to move the load, and not to enter it again" {
+  with_server(() => {
+    team = set_up()
+    expect scale(team.scaler, "L1", 3, `{"pine":30}`).status() == 201
+    for revision in 1..=2 {
+      reply = scale(team.scaler, "L1", 1, `{"pine":30}`, revision)
+      expect refusal(reply) == "409 wrong_ticket"
+      expect reply.text_at("message")
+        == "That load is on ticket 3. If this is the same truck, the load has to be moved. A new id is only for another truck."
+    }
+
+    expect used(team, "A", "pine") == "30.000"
+  })
+}
+
 test "an entry with a number that its load has never been on is told where the load is now" {
   with_server(() => {
     team = set_up()

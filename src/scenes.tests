@@ -159,6 +159,12 @@ pub fn flagged_range(first: Int, last: Int, flags: Str) -> List<(Text, Text)> {
   List.filled_by(last - first + 1, at => ("L{first + at}", copy flags)).sorted()
 }
 
+// A statement's two counts.
+pub fn unreported_and_canceled(team: Team, permit: Str) -> (Int, Int) {
+  statement = team.forester.get("/permits/{permit}/statement")
+  (statement.int_at("unreported_loads"), statement.int_at("canceled_loads"))
+}
+
 pub fn set_rates(forester: TestClient, permit: Str, crew: Str, body: Str) -> Reply {
   forester.put("/permits/{permit}/crews/{crew}/rates", body)
 }

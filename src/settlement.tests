@@ -5,8 +5,9 @@ import ./loads { Load, Measurement, Volume }
 import ./overruns
 import ./permits { Permit }
 import ./scenes {
-  add_user, cancel_advance, cancel_load, haul, issue_block, move_load, pay_advance, pay_slip,
-  refusal, scale, set_rates, set_up, settle_permit, used, void_range, with_server,
+  add_user, cancel_advance, cancel_load, haul, issue_block, listed_loads, move_load, pay_advance,
+  pay_slip, refusal, scale, set_rates, set_up, settle_permit, unreported_and_canceled, used,
+  void_range, with_server,
 }
 
 import ./statement
@@ -44,6 +45,23 @@ test "a refusal names each ticket, and the permit settles once they're all resol
     expect settled.status() == 200 and settled.json_at("species.pine.remaining") == "-20.000"
     expect settled.text_at("settled.by") == "fay"
     expect settle_permit(fay, "missing").status() == 404
+  })
+}
+
+test "a permit settles without a canceled load, once that load's ticket is voided" {
+  with_server(() => {
+    team = set_up()
+    fay = team.forester
+    expect scale(team.scaler, "L1", 1, `{"pine":30}`).status() == 201
+    expect scale(team.scaler, "L2", 2, `{"pine":25}`).status() == 201
+    expect haul(team.crew, "L1", 1).status() == 201 and cancel_load(fay, "L2").status() == 200
+    expect void_range(fay, "A", 2, 3).status() == 204 and settle_permit(fay, "A").status() == 200
+
+    expect fay.get("/permits/A/statement").json_at("crews")
+      == `{"cal":{"loads":1,"volumes":{"pine":30.000}}}`
+    expect unreported_and_canceled(team, "A") == (0, 1)
+    expect listed_loads(fay, "A", "only_canceled=true") == ["L2"]
+    expect listed_loads(fay, "A", "only_canceled=true&only_unreported=true").is_empty()
   })
 }
 

@@ -1,6 +1,7 @@
 import server/scenarios
 import ./scenes {
-  add_user, cancel_load, haul, issue_block, listed_loads, scale, set_up, with_server,
+  add_user, cancel_load, haul, issue_block, listed_loads, move_load, scale, set_up,
+  unreported_and_canceled, with_server,
 }
 
 with scenarios
@@ -65,5 +66,19 @@ test "a statement counts the unreported and the canceled loads, and filters list
     expect listed_loads(fay, "A", "only_canceled=false&only_unreported=false").size == 9
     expect fay.get("/permits/A/loads?only_unreported=true").json_at("items.1")
       == fay.get("/loads/U2").body
+  })
+}
+
+test "a load that has been moved is unreported until its crew reports it" {
+  with_server(() => {
+    team = set_up()
+    expect scale(team.scaler, "L1", 3, `{"pine":30}`).status() == 201
+    expect move_load(team.scaler, "L1", 3, 1).status() == 200
+    expect unreported_and_canceled(team, "A") == (1, 0)
+    expect listed_loads(team.forester, "A", "only_unreported=true") == ["L1"]
+
+    expect haul(team.crew, "L1", 1).status() == 201
+    expect unreported_and_canceled(team, "A") == (0, 0)
+    expect listed_loads(team.forester, "A", "only_unreported=true").is_empty()
   })
 }
