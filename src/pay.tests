@@ -1,9 +1,9 @@
 import tasks
-import server/scenarios { kill, start }
+import server/scenarios { TestClient, kill, start }
 import ./scenes {
-  Team, add_user, cancel_advance, cancel_load, figures, flagged_range, haul, issue_block,
-  listed_flags, move_load, pay_advance, pay_slip, scale, set_rates, set_up, set_up_overrun,
-  with_server,
+  Team, add_dee, add_user, cancel_advance, cancel_load, figures, flagged_range, haul, issue_block,
+  listed_flags, move_load, pay_advance, pay_slip, refusal, scale, set_rates, set_up, set_up_overrun,
+  settle_permit, void_range, with_server,
 }
 
 with scenarios
@@ -26,6 +26,117 @@ test "a slip is empty until there's wood, rates or an advance" {
     expect scale(team.scaler, "L2", 2, `{"pine":0}`).status() == 201
     expect pay_slip(team.crew, "A", "cal").body
       == `{"lines":{},"earned":0.00,"advanced":0.00,"due":0.00,"revisions":[],"advances":[],"final":false}`
+  })
+}
+
+// Cal's crew delivers L1 and L3, and Dee's L2. The pine runs out in L3, and its oak isn't allowed.
+fn deliver(team: Team) -> TestClient {
+  dee = add_dee(team, "A", 4, 5)
+  expect scale(team.scaler, "L1", 1, `{"pine":40.125,"fir":10}`).status() == 201
+  expect scale(team.scaler, "L2", 4, `{"pine":50}`).status() == 201
+  expect scale(team.scaler, "L3", 2, `{"pine":20,"oak":2.5}`).status() == 201
+  dee
+}
+
+const cals_rates = `{"rates":{"pine":18.50,"fir":21},"overrun_percent":50}`
+
+test "a slip prices the species that have a rate, and takes advances off that" {
+  with_server(() => {
+    team = set_up()
+    (fay, _) = (team.forester, deliver(team))
+    bare = pay_slip(team.crew, "A", "cal")
+    expect bare.status() == 200
+    expect bare.json_at("lines.pine")
+      == `{"volume":60.125,"overrun":10.125,"rate":null,"amount":null}`
+    expect bare.json_at("lines.fir")
+      == `{"volume":10.000,"overrun":0.000,"rate":null,"amount":null}`
+    expect bare.json_at("lines.oak") == `{"volume":2.500,"overrun":2.500,"rate":null,"amount":null}`
+    expect figures(bare) == "0.00 - 0.00 = 0.00" and bare.json_at("final") == "false"
+
+    expect set_rates(fay, "A", "cal", cals_rates).status() == 201
+    priced = pay_slip(team.crew, "A", "cal")
+    expect priced.json_at("lines.pine.amount") == "1018.66"
+    expect priced.json_at("lines.fir.amount") == "210.00"
+    expect priced.json_at("lines.oak.amount") == "null" and priced.json_at("earned") == "1228.66"
+
+    for (crew, id, amount) in [
+      ("cal", "CH-1", "1000"),
+      ("dee", "CH-1", "950"),
+      ("cal", "CH-2", "500"),
+    ] {
+      expect pay_advance(fay, "A", crew, id, amount).status() == 201
+    }
+
+    expect pay_slip(team.crew, "A", "cal").json_at("due") == "-271.34"
+    expect cancel_advance(fay, "A", "cal", "CH-2").status() == 200
+    expect pay_advance(fay, "A", "cal", "CH-2", "500").status() == 200
+    expect figures(pay_slip(team.crew, "A", "cal")) == "1228.66 - 1000.00 = 228.66"
+  })
+}
+
+// Cal's crew gets its rates, each crew an advance, and L3 is moved to Dee's crew, which has no
+// rates.
+fn pay_and_move(team: Team) {
+  fay = team.forester
+  expect set_rates(fay, "A", "cal", cals_rates).status() == 201
+  expect pay_advance(fay, "A", "cal", "CH-1", "1000").status() == 201
+  expect pay_advance(fay, "A", "dee", "CH-1", "950").status() == 201
+  expect refusal(settle_permit(fay, "A")) == "409 tickets_outstanding"
+  expect move_load(fay, "L3", 2, 5).status() == 200 and void_range(fay, "A", 2, 3).status() == 204
+}
+
+test "wood that's moved to a crew with no rates is unpriced" {
+  with_server(() => {
+    team = set_up()
+    (fay, _) = (team.forester, deliver(team))
+    pay_and_move(team)
+    shown = pay_slip(team.crew, "A", "cal")
+    expect not shown.contains("oak") and figures(shown) == "952.31 - 1000.00 = -47.69"
+
+    refused = settle_permit(fay, "A")
+    expect refusal(refused) == "409 rates_missing"
+    expect refused.json_at("unpriced") == `{"dee":["oak","pine"]}`
+    expect fay.get("/permits/A/statement").json_at("pay.unpriced") == `{"dee":["oak","pine"]}`
+  })
+}
+
+test "pay follows new rates and another crew's correction, and is final once it's settled" {
+  with_server(() => {
+    team = set_up()
+    (fay, dee) = (team.forester, deliver(team))
+    pay_and_move(team)
+    first = `{"rates":{"pine":17},"other_rate":10.01}`
+    expect set_rates(fay, "A", "dee", first).status() == 201
+    in_full = pay_slip(dee, "A", "dee")
+    expect in_full.json_at("lines.pine.amount") == "1190.00"
+    expect in_full.json_at("lines.oak.amount") == "25.03"
+
+    second = `{"rates":{"pine":17},"other_rate":10.01,"overrun_percent":0,"revision":2}`
+    expect set_rates(fay, "A", "dee", second).status() == 201
+    reduced = pay_slip(dee, "A", "dee")
+    expect reduced.json_at("lines.pine.amount") == "1017.88"
+    expect reduced.json_at("lines.oak.amount") == "0.00"
+    expect refusal(set_rates(fay, "A", "dee", first)) == "409 wrong_revision"
+    expect pay_slip(dee, "A", "dee").body == reduced.body
+
+    expect scale(team.scaler, "L1", 1, `{"pine":30,"fir":10}`, revision: 2).status() == 201
+    expect pay_slip(dee, "A", "dee").json_at("lines.pine")
+      == `{"volume":70.000,"overrun":0.000,"rate":17.00,"amount":1190.00}`
+
+    expect settle_permit(fay, "A").status() == 200
+    report = fay.get("/permits/A/statement")
+    expect figures(report, "pay.crews.cal.") == "765.00 - 1000.00 = -235.00"
+    expect figures(report, "pay.crews.dee.") == "1190.00 - 950.00 = 240.00"
+    expect figures(report, "pay.") == "1955.00 - 1950.00 = 5.00"
+    expect report.json_at("pay.unpriced") == `{}`
+
+    kill()
+    start([])
+    for (name, crew) in [("cal", team.crew), ("dee", dee)] {
+      shown = pay_slip(crew, "A", name)
+      expect figures(shown) == figures(report, "pay.crews.{name}.")
+      expect shown.json_at("final") == "true"
+    }
   })
 }
 

@@ -5,9 +5,9 @@ import ./loads { Load, Measurement, Volume }
 import ./overruns
 import ./permits { Permit }
 import ./scenes {
-  add_user, cancel_advance, cancel_load, haul, issue_block, listed_loads, move_load, pay_advance,
-  pay_slip, refusal, scale, set_rates, set_up, settle_permit, unreported_and_canceled, used,
-  void_range, with_server,
+  add_user, cancel_advance, cancel_load, figures, haul, issue_block, listed_loads, move_load,
+  pay_advance, pay_slip, refusal, scale, set_rates, set_up, settle_permit, unreported_and_canceled,
+  used, void_range, with_server,
 }
 
 import ./statement
@@ -141,6 +141,28 @@ test "any crew's rates or uncanceled advance on a permit mean that all of its wo
 
     expect set_rates(fay, "A", "cal", `{"rates":{"pine":1,"fir":0}}`).status() == 201
     expect settle_permit(fay, "A").status() == 200
+  })
+}
+
+test "a permit with no rates and only a canceled advance settles with nothing due" {
+  with_server(() => {
+    team = set_up()
+    fay = team.forester
+    expect scale(team.scaler, "L1", 1, `{"pine":12}`).status() == 201
+    expect void_range(fay, "A", 2, 3).status() == 204
+    expect pay_advance(fay, "A", "cal", "CH-1", "100").status() == 201
+    refused = settle_permit(fay, "A")
+    expect refusal(refused) == "409 rates_missing"
+    expect refused.json_at("unpriced") == `{"cal":["pine"]}`
+
+    expect cancel_advance(fay, "A", "cal", "CH-1").status() == 200
+    expect settle_permit(fay, "A").status() == 200
+    report = fay.get("/permits/A/statement")
+    for under in ["pay.crews.cal.", "pay."] {
+      expect figures(report, under) == "0.00 - 0.00 = 0.00"
+    }
+
+    expect report.json_at("pay.unpriced") == `{"cal":["pine"]}`
   })
 }
 
