@@ -275,3 +275,46 @@ test "a crew with no ticket left takes new rates, and has a slip even with none"
     expect pay_slip(dee, "B", "dee").status() == 404
   })
 }
+
+test "an advance to a crew that has left can be mended, until the permit is settled" {
+  with_server(() => {
+    team = set_up()
+    (fay, cal, _) = (team.forester, team.crew, add_user("dee", "crew"))
+    expect pay_advance(fay, "A", "cal", "CH-1", "2000").status() == 201
+    expect to_dee(team, 1, 3).status() == 204
+    expect cancel_advance(fay, "A", "cal", "CH-1").status() == 200
+    expect pay_advance(fay, "A", "cal", "CH-2", "200").status() == 201
+    expect set_rates(fay, "A", "cal", `{"rates":{"pine":20}}`).status() == 201
+    expect pay_slip(cal, "A", "cal").json_at("due") == "-200.00"
+    expect fay.get("/permits/A/statement").json_at("pay.crews.cal.due") == "-200.00"
+
+    expect void_range(fay, "A", 1, 3).status() == 204 and settle_permit(fay, "A").status() == 200
+    expect refusal(pay_advance(fay, "A", "cal", "CH-3", "1")) == "409 permit_settled"
+
+    kill()
+    start([])
+    slip = pay_slip(cal, "A", "cal")
+    expect slip.json_at("final") == "true" and slip.json_at("due") == "-200.00"
+  })
+}
+
+test "a crew that a ticket has passed through has an account on just that permit" {
+  with_server(() => {
+    team = set_up()
+    (fay, dee, eve) = (team.forester, add_user("dee", "crew"), add_user("eve", "crew"))
+    expect to_dee(team, 1, 3).status() == 204
+    expect send_handover(fay, "A", "dee", "eve", 1, 3).status() == 204
+    for slip in [pay_slip(team.crew, "A", "cal"), pay_slip(dee, "A", "dee")] {
+      expect slip.status() == 200 and slip.json_at("due") == "0.00"
+    }
+
+    expect fay.get("/permits/A/statement").json_at("pay.crews") == `{}`
+    expect pay_advance(fay, "A", "dee", "CH-1", "300").status() == 201
+    expect fay.get("/permits/A/statement").json_at("pay.crews")
+      == `{"dee":{"earned":0.00,"advanced":300.00,"due":-300.00}}`
+
+    for reader in [fay, eve] { expect pay_slip(reader, "B", "eve").status() == 404 }
+    expect set_rates(fay, "B", "eve", `{"rates":{"pine":20}}`).status() == 404
+    expect pay_advance(fay, "B", "eve", "CH-2", "1").status() == 404
+  })
+}

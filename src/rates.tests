@@ -1,6 +1,9 @@
 import tasks
 import server/scenarios { wait }
-import ./scenes { add_user, refusal, set_rates, set_up, settle_permit, void_range, with_server }
+import ./scenes {
+  add_user, expect_refusal, pay_slip, refusal, scale, set_rates, set_up, settle_permit, void_range,
+  with_server,
+}
 
 with scenarios
 
@@ -42,6 +45,34 @@ test "rates take their next revision or a resend of the latest, and nothing else
 }
 
 fn pine_at_20(revision: Int) -> Text { `{"rates":{"pine":20},"revision":` + "{revision}}" }
+
+test "a forester who mends mistyped rates is refused until they give the next revision" {
+  with_server(() => {
+    team = set_up()
+    (fay, flo) = (team.forester, add_user("flo", "forester"))
+    expect scale(team.scaler, "L1", 1, `{"pine":40}`).status() == 201
+    unnumbered = `{"rates":{"pine":20}}`
+    for status in [201, 200] {
+      expect set_rates(fay, "A", "cal", unnumbered).status() == status
+    }
+
+    mistyped = `{"revision":2,"rates":{"pine":200}}`
+    expect set_rates(fay, "A", "cal", mistyped).status() == 201
+    expect_refusal(set_rates(flo, "A", "cal", unnumbered), "409 wrong_revision", 3)
+    expect pay_slip(team.crew, "A", "cal").json_at("due") == "8000.00"
+
+    for status in [201, 200] {
+      expect set_rates(flo, "A", "cal", pine_at_20(3)).status() == status
+    }
+
+    for earlier in [pine_at_20(1), mistyped] {
+      expect_refusal(set_rates(flo, "A", "cal", earlier), "409 wrong_revision", 4)
+    }
+
+    slip = pay_slip(team.crew, "A", "cal")
+    expect slip.json_at("due") == "800.00" and slip.int_at("revisions.size") == 3
+  })
+}
 
 test "a refusal names the next revision, until all 100 are used" {
   with_server(() => {

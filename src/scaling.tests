@@ -1,8 +1,8 @@
 import tasks
 import server/scenarios
 import ./scenes {
-  add_user, cancel_load, haul, move_load, refusal, scale, send_handover, set_up, ticket_status,
-  used, with_server,
+  add_dee, add_user, cancel_load, expect_refusal, haul, issue_block, move_load, refusal, scale,
+  send_handover, set_up, ticket_status, used, with_server,
 }
 
 with scenarios
@@ -113,6 +113,39 @@ test "an entry with a number that its load has never been on is told where the l
     }
 
     expect team.forester.get("/loads/L1").body == before and used(team, "A", "pine") == "0.000"
+  })
+}
+
+test "a load that's been moved to another crew is corrected only on its new number" {
+  with_server(() => {
+    team = set_up()
+    (sam, _) = (team.scaler, add_dee(team, "A", 10, 10))
+    expect scale(sam, "L1", 1, `{"pine":5}`).status() == 201
+    expect move_load(team.forester, "L1", 1, 10).status() == 200
+    expect_refusal(scale(sam, "L1", 1, `{"pine":6}`, revision: 2), "409 wrong_ticket", 10)
+    expect scale(sam, "L1", 10, `{"pine":6}`, revision: 2).status() == 201
+  })
+}
+
+test "once a load's old number is handed over, only a resend may give it" {
+  with_server(() => {
+    (team, _) = (set_up(), add_user("dee", "crew"))
+    (fay, sam, cal) = (team.forester, team.scaler, team.crew)
+    expect haul(cal, "L1", 1).status() == 201 and move_load(fay, "L1", 1, 2).status() == 200
+    expect scale(sam, "L1", 1, `{"pine":40}`).status() == 201
+    expect send_handover(fay, "A", "cal", "dee", 1, 1).status() == 204
+    expect scale(sam, "L1", 1, `{"pine":40}`).status() == 200
+    expect_refusal(scale(sam, "L1", 1, `{"pine":30}`, revision: 2), "409 wrong_ticket", 2)
+    expect scale(sam, "L1", 2, `{"pine":30}`, revision: 2).status() == 201
+
+    expect issue_block(fay, "A", "cal", 4, 4).status() == 201
+    expect haul(cal, "L2", 3).status() == 201 and move_load(fay, "L2", 3, 4).status() == 200
+    expect send_handover(fay, "A", "cal", "dee", 3, 3).status() == 204
+    refused = scale(sam, "L2", 3, `{"pine":40}`)
+    expect_refusal(refused, "409 wrong_ticket", 4)
+    expect refused.text_at("message").contains("If this is the same truck, give that number.")
+    expect fay.get("/loads/L2").json_at("measurements") == "[]"
+    expect used(team, "A", "pine") == "30.000"
   })
 }
 

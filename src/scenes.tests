@@ -21,6 +21,11 @@ pub fn add_user(name: Str, role: Str) -> TestClient {
 // A refusal's status and code, as in "409 name_taken".
 pub fn refusal(reply: Reply) -> Text { "{reply.status()} {reply.text_at("error")}" }
 
+// `naming` is the ticket or the revision that ends one of the message's sentences.
+pub fn expect_refusal(reply: Reply, expected: Str, naming: Int) {
+  expect refusal(reply) == expected and reply.text_at("message").contains(" {naming}.")
+}
+
 pub fn issue_block(forester: TestClient, permit: Str, crew: Str, first: Int, last: Int) -> Reply {
   block = json.object().put("crew", crew).put("first", first).put("last", last)
   forester.post("/permits/{permit}/blocks", block.finish())

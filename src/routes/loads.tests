@@ -1,7 +1,8 @@
 import server/scenarios
 import ../scenes {
-  add_user, cancel_load, flagged_range, haul, issue_block, listed_flags, move_load, refusal, scale,
-  set_up, set_up_overrun, ticket_status, used, with_server,
+  add_dee, add_user, cancel_load, expect_refusal, flagged_range, haul, issue_block, listed_flags,
+  move_load, pay_slip, refusal, scale, set_rates, set_up, set_up_overrun, ticket_status, used,
+  with_server,
 }
 
 with scenarios
@@ -81,6 +82,43 @@ test "a load's id can't be used for another load" {
     expect haul(cal, "L1", 1).status() == 201
     expect refusal(haul(cal, "L1", 2)) == "409 wrong_ticket"
     expect refusal(cal.put("/loads/L1", `{"ticket":1,"truck":"another"}`)) == "409 id_taken"
+  })
+}
+
+test "a crew whose load a scaler put on another number is told that it needs a move" {
+  with_server(() => {
+    team = set_up()
+    cal = team.crew
+    expect set_rates(team.forester, "A", "cal", `{"rates":{"pine":20}}`).status() == 201
+    expect scale(team.scaler, "L1", 3, `{"pine":10}`).status() == 201
+    refused = haul(cal, "L1", 2)
+    expect_refusal(refused, "409 wrong_ticket", 3)
+    expect refused.text_at("message").contains("If this is the same truck, it needs a move")
+    expect cal.get("/tickets/2").text_at("status") == "unused"
+
+    expect move_load(team.scaler, "L1", 3, 2).status() == 200
+    expect haul(cal, "L1", 2).status() == 201
+    expect pay_slip(cal, "A", "cal").json_at("due") == "200.00"
+  })
+}
+
+test "another truck's id gets the same refusal, whichever crew has that load" {
+  with_server(() => {
+    team = set_up()
+    (cal, _) = (team.crew, add_dee(team, "A", 10, 11))
+    expect scale(team.scaler, "dees", 10, `{"pine":5}`).status() == 201
+    taken = haul(cal, "dees", 2)
+    expect refusal(taken) == "409 id_taken"
+    expect taken.text_at("message")
+      == "That id is in use. Ask a forester before giving this truck another."
+    expect refusal(haul(cal, "dees", 10)) == "422 unknown_ticket"
+
+    expect haul(cal, "own", 1).status() == 201
+    expect cal.put("/loads/own", `{"ticket":1,"truck":"T-2"}`).body == taken.body
+
+    expect scale(team.scaler, "moved", 2, `{"pine":5}`).status() == 201
+    expect move_load(team.forester, "moved", 2, 11).status() == 200
+    expect haul(cal, "moved", 2).body == taken.body
   })
 }
 
