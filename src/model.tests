@@ -133,138 +133,159 @@ fn send_prices(team: Team, permit: Str, crew: Crew, priced: Priced, revision: In
   set_rates(team.forester, permit, crew.name, terms.finish())
 }
 
+// Each step sends its request, checks the answer, and changes the model if it should be saved.
 fn Model.take_step(edit self, team: Team, crews: [TestClient], step: Step) {
   match step {
-    :report(id, given, sender) => {
-      var load = @load(id, given)
-      ticket = given else load.ticket()
-      crew = sender else @crew_of(ticket)
-      has_ticket = crew == @crew_of(ticket)
-      is_theirs = has_ticket and load.tickets.has(ticket) and load.is_seen_by(crew)
-      is_new = is_theirs and load.reporter is none and @may_change(load)
-      is_resend = (is_theirs and load.reporter is not none)
-        or (@givers(ticket).has(crew) and load.tickets.has(ticket) and load.reporter == crew)
-      reply = haul(crews[Int(crew)], "L{id}", ticket)
-      expect reply.status()
-        == if is_new { 201 } else if is_resend { 200 } else if has_ticket { 409 } else { 422 }
-      if has_ticket and not load.is_seen_by(crew) {
-        expect refusal(reply) == "409 id_taken" and not reply.body.contains("{load.ticket()}")
-      } else if has_ticket and not load.tickets.has(ticket) {
-        expect refusal(reply) == "409 wrong_ticket" and reply.contains("ticket {load.ticket()}.")
-      }
-
-      load.reporter = crew
-      if is_new { @loads[id] = load }
-    }
-    :measure(id, given, scaled) => {
-      var load = @load(id, given)
-      ticket = given else load.ticket()
-      is_allowed = load.tickets.has(ticket) and @may_change(load) and @crew_of(ticket) == load.crew
-      load.entries.push(scaled)
-      status = send_entry(team, id, ticket, scaled, load.entries.size).status()
-      if load.entries.size > 100 {
-        expect status == 400
-        return
-      }
-
-      expect status == if is_allowed { 201 } else { 409 }
-      if is_allowed {
-        @loads[id] = load
-        @measured.push_unique(id)
-      }
-    }
-    :resend(id) => {
-      load = @load(id, none)
-      for at, scaled in load.entries {
-        expect send_entry(team, id, load.tickets[0], scaled, at + 1).status() == 200
-      }
-
-      for at, (source, spare, why) in load.moves {
-        reply = move_load(team.forester, "L{id}", source, spare, why.name)
-        expect reply.status() == if at == load.moves.size - 1 { 200 } else { 409 }
-        expect move_load(team.scaler, "L{id}", source, spare, why.name).body == reply.body
-      }
-    }
-    :move(id, spare, why, mover) => {
-      var load = @loads.get(id) else return
-      made = (load.ticket(), Int(spare), why)
-      is_spare = @is_open(spare) and @on(spare).is_empty() and not @voided.has(spare)
-      needs_fay = load.reporter is not none or load.is_moved_by_fay
-      is_new = not load.moves.has(made)
-      is_forbidden = is_new and mover == :sam and needs_fay
-      is_allowed =
-        is_new and not is_forbidden and @may_change(load) and is_spare and load.moves.size < 100
-      client = if mover == :fay { team.forester } else { team.scaler }
-      expect move_load(client, "L{id}", load.ticket(), spare, why.name).status()
-        == if is_allowed { 200 } else if is_forbidden { 403 } else { 409 }
-      if mover == :fay { load.is_moved_by_fay = true }
-      load.tickets.push(spare)
-      load.crew = @crew_of(spare)
-      load.moves.push(made)
-      if is_allowed { @loads[id] = load }
-    }
-    :cancel(id) => {
-      load = @loads.get(id) else return
-      is_allowed = load.is_canceled or @is_open(load.ticket())
-      expect cancel_load(team.forester, "L{id}").status() == if is_allowed { 200 } else { 409 }
-      if is_allowed { @loads[id] = Truckload { ..load, is_canceled: true } }
-    }
-    :void(ticket) => {
-      is_allowed = @voided.has(ticket) or @on(ticket).is_empty()
-      expect void_range(team.forester, permit_of(ticket), ticket, ticket).status()
-        == if is_allowed { 204 } else { 409 }
-      if is_allowed { @voided.add(ticket) }
-    }
+    :report(id, given, sender) => @report(crews, id, given, sender)
+    :measure(id, given, scaled) => @measure(team, id, given, scaled)
+    :resend(id) => @resend(team, id)
+    :move(id, spare, why, mover) => @move(team, id, spare, why, mover)
+    :cancel(id) => @cancel(team, id)
+    :void(ticket) => @void(team, ticket)
     :hand_over(first, giver, size) => {
       @hand_over(team, giver else @crew_of(first), first, first + size - 1)
     }
-    :price(ticket, payee, priced) => {
-      (permit, crew) = (permit_of(ticket), payee else @crew_of(ticket))
-      var account = @account(permit, crew)
-      account.prices.push(priced)
-      status = if account.prices.size > 100 { 400 } else { @status_of_new_pay(permit, crew) }
-      expect send_prices(team, permit, crew, priced, account.prices.size).status() == status
-      if status == 201 { @accounts[(permit, crew)] = account }
-    }
-    :resend_prices(ticket, payee) => {
-      (permit, crew) = (permit_of(ticket), payee else @crew_of(ticket))
-      prices = @account(permit, crew).prices
-      for at, priced in prices {
-        reply = send_prices(team, permit, crew, priced, at + 1)
-        expect reply.status() == if at == prices.size - 1 { 200 } else { 409 }
-      }
-    }
-    :advance(ticket, payee, id, dollars) => {
-      (permit, crew) = (permit_of(ticket), payee else @crew_of(ticket))
-      var account = @account(permit, crew)
-      status = if dollars == 0 {
-        400
-      } else if account.checks.get(id) is some(paid) {
-        if paid.dollars == dollars { 200 } else { 409 }
-      } else {
-        @status_of_new_pay(permit, crew)
-      }
-
-      expect pay_advance(team.forester, permit, crew.name, "{id}", "{dollars}").status() == status
-      account.checks[id] = Check { dollars }
-      if status == 201 { @accounts[(permit, crew)] = account }
-    }
-    :stop(ticket, payee, id) => {
-      (permit, crew) = (permit_of(ticket), payee else @crew_of(ticket))
-      var account = @account(permit, crew)
-      paid = account.checks.get(id) else return
-      is_allowed = paid.is_stopped or @is_open(ticket)
-      expect cancel_advance(team.forester, permit, crew.name, "{id}").status()
-        == if is_allowed { 200 } else { 409 }
-      account.checks[id] = Check { ..paid, is_stopped: true }
-      if is_allowed { @accounts[(permit, crew)] = account }
-    }
+    :price(ticket, payee, priced) => @price(team, ticket, payee, priced)
+    :resend_prices(ticket, payee) => @resend_prices(team, ticket, payee)
+    :advance(ticket, payee, id, dollars) => @advance(team, ticket, payee, id, dollars)
+    :stop(ticket, payee, id) => @stop(team, ticket, payee, id)
     :settle(ticket) => @settle(team, permit_of(ticket))
     :restart => {
       kill()
       start([])
     }
   }
+}
+
+fn Model.report(edit self, crews: [TestClient], id: Int, given: Int?, sender: Crew?) {
+  var load = @load(id, given)
+  ticket = given else load.ticket()
+  crew = sender else @crew_of(ticket)
+  has_ticket = crew == @crew_of(ticket)
+  is_theirs = has_ticket and load.tickets.has(ticket) and load.is_seen_by(crew)
+  is_new = is_theirs and load.reporter is none and @may_change(load)
+  is_resend = (is_theirs and load.reporter is not none)
+    or (@givers(ticket).has(crew) and load.tickets.has(ticket) and load.reporter == crew)
+  reply = haul(crews[Int(crew)], "L{id}", ticket)
+  expect reply.status()
+    == if is_new { 201 } else if is_resend { 200 } else if has_ticket { 409 } else { 422 }
+  if has_ticket and not load.is_seen_by(crew) {
+    expect refusal(reply) == "409 id_taken" and not reply.body.contains("{load.ticket()}")
+  } else if has_ticket and not load.tickets.has(ticket) {
+    expect refusal(reply) == "409 wrong_ticket" and reply.contains("ticket {load.ticket()}.")
+  }
+
+  load.reporter = crew
+  if is_new { @loads[id] = load }
+}
+
+fn Model.measure(edit self, team: Team, id: Int, given: Int?, scaled: Scaled) {
+  var load = @load(id, given)
+  ticket = given else load.ticket()
+  is_allowed = load.tickets.has(ticket) and @may_change(load) and @crew_of(ticket) == load.crew
+  load.entries.push(scaled)
+  status = send_entry(team, id, ticket, scaled, load.entries.size).status()
+  if load.entries.size > 100 {
+    expect status == 400
+    return
+  }
+
+  expect status == if is_allowed { 201 } else { 409 }
+  if is_allowed {
+    @loads[id] = load
+    @measured.push_unique(id)
+  }
+}
+
+fn Model.resend(self, team: Team, id: Int) {
+  load = @load(id, none)
+  for at, scaled in load.entries {
+    expect send_entry(team, id, load.tickets[0], scaled, at + 1).status() == 200
+  }
+
+  for at, (source, spare, why) in load.moves {
+    reply = move_load(team.forester, "L{id}", source, spare, why.name)
+    expect reply.status() == if at == load.moves.size - 1 { 200 } else { 409 }
+    expect move_load(team.scaler, "L{id}", source, spare, why.name).body == reply.body
+  }
+}
+
+fn Model.move(edit self, team: Team, id: Int, spare: Int, why: Why, mover: Mover) {
+  var load = @loads.get(id) else return
+  made = (load.ticket(), spare, why)
+  is_spare = @is_open(spare) and @on(spare).is_empty() and not @voided.has(spare)
+  needs_fay = load.reporter is not none or load.is_moved_by_fay
+  is_new = not load.moves.has(made)
+  is_forbidden = is_new and mover == :sam and needs_fay
+  is_allowed =
+    is_new and not is_forbidden and @may_change(load) and is_spare and load.moves.size < 100
+  client = if mover == :fay { team.forester } else { team.scaler }
+  expect move_load(client, "L{id}", load.ticket(), spare, why.name).status()
+    == if is_allowed { 200 } else if is_forbidden { 403 } else { 409 }
+  if mover == :fay { load.is_moved_by_fay = true }
+  load.tickets.push(spare)
+  load.crew = @crew_of(spare)
+  load.moves.push(made)
+  if is_allowed { @loads[id] = load }
+}
+
+fn Model.cancel(edit self, team: Team, id: Int) {
+  load = @loads.get(id) else return
+  is_allowed = load.is_canceled or @is_open(load.ticket())
+  expect cancel_load(team.forester, "L{id}").status() == if is_allowed { 200 } else { 409 }
+  if is_allowed { @loads[id] = Truckload { ..load, is_canceled: true } }
+}
+
+fn Model.void(edit self, team: Team, ticket: Int) {
+  is_allowed = @voided.has(ticket) or @on(ticket).is_empty()
+  expect void_range(team.forester, permit_of(ticket), ticket, ticket).status()
+    == if is_allowed { 204 } else { 409 }
+  if is_allowed { @voided.add(ticket) }
+}
+
+fn Model.price(edit self, team: Team, ticket: Int, payee: Crew?, priced: Priced) {
+  (permit, crew) = (permit_of(ticket), payee else @crew_of(ticket))
+  var account = @account(permit, crew)
+  account.prices.push(priced)
+  status = if account.prices.size > 100 { 400 } else { @status_of_new_pay(permit, crew) }
+  expect send_prices(team, permit, crew, priced, account.prices.size).status() == status
+  if status == 201 { @accounts[(permit, crew)] = account }
+}
+
+fn Model.resend_prices(self, team: Team, ticket: Int, payee: Crew?) {
+  (permit, crew) = (permit_of(ticket), payee else @crew_of(ticket))
+  prices = @account(permit, crew).prices
+  for at, priced in prices {
+    reply = send_prices(team, permit, crew, priced, at + 1)
+    expect reply.status() == if at == prices.size - 1 { 200 } else { 409 }
+  }
+}
+
+fn Model.advance(edit self, team: Team, ticket: Int, payee: Crew?, id: Int, dollars: Int) {
+  (permit, crew) = (permit_of(ticket), payee else @crew_of(ticket))
+  var account = @account(permit, crew)
+  status = if dollars == 0 {
+    400
+  } else if account.checks.get(id) is some(paid) {
+    if paid.dollars == dollars { 200 } else { 409 }
+  } else {
+    @status_of_new_pay(permit, crew)
+  }
+
+  expect pay_advance(team.forester, permit, crew.name, "{id}", "{dollars}").status() == status
+  account.checks[id] = Check { dollars }
+  if status == 201 { @accounts[(permit, crew)] = account }
+}
+
+fn Model.stop(edit self, team: Team, ticket: Int, payee: Crew?, id: Int) {
+  (permit, crew) = (permit_of(ticket), payee else @crew_of(ticket))
+  var account = @account(permit, crew)
+  paid = account.checks.get(id) else return
+  is_allowed = paid.is_stopped or @is_open(ticket)
+  expect cancel_advance(team.forester, permit, crew.name, "{id}").status()
+    == if is_allowed { 200 } else { 409 }
+  account.checks[id] = Check { ..paid, is_stopped: true }
+  if is_allowed { @accounts[(permit, crew)] = account }
 }
 
 fn Model.obstacle(self, permit: Str, from: Crew, ticket: Int) -> Text? {
