@@ -73,8 +73,7 @@ test "a late resend doesn't undo a move back, but a new reason repeats the move"
 test "a load on a mistyped number takes its volumes to the right permit and crew" {
   with_server(() => {
     team = set_up()
-    dee = add_user("dee", "crew")
-    expect issue_block(team.forester, "B", "dee", 10, 10).status() == 201
+    dee = add_dee(team, "B", 10, 10)
     expect scale(team.scaler, "L1", 1, `{"pine":30}`).status() == 201
     expect move_load(team.forester, "L1", 1, 10).text_at("permit") == "B"
 
@@ -89,8 +88,7 @@ test "a load on a mistyped number takes its volumes to the right permit and crew
 test "a crew can still see and resend its report once the load is on another crew's ticket" {
   with_server(() => {
     team = set_up()
-    _ = add_user("dee", "crew")
-    expect issue_block(team.forester, "A", "dee", 10, 10).status() == 201
+    _ = add_dee(team, "A", 10, 10)
     expect haul(team.crew, "L1", 1).status() == 201
     expect move_load(team.forester, "L1", 1, 10).status() == 200
     expect haul(team.crew, "L1", 1).status() == 200 and team.crew.get("/loads/L1").status() == 200
@@ -152,8 +150,7 @@ test "a scaler may move a load that another scaler entered and moved" {
 test "when a scaler's move races a crew's report, only the first is saved" {
   with_server(() => {
     team = set_up()
-    _ = add_user("dee", "crew")
-    expect issue_block(team.forester, "B", "dee", 10, 10).status() == 201
+    _ = add_dee(team, "B", 10, 10)
     expect scale(team.scaler, "L1", 1, `{"pine":30}`).status() == 201
     statuses = simulate(only: [], () => tasks.map_index(2, i => {
       reply = if i == 0 { move_load(team.scaler, "L1", 1, 10) } else { haul(team.crew, "L1", 1) }

@@ -5,7 +5,7 @@ import ./loads { Load, Measurement, Volume }
 import ./overruns
 import ./permits { Permit }
 import ./scenes {
-  add_user, cancel_advance, cancel_load, figures, haul, issue_block, listed_loads, move_load,
+  add_dee, cancel_advance, cancel_load, figures, haul, issue_block, listed_loads, move_load,
   pay_advance, pay_slip, refusal, scale, set_rates, set_up, settle_permit, unreported_and_canceled,
   used, void_range, with_server,
 }
@@ -120,8 +120,7 @@ test "any crew's rates or uncanceled advance on a permit mean that all of its wo
   with_server(() => {
     team = set_up()
     fay = team.forester
-    _ = add_user("dee", "crew")
-    expect issue_block(fay, "A", "dee", 4, 4).status() == 201
+    _ = add_dee(team, "A", 4, 4)
     expect issue_block(fay, "B", "dee", 5, 5).status() == 201
     expect scale(team.scaler, "L1", 1, `{"pine":30,"fir":1,"oak":0}`).status() == 201
     expect scale(team.scaler, "on-B", 5, `{"elm":30}`).status() == 201

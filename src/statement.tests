@@ -1,6 +1,6 @@
 import server/scenarios
 import ./scenes {
-  add_user, cancel_load, haul, issue_block, listed_loads, move_load, scale, set_up,
+  add_dee, cancel_load, haul, issue_block, listed_loads, move_load, scale, set_up,
   unreported_and_canceled, with_server,
 }
 
@@ -9,8 +9,7 @@ with scenarios
 test "a statement has each crew's measured loads, as last corrected" {
   with_server(() => {
     team = set_up()
-    _ = add_user("dee", "crew")
-    expect issue_block(team.forester, "A", "dee", 4, 5).status() == 201
+    _ = add_dee(team, "A", 4, 5)
     for (id, ticket) in [("L1", 1), ("L2", 2), ("L4", 4), ("L5", 5)] {
       expect scale(team.scaler, id, ticket, `{"pine":10}`).status() == 201
     }

@@ -125,8 +125,7 @@ test "another truck's id gets the same refusal, whichever crew has that load" {
 test "a crew uses only its own tickets, and sees only its own loads" {
   with_server(() => {
     team = set_up()
-    dee = add_user("dee", "crew")
-    expect issue_block(team.forester, "A", "dee", 10, 10).status() == 201
+    dee = add_dee(team, "A", 10, 10)
     expect haul(team.crew, "L1", 1).status() == 201
 
     expect refusal(haul(dee, "L2", 2)) == "422 unknown_ticket"

@@ -1,7 +1,7 @@
 import tasks
 import server/scenarios
 import ../scenes {
-  add_user, haul, issue_block, refusal, scale, set_up, ticket_status, used, void_range, with_server,
+  add_dee, haul, issue_block, refusal, scale, set_up, ticket_status, used, void_range, with_server,
 }
 
 with scenarios
@@ -47,8 +47,7 @@ test "of two overlapping blocks sent at once, only one is issued" {
 test "a crew sees only its own tickets" {
   with_server(() => {
     team = set_up()
-    dee = add_user("dee", "crew")
-    expect issue_block(team.forester, "A", "dee", 10, 10).status() == 201
+    dee = add_dee(team, "A", 10, 10)
 
     expect dee.get("/tickets").int_at("items.size") == 1
     expect dee.get("/tickets/10").text_at("crew") == "dee"
