@@ -75,6 +75,8 @@ pub fn check_room(state: State, permit: Str, volumes: Volumes) {
 
 // Saves a load, after giving back whatever its earlier version took.
 pub fn save_load(edit state: State, id: Str, take load: Load) {
+  claim if subtotals.are_right(old state) { subtotals.are_right(state) }
+
   if state.loads.get(id) is some(earlier) and earlier.volumes() is some(volumes) {
     add_volumes(edit state.used, earlier.permit, volumes, -1)
     subtotals.add(edit state.subtotals, state.permits, earlier, -1)
