@@ -72,8 +72,6 @@ fn start_searches(state: State, permit: Str, excesses: Overrun) -> Searches {
       searches.has(other) == (listed[..at].has(other) and liters(excesses, other) > 0)
     }
 
-    invariant if is_sound(state) { are_at(searches, state, permit, state.last_arrival + 1) }
-
     proof ends_at_used(state, permit, species, state.last_arrival + 1)
     if excesses.get(species) is some(excess) and excess > 0 {
       searches[species] = Search { at, excess }

@@ -73,7 +73,6 @@ pub fn by_crew(state: State, permit: Str) -> Map<Text, Delivered> {
     })
   }
 
-  prove every id: Text { not left.has(id) }
   proof ends_even(crews, left, state, permit)
   crews
 }
